@@ -1,0 +1,15 @@
+# Notes
+
+## Open questions about the spec
+- **Does "the nth one" count from 0 or from 1?** From 0. Rank counts the ones *before* a position, so only that makes the rank of the nth one equal n, as the spec asks.
+- **Who states the number of words that a query may scan?** The package does, in constants. A caller can't tune it.
+- **Is a set bit its own neighbor?** Here it is: both searches include the position that they start from.
+
+## Rules that must always hold
+1. The vector holds exactly the bits that I gave it, and nothing changes them afterward.
+2. Rank is the number of ones, or of zeros, before the position that I ask about.
+3. If I select the nth one, I land on a one whose rank is n. The same holds for zeros.
+4. Padding in the last word is never counted or found, as a one or as a zero.
+5. A search for a neighboring one never skips a one.
+6. No query scans more than the stated number of words, however long or lopsided the vector is.
+7. The directory stays small, and the space report leaves none of it out.
