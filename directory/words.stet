@@ -1,0 +1,29 @@
+// Bits in machine words, and the blocks that the words are grouped in. Position 0 is the lowest bit
+// of the first word.
+
+pub const word_bits = 64
+pub const block_words = 8
+pub const block_bits = block_words * word_bits
+
+// A position within a word.
+pub type WordOffset = Int where 0 <= it < word_bits
+
+// Returns the word with every bit from `offset` up cleared.
+pub inline fn bits_below(word: u64, offset: WordOffset) -> u64 { word & ((u64(1) << offset) - 1) }
+
+// The number of words that hold this many bits in whole blocks.
+pub fn padded_word_count(size: Size) -> Size { size.ceil_div(block_bits) * block_words }
+
+// Clears whatever follows the first `size` bits, and fills the last block with empty words, so that
+// a query can always read a whole block.
+pub fn pad(edit words: List<u64>, size: Size) {
+  require words.size == size.ceil_div(word_bits)
+
+  if size % word_bits != 0 {
+    words[size / word_bits] = bits_below(words[size / word_bits], size % word_bits)
+  }
+
+  words.reserve_exact(padded_word_count(size) - words.size)
+  words.grow_to(padded_word_count(size), 0)
+  words.shrink_to_fit()
+}

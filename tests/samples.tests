@@ -1,0 +1,43 @@
+// Bits for the tests to build vectors from.
+import random
+
+// How often a run's bits are set.
+pub table Density | chance: F64 {
+  empty           | 0.0
+  scarce          | 0.0002
+  thin            | 0.01
+  half            | 0.5
+  thick           | 0.99
+  packed          | 0.9998
+  full            | 1.0
+}
+
+pub data Run { density: Density, size: u16 }
+pub type Runs = List<Run> where it.size <= 5
+
+// Joins runs of random bits, each with its own density.
+pub fn bits_of(runs: [Run], seed: Int) -> List<Bool> {
+  var rng = random.new(seed), bits = List<Bool>()
+  for run in runs {
+    for _ in 0..run.size { bits.push(rng.chance(run.density.chance)) }
+  }
+
+  bits
+}
+
+// The positions that hold `bit`, in order.
+pub fn positions_of(bits: [Bool], bit: Bool) -> List<Int> {
+  var positions = List<Int>()
+  for position, found in bits {
+    if found == bit { positions.push(position) }
+  }
+
+  positions
+}
+
+// Packs bits into words, and fills the rest of the last word with ones.
+pub fn words_with_dirty_padding(bits: [Bool]) -> List<u64> {
+  var words = List.filled(bits.size.ceil_div(64), u64.max_value())
+  for position in positions_of(bits, false) { words[position / 64] ^= u64(1) << (position % 64) }
+  words
+}
