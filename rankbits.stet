@@ -3,7 +3,8 @@
 
 pub module
 
-import ./directory/words { pad, padded_word_count, word_bits }
+import ./directory/counts { Counts }
+import ./directory/words { block_words, pad, padded_word_count, word_bits }
 
 // Why a vector couldn't be built.
 pub type BuildError =
@@ -25,8 +26,13 @@ BuildError is Shown {
 pub type BitVector {
   // The number of bits.
   pub readonly size: Size,
+  // How many of them are ones.
+  pub readonly ones: Size,
+  // How many of them are zeros.
+  pub readonly zeros: Size,
   words: List<u64>,
-} where words.size == padded_word_count(size)
+  counts: Counts,
+} where words.size == padded_word_count(size), ones + zeros == size
 
 // Builds a vector with a one wherever `bits` is true.
 pub fn BitVector.from_bits(bits: [Bool]) -> BitVector {
@@ -68,11 +74,28 @@ pub fn BitVector.from_words(take words: List<u64>, size: Size) -> BitVector fail
 fn freeze(take words: List<u64>, size: Size) -> BitVector {
   require words.size == padded_word_count(size)
 
-  BitVector { size, words }
+  counts = Counts(words)
+  ones = counts.ones_before(words.size / block_words)
+  BitVector { size, ones, zeros: size - ones, words, counts }
 }
 
 // Returns the bit at a position, or none if that's outside the vector.
 pub fn BitVector.get(self, position: Int) -> Bool? {
   if not 0 <= position < @size { return none }
   (@words[position / word_bits] >> (position % word_bits)) & 1 == 1
+}
+
+// Counts the ones before a position, which may be outside the vector. It doesn't count the bit at
+// that position.
+pub fn BitVector.rank_ones(self, position: Int) -> Int {
+  if position < 0 { return 0 }
+  if position >= @size { return @ones }
+  @counts.rank(@words, position)
+}
+
+// Counts the zeros before a position. There are none outside the vector.
+pub fn BitVector.rank_zeros(self, position: Int) -> Int {
+  if position < 0 { return 0 }
+  if position >= @size { return @zeros }
+  position - @counts.rank(@words, position)
 }

@@ -1,0 +1,59 @@
+// The two layers of counts that answer rank.
+import ./words { bits_below, block_bits, block_words, word_bits }
+
+// A superblock has 2^16 bits, so a count within one fits in a u16.
+const superblock_blocks = 128
+
+pub const half_block_words = block_words / 2
+const half_block_bits = block_bits / 2
+
+// Boundary b is where block b starts, and the last one is where the last block ends.
+pub type Counts {
+  // The number of ones before every 128th boundary.
+  superblocks: List<Size>,
+  // The low 16 bits of the number of ones before each boundary.
+  blocks: List<u16>,
+}
+
+pub fn Counts.new(words: [u64]) -> Counts {
+  require words.size % block_words == 0
+
+  block_count = words.size / block_words
+  var superblocks = List<Size>.filled(block_count / superblock_blocks + 1, 0)
+  var blocks = List.filled(block_count + 1, u16(0))
+  var ones = 0
+  for boundary in 1..=block_count {
+    block = words.chunk(boundary - 1, block_words)
+    for index in 0..block_words { ones += block[index].count_ones() }
+    blocks[boundary] = u16.wrap(ones)
+    if boundary % superblock_blocks == 0 { superblocks[boundary / superblock_blocks] = ones }
+  }
+
+  Counts { superblocks, blocks }
+}
+
+pub inline fn Counts.ones_before(self, boundary: Size) -> Int {
+  base = @superblocks[boundary / superblock_blocks]
+  base + Int(@blocks[boundary] -% u16.wrap(base))
+}
+
+// Counts the ones before a position. It starts from the nearer boundary, forward or backward, so it
+// only reads half of a block. It has no branch on the position, which couldn't be predicted.
+pub inline fn Counts.rank(self, words: [u64], position: Size) -> Int {
+  half = position / half_block_bits
+  (before, total) = count_in_half(words.chunk(half, half_block_words), position % half_block_bits)
+  @ones_before((half + 1) / 2) + before - total * (half % 2)
+}
+
+// Returns how many of half a block's ones come before `offset`, and how many it has in all.
+inline fn count_in_half(half: [u64], offset: Size) -> (Int, Int) {
+  require half.size == half_block_words, offset < half_block_bits
+
+  in_one = half[0].count_ones()
+  in_two = in_one + half[1].count_ones()
+  in_three = in_two + half[2].count_ones()
+  before_word = [0, in_one, in_two, in_three]
+  index = offset / word_bits
+  in_word = bits_below(half[index], offset % word_bits).count_ones()
+  (before_word[index] + in_word, in_three + half[3].count_ones())
+}
