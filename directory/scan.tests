@@ -1,0 +1,17 @@
+fn expect_plain_selects(block: [u64]) {
+  var seen = [0, 0]
+  for offset in 0..512 {
+    bit = (block[offset / 64] >> (offset % 64)) & 1 == 1
+    expect select_in_block(block, bit, seen[Int(bit)]) == offset
+    seen[Int(bit)] += 1
+  }
+}
+
+test "every bit of a block is found" (block: [u64; 8]) { expect_plain_selects(block) }
+
+test "every byte is searched correctly, in each place in a word" {
+  for byte in 0..256 {
+    expect_plain_selects(List.filled_by(8, index => u64(byte) << (index * 8)))
+    expect_plain_selects([u64(byte) * 0x0101_0101_0101_0101; 8])
+  }
+}
