@@ -4,6 +4,7 @@
 pub module
 
 import ./directory/counts { Counts }
+import ./directory/stretches { Stretches }
 import ./directory/words { block_words, pad, padded_word_count, word_bits }
 
 // Why a vector couldn't be built.
@@ -32,6 +33,8 @@ pub type BitVector {
   pub readonly zeros: Size,
   words: List<u64>,
   counts: Counts,
+  one_stretches: Stretches,
+  zero_stretches: Stretches,
 } where words.size == padded_word_count(size), ones + zeros == size
 
 // Builds a vector with a one wherever `bits` is true.
@@ -76,7 +79,10 @@ fn freeze(take words: List<u64>, size: Size) -> BitVector {
 
   counts = Counts(words)
   ones = counts.ones_before(words.size / block_words)
-  BitVector { size, ones, zeros: size - ones, words, counts }
+  zeros = size - ones
+  one_stretches = Stretches(words, counts, true, ones)
+  zero_stretches = Stretches(words, counts, false, zeros)
+  BitVector { size, ones, zeros, words, counts, one_stretches, zero_stretches }
 }
 
 // Returns the bit at a position, or none if that's outside the vector.
@@ -98,4 +104,16 @@ pub fn BitVector.rank_zeros(self, position: Int) -> Int {
   if position < 0 { return 0 }
   if position >= @size { return @zeros }
   position - @counts.rank(@words, position)
+}
+
+// Returns the position of the one that has n ones before it, or none if there's no such one.
+pub fn BitVector.select_one(self, n: Int) -> Int? {
+  if not 0 <= n < @ones { return none }
+  @one_stretches.select(@words, @counts, true, n)
+}
+
+// Returns the position of the zero that has n zeros before it, or none if there's no such zero.
+pub fn BitVector.select_zero(self, n: Int) -> Int? {
+  if not 0 <= n < @zeros { return none }
+  @zero_stretches.select(@words, @counts, false, n)
 }

@@ -1,4 +1,4 @@
-// The two layers of counts that answer rank.
+// The two layers of counts, which answer rank and lead a select to its block.
 import ./words { bits_below, block_bits, block_words, word_bits }
 
 // A superblock has 2^16 bits, so a count within one fits in a u16.
@@ -7,11 +7,15 @@ const superblock_blocks = 128
 pub const half_block_words = block_words / 2
 const half_block_bits = block_bits / 2
 
+// The number of blocks that a search ends by looking among, all at once.
+const window_blocks = 8
+
 // Boundary b is where block b starts, and the last one is where the last block ends.
 pub type Counts {
   // The number of ones before every 128th boundary.
   superblocks: List<Size>,
-  // The low 16 bits of the number of ones before each boundary.
+  // The low 16 bits of the number of ones before each boundary. The last count is repeated, so that
+  // a window can start at any block.
   blocks: List<u16>,
 }
 
@@ -20,7 +24,7 @@ pub fn Counts.new(words: [u64]) -> Counts {
 
   block_count = words.size / block_words
   var superblocks = List<Size>.filled(block_count / superblock_blocks + 1, 0)
-  var blocks = List.filled(block_count + 1, u16(0))
+  var blocks = List.filled(block_count + window_blocks, u16(0))
   var ones = 0
   for boundary in 1..=block_count {
     block = words.chunk(boundary - 1, block_words)
@@ -29,6 +33,7 @@ pub fn Counts.new(words: [u64]) -> Counts {
     if boundary % superblock_blocks == 0 { superblocks[boundary / superblock_blocks] = ones }
   }
 
+  blocks[block_count..].fill(u16.wrap(ones))
   Counts { superblocks, blocks }
 }
 
@@ -56,4 +61,40 @@ inline fn count_in_half(half: [u64], offset: Size) -> (Int, Int) {
   index = offset / word_bits
   in_word = bits_below(half[index], offset % word_bits).count_ones()
   (before_word[index] + in_word, in_three + half[3].count_ones())
+}
+
+// Returns the block that has the nth one, or the nth zero if `bit` is false, by trying each block
+// from `start`. It's only for building, where all the walks together take one pass.
+pub inline fn Counts.walk_to(self, bit: Bool, n: Size, start: Size) -> Size {
+  var block = start
+  loop {
+    ones = @ones_before(block + 1)
+    if n < (if bit { ones } else { (block + 1) * block_bits - ones }) { return block }
+    block += 1
+  }
+}
+
+// Returns n minus the number of ones, or of zeros, before a boundary. It only reads the lower
+// layer, so the answer has to fit in an i16. It does for any boundary in or just after the stretch
+// that has the nth bit, however many blocks that covers.
+pub inline fn Counts.distance(self, bit: Bool, boundary: Size, n: Size) -> Int {
+  ones = @blocks[boundary]
+  before = if bit { ones } else { u16.wrap(boundary) *% block_bits -% ones }
+  Int(i16.wrap(u16.wrap(n) -% before))
+}
+
+// Returns the block that has the nth one or zero, which has to be in `low..=high`.
+pub inline fn Counts.search(self, bit: Bool, n: Size, low: Size, high: Size) -> Size {
+  var block = low, gap = high - low
+
+  // Samples are seldom this far apart, unless their stretch is much thinner here than elsewhere.
+  while gap >= window_blocks {
+    step = (gap + 1) / 2
+    block += step * Int(@distance(bit, block + step, n) >= 0)
+    gap -= step
+  }
+
+  var passed = 0
+  for step in 1..window_blocks { passed += Int(@distance(bit, block + step, n) >= 0) }
+  block + passed
 }
