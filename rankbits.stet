@@ -117,3 +117,24 @@ pub fn BitVector.select_zero(self, n: Int) -> Int? {
   if not 0 <= n < @zeros { return none }
   @zero_stretches.select(@words, @counts, false, n)
 }
+
+// Returns the first one at or after a position, which may be outside the vector.
+pub fn BitVector.next_one(self, position: Int) -> Int? {
+  if 0 <= position < @size {
+    rest = @words[position / word_bits] >> (position % word_bits)
+    if rest != 0 { return position + rest.trailing_zeros() }
+  }
+
+  @select_one(@rank_ones(position))
+}
+
+// Returns the last one at or before a position, which may be outside the vector.
+pub fn BitVector.previous_one(self, position: Int) -> Int? {
+  if 0 <= position < @size {
+    rest = @words[position / word_bits] <<% (word_bits - 1 - position % word_bits)
+    if rest != 0 { return position - rest.leading_zeros() }
+  }
+
+  // The position itself doesn't hold a one, so its rank counts every candidate.
+  @select_one(@rank_ones(position) - 1)
+}
