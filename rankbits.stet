@@ -4,8 +4,12 @@
 pub module
 
 import ./directory/counts { Counts }
+import ./directory/space
 import ./directory/stretches { Stretches }
 import ./directory/words { block_words, pad, padded_word_count, word_bits }
+
+pub type Space = space.Space
+pub type SelectSpace = space.SelectSpace
 
 // Why a vector couldn't be built.
 pub type BuildError =
@@ -137,4 +141,17 @@ pub fn BitVector.previous_one(self, position: Int) -> Int? {
 
   // The position itself doesn't hold a one, so its rank counts every candidate.
   @select_one(@rank_ones(position) - 1)
+}
+
+// Itemizes the vector's memory. Unlike a query, it visits every stretch.
+pub fn BitVector.space(self) -> Space {
+  used_words = @size.ceil_div(word_bits)
+  Space {
+    bits: used_words * 8,
+    padding: (@words.size - used_words) * 8,
+    superblock_counts: @counts.superblock_bytes(),
+    block_counts: @counts.block_bytes(),
+    ones: @one_stretches.space(),
+    zeros: @zero_stretches.space(),
+  }
 }

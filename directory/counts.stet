@@ -37,6 +37,9 @@ pub fn Counts.new(words: [u64]) -> Counts {
   Counts { superblocks, blocks }
 }
 
+pub fn Counts.superblock_bytes(self) -> Int { @superblocks.size * 8 }
+pub fn Counts.block_bytes(self) -> Int { @blocks.size * 2 }
+
 pub inline fn Counts.ones_before(self, boundary: Size) -> Int {
   base = @superblocks[boundary / superblock_blocks]
   base + Int(@blocks[boundary] -% u16.wrap(base))

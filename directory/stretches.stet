@@ -6,6 +6,7 @@
 // sample for each would be further apart than that, it lists their positions instead.
 import ./counts { Counts }
 import ./scan { select_in_block }
+import ./space { SelectSpace }
 import ./words { block_bits, block_words }
 
 const stretch_size = 8192
@@ -127,4 +128,15 @@ pub inline fn Stretches.select(self, words: [u64], counts: Counts, bit: Bool, n:
 inline fn position_in(words: [u64], counts: Counts, bit: Bool, n: Size, block: Size) -> Int {
   offset = select_in_block(words.chunk(block, block_words), bit, counts.distance(bit, block, n))
   block * block_bits + offset
+}
+
+pub fn Stretches.space(self) -> SelectSpace {
+  listed = @stretches.count(stretch => stretch.layout() is :listed)
+  SelectSpace {
+    sampled_stretches: @stretches.size - listed,
+    listed_stretches: listed,
+    headers: @stretches.size * 16,
+    samples: @samples.size * 2,
+    positions: @positions.size * 8,
+  }
 }

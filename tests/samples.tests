@@ -1,5 +1,6 @@
-// Bits for the tests to build vectors from.
+// Bits for the tests to build vectors from, and a check that they share.
 import random
+import rankbits { BitVector }
 
 // How often a run's bits are set.
 pub table Density | chance: F64 {
@@ -40,4 +41,9 @@ pub fn words_with_dirty_padding(bits: [Bool]) -> List<u64> {
   var words = List.filled(bits.size.ceil_div(64), u64.max_value())
   for position in positions_of(bits, false) { words[position / 64] ^= u64(1) << (position % 64) }
   words
+}
+
+// The limit that the README states: a tenth of the bits, plus 128 bytes.
+pub fn expect_small_directory(vector: BitVector) {
+  expect vector.space().directory() <= vector.size / 8 / 10 + 128
 }
