@@ -1,0 +1,67 @@
+// Times building and each query, on vectors of several shapes. Its argument is the number of bits.
+import random
+import rankbits { BitVector }
+
+const query_count = 1_000_000
+
+// In `clumps`, a few full words come between long gaps, which is the worst case for select.
+type Shape = half | thin | scarce | clumps
+
+fn words_of(shape: Shape, size: Size, edit rng: random.Rng) -> List<u64> {
+  List.filled_by(size.ceil_div(64), index => match shape {
+    :half => rng.next()
+    :thin => u64(Int(rng.chance(0.64))) << rng.below(64)
+    :scarce => u64(Int(rng.chance(0.0064))) << rng.below(64)
+    :clumps => if index % 100_000 < 64 { u64.max_value() } else { 0 }
+  })
+}
+
+// Returns the best mean time of three rounds, with arguments that are drawn from `0..limit`.
+inline fn time_query(limit: Int, edit rng: random.Rng, query: fn(Int) -> Int?) -> Text {
+  arguments = List.filled_by(query_count, _ => rng.below(max(limit, 1)))
+  var best = forever, checksum = 0
+  for _ in 0..3 {
+    start = Clock.monotonic()
+    for argument in arguments { checksum +%= query(argument) else -1 }
+    best = min(best, Clock.monotonic() - start)
+  }
+
+  // Using the answers keeps the compiler from dropping the work.
+  if checksum == Int.min_value() { Log.line("an unlikely checksum") }
+  "{(F64(best.micros()) * 1000.0 / F64(query_count)).to_fixed(1)} ns"
+}
+
+fn print_row(cells: [Text]) {
+  Console.print(cells.map(cell => cell.pad_start(12)).join(""))
+}
+
+fn main() -> u8 {
+  if Env.args() is [argument] and argument.to_int() is some(size) and size > 0 {
+    print_timings(size)
+    return 0
+  }
+
+  Log.line("usage: bench NUMBER_OF_BITS")
+  2
+}
+
+fn print_timings(size: Size) {
+  print_row(["shape", "build", "directory", "rank_ones", "select_one", "select_zero", "next_one"])
+  var rng = random.new(1)
+  for shape in Shape.all {
+    words = words_of(shape, size, edit rng)
+    start = Clock.monotonic()
+    vector = BitVector.from_words(words, size)
+    build_time = Clock.monotonic() - start
+    space = vector.space()
+    print_row([
+      shape.name,
+      "{build_time.ms()} ms",
+      "{(100.0 * F64(space.directory()) / F64(space.bits)).to_fixed(1)}%",
+      time_query(size, edit rng, position => vector.rank_ones(position)),
+      time_query(vector.ones, edit rng, n => vector.select_one(n)),
+      time_query(vector.zeros, edit rng, n => vector.select_zero(n)),
+      time_query(size, edit rng, position => vector.next_one(position)),
+    ])
+  }
+}
