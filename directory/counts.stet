@@ -7,7 +7,7 @@ const superblock_blocks = 128
 pub const half_block_words = block_words / 2
 const half_block_bits = block_bits / 2
 
-// The number of blocks that a search ends by looking among, all at once.
+// The number of counts that a search ends by comparing, all at once. They fill one 16-byte vector.
 const window_blocks = 8
 
 // Boundary b is where block b starts, and the last one is where the last block ends.
@@ -91,13 +91,25 @@ pub inline fn Counts.search(self, bit: Bool, n: Size, low: Size, high: Size) -> 
   var block = low, gap = high - low
 
   // Samples are seldom this far apart, unless their stretch is much thinner here than elsewhere.
-  while gap >= window_blocks {
+  while gap > window_blocks {
     step = (gap + 1) / 2
     block += step * Int(@distance(bit, block + step, n) >= 0)
     gap -= step
   }
 
-  var passed = 0
-  for step in 1..window_blocks { passed += Int(@distance(bit, block + step, n) >= 0) }
-  block + passed
+  block + @boundaries_reached(bit, block + 1, n)
+}
+
+// Counts the boundaries, in the window from `first`, that have at most n ones or zeros before them.
+// This is the test `distance(…) >= 0`, written on u16s so that it becomes vector code.
+inline fn Counts.boundaries_reached(self, bit: Bool, first: Size, n: Size) -> Int {
+  window = @blocks[first..first + window_blocks]
+  first_position = u16.wrap(first) *% block_bits
+  var reached: u16 = 0
+  for k in 0..window_blocks {
+    before = if bit { window[k] } else { first_position +% u16(k * block_bits) -% window[k] }
+    reached +%= (before -% u16.wrap(n) -% 1) >> 15
+  }
+
+  Int(reached)
 }

@@ -119,6 +119,12 @@ pub inline fn Stretches.select(self, words: [u64], counts: Counts, bit: Bool, n:
       entry = stretch.first_entry() + (within >> shift)
       low = stretch.first_block + Int(@samples[entry])
       high = stretch.first_block + Int(@samples[entry + 1])
+
+      // If the bits are evenly spread, this is their block. Fetching it now overlaps the wait for
+      // it with the search, and a wrong guess does no harm.
+      guess = low + (((high - low) * (within & ((1 << shift) - 1))) >> shift)
+      words.prefetch(guess * block_words)
+      words.prefetch((guess + 1) * block_words)
       position_in(words, counts, bit, n, counts.search(bit, n, low, high))
     }
   }
