@@ -3,10 +3,21 @@
 
 pub module
 
-import ./directory/counts { Counts }
+import cost
+import ./directory/counts { Counts, half_block_words }
 import ./directory/space
 import ./directory/stretches { Stretches }
 import ./directory/words { block_words, pad, padded_word_count, word_bits }
+
+// The most words of bits that each kind of query reads, whatever the vector's size or density. A
+// search for a neighbor is a rank and then a select.
+pub const rank_scan_limit = half_block_words
+pub const select_scan_limit = block_words
+pub const neighbor_scan_limit = rank_scan_limit + select_scan_limit
+
+// The loop passes that a select may take: 13 to halve a gap between samples, which is a u16, 8 to
+// compare a window of counts, and 7 to count the words of a block.
+const max_steps = 13 + 8 + 7
 
 pub type Space = space.Space
 pub type SelectSpace = space.SelectSpace
@@ -56,6 +67,8 @@ pub fn BitVector.from_bits(bits: [Bool]) -> BitVector {
 // Builds a vector of `size` bits with ones at these positions, which may repeat and come in any
 // order.
 pub fn BitVector.from_positions(positions: [Int], size: Size) -> BitVector fails BuildError {
+  claim fails == positions.any(position => position < 0 or position >= size)
+
   if positions.first_where(position => not 0 <= position < size) is some(position) {
     fail :position_outside(position, size)
   }
@@ -72,6 +85,8 @@ pub fn BitVector.from_positions(positions: [Int], size: Size) -> BitVector fails
 // The rest of the last word is ignored, whatever it holds. A spare word is refused, since it would
 // mean that the size is wrong and that bits would be lost.
 pub fn BitVector.from_words(take words: List<u64>, size: Size) -> BitVector fails BuildError {
+  claim fails == not (64 * old words.size - 64 < size <= 64 * old words.size)
+
   needed = size.ceil_div(word_bits)
   if words.size != needed { fail :wrong_word_count(words.size, needed) }
   pad(edit words, size)
@@ -98,6 +113,9 @@ pub fn BitVector.get(self, position: Int) -> Bool? {
 // Counts the ones before a position, which may be outside the vector. It doesn't count the bit at
 // that position.
 pub fn BitVector.rank_ones(self, position: Int) -> Int {
+  claim cost.steps() <= 0
+  claim never allocates
+
   if position < 0 { return 0 }
   if position >= @size { return @ones }
   @counts.rank(@words, position)
@@ -105,6 +123,9 @@ pub fn BitVector.rank_ones(self, position: Int) -> Int {
 
 // Counts the zeros before a position. There are none outside the vector.
 pub fn BitVector.rank_zeros(self, position: Int) -> Int {
+  claim cost.steps() <= 0
+  claim never allocates
+
   if position < 0 { return 0 }
   if position >= @size { return @zeros }
   position - @counts.rank(@words, position)
@@ -112,18 +133,29 @@ pub fn BitVector.rank_zeros(self, position: Int) -> Int {
 
 // Returns the position of the one that has n ones before it, or none if there's no such one.
 pub fn BitVector.select_one(self, n: Int) -> Int? {
+  claim (result is not none) == (0 <= n < @ones)
+  claim cost.steps() <= max_steps
+  claim never allocates
+
   if not 0 <= n < @ones { return none }
   @one_stretches.select(@words, @counts, true, n)
 }
 
 // Returns the position of the zero that has n zeros before it, or none if there's no such zero.
 pub fn BitVector.select_zero(self, n: Int) -> Int? {
+  claim (result is not none) == (0 <= n < @zeros)
+  claim cost.steps() <= max_steps
+  claim never allocates
+
   if not 0 <= n < @zeros { return none }
   @zero_stretches.select(@words, @counts, false, n)
 }
 
 // Returns the first one at or after a position, which may be outside the vector.
 pub fn BitVector.next_one(self, position: Int) -> Int? {
+  claim cost.steps() <= max_steps
+  claim never allocates
+
   if 0 <= position < @size {
     rest = @words[position / word_bits] >> (position % word_bits)
     if rest != 0 { return position + rest.trailing_zeros() }
@@ -134,6 +166,9 @@ pub fn BitVector.next_one(self, position: Int) -> Int? {
 
 // Returns the last one at or before a position, which may be outside the vector.
 pub fn BitVector.previous_one(self, position: Int) -> Int? {
+  claim cost.steps() <= max_steps
+  claim never allocates
+
   if 0 <= position < @size {
     rest = @words[position / word_bits] <<% (word_bits - 1 - position % word_bits)
     if rest != 0 { return position - rest.leading_zeros() }

@@ -1,4 +1,5 @@
 // The two layers of counts, which answer rank and lead a select to its block.
+import cost
 import ./words { bits_below, block_bits, block_words, word_bits }
 
 // A superblock has 2^16 bits, so a count within one fits in a u16.
@@ -86,12 +87,16 @@ pub inline fn Counts.distance(self, bit: Bool, boundary: Size, n: Size) -> Int {
   Int(i16.wrap(u16.wrap(n) -% before))
 }
 
-// Returns the block that has the nth one or zero, which has to be in `low..=high`.
-pub inline fn Counts.search(self, bit: Bool, n: Size, low: Size, high: Size) -> Size {
-  var block = low, gap = high - low
+// Returns the block that has the nth one or zero, which has to be in `low..=low + width`.
+pub inline fn Counts.search(self, bit: Bool, n: Size, low: Size, width: u16) -> Size {
+  claim cost.steps() <= 13 + window_blocks
+
+  var block = low, gap = Int(width)
 
   // Samples are seldom this far apart, unless their stretch is much thinner here than elsewhere.
   while gap > window_blocks {
+    invariant 0 <= cost.steps() <= 13 and gap <= 0xffff >> cost.steps()
+
     step = (gap + 1) / 2
     block += step * Int(@distance(bit, block + step, n) >= 0)
     gap -= step

@@ -1,6 +1,6 @@
 // The last part of a select: finding the nth bit of a block, once the directory has named the
 // block. Nothing here branches on the bits, since such a branch couldn't be predicted.
-import ./words { block_words, word_bits }
+import ./words { bits_below, block_words, word_bits }
 
 const low_bit_of_each_byte: u64 = 0x0101_0101_0101_0101
 const high_bit_of_each_byte: u64 = 0x8080_8080_8080_8080
@@ -31,8 +31,11 @@ inline fn running_byte_counts(word: u64) -> u64 {
   bytes *% low_bit_of_each_byte
 }
 
-// Returns the offset of a word's nth one. The word has to have more than n.
+// Returns the offset of a word's nth one.
 inline fn select_in_word(word: u64, n: Int) -> Int {
+  require 0 <= n < word.count_ones()
+  tested claim (word >> result) & 1 == 1 and bits_below(word, result).count_ones() == n
+
   running = running_byte_counts(word)
 
   // This compares n with all eight counts at once. A byte keeps its high bit if its count is at

@@ -24,6 +24,18 @@ type Layout = listed | sampled(Shift)
 
 // Chooses the layout for `count` bits that are spread over `span` blocks.
 fn choose_layout(count: Size, span: Size) -> Layout {
+  // Bits are listed exactly when they're scarcer than one in 2,048.
+  claim (result is :listed) == (count * 2048 < span * block_bits)
+
+  // Samples are at most 2,048 bits apart on average, and no closer than they need to be.
+  claim if result is :sampled(shift) {
+    (1 << shift) * span * block_bits <= count * 2048
+      and (shift == max_shift or (1 << shift) * span * block_bits > count * 1024)
+  }
+
+  // A sample always fits in its u16.
+  claim if count <= stretch_size and result is :sampled(_) { span <= u16.max_value() }
+
   for shift in reverse 0..=max_shift {
     if span <= (count * blocks_per_sample) >> shift { return :sampled(shift) }
   }
@@ -118,14 +130,14 @@ pub inline fn Stretches.select(self, words: [u64], counts: Counts, bit: Bool, n:
     :sampled(shift) => {
       entry = stretch.first_entry() + (within >> shift)
       low = stretch.first_block + Int(@samples[entry])
-      high = stretch.first_block + Int(@samples[entry + 1])
+      width = @samples[entry + 1] - @samples[entry]
 
       // If the bits are evenly spread, this is their block. Fetching it now overlaps the wait for
       // it with the search, and a wrong guess does no harm.
-      guess = low + (((high - low) * (within & ((1 << shift) - 1))) >> shift)
+      guess = low + ((Int(width) * (within & ((1 << shift) - 1))) >> shift)
       words.prefetch(guess * block_words)
       words.prefetch((guess + 1) * block_words)
-      position_in(words, counts, bit, n, counts.search(bit, n, low, high))
+      position_in(words, counts, bit, n, counts.search(bit, n, low, width))
     }
   }
 }
