@@ -15,7 +15,8 @@ pub inline fn bits_below(word: u64, offset: WordOffset) -> u64 { word & ((u64(1)
 pub fn padded_word_count(size: Size) -> Size { size.ceil_div(block_bits) * block_words }
 
 // Clears whatever follows the first `size` bits, and fills the last block with empty words, so that
-// a query can always read a whole block.
+// a query can always read a whole block. It doesn't shrink the list, since that would hold two
+// copies of the bits at once.
 pub fn pad(edit words: List<u64>, size: Size) {
   require words.size == size.ceil_div(word_bits)
 
@@ -25,5 +26,4 @@ pub fn pad(edit words: List<u64>, size: Size) {
 
   words.reserve_exact(padded_word_count(size) - words.size)
   words.grow_to(padded_word_count(size), 0)
-  words.shrink_to_fit()
 }
