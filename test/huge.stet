@@ -1,0 +1,52 @@
+// Checks vectors whose positions and counts pass 2^32, against answers that come from arithmetic.
+// Each has one rare bit in every `period`, starting at position 0.
+import rankbits { BitVector }
+
+const size = 4_400_000_123
+
+fn vector_with_rare(bit: Bool, period: Size) -> BitVector {
+  var words = List.filled(size.ceil_div(64), if bit { 0 } else { u64.max_value() })
+  for position in 0..size by period { words[position / 64] ^= u64(1) << (position % 64) }
+  BitVector.from_words(words, size)
+}
+
+fn rank(vector: BitVector, bit: Bool, position: Int) -> Int {
+  if bit { vector.rank_ones(position) } else { vector.rank_zeros(position) }
+}
+
+fn select(vector: BitVector, bit: Bool, n: Int) -> Int? {
+  if bit { vector.select_one(n) } else { vector.select_zero(n) }
+}
+
+fn is_right_at(vector: BitVector, rare_bit: Bool, period: Size, position: Int) -> Bool {
+  rare_before = position.ceil_div(period)
+  is_rare = position % period == 0
+  bit = is_rare == rare_bit
+  n = if is_rare { rare_before } else { position - rare_before }
+  rank(vector, bit, position) == n and select(vector, bit, n) == position
+}
+
+fn main() -> u8 {
+  // The first period is sampled, and the second is listed.
+  for (rare_bit, period) in [(true, 1001), (false, 5003)] {
+    vector = vector_with_rare(rare_bit, period)
+    for distance in 0..size by 4999 {
+      position = size - 1 - distance
+      for at in [position, position - position % period] {
+        if not is_right_at(vector, rare_bit, period, at) {
+          Log.line("wrong answer at {at}, with period {period}")
+          return 1
+        }
+      }
+    }
+
+    space = vector.space()
+    Console.print("{space}")
+    if space.directory() > space.bits / 10 {
+      Log.line("the directory is too large, with period {period}")
+      return 1
+    }
+  }
+
+  0
+}
