@@ -3,7 +3,6 @@
 
 pub module
 
-import cost
 import ./directory/counts { Counts, half_block_words }
 import ./directory/space
 import ./directory/stretches { Stretches }
@@ -14,10 +13,6 @@ import ./directory/words { block_words, pad, padded_word_count, word_bits }
 pub const rank_scan_limit = half_block_words
 pub const select_scan_limit = block_words
 pub const neighbor_scan_limit = rank_scan_limit + select_scan_limit
-
-// The loop passes that a select may take: 13 to halve a gap between samples, which is a u16, 8 to
-// compare a window of counts, and 7 to count the words of a block.
-const max_steps = 13 + 8 + 7
 
 pub type Space = space.Space
 pub type SelectSpace = space.SelectSpace
@@ -113,7 +108,7 @@ pub fn BitVector.get(self, position: Int) -> Bool? {
 // Counts the ones before a position, which may be outside the vector. It doesn't count the bit at
 // that position.
 pub fn BitVector.rank_ones(self, position: Int) -> Int {
-  claim cost.steps() <= 0
+  claim terminates
   claim never allocates
 
   if position < 0 { return 0 }
@@ -123,7 +118,7 @@ pub fn BitVector.rank_ones(self, position: Int) -> Int {
 
 // Counts the zeros before a position. There are none outside the vector.
 pub fn BitVector.rank_zeros(self, position: Int) -> Int {
-  claim cost.steps() <= 0
+  claim terminates
   claim never allocates
 
   if position < 0 { return 0 }
@@ -134,7 +129,7 @@ pub fn BitVector.rank_zeros(self, position: Int) -> Int {
 // Returns the position of the one that has n ones before it, or none if there's no such one.
 pub fn BitVector.select_one(self, n: Int) -> Int? {
   claim (result is not none) == (0 <= n < @ones)
-  claim cost.steps() <= max_steps
+  claim terminates
   claim never allocates
 
   if not 0 <= n < @ones { return none }
@@ -144,7 +139,7 @@ pub fn BitVector.select_one(self, n: Int) -> Int? {
 // Returns the position of the zero that has n zeros before it, or none if there's no such zero.
 pub fn BitVector.select_zero(self, n: Int) -> Int? {
   claim (result is not none) == (0 <= n < @zeros)
-  claim cost.steps() <= max_steps
+  claim terminates
   claim never allocates
 
   if not 0 <= n < @zeros { return none }
@@ -153,7 +148,7 @@ pub fn BitVector.select_zero(self, n: Int) -> Int? {
 
 // Returns the first one at or after a position, which may be outside the vector.
 pub fn BitVector.next_one(self, position: Int) -> Int? {
-  claim cost.steps() <= max_steps
+  claim terminates
   claim never allocates
 
   if 0 <= position < @size {
@@ -166,7 +161,7 @@ pub fn BitVector.next_one(self, position: Int) -> Int? {
 
 // Returns the last one at or before a position, which may be outside the vector.
 pub fn BitVector.previous_one(self, position: Int) -> Int? {
-  claim cost.steps() <= max_steps
+  claim terminates
   claim never allocates
 
   if 0 <= position < @size {

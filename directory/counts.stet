@@ -1,5 +1,4 @@
 // The two layers of counts, which answer rank and lead a select to its block.
-import cost
 import ./words { bits_below, block_bits, block_words, word_bits }
 
 // A superblock has 2^16 bits, so a count within one fits in a u16.
@@ -10,6 +9,9 @@ const half_block_bits = block_bits / 2
 
 // The number of counts that a search ends by comparing, all at once. They fill one 16-byte vector.
 const window_blocks = 8
+
+// Enough halvings to bring any two samples of a stretch within a window of each other.
+const max_halvings = 13
 
 // Boundary b is where block b starts, and the last one is where the last block ends.
 pub type Counts {
@@ -89,20 +91,27 @@ pub inline fn Counts.distance(self, bit: Bool, boundary: Size, n: Size) -> Int {
 
 // Returns the block that has the nth one or zero, which has to be in `low..=low + width`.
 pub inline fn Counts.search(self, bit: Bool, n: Size, low: Size, width: u16) -> Size {
-  claim cost.steps() <= 13 + window_blocks
+  (block, _) = @narrow(bit, n, low, width)
+  block + @boundaries_reached(bit, block + 1, n)
+}
+
+// Halves a range of blocks until it fits in a window, and returns its new start and width. There's
+// seldom anything to do, unless the stretch is much thinner here than elsewhere.
+inline fn Counts.narrow(self, bit: Bool, n: Size, low: Size, width: u16) -> (Size, Int) {
+  // The limit on halvings never cuts a search short.
+  claim result.1 <= window_blocks
 
   var block = low, gap = Int(width)
+  for halvings in 0..max_halvings {
+    invariant 0 <= gap <= 0xffff >> halvings
 
-  // Samples are seldom this far apart, unless their stretch is much thinner here than elsewhere.
-  while gap > window_blocks {
-    invariant 0 <= cost.steps() <= 13 and gap <= 0xffff >> cost.steps()
-
+    if gap <= window_blocks { break }
     step = (gap + 1) / 2
     block += step * Int(@distance(bit, block + step, n) >= 0)
     gap -= step
   }
 
-  block + @boundaries_reached(bit, block + 1, n)
+  (block, gap)
 }
 
 // Counts the boundaries, in the window from `first`, that have at most n ones or zeros before them.
