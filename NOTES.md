@@ -13,3 +13,9 @@
 5. A search for a neighboring one never skips a one.
 6. No query scans more than the stated number of words, however long or lopsided the vector is.
 7. The directory stays small, and the space report leaves none of it out.
+
+## Other rules
+- `from_positions` reports the first position in the list that's outside the vector.
+- `from_words` keeps any spare capacity that its list came with, since freeing that would copy the bits.
+- The space report counts the items in the vector's lists. It leaves out that spare capacity, the vector's own record and the allocator's overhead.
+- The last stretch reaches to the end of the vector, so a clump of ones before a long empty tail may be listed.
