@@ -42,7 +42,7 @@ A vector always stores all of its bits, so it takes `size / 8` bytes even if few
 **Rank** has two layers of counts: a whole count for every 65,536 bits, and 16 bits for every block of 512. It reads one of each, and counts from the nearer end of the block.
 
 **Select** cuts the ones into stretches of 8,192, and does the same for the zeros.
-- A stretch with fewer than one in 2,048 bits lists their positions, so a select reads the answer and scans nothing. Density is measured over whole blocks, up to where the next stretch starts.
+- A stretch where fewer than one bit in 2,048 is set lists their positions, so a select reads the answer and scans nothing. Density is measured over whole blocks, up to where the next stretch starts.
 - Any other stretch samples the block of every 2^k-th one, where k puts samples 1,024 to 2,048 bits apart on average. A select reads two samples, compares eight block counts at once, and scans one block. Where the ones are clumped, it first halves the gap between the samples, at most 13 times. So it reads at most 25 entries of the directory.
 
 The directory never takes more than a tenth of the bits' size, plus 128 bytes.
