@@ -4,16 +4,29 @@ import rankbits { BitVector }
 
 const query_count = 1_000_000
 
-// In `clumps`, a few full words come between long gaps, which is the worst case for select.
-type Shape = half | thin | scarce | clumps
+// In `clumps`, a few full words come between long gaps. In `lumpy`, the density jumps every few
+// thousand bits, as it does in the index of a text. In `patchy`, half of the regions are scarce.
+type Shape = half | twentieth | thin | scarce | packed | clumps | lumpy | patchy
 
 fn words_of(shape: Shape, size: Size, edit rng: random.Rng) -> List<u64> {
   List.filled_by(size.ceil_div(64), index => match shape {
     :half => rng.next()
+    :twentieth => one_of_64(edit rng) | one_of_64(edit rng) | one_of_64(edit rng)
     :thin => u64(Int(rng.chance(0.64))) << rng.below(64)
     :scarce => u64(Int(rng.chance(0.0064))) << rng.below(64)
+    :packed => ~(u64(Int(rng.chance(0.64))) << rng.below(64))
     :clumps => if index % 100_000 < 64 { u64.max_value() } else { 0 }
+    :lumpy => if coin(index / 50) { rng.next() | rng.next() } else { one_of_64(edit rng) }
+    :patchy => if coin(index / 3000) { rng.next() } else { one_of_64(edit rng) }
   })
+}
+
+fn one_of_64(edit rng: random.Rng) -> u64 { u64(1) << rng.below(64) }
+
+// A toss that's always the same for one region.
+fn coin(region: Int) -> Bool {
+  var rng = random.new(region)
+  rng.chance(0.5)
 }
 
 // Returns the best mean time of three rounds, with arguments that are drawn from `0..limit`.
@@ -46,18 +59,17 @@ fn main() -> u8 {
 }
 
 fn print_timings(size: Size) {
-  print_row(["shape", "build", "directory", "rank_ones", "select_one", "select_zero", "next_one"])
+  print_row(["shape", "build", "space", "rank_ones", "select_one", "select_zero", "next_one"])
   var rng = random.new(1)
   for shape in Shape.all {
     words = words_of(shape, size, edit rng)
     start = Clock.monotonic()
     vector = BitVector.from_words(words, size)
     build_time = Clock.monotonic() - start
-    space = vector.space()
     print_row([
       shape.name,
       "{build_time.ms()} ms",
-      "{(100.0 * F64(space.directory()) / F64(space.bits)).to_fixed(1)}%",
+      "{(100.0 * F64(vector.space().total() * 8) / F64(size)).to_fixed(1)}%",
       time_query(size, edit rng, position => vector.rank_ones(position)),
       time_query(vector.ones, edit rng, n => vector.select_one(n)),
       time_query(vector.zeros, edit rng, n => vector.select_zero(n)),
