@@ -6,7 +6,7 @@ pub module
 import ./directory/counts { Counts, half_block_words }
 import ./directory/space
 import ./directory/stretches { Stretches }
-import ./directory/words { block_words, pad, padded_word_count, word_bits }
+import ./directory/words { block_words, pack, pad, padded_word_count, word_bits }
 
 // The most words of bits that each kind of query reads, whatever the vector's size or density. A
 // search for a neighbor is a rank and then a select.
@@ -48,16 +48,7 @@ pub type BitVector {
 } where words.size == padded_word_count(size), ones + zeros == size
 
 // Builds a vector with a one wherever `bits` is true.
-pub fn BitVector.from_bits(bits: [Bool]) -> BitVector {
-  var words = List.filled(padded_word_count(bits.size), u64(0))
-  for index in 0..bits.size.ceil_div(word_bits) {
-    var word: u64 = 0
-    for offset, bit in bits.chunk_up_to(index, word_bits) { word |= u64(Int(bit)) << offset }
-    words[index] = word
-  }
-
-  freeze(words, bits.size)
-}
+pub fn BitVector.from_bits(bits: [Bool]) -> BitVector { freeze(pack(bits), bits.size) }
 
 // Builds a vector of `size` bits with ones at these positions, which may repeat and come in any
 // order.

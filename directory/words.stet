@@ -27,3 +27,27 @@ pub fn pad(edit words: List<u64>, size: Size) {
   words.reserve_exact(padded_word_count(size) - words.size)
   words.grow_to(padded_word_count(size), 0)
 }
+
+// Packs bits into padded words. The loop over a whole word becomes a vector comparison.
+pub simd fn pack(bits: [Bool]) -> List<u64> {
+  var words = List<u64>()
+  words.reserve_exact(padded_word_count(bits.size))
+  for index in 0..bits.size / word_bits {
+    row = bits.chunk(index, word_bits)
+    var word: u64 = 0
+    for offset in 0..word_bits {
+      word |= if row[offset] { u64(1) << offset } else { 0 }
+    }
+
+    words.push(word)
+  }
+
+  if bits.size % word_bits != 0 {
+    var word: u64 = 0
+    for offset, bit in bits.last_items(bits.size % word_bits) { word |= u64(Int(bit)) << offset }
+    words.push(word)
+  }
+
+  words.grow_to(padded_word_count(bits.size), 0)
+  words
+}
