@@ -5,6 +5,10 @@ pub const word_bits = 64
 pub const block_words = 8
 pub const block_bits = block_words * word_bits
 
+// Each stretch gets its own layout. An offset within one fits in a u16.
+pub const stretch_bits = 65_536
+pub const stretch_words = stretch_bits / word_bits
+
 // A position within a word.
 pub type WordOffset = Int where 0 <= it < word_bits
 

@@ -1,0 +1,108 @@
+// The stretches whose scarce bits are listed outright. A list holds their offsets in order, and
+// takes the place of the stretch's words. "Listed" bits are ones in some stretches, and zeros in
+// others.
+import ./halving { last_reached }
+import ./words { stretch_bits }
+
+// There's a count for each segment, from which a search guesses where to look in a list.
+const segment_bits = 4096
+const stretch_segments = stretch_bits / segment_bits
+
+// The number of offsets that a search compares at once. They fill four words.
+pub const window = 16
+
+// Where one stretch's list is.
+pub data Span { start: Size, count: u16 }
+
+pub type Lists {
+  // Every stretch's list, one after another. Once it's finished, a window of padding follows.
+  offsets: List<u16> = [],
+  // The low 16 bits of the number of offsets before each segment of the vector, and after the last.
+  marks: List<u16> = [],
+}
+
+pub fn Lists.empty() -> Lists { Lists {} }
+
+// Adds the next stretch, given its offsets in order. A stretch that keeps its words has none.
+pub fn Lists.add(edit self, offsets: [u16]) -> Span {
+  span = Span { start: @offsets.size, count: u16(offsets.size) }
+  var ends = [0; stretch_segments]
+  for index, offset in offsets { ends[offset / segment_bits] = index + 1 }
+
+  var before = 0
+  for end in ends {
+    @marks.push(u16.wrap(span.start + before))
+    before = max(before, end)
+  }
+
+  @offsets.extend(offsets)
+  span
+}
+
+// Call this after the last stretch, and before any query.
+pub fn Lists.finish(edit self) {
+  @marks.push(u16.wrap(@offsets.size))
+  @marks.shrink_to_fit()
+  @offsets.grow_by(window, 0)
+  @offsets.shrink_to_fit()
+}
+
+pub fn Lists.mark_bytes(self) -> Int { @marks.size * 2 }
+pub fn Lists.offset_bytes(self) -> Int { @offsets.size * 2 }
+
+// Returns the offset of the nth listed bit. If n is the list's count, the result is meaningless.
+pub inline fn Lists.select_listed(self, span: Span, n: Int) -> Int { @offsets[span.start + n] }
+
+// Counts the listed bits before a position of the vector, within that position's stretch.
+pub inline fn Lists.count_before(self, span: Span, position: Size) -> Int {
+  @search(span, position, (_, offset) => offset < u16.wrap(position))
+}
+
+// Counts the listed bits up to a position and including it.
+pub inline fn Lists.count_through(self, span: Span, position: Size) -> Int {
+  @search(span, position, (_, offset) => offset <= u16.wrap(position))
+}
+
+// Returns the offset of the nth bit that isn't listed, in the stretch that starts at `base`.
+pub inline fn Lists.select_unlisted(self, span: Span, base: Size, n: u16) -> Int {
+  near = base + Int(n) + Int(n) * Int(span.count) / stretch_bits
+
+  // An offset less its index is the number of unlisted bits before it.
+  Int(n) + @search(span, near, (index, offset) => offset -% index <= n)
+}
+
+// Counts the offsets at the start of a list that are `is_before`, which gets each with its index.
+// It's quickest if they end close to the position `near`, which has to be in the same stretch.
+inline fn Lists.search(self, span: Span, near: Size, is_before: fn(u16, u16) -> Bool) -> Int {
+  count = Int(span.count)
+  if count <= window {
+    // The window runs on into other lists, whose offsets mustn't count.
+    return min((~@compare(span, 0, is_before)).trailing_zeros(), count)
+  }
+
+  first = max(min(@guess(span, near) - window / 2, count - window), 0)
+  passed = @compare(span, first, is_before).count_ones()
+  if 0 < passed < window { return first + passed }
+
+  (low, high) = if passed == 0 { (0, first) } else { (first + window, count) }
+  last_reached(low, u16(high - low), n => is_before(u16.wrap(n - 1), @offsets[span.start + n - 1]))
+}
+
+// Estimates how many listed bits come before a position, as if its segment's were evenly spread.
+inline fn Lists.guess(self, span: Span, position: Size) -> Int {
+  segment = position / segment_bits
+  in_segment = Int(@marks[segment + 1] -% @marks[segment])
+  before_segment = Int(@marks[segment] -% u16.wrap(span.start))
+  before_segment + in_segment * (position % segment_bits) / segment_bits
+}
+
+// Returns a bit for each offset in the window from the index `first`.
+inline fn Lists.compare(self, span: Span, first: Size, is_before: fn(u16, u16) -> Bool) -> u32 {
+  row = @offsets[span.start + first..span.start + first + window]
+  var mask: u32 = 0
+  for k in 0..window {
+    mask |= if is_before(u16.wrap(first) +% u16(k), row[k]) { u32(1) << k } else { 0 }
+  }
+
+  mask
+}

@@ -1,0 +1,40 @@
+import random
+
+// Checks a list that has another on each side, against a walk over its stretch.
+fn expect_plain_answers(offsets: [u16]) {
+  var lists = Lists.empty()
+  _ = lists.add([3, 65_535])
+  span = lists.add(offsets)
+  _ = lists.add([0, 1, 40_000])
+  lists.finish()
+
+  var listed = 0
+  for offset in 0..stretch_bits {
+    expect lists.count_before(span, stretch_bits + offset) == listed
+    if offsets.get(listed) == u16(offset) {
+      expect lists.select_listed(span, listed) == offset
+      listed += 1
+    } else {
+      expect lists.select_unlisted(span, stretch_bits, u16(offset - listed)) == offset
+    }
+
+    expect lists.count_through(span, stretch_bits + offset) == listed
+  }
+}
+
+test "scattered offsets are found, in lists on both sides of a window's size" {
+  var rng = random.new(1), offsets = Set<u16>()
+  count = each(0, 1, 15, 16, 17, 33, 655, 2047)
+  while offsets.size < count { offsets.add(u16(rng.below(stretch_bits))) }
+  expect_plain_answers(offsets.keys().sorted())
+}
+
+test "a clump is found wherever it is, though it makes every guess wrong" {
+  count = each(16, 17, 2047)
+  first = each(0, 4000, stretch_bits - count)
+  expect_plain_answers(List.filled_by(count, n => u16(first + n)))
+}
+
+test "any offsets are found" (offsets: List<u16>) {
+  expect_plain_answers(Set.of(offsets).keys().sorted())
+}
