@@ -10,6 +10,9 @@ const half_block_bits = block_bits / 2
 // The number of counts that a search ends by comparing, all at once. They fill one 16-byte vector.
 const window_blocks = 8
 
+// How many of a window's boundaries come before the block that it's centered on.
+const lead = window_blocks / 2 - 1
+
 // Enough halvings to bring any two samples of a stretch within a window of each other.
 const max_halvings = 13
 
@@ -17,8 +20,8 @@ const max_halvings = 13
 pub type Counts {
   // The number of ones before every 128th boundary.
   superblocks: List<Size>,
-  // The low 16 bits of the number of ones before each boundary. The last count is repeated, so that
-  // a window can start at any block.
+  // The low 16 bits of the number of ones before each boundary, from boundary `-lead` on. The first
+  // and last counts are repeated, so that a window can be centered on any block.
   blocks: List<u16>,
 }
 
@@ -27,16 +30,16 @@ pub fn Counts.new(words: [u64]) -> Counts {
 
   block_count = words.size / block_words
   var superblocks = List<Size>.filled(block_count / superblock_blocks + 1, 0)
-  var blocks = List.filled(block_count + window_blocks, u16(0))
+  var blocks = List.filled(lead + block_count + window_blocks, u16(0))
   var ones = 0
   for boundary in 1..=block_count {
     block = words.chunk(boundary - 1, block_words)
     for index in 0..block_words { ones += block[index].count_ones() }
-    blocks[boundary] = u16.wrap(ones)
+    blocks[lead + boundary] = u16.wrap(ones)
     if boundary % superblock_blocks == 0 { superblocks[boundary / superblock_blocks] = ones }
   }
 
-  blocks[block_count..].fill(u16.wrap(ones))
+  blocks[lead + block_count..].fill(u16.wrap(ones))
   Counts { superblocks, blocks }
 }
 
@@ -45,7 +48,7 @@ pub fn Counts.block_bytes(self) -> Int { @blocks.size * 2 }
 
 pub inline fn Counts.ones_before(self, boundary: Size) -> Int {
   base = @superblocks[boundary / superblock_blocks]
-  base + Int(@blocks[boundary] -% u16.wrap(base))
+  base + Int(@blocks[lead + boundary] -% u16.wrap(base))
 }
 
 // Counts the ones before a position. It starts from the nearer boundary, forward or backward, so it
@@ -80,11 +83,32 @@ pub inline fn Counts.walk_to(self, bit: Bool, n: Size, start: Size) -> Size {
   }
 }
 
+// Returns the block that has the nth one or zero, if that's within three blocks of `center`. The
+// rule for `distance` applies.
+pub inline fn Counts.block_near(self, bit: Bool, n: Size, center: Size) -> Int? {
+  // This is the test `distance(…) >= 0`, written on u16s so that it becomes vector code.
+  window = @blocks[center..center + window_blocks]
+  n_less_start = u16.wrap(n - (center - lead) * block_bits)
+  var mask: u32 = 0
+  for k in 0..window_blocks {
+    left = if bit {
+      u16.wrap(n) -% window[k]
+    } else {
+      n_less_start -% u16(k * block_bits) +% window[k]
+    }
+
+    mask |= if i16.wrap(left) >= 0 { u32(1) << k } else { 0 }
+  }
+
+  reached = mask.count_ones()
+  if 0 < reached < window_blocks { center - lead + reached - 1 } else { none }
+}
+
 // Returns n minus the number of ones, or of zeros, before a boundary. It only reads the lower
 // layer, so the answer has to fit in an i16. It does for any boundary in or just after the stretch
 // that has the nth bit, however many blocks that covers.
 pub inline fn Counts.distance(self, bit: Bool, boundary: Size, n: Size) -> Int {
-  ones = @blocks[boundary]
+  ones = @blocks[lead + boundary]
   before = if bit { ones } else { u16.wrap(boundary) *% block_bits -% ones }
   Int(i16.wrap(u16.wrap(n) -% before))
 }
@@ -117,7 +141,7 @@ inline fn Counts.narrow(self, bit: Bool, n: Size, low: Size, width: u16) -> (Siz
 // Counts the boundaries, in the window from `first`, that have at most n ones or zeros before them.
 // This is the test `distance(…) >= 0`, written on u16s so that it becomes vector code.
 inline fn Counts.boundaries_reached(self, bit: Bool, first: Size, n: Size) -> Int {
-  window = @blocks[first..first + window_blocks]
+  window = @blocks[lead + first..lead + first + window_blocks]
   first_position = u16.wrap(first) *% block_bits
   var reached: u16 = 0
   for k in 0..window_blocks {

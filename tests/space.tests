@@ -12,14 +12,14 @@ test "the report has a line for each list" {
     bits                     12,504 B
     padding                      40 B
     superblock counts            16 B
-    block counts                408 B
+    block counts                414 B
     ones: headers                16 B
     ones: samples                 0 B in 0 stretches
     ones: positions              16 B in 1 stretch
     zeros: headers              208 B
     zeros: samples              124 B in 13 stretches
     zeros: positions              0 B in 0 stretches
-    total                    13,332 B
+    total                    13,338 B
     """
 }
 
