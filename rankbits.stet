@@ -3,10 +3,12 @@
 
 pub module
 
-import ./directory/counts { Counts, half_block_words }
+import ./directory/builder { Built, build_from_words }
+import ./directory/counts { half_block_words }
+import ./directory/crowded { Crowded }
 import ./directory/space
 import ./directory/stretches { Stretches }
-import ./directory/words { block_words, pack, pad, padded_word_count, word_bits }
+import ./directory/words { block_words, pack, pad, padded_word_count, stretch_bits, word_bits }
 
 // The most words of bits that each kind of query reads, whatever the vector's size or density. A
 // search for a neighbor is a rank and then a select.
@@ -41,14 +43,19 @@ pub type BitVector {
   pub readonly ones: Size,
   // How many of them are zeros.
   pub readonly zeros: Size,
-  words: List<u64>,
-  counts: Counts,
-  one_stretches: Stretches,
-  zero_stretches: Stretches,
-} where words.size == padded_word_count(size), ones + zeros == size
+  lead: Lead,
+  crowded: Crowded,
+  stretches: Stretches,
+} where ones + zeros == size, lead.size <= crowded.size, lead.ones <= ones, lead.zeros <= zeros
+
+// The part of a vector before its first listed stretch, which is often all of it. A query there
+// goes straight to the crowded words.
+data Lead { size: Size, ones: Size, zeros: Size }
 
 // Builds a vector with a one wherever `bits` is true.
-pub fn BitVector.from_bits(bits: [Bool]) -> BitVector { freeze(pack(bits), bits.size) }
+pub fn BitVector.from_bits(bits: [Bool]) -> BitVector {
+  freeze(build_from_words(pack(bits), bits.size), bits.size)
+}
 
 // Builds a vector of `size` bits with ones at these positions, which may repeat and come in any
 // order.
@@ -64,7 +71,7 @@ pub fn BitVector.from_positions(positions: [Int], size: Size) -> BitVector fails
     words[position / word_bits] |= u64(1) << (position % word_bits)
   }
 
-  freeze(words, size)
+  freeze(build_from_words(words, size), size)
 }
 
 // Builds a vector from `size` packed bits, where position 0 is the lowest bit of the first word.
@@ -76,24 +83,24 @@ pub fn BitVector.from_words(take words: List<u64>, size: Size) -> BitVector fail
   needed = size.ceil_div(word_bits)
   if words.size != needed { fail :wrong_word_count(words.size, needed) }
   pad(edit words, size)
-  freeze(words, size)
+  freeze(build_from_words(words, size), size)
 }
 
-fn freeze(take words: List<u64>, size: Size) -> BitVector {
-  require words.size == padded_word_count(size)
+fn freeze(take built: Built, size: Size) -> BitVector {
+  Built { ones, crowded, stretches } = take built
+  (lead_size, lead_ones) = match stretches.all.find_where(stretch => stretch.layout != :crowded) {
+    some(index) => (index * stretch_bits, stretches.all[index].ones_before)
+    none => (size, ones)
+  }
 
-  counts = Counts(words)
-  ones = counts.ones_before(words.size / block_words)
-  zeros = size - ones
-  one_stretches = Stretches(words, counts, true, ones)
-  zero_stretches = Stretches(words, counts, false, zeros)
-  BitVector { size, ones, zeros, words, counts, one_stretches, zero_stretches }
+  lead = Lead { size: lead_size, ones: lead_ones, zeros: lead_size - lead_ones }
+  BitVector { size, ones, zeros: size - ones, lead, crowded, stretches }
 }
 
 // Returns the bit at a position, or none if that's outside the vector.
 pub fn BitVector.get(self, position: Int) -> Bool? {
-  if not 0 <= position < @size { return none }
-  (@words[position / word_bits] >> (position % word_bits)) & 1 == 1
+  if 0 <= position < @lead.size { return @crowded.get(position) }
+  if 0 <= position < @size { @stretches.get(@crowded, position) } else { none }
 }
 
 // Counts the ones before a position, which may be outside the vector. It doesn't count the bit at
@@ -102,9 +109,9 @@ pub fn BitVector.rank_ones(self, position: Int) -> Int {
   claim terminates
   claim never allocates
 
+  if 0 <= position < @lead.size { return @crowded.rank(position) }
   if position < 0 { return 0 }
-  if position >= @size { return @ones }
-  @counts.rank(@words, position)
+  if position < @size { @stretches.rank(@crowded, position) } else { @ones }
 }
 
 // Counts the zeros before a position. There are none outside the vector.
@@ -112,29 +119,29 @@ pub fn BitVector.rank_zeros(self, position: Int) -> Int {
   claim terminates
   claim never allocates
 
+  if 0 <= position < @lead.size { return position - @crowded.rank(position) }
   if position < 0 { return 0 }
-  if position >= @size { return @zeros }
-  position - @counts.rank(@words, position)
+  if position < @size { position - @stretches.rank(@crowded, position) } else { @zeros }
 }
 
 // Returns the position of the one that has n ones before it, or none if there's no such one.
 pub fn BitVector.select_one(self, n: Int) -> Int? {
-  claim (result is not none) == (0 <= n < @ones)
+  tested claim (result is not none) == (0 <= n < @ones)
   claim terminates
   claim never allocates
 
-  if not 0 <= n < @ones { return none }
-  @one_stretches.select(@words, @counts, true, n)
+  if 0 <= n < @lead.ones { return @crowded.select_one(n) }
+  if 0 <= n < @ones { @stretches.select_one(@crowded, n) } else { none }
 }
 
 // Returns the position of the zero that has n zeros before it, or none if there's no such zero.
 pub fn BitVector.select_zero(self, n: Int) -> Int? {
-  claim (result is not none) == (0 <= n < @zeros)
+  tested claim (result is not none) == (0 <= n < @zeros)
   claim terminates
   claim never allocates
 
-  if not 0 <= n < @zeros { return none }
-  @zero_stretches.select(@words, @counts, false, n)
+  if 0 <= n < @lead.zeros { return @crowded.select_zero(n) }
+  if 0 <= n < @zeros { @stretches.select_zero(@crowded, n) } else { none }
 }
 
 // Returns the first one at or after a position, which may be outside the vector.
@@ -142,8 +149,8 @@ pub fn BitVector.next_one(self, position: Int) -> Int? {
   claim terminates
   claim never allocates
 
-  if 0 <= position < @size {
-    rest = @words[position / word_bits] >> (position % word_bits)
+  if 0 <= position < @lead.size {
+    rest = @crowded.words[position / word_bits] >> (position % word_bits)
     if rest != 0 { return position + rest.trailing_zeros() }
   }
 
@@ -155,24 +162,13 @@ pub fn BitVector.previous_one(self, position: Int) -> Int? {
   claim terminates
   claim never allocates
 
-  if 0 <= position < @size {
-    rest = @words[position / word_bits] <<% (word_bits - 1 - position % word_bits)
+  if 0 <= position < @lead.size {
+    rest = @crowded.words[position / word_bits] <<% (word_bits - 1 - position % word_bits)
     if rest != 0 { return position - rest.leading_zeros() }
   }
 
-  // The position itself doesn't hold a one, so its rank counts every candidate.
-  @select_one(@rank_ones(position) - 1)
+  @select_one(if position < @size { @rank_ones(position + 1) - 1 } else { @ones - 1 })
 }
 
 // Itemizes the vector's memory. Unlike a query, it visits every stretch.
-pub fn BitVector.space(self) -> Space {
-  used_words = @size.ceil_div(word_bits)
-  Space {
-    bits: used_words * 8,
-    padding: (@words.size - used_words) * 8,
-    superblock_counts: @counts.superblock_bytes(),
-    block_counts: @counts.block_bytes(),
-    ones: @one_stretches.space(),
-    zeros: @zero_stretches.space(),
-  }
-}
+pub fn BitVector.space(self) -> Space { space.measure(@crowded, @stretches) }

@@ -7,13 +7,23 @@ expect (rank_scan_limit, select_scan_limit, neighbor_scan_limit) == (4, 8, 12)
 // A position, and the size of the aligned group of words around it that's left intact.
 data Spared { position: Int, words: Int }
 
-fn damaged(vector: BitVector, spared: [Spared]) -> BitVector {
-  words = List.filled_by(vector.words.size, index => {
-    is_spared = spared.any(group => index / group.words == group.position / 64 / group.words)
-    if is_spared { vector.words[index] } else { ~vector.words[index] }
-  })
+// Returns where a position is in the crowded words, or none if its stretch is listed.
+fn BitVector.word_position(self, position: Int) -> Int? {
+  stretch = @stretches.all.get(position / stretch_bits) else return position
+  if stretch.layout is :crowded { stretch.start + position % stretch_bits } else { none }
+}
 
-  BitVector { ..vector, words }
+fn damaged(vector: BitVector, spared: [Spared]) -> BitVector {
+  var words = vector.crowded.words.map(word => ~word)
+  for group in spared {
+    position = vector.word_position(group.position) else continue
+    first = position / 64 / group.words * group.words
+    for index in first..min(first + group.words, words.size) {
+      words[index] = vector.crowded.words[index]
+    }
+  }
+
+  BitVector { ..vector, crowded: Crowded { ..vector.crowded, words } }
 }
 
 test "a query needs no more words than its limit" (runs: Runs, seed: Int) {

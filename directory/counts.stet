@@ -7,14 +7,11 @@ const superblock_blocks = 128
 pub const half_block_words = block_words / 2
 const half_block_bits = block_bits / 2
 
-// The number of counts that a search ends by comparing, all at once. They fill one 16-byte vector.
+// The number of counts that a select compares, all at once. They fill one 16-byte vector.
 const window_blocks = 8
 
 // How many of a window's boundaries come before the block that it's centered on.
 const lead = window_blocks / 2 - 1
-
-// Enough halvings to bring any two samples of a stretch within a window of each other.
-const max_halvings = 13
 
 // Boundary b is where block b starts, and the last one is where the last block ends.
 pub type Counts {
@@ -43,6 +40,7 @@ pub fn Counts.new(words: [u64]) -> Counts {
   Counts { superblocks, blocks }
 }
 
+pub inline fn Counts.block_count(self) -> Int { @blocks.size - lead - window_blocks }
 pub fn Counts.superblock_bytes(self) -> Int { @superblocks.size * 8 }
 pub fn Counts.block_bytes(self) -> Int { @blocks.size * 2 }
 
@@ -105,49 +103,10 @@ pub inline fn Counts.block_near(self, bit: Bool, n: Size, center: Size) -> Int? 
 }
 
 // Returns n minus the number of ones, or of zeros, before a boundary. It only reads the lower
-// layer, so the answer has to fit in an i16. It does for any boundary in or just after the stretch
-// that has the nth bit, however many blocks that covers.
+// layer, so the answer has to fit in an i16. It does for any boundary between the two samples
+// around the nth bit, or within a window of those.
 pub inline fn Counts.distance(self, bit: Bool, boundary: Size, n: Size) -> Int {
   ones = @blocks[lead + boundary]
   before = if bit { ones } else { u16.wrap(boundary) *% block_bits -% ones }
   Int(i16.wrap(u16.wrap(n) -% before))
-}
-
-// Returns the block that has the nth one or zero, which has to be in `low..=low + width`.
-pub inline fn Counts.search(self, bit: Bool, n: Size, low: Size, width: u16) -> Size {
-  (block, _) = @narrow(bit, n, low, width)
-  block + @boundaries_reached(bit, block + 1, n)
-}
-
-// Halves a range of blocks until it fits in a window, and returns its new start and width. There's
-// seldom anything to do, unless the stretch is much thinner here than elsewhere.
-inline fn Counts.narrow(self, bit: Bool, n: Size, low: Size, width: u16) -> (Size, Int) {
-  // The limit on halvings never cuts a search short.
-  claim result.1 <= window_blocks
-
-  var block = low, gap = Int(width)
-  for halvings in 0..max_halvings {
-    invariant 0 <= gap <= 0xffff >> halvings
-
-    if gap <= window_blocks { break }
-    step = (gap + 1) / 2
-    block += step * Int(@distance(bit, block + step, n) >= 0)
-    gap -= step
-  }
-
-  (block, gap)
-}
-
-// Counts the boundaries, in the window from `first`, that have at most n ones or zeros before them.
-// This is the test `distance(…) >= 0`, written on u16s so that it becomes vector code.
-inline fn Counts.boundaries_reached(self, bit: Bool, first: Size, n: Size) -> Int {
-  window = @blocks[lead + first..lead + first + window_blocks]
-  first_position = u16.wrap(first) *% block_bits
-  var reached: u16 = 0
-  for k in 0..window_blocks {
-    before = if bit { window[k] } else { first_position +% u16(k * block_bits) -% window[k] }
-    reached +%= (before -% u16.wrap(n) -% 1) >> 15
-  }
-
-  Int(reached)
 }

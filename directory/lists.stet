@@ -48,7 +48,10 @@ pub fn Lists.finish(edit self) {
 }
 
 pub fn Lists.mark_bytes(self) -> Int { @marks.size * 2 }
-pub fn Lists.offset_bytes(self) -> Int { @offsets.size * 2 }
+
+pub fn Lists.padding_bytes(self) -> Int {
+  if @offsets.is_empty() { 0 } else { window * 2 }
+}
 
 // Returns the offset of the nth listed bit. If n is the list's count, the result is meaningless.
 pub inline fn Lists.select_listed(self, span: Span, n: Int) -> Int { @offsets[span.start + n] }

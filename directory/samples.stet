@@ -7,7 +7,7 @@
 import ./counts { Counts }
 import ./halving { last_reached }
 import ./scan { select_in_block }
-import ./words { block_bits, block_words, word_bits }
+import ./words { block_bits, block_words }
 
 // With samples at most 2^14 bits apart, `Counts.distance` is right everywhere between two of them.
 const max_shift = 14
@@ -97,14 +97,14 @@ pub inline fn Samples.select(self, words: [u64], counts: Counts, bit: Bool, n: S
   guess = @guess(n)
   words.prefetch((guess - prefetch_reach) >> 6)
   words.prefetch((guess + prefetch_reach) >> 6)
-  block = counts.block_near(bit, n, guess >> 9) else @search(words, counts, bit, n)
+  block = counts.block_near(bit, n, guess >> 9) else @search(counts, bit, n)
   position_in(words, counts, bit, n, block)
 }
 
 // Returns the block that has the nth bit, wherever that is between its two samples.
-inline fn Samples.search(self, words: [u64], counts: Counts, bit: Bool, n: Size) -> Int {
+inline fn Samples.search(self, counts: Counts, bit: Bool, n: Size) -> Int {
   low = @positions[n >> @shift] / block_bits
-  high = min(@positions[(n >> @shift) + 1], words.size * word_bits - 1) / block_bits
+  high = min(@positions[(n >> @shift) + 1] / block_bits, counts.block_count() - 1)
   last_reached(low, u16(high - low), block => counts.distance(bit, block, n) >= 0)
 }
 

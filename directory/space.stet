@@ -1,13 +1,18 @@
 // The report on where a vector's memory goes.
+import ./crowded { Crowded }
+import ./stretches { Layout, Stretches }
+import ./words { stretch_bits, word_bits }
 
 // The size of each of a vector's lists, in bytes. It leaves out the BitVector record itself, whose
 // size is fixed, and whatever the allocator adds.
 pub data Space {
-  // The words that hold the bits.
+  // The words that hold the bits of crowded stretches. The other bits are held as positions.
   bits: Size,
-  // Empty words that fill up the last block.
+  // What follows the last word and the last position, and holds no bits.
   padding: Size,
+  // The upper layer of counts, with the table of stretches.
   superblock_counts: Size,
+  // The lower layer of counts, for both words and positions.
   block_counts: Size,
   ones: SelectSpace,
   zeros: SelectSpace,
@@ -15,7 +20,9 @@ pub data Space {
 
 // What it takes to select one kind of bit, and how many stretches got each layout.
 pub data SelectSpace {
+  // The crowded stretches, which are sampled for both kinds.
   sampled_stretches: Size,
+  // The stretches that list this kind.
   listed_stretches: Size,
   // These three are in bytes.
   headers: Size,
@@ -23,14 +30,47 @@ pub data SelectSpace {
   positions: Size,
 }
 
-pub fn SelectSpace.total(self) -> Int { @headers + @samples + @positions }
-
-// The bytes that are there to speed up queries.
-pub fn Space.directory(self) -> Int {
-  @superblock_counts + @block_counts + @ones.total() + @zeros.total()
+pub fn measure(crowded: Crowded, stretches: Stretches) -> Space {
+  used_words = crowded.size.ceil_div(word_bits)
+  Space {
+    bits: used_words * 8,
+    padding: (crowded.words.size - used_words) * 8 + stretches.lists.padding_bytes(),
+    superblock_counts: crowded.counts.superblock_bytes() + stretches.table_bytes(),
+    block_counts: crowded.counts.block_bytes() + stretches.lists.mark_bytes(),
+    ones: measure_select(crowded, stretches, true),
+    zeros: measure_select(crowded, stretches, false),
+  }
 }
 
-pub fn Space.total(self) -> Int { @bits + @padding + @directory() }
+fn measure_select(crowded: Crowded, stretches: Stretches, bit: Bool) -> SelectSpace {
+  pieces = if bit { stretches.one_pieces } else { stretches.zero_pieces }
+  layout = if bit { Layout.ones_listed } else { Layout.zeros_listed }
+  listed = stretches.all.filter(stretch => stretch.layout == layout)
+  SelectSpace {
+    sampled_stretches: crowded.size.ceil_div(stretch_bits),
+    listed_stretches: listed.size,
+    headers: pieces.piece_bytes(),
+    samples: pieces.sample_bytes() + crowded.sample_bytes(bit),
+    positions: listed.sum(stretch => Int(stretch.count)) * 2,
+  }
+}
+
+pub fn SelectSpace.total(self) -> Int { @headers + @samples + @positions }
+
+// The bytes that are there to speed up queries. That leaves out the positions, since they take the
+// place of their stretches' words.
+pub fn Space.directory(self) -> Int {
+  @superblock_counts
+    + @block_counts
+    + @ones.headers
+    + @ones.samples
+    + @zeros.headers
+    + @zeros.samples
+}
+
+pub fn Space.total(self) -> Int {
+  @bits + @padding + @superblock_counts + @block_counts + @ones.total() + @zeros.total()
+}
 
 Space is Shown {
   fn text(self) -> Text {

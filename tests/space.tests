@@ -6,47 +6,55 @@ fn evenly_spaced(count: Size, spacing: Size) -> BitVector {
 }
 
 test "the report has a line for each list" {
-  // There are 1,563 words in 196 blocks. The zeros fill 12 stretches that have 4 samples and an
-  // end, and a short one that has 1 and an end.
-  expect "{BitVector.from_positions([5, 99_999], 100_000).space()}" == """
-    bits                     12,504 B
-    padding                      40 B
-    superblock counts            16 B
-    block counts                414 B
-    ones: headers                16 B
-    ones: samples                 0 B in 0 stretches
-    ones: positions              16 B in 1 stretch
-    zeros: headers              208 B
-    zeros: samples              124 B in 13 stretches
+  // The first stretch lists two ones, and the 10,000 bits after it are too few to be listed.
+  expect "{BitVector.from_positions([5, 9, 75_535], 75_536).space()}" == """
+    bits                      1,256 B
+    padding                      56 B
+    superblock counts            56 B
+    block counts                128 B
+    ones: headers                48 B
+    ones: samples                48 B in 1 stretch
+    ones: positions               4 B in 1 stretch
+    zeros: headers               48 B
+    zeros: samples               48 B in 1 stretch
     zeros: positions              0 B in 0 stretches
-    total                    13,338 B
+    total                     1,692 B
     """
 }
 
-test "ones are listed once they're scarcer than one bit in 2,048" {
-  expect evenly_spaced(16_384, 2048).space().ones == SelectSpace {
+test "ones are listed once they're scarcer than one bit in 32, and their words are dropped" {
+  crowded = evenly_spaced(4096, 32).space()
+  expect crowded.bits == 16_384
+  expect crowded.ones == SelectSpace {
     sampled_stretches: 2,
     listed_stretches: 0,
-    headers: 32,
-    samples: 2 * 8193 * 2,
+    headers: 0,
+    samples: 2 * 8,
     positions: 0,
   }
 
-  expect evenly_spaced(16_384, 2049).space().ones == SelectSpace {
+  scarce = evenly_spaced(3971, 33).space()
+  expect scarce.bits == 0
+  expect scarce.ones == SelectSpace {
     sampled_stretches: 0,
     listed_stretches: 2,
-    headers: 32,
-    samples: 0,
-    positions: 16_384 * 8,
+    headers: 3 * 16,
+    samples: 5 * 8,
+    positions: 3971 * 2,
   }
 }
 
 test "each stretch gets the layout that suits its own density" {
   crowded = List.filled_by(8192, n => n)
-  scarce = List.filled_by(8192, n => 8192 + n * 3000)
-  ones = BitVector.from_positions(crowded + scarce, 25_000_000).space().ones
-  expect (ones.sampled_stretches, ones.listed_stretches) == (1, 1)
-  expect (ones.samples, ones.positions) == (5 * 2, 8192 * 8)
+  scarce = List.filled_by(8192, n => 65_536 + n * 3000)
+  space = BitVector.from_positions(crowded + scarce, 25_000_000).space()
+  expect (space.ones.sampled_stretches, space.ones.listed_stretches) == (1, 381)
+  expect (space.bits, space.ones.positions) == (65_536 / 8, 8192 * 2)
+}
+
+test "zeros are listed too where they're scarce" {
+  space = BitVector.from_bits(List.filled_by(65_536, position => position % 64 != 0)).space()
+  expect (space.bits, space.zeros.listed_stretches, space.zeros.positions) == (0, 1, 1024 * 2)
 }
 
 test "the directory is small for any mix of densities" (runs: Runs, seed: Int) {

@@ -1,0 +1,120 @@
+// Chooses each stretch's layout, and sorts a vector's bits into crowded words and lists.
+import ./crowded { Crowded }
+import ./lists { Lists }
+import ./stretches { Layout, Stretch, Stretches, choose_layout }
+import ./words { padded_word_count, stretch_bits, stretch_words, word_bits }
+
+pub data Built { ones: Size, crowded: Crowded, stretches: Stretches }
+
+// Builds from padded words, and moves the crowded ones to the front of that same list.
+pub fn build_from_words(take words: List<u64>, size: Size) -> Built {
+  require words.size == padded_word_count(size)
+
+  var builder = Builder { size }
+  for index in 0..size.ceil_div(stretch_bits) {
+    (from, to) = (index * stretch_words, builder.crowded_size / word_bits)
+    count = min(stretch_words, words.size - from)
+    layout = builder.add_words(words[from..from + count])
+    if layout is :crowded and to < from { words.copy_items(from, to, count) }
+  }
+
+  // Freeing the rest takes a copy, which mustn't add more than a quarter to the peak of memory.
+  kept = padded_word_count(builder.crowded_size)
+  if kept <= words.size / 4 {
+    words.truncate(kept)
+    words.shrink_to_fit()
+  }
+
+  builder.finish(words)
+}
+
+type Builder {
+  size: Size,
+  ones: Size = 0,
+  crowded_size: Size = 0,
+  stretches: List<Stretch> = [],
+  lists: Lists = Lists.empty(),
+  scratch: List<u16> = [],
+}
+
+// The number of bits in the stretch that's added next.
+fn Builder.next_size(self) -> Int { min(stretch_bits, @size - @stretches.size * stretch_bits) }
+
+// Adds the next stretch. If it's crowded, the caller has to keep its words.
+fn Builder.add_words(edit self, words: [u64]) -> Layout {
+  (size, ones) = (@next_size(), count_ones(words))
+  layout = choose_layout(ones, size)
+  listed = match layout {
+    :crowded => 0
+    :ones_listed => ones
+    :zeros_listed => size - ones
+  }
+
+  var offsets = @scratch.take()
+  if listed > 0 {
+    list_offsets(words, layout is :ones_listed, listed, edit offsets)
+  }
+
+  @add(layout, ones, offsets[..listed])
+  @scratch = offsets
+  layout
+}
+
+fn Builder.add(edit self, layout: Layout, ones: Size, offsets: [u16]) {
+  span = @lists.add(offsets)
+  start = if layout is :crowded { @crowded_size } else { span.start }
+  if layout is :crowded { @crowded_size += @next_size() }
+  @stretches.push(Stretch { ones_before: @ones, start, count: span.count, layout })
+  @ones += ones
+}
+
+fn Builder.finish(take self, take words: List<u64>) -> Built {
+  crowded = Crowded(words, @crowded_size, @size)
+  if @crowded_size == @size {
+    return Built { ones: @ones, crowded, stretches: Stretches.empty() }
+  }
+
+  @stretches.shrink_to_fit()
+  @lists.finish()
+  Built { ones: @ones, crowded, stretches: Stretches(take @stretches, take @lists, @size, @ones) }
+}
+
+simd fn count_ones(words: [u64]) -> Int {
+  var ones = 0
+  for index in 0..words.size / 8 {
+    row = words.chunk(index, 8)
+    var counts = [u64(0); 8]
+    for k in 0..8 { counts[k] = u64(row[k].count_ones()) }
+    var sum: u64 = 0
+    for k in 0..8 { sum += counts[k] }
+    ones += Int(sum)
+  }
+
+  for word in words.last_items(words.size % 8) { ones += word.count_ones() }
+  ones
+}
+
+// Writes the offsets of a stretch's first `count` ones, or zeros, to the start of a list.
+simd fn list_offsets(words: [u64], bit: Bool, count: Size, edit offsets: List<u16>) {
+  // The last word may go on with padding, which looks like more zeros.
+  offsets.grow_to(count + word_bits, 0)
+  flip = if bit { 0 } else { u64.max_value() }
+  var listed = 0
+  for index, word in words {
+    if listed >= count { break }
+
+    // Few words have over two, and writing two whether or not they're there saves a branch.
+    var rest = word ^ flip
+    found = rest.count_ones()
+    for k in 0..2 { offsets[listed + k] = take_lowest(index, edit rest) }
+    for k in 2..found { offsets[listed + k] = take_lowest(index, edit rest) }
+    listed += found
+  }
+}
+
+// Clears a word's lowest one and returns its offset, which is meaningless if there was none.
+inline fn take_lowest(index: Size, edit word: u64) -> u16 {
+  offset = u16.wrap(index * word_bits + word.trailing_zeros())
+  word &= word -% 1
+  offset
+}

@@ -1,0 +1,57 @@
+// The words of a vector's crowded stretches, joined together, with a directory of their own. A
+// position here is one in those words, and is the vector's too if no earlier stretch is listed.
+import ./counts { Counts }
+import ./samples { Samples }
+import ./words { block_bits, padded_word_count, word_bits }
+
+// Each kind of bit may have a sample for this many bits of the whole vector.
+const bits_per_sample = 8192
+
+pub data Crowded {
+  size: Size,
+  ones: Size,
+  // Any words past the last block are left over from listed stretches, and are never read.
+  words: List<u64>,
+  counts: Counts,
+  one_samples: Samples,
+  zero_samples: Samples,
+} where words.size >= padded_word_count(size)
+
+pub fn Crowded.new(take words: List<u64>, size: Size, vector_size: Size) -> Crowded {
+  require words.size >= padded_word_count(size)
+
+  counts = Counts(words[..padded_word_count(size)])
+  ones = counts.ones_before(counts.block_count())
+  budget = vector_size / bits_per_sample
+  one_samples = Samples(words, counts, true, ones, size, budget)
+  zero_samples = Samples(words, counts, false, size - ones, size, budget)
+  Crowded { size, ones, words, counts, one_samples, zero_samples }
+}
+
+pub fn Crowded.sample_bytes(self, bit: Bool) -> Int {
+  if bit { @one_samples.bytes() } else { @zero_samples.bytes() }
+}
+
+pub inline fn Crowded.get(self, position: Size) -> Bool {
+  (@words[position / word_bits] >> (position % word_bits)) & 1 == 1
+}
+
+pub inline fn Crowded.rank(self, position: Size) -> Int { @counts.rank(@words, position) }
+
+// Counts the ones, or the zeros, before the start of a stretch.
+pub inline fn Crowded.count_before(self, bit: Bool, start: Size) -> Int {
+  ones = @counts.ones_before(start / block_bits)
+  if bit { ones } else { start - ones }
+}
+
+// Returns the position of the nth one or zero, which has to exist.
+pub inline fn Crowded.select(self, bit: Bool, n: Size) -> Int {
+  if bit {
+    @one_samples.select(@words, @counts, true, n)
+  } else {
+    @zero_samples.select(@words, @counts, false, n)
+  }
+}
+
+pub simd fn Crowded.select_one(self, n: Size) -> Int { @select(true, n) }
+pub simd fn Crowded.select_zero(self, n: Size) -> Int { @select(false, n) }

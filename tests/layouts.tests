@@ -1,0 +1,59 @@
+// Vectors of several stretches, where each layout meets each other. Every query is compared with a
+// plain walk over the bits.
+import rankbits { BitVector }
+import ./samples {
+  Density, Run, bits_of, expect_small_directory, positions_of, words_with_dirty_padding,
+}
+
+// Asks about every `step`-th position.
+fn expect_plain_answers(vector: BitVector, bits: [Bool], step: Int = 1) {
+  var ones = 0, zeros = 0, previous: Int? = none, next: Int? = none
+  for position, bit in bits {
+    if bit { previous = position }
+    if position % step == 0 {
+      expect vector.get(position) == bit
+      expect vector.rank_ones(position) == ones and vector.rank_zeros(position) == zeros
+      expect (if bit { vector.select_one(ones) } else { vector.select_zero(zeros) }) == position
+      expect vector.previous_one(position) == previous
+    }
+
+    if bit { ones += 1 } else { zeros += 1 }
+  }
+
+  for position in reverse 0..bits.size {
+    if bits[position] { next = position }
+    if position % step == 0 { expect vector.next_one(position) == next }
+  }
+
+  expect vector.next_one(-1) == next and vector.previous_one(bits.size) == previous
+  expect vector.next_one(bits.size) is none and vector.previous_one(-1) is none
+  expect vector.select_one(ones) is none and vector.select_zero(zeros) is none
+  expect_small_directory(vector)
+}
+
+fn stretch_of(density: Density) -> List<Run> { List.filled(2, Run { density, size: 32_768 }) }
+
+test "any layout can follow any other, and end the vector" {
+  set_time_limit(120s)
+  tail = Run { density: each(Density.all), size: 20_001 }
+  bits = bits_of(stretch_of(each(Density.all)) + [tail], 1)
+  expect_plain_answers(BitVector.from_words(words_with_dirty_padding(bits), bits.size), bits)
+}
+
+test "crowded stretches are found after they've moved, whether or not the rest is freed" {
+  between = each(1, 4)
+  listed = stretch_of(each(Density.empty, Density.packed)).repeat(between)
+  runs = listed + stretch_of(:half) + listed + [Run { density: :half, size: 77 }]
+  bits = bits_of(runs, 2)
+  vector = BitVector.from_bits(bits)
+  expect (vector.space().padding < 100) == (between == 4)
+  expect_plain_answers(vector, bits)
+}
+
+type Long = List<Run> where it.size <= 4
+
+test "long runs of any density" (runs: Long, seed: Int) {
+  set_time_limit(120s)
+  bits = bits_of(runs.flat_map(run => [Run { ..run, size: 50_000 }, run]), seed)
+  expect_plain_answers(BitVector.from_positions(positions_of(bits, true), bits.size), bits, 61)
+}
