@@ -4,16 +4,15 @@
 pub module
 
 import ./directory/builder { Built, build_from_words }
-import ./directory/counts { half_block_words }
 import ./directory/crowded { Crowded }
 import ./directory/space
 import ./directory/stretches { Stretches }
-import ./directory/words { block_words, pack, pad, padded_word_count, stretch_bits, word_bits }
+import ./directory/words { pack, pad, padded_word_count, stretch_bits, word_bits }
 
 // The most words of bits that each kind of query reads, whatever the vector's size or density. A
 // search for a neighbor is a rank and then a select.
-pub const rank_scan_limit = half_block_words
-pub const select_scan_limit = block_words
+pub const rank_scan_limit = 4
+pub const select_scan_limit = 8
 pub const neighbor_scan_limit = rank_scan_limit + select_scan_limit
 
 pub type Space = space.Space

@@ -1,11 +1,9 @@
 // The two layers of counts, which answer rank and lead a select to its block.
-import ./words { bits_below, block_bits, block_words, word_bits }
+import ./scan { half_block_bits, rank_from_boundary }
+import ./words { block_bits, block_words, stretch_bits }
 
 // A superblock has 2^16 bits, so a count within one fits in a u16.
-const superblock_blocks = 128
-
-pub const half_block_words = block_words / 2
-const half_block_bits = block_bits / 2
+const superblock_blocks = stretch_bits / block_bits
 
 // The number of counts that a select compares, all at once. They fill one 16-byte vector.
 const window_blocks = 8
@@ -15,7 +13,7 @@ const lead = window_blocks / 2 - 1
 
 // Boundary b is where block b starts, and the last one is where the last block ends.
 pub type Counts {
-  // The number of ones before every 128th boundary.
+  // The number of ones before every 256th boundary.
   superblocks: List<Size>,
   // The low 16 bits of the number of ones before each boundary, from boundary `-lead` on. The first
   // and last counts are repeated, so that a window can be centered on any block.
@@ -50,63 +48,56 @@ pub inline fn Counts.ones_before(self, boundary: Size) -> Int {
 }
 
 // Counts the ones before a position. It starts from the nearer boundary, forward or backward, so it
-// only reads half of a block. It has no branch on the position, which couldn't be predicted.
+// only reads half of a block.
 pub inline fn Counts.rank(self, words: [u64], position: Size) -> Int {
-  half = position / half_block_bits
-  (before, total) = count_in_half(words.chunk(half, half_block_words), position % half_block_bits)
-  @ones_before((half + 1) / 2) + before - total * (half % 2)
+  boundary = (position + half_block_bits) / block_bits
+  @ones_before(boundary) + rank_from_boundary(words, position)
 }
 
-// Returns how many of half a block's ones come before `offset`, and how many it has in all.
-inline fn count_in_half(half: [u64], offset: Size) -> (Int, Int) {
-  require half.size == half_block_words, offset < half_block_bits
-
-  in_one = half[0].count_ones()
-  in_two = in_one + half[1].count_ones()
-  in_three = in_two + half[2].count_ones()
-  before_word = [0, in_one, in_two, in_three]
-  index = offset / word_bits
-  in_word = bits_below(half[index], offset % word_bits).count_ones()
-  (before_word[index] + in_word, in_three + half[3].count_ones())
-}
-
-// Returns the block that has the nth one, or the nth zero if `bit` is false, by trying each block
-// from `start`. It's only for building, where all the walks together take one pass.
+// Returns the block that has the nth one, or the nth zero if `bit` is false, by walking from the
+// block of the sample before. It's only for building.
 pub inline fn Counts.walk_to(self, bit: Bool, n: Size, start: Size) -> Size {
   var block = start
   loop {
-    ones = @ones_before(block + 1)
-    if n < (if bit { ones } else { (block + 1) * block_bits - ones }) { return block }
-    block += 1
+    left = @distance(bit, block + 1, n)
+    if left < 0 { return block }
+    block += 1 + left / block_bits
   }
 }
 
 // Returns the block that has the nth one or zero, if that's within three blocks of `center`. The
 // rule for `distance` applies.
 pub inline fn Counts.block_near(self, bit: Bool, n: Size, center: Size) -> Int? {
-  // This is the test `distance(…) >= 0`, written on u16s so that it becomes vector code.
+  // This is the test `distance(…) < 0`, written on u16s so that it becomes vector code.
   window = @blocks[center..center + window_blocks]
-  n_less_start = u16.wrap(n - (center - lead) * block_bits)
-  var mask: u32 = 0
+  from_center = u16.wrap(n - center * block_bits)
+  var beyond: u32 = 0
   for k in 0..window_blocks {
     left = if bit {
       u16.wrap(n) -% window[k]
     } else {
-      n_less_start -% u16(k * block_bits) +% window[k]
+      from_center -% u16.wrap((k - lead) * block_bits) +% window[k]
     }
 
-    mask |= if i16.wrap(left) >= 0 { u32(1) << k } else { 0 }
+    beyond |= if i16.wrap(left) < 0 { u32(1) << k } else { 0 }
   }
 
-  reached = mask.count_ones()
-  if 0 < reached < window_blocks { center - lead + reached - 1 } else { none }
+  after = beyond.count_ones()
+  if 0 < after < window_blocks { center - lead + window_blocks - 1 - after } else { none }
 }
 
 // Returns n minus the number of ones, or of zeros, before a boundary. It only reads the lower
 // layer, so the answer has to fit in an i16. It does for any boundary between the two samples
 // around the nth bit, or within a window of those.
-pub inline fn Counts.distance(self, bit: Bool, boundary: Size, n: Size) -> Int {
+pub inline fn Counts.distance(self, bit: Bool, boundary: Int, n: Size) -> Int {
   ones = @blocks[lead + boundary]
   before = if bit { ones } else { u16.wrap(boundary) *% block_bits -% ones }
   Int(i16.wrap(u16.wrap(n) -% before))
+}
+
+// Returns `distance` for the block that has the nth one or zero. That's under 256, and a block has
+// 256 bits, so the low bytes are enough.
+pub inline fn Counts.rank_in_block(self, bit: Bool, block: Int, n: Size) -> u8 {
+  ones = u8.wrap(@blocks[lead + block])
+  if bit { u8.wrap(n) -% ones } else { u8.wrap(n) +% ones }
 }

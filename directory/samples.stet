@@ -7,7 +7,7 @@
 import ./counts { Counts }
 import ./halving { last_reached }
 import ./scan { select_in_block }
-import ./words { block_bits, block_words }
+import ./words { block_bits }
 
 // With samples at most 2^14 bits apart, `Counts.distance` is right everywhere between two of them.
 const max_shift = 14
@@ -97,19 +97,19 @@ pub inline fn Samples.select(self, words: [u64], counts: Counts, bit: Bool, n: S
   guess = @guess(n)
   words.prefetch((guess - prefetch_reach) >> 6)
   words.prefetch((guess + prefetch_reach) >> 6)
-  block = counts.block_near(bit, n, guess >> 9) else @search(counts, bit, n)
+  block = counts.block_near(bit, n, guess >> 8) else return @search(words, counts, bit, n)
   position_in(words, counts, bit, n, block)
 }
 
-// Returns the block that has the nth bit, wherever that is between its two samples.
-inline fn Samples.search(self, counts: Counts, bit: Bool, n: Size) -> Int {
+// Returns the position of the nth bit, wherever that is between its two samples.
+simd fn Samples.search(self, words: [u64], counts: Counts, bit: Bool, n: Size) -> Int {
   low = @positions[n >> @shift] / block_bits
   high = min(@positions[(n >> @shift) + 1] / block_bits, counts.block_count() - 1)
-  last_reached(low, u16(high - low), block => counts.distance(bit, block, n) >= 0)
+  block = last_reached(low, u16(high - low), block => counts.distance(bit, block, n) >= 0)
+  position_in(words, counts, bit, n, block)
 }
 
 // Returns the position of the nth bit, given the block that has it.
-inline fn position_in(words: [u64], counts: Counts, bit: Bool, n: Size, block: Size) -> Int {
-  offset = select_in_block(words.chunk(block, block_words), bit, counts.distance(bit, block, n))
-  block * block_bits + offset
+inline fn position_in(words: [u64], counts: Counts, bit: Bool, n: Size, block: Int) -> Int {
+  select_in_block(words, block, bit, counts.rank_in_block(bit, block, n))
 }

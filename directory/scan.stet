@@ -1,70 +1,79 @@
-// The last part of a select: finding the nth bit of a block, once the directory has named the
-// block. Nothing here branches on the bits, since such a branch couldn't be predicted.
-import ./words { bits_below, block_words, word_bits }
+// The last part of a query, which reads words once the directory has named their block. Nothing
+// here branches on the bits, since such a branch couldn't be predicted.
+import ./words { bits_below, block_bits, block_words, word_bits }
 
-const low_bit_of_each_byte: u64 = 0x0101_0101_0101_0101
-const high_bit_of_each_byte: u64 = 0x8080_8080_8080_8080
+pub const half_block_bits = block_bits / 2
 
-// Item `byte * 8 + n` is the offset of that byte's nth one, or 0 if it has too few.
-const select_in_byte: [u8; 2048] = make_byte_table()
+// The bits of a half block that lie between one offset and the nearer end of the block. They're
+// added to the count at the block's start, or taken off the count at its end.
+data Reach { low: u64, high: u64, sign: Int where -1 <= it <= 1 }
 
-fn make_byte_table() -> [u8; 2048] {
-  var offsets = [u8(0); 2048]
-  for byte in 0..256 {
-    var n = 0
-    for offset in 0..8 {
-      if (byte >> offset) & 1 == 1 {
-        offsets[byte * 8 + n] = u8(offset)
-        n += 1
-      }
-    }
+const reaches: [Reach; block_bits] = make_reaches()
+
+fn make_reaches() -> [Reach; block_bits] {
+  var made = [Reach { low: 0, high: 0, sign: 0 }; block_bits]
+  for offset in 0..half_block_bits {
+    low = if offset < word_bits { bits_below(u64.max_value(), offset) } else { u64.max_value() }
+    high = if offset < word_bits { 0 } else { bits_below(u64.max_value(), offset - word_bits) }
+    made[offset] = Reach { low, high, sign: 1 }
+    made[half_block_bits + offset] = Reach { low: ~low, high: ~high, sign: -1 }
   }
 
-  offsets
+  made
 }
 
-// Returns a word whose byte k is the number of ones in bytes 0 to k of this one.
-inline fn running_byte_counts(word: u64) -> u64 {
-  pairs = word -% ((word >> 1) & 0x5555_5555_5555_5555)
-  nibbles = (pairs & 0x3333_3333_3333_3333) +% ((pairs >> 2) & 0x3333_3333_3333_3333)
-  bytes = (nibbles +% (nibbles >> 4)) & 0x0f0f_0f0f_0f0f_0f0f
-  bytes *% low_bit_of_each_byte
+// Returns the rank of a position, less the rank of the nearest boundary between blocks.
+pub inline fn rank_from_boundary(words: [u64], position: Size) -> Int {
+  reach = reaches[position % block_bits]
+  first = position / half_block_bits * 2
+  high = words[first + 1] & reach.high
+  low = words[first] & reach.low
+  reach.sign * (low.count_ones() + high.count_ones())
 }
 
-// Returns the offset of a word's nth one.
-inline fn select_in_word(word: u64, n: Int) -> Int {
-  require 0 <= n < word.count_ones()
-  tested claim (word >> result) & 1 == 1 and bits_below(word, result).count_ones() == n
+// Returns the offset of a word's nth one, by counting the offsets that have at most n ones up to
+// and including them. With AVX-512, each loop is one or two instructions.
+inline fn select_in_word(word: u64, n: u8) -> Int {
+  tested claim if n < word.count_ones() {
+    (word >> result) & 1 == 1 and bits_below(word, result).count_ones() == n
+  }
 
-  running = running_byte_counts(word)
+  var before_byte = [u64(0); 8]
+  for k in 0..8 { before_byte[k] = word & ((u64(1) << (8 * k)) - 1) }
+  for k in 0..8 { before_byte[k] = u64(before_byte[k].count_ones()) }
 
-  // This compares n with all eight counts at once. A byte keeps its high bit if its count is at
-  // most n, which means that the whole byte comes before the one that we want.
-  passed = ((u64(n) *% low_bit_of_each_byte) | high_bit_of_each_byte) -% running
-  start = (passed & high_bit_of_each_byte).count_ones() * 8
-  ones_before = Int(((running <<% 8) >> start) & 0xff)
-  byte = Int((word >> start) & 0xff)
-  start + Int(select_in_byte[byte * 8 + n - ones_before])
+  var own_byte = [u64(0); 8]
+  for k in 0..8 { own_byte[k] = word >> (8 * k) }
+  var before = [u8(0); word_bits], through = [u8(0); word_bits]
+  for k in 0..word_bits { before[k] = u8.wrap(before_byte[k / 8]) }
+  for k in 0..word_bits {
+    through[k] = u8.wrap(own_byte[k / 8]) & (u8(255) >> (7 - k % 8))
+  }
+
+  for k in 0..word_bits { through[k] = u8(through[k].count_ones()) +% before[k] }
+
+  var passed: u64 = 0
+  for k in 0..word_bits {
+    passed |= if through[k] <= n { u64(1) << k } else { 0 }
+  }
+
+  passed.count_ones()
 }
 
-// Returns the offset of a block's nth one, or its nth zero if `bit` is false. The block has to have
-// more than n of them.
-pub inline fn select_in_block(block: [u64], bit: Bool, n: Int) -> Int {
-  require block.size == block_words
+// Returns the position of a block's nth one, or its nth zero if `bit` is false. The block has to
+// have more than n of them.
+pub inline fn select_in_block(words: [u64], block: Int, bit: Bool, n: u8) -> Int {
+  require 0 <= block < words.size / block_words
 
-  flip = if bit { 0 } else { u64.max_value() }
-  var index = 0, left = n
-  skip_words(block, flip, 4, edit index, edit left)
-  skip_words(block, flip, 2, edit index, edit left)
-  skip_words(block, flip, 1, edit index, edit left)
-  index * word_bits + select_in_word(block[index] ^ flip, left)
-}
+  first = block * block_words
+  in_half = words[first].count_ones() + words[first + 1].count_ones()
+  past_half = if bit { Int(n) - in_half } else { Int(n) - half_block_bits + in_half }
+  pair = if past_half >= 0 { first + 2 } else { first }
+  in_pair = if past_half >= 0 { past_half } else { Int(n) }
 
-// Moves past `width` words if the bit that we want comes after them, and takes theirs off `left`.
-inline fn skip_words(block: [u64], flip: u64, width: Int, edit index: Int, edit left: Int) {
-  var count = 0
-  for k in 0..width { count += (block[index + k] ^ flip).count_ones() }
-  is_after = Int(count <= left)
-  index += width * is_after
-  left -= count * is_after
+  in_first = words[pair].count_ones()
+  past_word = if bit { in_pair - in_first } else { in_pair - word_bits + in_first }
+  index = if past_word >= 0 { pair + 1 } else { pair }
+  in_word = if past_word >= 0 { past_word } else { in_pair }
+  index * word_bits + select_in_word(if bit { words[index] } else { ~words[index] }, u8(in_word))
 }

@@ -2,7 +2,7 @@
 // of the first word.
 
 pub const word_bits = 64
-pub const block_words = 8
+pub const block_words = 4
 pub const block_bits = block_words * word_bits
 
 // Each stretch gets its own layout. An offset within one fits in a u16.

@@ -11,14 +11,14 @@ test "the report has a line for each list" {
     bits                      1,256 B
     padding                      56 B
     superblock counts            56 B
-    block counts                128 B
+    block counts                168 B
     ones: headers                48 B
     ones: samples                48 B in 1 stretch
     ones: positions               4 B in 1 stretch
     zeros: headers               48 B
     zeros: samples               48 B in 1 stretch
     zeros: positions              0 B in 0 stretches
-    total                     1,692 B
+    total                     1,732 B
     """
 }
 
