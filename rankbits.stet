@@ -10,7 +10,7 @@ import ./directory/stretches { Stretches }
 import ./directory/words { pack, pad, padded_word_count, stretch_bits, word_bits }
 
 // The most words of bits that each kind of query reads, whatever the vector's size or density. A
-// search for a neighbor is a rank and then a select.
+// search for a neighbor reads a few nearby words, and then takes a rank and a select.
 pub const rank_scan_limit = 4
 pub const select_scan_limit = 8
 pub const neighbor_scan_limit = rank_scan_limit + select_scan_limit
@@ -149,11 +149,12 @@ pub fn BitVector.next_one(self, position: Int) -> Int? {
   claim never allocates
 
   if 0 <= position < @lead.size {
-    rest = @crowded.words[position / word_bits] >> (position % word_bits)
-    if rest != 0 { return position + rest.trailing_zeros() }
+    if @crowded.next_in_word(position) is some(found) { return found }
+    if @lead.size == @size { return @crowded.next_one(position) }
   }
 
-  @select_one(@rank_ones(position))
+  if 0 <= position < @size { return @stretches.next_one(@crowded, position) }
+  if position < 0 { @select_one(0) } else { none }
 }
 
 // Returns the last one at or before a position, which may be outside the vector.
@@ -162,11 +163,12 @@ pub fn BitVector.previous_one(self, position: Int) -> Int? {
   claim never allocates
 
   if 0 <= position < @lead.size {
-    rest = @crowded.words[position / word_bits] <<% (word_bits - 1 - position % word_bits)
-    if rest != 0 { return position - rest.leading_zeros() }
+    if @crowded.previous_in_word(position) is some(found) { return found }
+    return @crowded.previous_one(position)
   }
 
-  @select_one(if position < @size { @rank_ones(position + 1) - 1 } else { @ones - 1 })
+  if 0 <= position < @size { return @stretches.previous_one(@crowded, position) }
+  if position < 0 { none } else { @select_one(@ones - 1) }
 }
 
 // Itemizes the vector's memory. Unlike a query, it visits every stretch.

@@ -41,14 +41,16 @@ test "a query needs no more words than its limit" (runs: Runs, seed: Int) {
       expect for_select.select_zero(vector.rank_zeros(position)) == position
     }
 
+    // A search gets three groups of four words: its own, the one beside that, and the answer's.
     if vector.next_one(position) is some(next) {
-      end = Spared { position: next, words: select_scan_limit }
-      expect damaged(vector, [start, end]).next_one(position) == next
+      groups = [position, position + 256, next].map(at => Spared { position: at, words: 4 })
+      expect damaged(vector, groups).next_one(position) == next
     }
 
     if vector.previous_one(position) is some(previous) {
-      end = Spared { position: previous, words: select_scan_limit }
-      expect damaged(vector, [start, end]).previous_one(position) == previous
+      beside = max(position - 256, 0)
+      groups = [position, beside, previous].map(at => Spared { position: at, words: 4 })
+      expect damaged(vector, groups).previous_one(position) == previous
     }
   }
 }

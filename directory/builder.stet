@@ -76,7 +76,8 @@ fn Builder.finish(take self, take words: List<u64>) -> Built {
 
   @stretches.shrink_to_fit()
   @lists.finish()
-  Built { ones: @ones, crowded, stretches: Stretches(take @stretches, take @lists, @size, @ones) }
+  stretches = Stretches(take @stretches, take @lists, crowded, @size, @ones)
+  Built { ones: @ones, crowded, stretches }
 }
 
 simd fn count_ones(words: [u64]) -> Int {

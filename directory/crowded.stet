@@ -7,6 +7,9 @@ import ./words { block_bits, padded_word_count, word_bits }
 // Each kind of bit may have a sample for this many bits of the whole vector.
 const bits_per_sample = 8192
 
+// How many more words a search for a neighbor reads, before it turns to a rank and a select.
+const nearby_words = 4
+
 pub data Crowded {
   size: Size,
   ones: Size,
@@ -55,3 +58,40 @@ pub inline fn Crowded.select(self, bit: Bool, n: Size) -> Int {
 
 pub simd fn Crowded.select_one(self, n: Size) -> Int { @select(true, n) }
 pub simd fn Crowded.select_zero(self, n: Size) -> Int { @select(false, n) }
+
+// Returns the first one at or after a position in the same word.
+pub inline fn Crowded.next_in_word(self, position: Size) -> Int? {
+  rest = @words[position / word_bits] >> (position % word_bits)
+  if rest != 0 { position + rest.trailing_zeros() } else { none }
+}
+
+// Returns the last one at or before a position in the same word.
+pub inline fn Crowded.previous_in_word(self, position: Size) -> Int? {
+  rest = @words[position / word_bits] <<% (word_bits - 1 - position % word_bits)
+  if rest != 0 { position - rest.leading_zeros() } else { none }
+}
+
+pub simd fn Crowded.next_one(self, position: Size) -> Int? {
+  if @next_in_word(position) is some(found) { return found }
+
+  first = position / word_bits + 1
+  for index in first..min(first + nearby_words, @size.ceil_div(word_bits)) {
+    if @next_in_word(index * word_bits) is some(found) { return found }
+  }
+
+  n = @rank(position)
+  if n < @ones { @select_one(n) } else { none }
+}
+
+pub simd fn Crowded.previous_one(self, position: Size) -> Int? {
+  if @previous_in_word(position) is some(found) { return found }
+
+  end = position / word_bits
+  for index in reverse max(end - nearby_words, 0)..end {
+    if @previous_in_word(index * word_bits + word_bits - 1) is some(found) { return found }
+  }
+
+  // The position itself doesn't hold a one, so its rank counts every candidate.
+  n = @rank(position)
+  if n > 0 { @select_one(n - 1) } else { none }
+}

@@ -37,9 +37,21 @@ pub data Stretch {
 
 inline fn Stretch.span(self) -> Span { Span { start: @start, count: @count } }
 
+// The nearest ones outside a stretch, so that a search crosses a gap of any length in one step.
+data Neighbors { previous: Int, next: Int }
+
+// Stands for a neighbor that doesn't exist. An optional would double the size of the list.
+const nowhere = -1
+
+inline fn somewhere(position: Int) -> Int? {
+  if position == nowhere { none } else { position }
+}
+
 // A vector whose stretches are all crowded leaves this empty, and needs only its words.
 pub type Stretches {
+  ones: Size = 0,
   pub readonly all: List<Stretch> = [],
+  neighbors: List<Neighbors> = [],
   pub readonly lists: Lists = Lists.empty(),
   pub readonly one_pieces: Pieces = Pieces.empty(),
   pub readonly zero_pieces: Pieces = Pieces.empty(),
@@ -50,16 +62,27 @@ pub fn Stretches.empty() -> Stretches { Stretches {} }
 pub fn Stretches.new(
   take all: List<Stretch>,
   take lists: Lists,
+  crowded: Crowded,
   size: Size,
   ones: Size,
 ) -> Stretches {
   ones_before = List.filled_by(all.size + 1, index => all.get(index)?.ones_before else ones)
   one_pieces = Pieces(all.size, index => ones_before[index])
   zero_pieces = Pieces(all.size, index => min(index * stretch_bits, size) - ones_before[index])
-  Stretches { all, lists, one_pieces, zero_pieces }
+  var built = Stretches { ones, all, lists, one_pieces, zero_pieces }
+  neighbors = List.filled_by(built.all.size, index => {
+    (before, through) = (ones_before[index], ones_before[index + 1])
+    Neighbors {
+      previous: if before > 0 { built.select_one(crowded, before - 1) } else { nowhere },
+      next: if through < ones { built.select_one(crowded, through) } else { nowhere },
+    }
+  })
+
+  built.neighbors = neighbors
+  built
 }
 
-pub fn Stretches.table_bytes(self) -> Int { @all.size * 24 }
+pub fn Stretches.table_bytes(self) -> Int { @all.size * 19 + @neighbors.size * 16 }
 
 pub simd fn Stretches.get(self, crowded: Crowded, position: Size) -> Bool {
   stretch = @all[position / stretch_bits]
@@ -103,4 +126,59 @@ inline fn Stretches.select(self, crowded: Crowded, pieces: Pieces, bit: Bool, n:
     } else {
       @lists.select_unlisted(stretch.span(), base, u16(within))
     }
+}
+
+// Returns the first one at or after a position inside the vector.
+pub simd fn Stretches.next_one(self, crowded: Crowded, position: Size) -> Int? {
+  stretch = @all[position / stretch_bits]
+  if stretch.layout is not :ones_listed { return @next_unlisted_one(crowded, position) }
+
+  index = @lists.count_before(stretch.span(), position)
+  listed = position - position % stretch_bits + @lists.select_listed(stretch.span(), index)
+  beyond = @neighbors[position / stretch_bits].next
+  somewhere(if index < stretch.count { listed } else { beyond })
+}
+
+// Returns the last one at or before a position inside the vector.
+pub simd fn Stretches.previous_one(self, crowded: Crowded, position: Size) -> Int? {
+  stretch = @all[position / stretch_bits]
+  if stretch.layout is not :ones_listed { return @previous_unlisted_one(crowded, position) }
+
+  count = @lists.count_through(stretch.span(), position)
+  index = max(count - 1, 0)
+  listed = position - position % stretch_bits + @lists.select_listed(stretch.span(), index)
+  beyond = @neighbors[position / stretch_bits].previous
+  somewhere(if count > 0 { listed } else { beyond })
+}
+
+simd fn Stretches.next_unlisted_one(self, crowded: Crowded, position: Size) -> Int? {
+  stretch = @all[position / stretch_bits]
+  if stretch.layout is :zeros_listed {
+    if @get(crowded, position) { return position }
+    n = @rank(crowded, position)
+    return if n < @ones { @select_one(crowded, n) } else { none }
+  }
+
+  from = stretch.start + position % stretch_bits
+  if crowded.next_one(from) is some(found) and found < stretch.start + stretch_bits {
+    return position + (found - from)
+  }
+
+  somewhere(@neighbors[position / stretch_bits].next)
+}
+
+simd fn Stretches.previous_unlisted_one(self, crowded: Crowded, position: Size) -> Int? {
+  stretch = @all[position / stretch_bits]
+  if stretch.layout is :zeros_listed {
+    if @get(crowded, position) { return position }
+    n = @rank(crowded, position)
+    return if n > 0 { @select_one(crowded, n - 1) } else { none }
+  }
+
+  from = stretch.start + position % stretch_bits
+  if crowded.previous_one(from) is some(found) and found >= stretch.start {
+    return position - (from - found)
+  }
+
+  somewhere(@neighbors[position / stretch_bits].previous)
 }

@@ -10,7 +10,7 @@ test "the report has a line for each list" {
   expect "{BitVector.from_positions([5, 9, 75_535], 75_536).space()}" == """
     bits                      1,256 B
     padding                      56 B
-    superblock counts            56 B
+    superblock counts            78 B
     block counts                168 B
     ones: headers                48 B
     ones: samples                48 B in 1 stretch
@@ -18,7 +18,7 @@ test "the report has a line for each list" {
     zeros: headers               48 B
     zeros: samples               48 B in 1 stretch
     zeros: positions              0 B in 0 stretches
-    total                     1,732 B
+    total                     1,754 B
     """
 }
 
