@@ -3,11 +3,11 @@
 
 pub module
 
-import ./directory/builder { Built, build_from_words }
+import ./directory/builder { Built, build_from_positions, build_from_words }
 import ./directory/crowded { Crowded }
 import ./directory/space
 import ./directory/stretches { Stretches }
-import ./directory/words { pack, pad, padded_word_count, stretch_bits, word_bits }
+import ./directory/words { pack, pad, stretch_bits, word_bits }
 
 // The most words of bits that each kind of query reads, whatever the vector's size or density. A
 // search for a neighbor reads a few nearby words, and then takes a rank and a select.
@@ -65,12 +65,7 @@ pub fn BitVector.from_positions(positions: [Int], size: Size) -> BitVector fails
     fail :position_outside(position, size)
   }
 
-  var words = List.filled(padded_word_count(size), u64(0))
-  for position in positions {
-    words[position / word_bits] |= u64(1) << (position % word_bits)
-  }
-
-  freeze(build_from_words(words, size), size)
+  freeze(build_from_positions(positions, size), size)
 }
 
 // Builds a vector from `size` packed bits, where position 0 is the lowest bit of the first word.

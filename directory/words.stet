@@ -15,6 +15,10 @@ pub type WordOffset = Int where 0 <= it < word_bits
 // Returns the word with every bit from `offset` up cleared.
 pub inline fn bits_below(word: u64, offset: WordOffset) -> u64 { word & ((u64(1) << offset) - 1) }
 
+pub inline fn set_bit(edit words: [u64], position: Size) {
+  words[position / word_bits] |= u64(1) << (position % word_bits)
+}
+
 // The number of words that hold this many bits in whole blocks.
 pub fn padded_word_count(size: Size) -> Size { size.ceil_div(block_bits) * block_words }
 

@@ -1,5 +1,6 @@
 // Vectors of several stretches, where each layout meets each other. Every query is compared with a
 // plain walk over the bits.
+import random
 import rankbits { BitVector }
 import ./samples {
   Density, Run, bits_of, expect_small_directory, positions_of, words_with_dirty_padding,
@@ -48,6 +49,31 @@ test "crowded stretches are found after they've moved, whether or not the rest i
   vector = BitVector.from_bits(bits)
   expect (vector.space().padding < 100) == (between == 4)
   expect_plain_answers(vector, bits)
+}
+
+test "few positions give the same vector as its bits do, in any order and with repeats" {
+  stretches = [Density.scarce, Density.packed, Density.thin, Density.half].flat_map(stretch_of)
+  tail = Run { density: :thin, size: each(0, 5000, 20_000) }
+  bits = bits_of(stretches + stretch_of(:empty).repeat(50) + [tail], 3)
+
+  var positions = positions_of(bits, true), rng = random.new(4)
+  match each(Order.all) {
+    :rising => {}
+    :doubled => positions = positions.flat_map(position => List.filled(2, position))
+    :shuffled => rng.shuffle(edit positions)
+  }
+
+  vector = BitVector.from_positions(positions, bits.size)
+  expect positions.size * 16 < bits.size
+  expect vector.space() == BitVector.from_bits(bits).space()
+  expect_plain_answers(vector, bits, 61)
+}
+
+type Order = rising | doubled | shuffled
+
+test "a position may be given more times than a stretch has bits" {
+  vector = BitVector.from_positions(List.filled(70_000, 9), 2_000_000)
+  expect vector.ones == 1 and vector.select_one(0) == 9
 }
 
 type Long = List<Run> where it.size <= 4
