@@ -92,14 +92,14 @@ fn freeze(take built: Built, size: Size) -> BitVector {
 }
 
 // Returns the bit at a position, or none if that's outside the vector.
-pub fn BitVector.get(self, position: Int) -> Bool? {
+pub inline fn BitVector.get(self, position: Int) -> Bool? {
   if 0 <= position < @lead.size { return @crowded.get(position) }
   if 0 <= position < @size { @stretches.get(@crowded, position) } else { none }
 }
 
 // Counts the ones before a position, which may be outside the vector. It doesn't count the bit at
 // that position.
-pub fn BitVector.rank_ones(self, position: Int) -> Int {
+pub inline fn BitVector.rank_ones(self, position: Int) -> Int {
   claim terminates
   claim never allocates
 
@@ -109,7 +109,7 @@ pub fn BitVector.rank_ones(self, position: Int) -> Int {
 }
 
 // Counts the zeros before a position. There are none outside the vector.
-pub fn BitVector.rank_zeros(self, position: Int) -> Int {
+pub inline fn BitVector.rank_zeros(self, position: Int) -> Int {
   claim terminates
   claim never allocates
 
@@ -119,27 +119,27 @@ pub fn BitVector.rank_zeros(self, position: Int) -> Int {
 }
 
 // Returns the position of the one that has n ones before it, or none if there's no such one.
-pub fn BitVector.select_one(self, n: Int) -> Int? {
+pub inline fn BitVector.select_one(self, n: Int) -> Int? {
   tested claim (result is not none) == (0 <= n < @ones)
   claim terminates
   claim never allocates
 
-  if 0 <= n < @lead.ones { return @crowded.select_one(n) }
-  if 0 <= n < @ones { @stretches.select_one(@crowded, n) } else { none }
+  if 0 <= n < @lead.ones { return @crowded.select(true, n) }
+  if 0 <= n < @ones { @stretches.select(@crowded, true, n) } else { none }
 }
 
 // Returns the position of the zero that has n zeros before it, or none if there's no such zero.
-pub fn BitVector.select_zero(self, n: Int) -> Int? {
+pub inline fn BitVector.select_zero(self, n: Int) -> Int? {
   tested claim (result is not none) == (0 <= n < @zeros)
   claim terminates
   claim never allocates
 
-  if 0 <= n < @lead.zeros { return @crowded.select_zero(n) }
-  if 0 <= n < @zeros { @stretches.select_zero(@crowded, n) } else { none }
+  if 0 <= n < @lead.zeros { return @crowded.select(false, n) }
+  if 0 <= n < @zeros { @stretches.select(@crowded, false, n) } else { none }
 }
 
 // Returns the first one at or after a position, which may be outside the vector.
-pub fn BitVector.next_one(self, position: Int) -> Int? {
+pub inline fn BitVector.next_one(self, position: Int) -> Int? {
   claim terminates
   claim never allocates
 
@@ -153,7 +153,7 @@ pub fn BitVector.next_one(self, position: Int) -> Int? {
 }
 
 // Returns the last one at or before a position, which may be outside the vector.
-pub fn BitVector.previous_one(self, position: Int) -> Int? {
+pub inline fn BitVector.previous_one(self, position: Int) -> Int? {
   claim terminates
   claim never allocates
 

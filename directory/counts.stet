@@ -2,7 +2,7 @@
 import ./scan { half_block_bits, rank_from_boundary }
 import ./words { block_bits, block_words, stretch_bits }
 
-// A superblock has 2^16 bits, so a count within one fits in a u16.
+// A superblock is one stretch of 2^16 bits, so a count within one fits in a u16.
 const superblock_blocks = stretch_bits / block_bits
 
 // The number of counts that a select compares, all at once. They fill one 16-byte vector.
@@ -41,6 +41,8 @@ pub fn Counts.new(words: [u64]) -> Counts {
 pub inline fn Counts.block_count(self) -> Int { @blocks.size - lead - window_blocks }
 pub fn Counts.superblock_bytes(self) -> Int { @superblocks.size * 8 }
 pub fn Counts.block_bytes(self) -> Int { @blocks.size * 2 }
+
+pub inline fn Counts.ones_before_stretch(self, stretch: Size) -> Int { @superblocks[stretch] }
 
 pub inline fn Counts.ones_before(self, boundary: Size) -> Int {
   base = @superblocks[boundary / superblock_blocks]

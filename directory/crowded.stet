@@ -2,7 +2,7 @@
 // position here is one in those words, and is the vector's too if no earlier stretch is listed.
 import ./counts { Counts }
 import ./samples { Samples }
-import ./words { block_bits, padded_word_count, word_bits }
+import ./words { padded_word_count, stretch_bits, word_bits }
 
 // Each kind of bit may have a sample for this many bits of the whole vector.
 const bits_per_sample = 8192
@@ -43,21 +43,21 @@ pub inline fn Crowded.rank(self, position: Size) -> Int { @counts.rank(@words, p
 
 // Counts the ones, or the zeros, before the start of a stretch.
 pub inline fn Crowded.count_before(self, bit: Bool, start: Size) -> Int {
-  ones = @counts.ones_before(start / block_bits)
+  ones = @counts.ones_before_stretch(start / stretch_bits)
   if bit { ones } else { start - ones }
 }
 
 // Returns the position of the nth one or zero, which has to exist.
 pub inline fn Crowded.select(self, bit: Bool, n: Size) -> Int {
-  if bit {
-    @one_samples.select(@words, @counts, true, n)
-  } else {
-    @zero_samples.select(@words, @counts, false, n)
-  }
+  if bit { @select_one(n) } else { @select_zero(n) }
 }
 
-pub simd fn Crowded.select_one(self, n: Size) -> Int { @select(true, n) }
-pub simd fn Crowded.select_zero(self, n: Size) -> Int { @select(false, n) }
+// Each kind has its own copy of the vector code.
+simd fn Crowded.select_one(self, n: Size) -> Int { @one_samples.select(@words, @counts, true, n) }
+
+simd fn Crowded.select_zero(self, n: Size) -> Int {
+  @zero_samples.select(@words, @counts, false, n)
+}
 
 // Returns the first one at or after a position in the same word.
 pub inline fn Crowded.next_in_word(self, position: Size) -> Int? {

@@ -56,43 +56,77 @@ pub fn Lists.padding_bytes(self) -> Int {
 // Returns the offset of the nth listed bit. If n is the list's count, the result is meaningless.
 pub inline fn Lists.select_listed(self, span: Span, n: Int) -> Int { @offsets[span.start + n] }
 
-// Counts the listed bits before a position of the vector, within that position's stretch.
-pub inline fn Lists.count_before(self, span: Span, position: Size) -> Int {
-  @search(span, position, (_, offset) => offset < u16.wrap(position))
+// The queries below take a position of the vector, and stay within that position's stretch. Each
+// answers for an empty list without a call, since a long gap is all empty lists.
+pub inline fn Lists.has(self, span: Span, position: Size) -> Bool {
+  @next(span, position, -1) == position
 }
 
-// Counts the listed bits up to a position and including it.
-pub inline fn Lists.count_through(self, span: Span, position: Size) -> Int {
-  @search(span, position, (_, offset) => offset <= u16.wrap(position))
+// Counts the listed bits before a position.
+pub inline fn Lists.rank(self, span: Span, position: Size) -> Int {
+  if span.count == 0 { 0 } else { @search_rank(span, position) }
+}
+
+// Returns the first listed position at or after this one, or else `beyond`.
+pub inline fn Lists.next(self, span: Span, position: Size, beyond: Int) -> Int {
+  if span.count == 0 { beyond } else { @search_next(span, position, beyond) }
+}
+
+// Returns the last listed position at or before this one, or else `beyond`.
+pub inline fn Lists.previous(self, span: Span, position: Size, beyond: Int) -> Int {
+  if span.count == 0 { beyond } else { @search_previous(span, position, beyond) }
 }
 
 // Returns the offset of the nth bit that isn't listed, in the stretch that starts at `base`.
 pub inline fn Lists.select_unlisted(self, span: Span, base: Size, n: u16) -> Int {
+  if span.count == 0 { n } else { @search_unlisted(span, base, n) }
+}
+
+simd fn Lists.search_rank(self, span: Span, position: Size) -> Int {
+  @search(span, position, (_, offset) => offset >= u16.wrap(position))
+}
+
+simd fn Lists.search_next(self, span: Span, position: Size, beyond: Int) -> Int {
+  index = @search(span, position, (_, offset) => offset >= u16.wrap(position))
+  listed = position - position % stretch_bits + @select_listed(span, index)
+  if index < span.count { listed } else { beyond }
+}
+
+simd fn Lists.search_previous(self, span: Span, position: Size, beyond: Int) -> Int {
+  index = @search(span, position, (_, offset) => offset > u16.wrap(position))
+  listed = position - position % stretch_bits + @select_listed(span, max(index - 1, 0))
+  if index > 0 { listed } else { beyond }
+}
+
+simd fn Lists.search_unlisted(self, span: Span, base: Size, n: u16) -> Int {
   near = base + Int(n) + Int(n) * Int(span.count) / stretch_bits
 
   // An offset less its index is the number of unlisted bits before it.
-  Int(n) + @search(span, near, (index, offset) => offset -% index <= n)
+  Int(n) + @search(span, near, (index, offset) => offset -% index > n)
 }
 
-// Counts the offsets at the start of a list that are `is_before`, which gets each with its index.
-// It's quickest if they end close to the position `near`, which has to be in the same stretch.
-inline fn Lists.search(self, span: Span, near: Size, is_before: fn(u16, u16) -> Bool) -> Int {
+// Returns the index of the first offset that `is_past`, which gets each with its index, or else the
+// list's count. It's quickest if that's close to the position `near`, in the same stretch.
+inline fn Lists.search(self, span: Span, near: Int, is_past: fn(u16, u16) -> Bool) -> Int {
+  require near >= 0
+
+  // A short list's window runs on into other lists, whose offsets mustn't count.
   count = Int(span.count)
   if count <= window {
-    // The window runs on into other lists, whose offsets mustn't count.
-    return min((~@compare(span, 0, is_before)).trailing_zeros(), count)
+    return min(@compare(span, 0, is_past).trailing_zeros(), count)
   }
 
-  first = max(min(@guess(span, near) - window / 2, count - window), 0)
-  passed = @compare(span, first, is_before).count_ones()
+  first = min(max(@guess(span, near) - window / 2, 0), count - window)
+  passed = @compare(span, first, is_past).trailing_zeros()
   if 0 < passed < window { return first + passed }
 
-  (low, high) = if passed == 0 { (0, first) } else { (first + window, count) }
-  last_reached(low, u16(high - low), n => is_before(u16.wrap(n - 1), @offsets[span.start + n - 1]))
+  last_reached(0, span.count, n => not is_past(u16(n - 1), @offsets[span.start + n - 1]))
 }
 
 // Estimates how many listed bits come before a position, as if its segment's were evenly spread.
-inline fn Lists.guess(self, span: Span, position: Size) -> Int {
+inline fn Lists.guess(self, span: Span, position: Int) -> Int {
+  require position >= 0
+
   segment = position / segment_bits
   in_segment = Int(@marks[segment + 1] -% @marks[segment])
   before_segment = Int(@marks[segment] -% u16.wrap(span.start))
@@ -100,11 +134,11 @@ inline fn Lists.guess(self, span: Span, position: Size) -> Int {
 }
 
 // Returns a bit for each offset in the window from the index `first`.
-inline fn Lists.compare(self, span: Span, first: Size, is_before: fn(u16, u16) -> Bool) -> u32 {
+inline fn Lists.compare(self, span: Span, first: Size, is_past: fn(u16, u16) -> Bool) -> u32 {
   row = @offsets[span.start + first..span.start + first + window]
   var mask: u32 = 0
   for k in 0..window {
-    mask |= if is_before(u16.wrap(first) +% u16(k), row[k]) { u32(1) << k } else { 0 }
+    mask |= if is_past(u16.wrap(first) +% u16(k), row[k]) { u32(1) << k } else { 0 }
   }
 
   mask

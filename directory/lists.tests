@@ -10,7 +10,9 @@ fn expect_plain_answers(offsets: [u16]) {
 
   var listed = 0
   for offset in 0..stretch_bits {
-    expect lists.count_before(span, stretch_bits + offset) == listed
+    expect lists.rank(span, stretch_bits + offset) == listed
+    next = offsets.get(listed).map(found => stretch_bits + Int(found)) else -1
+    expect lists.next(span, stretch_bits + offset, -1) == next
     if offsets.get(listed) == u16(offset) {
       expect lists.select_listed(span, listed) == offset
       listed += 1
@@ -18,7 +20,8 @@ fn expect_plain_answers(offsets: [u16]) {
       expect lists.select_unlisted(span, stretch_bits, u16(offset - listed)) == offset
     }
 
-    expect lists.count_through(span, stretch_bits + offset) == listed
+    previous = offsets.get(listed - 1).map(found => stretch_bits + Int(found)) else -1
+    expect lists.previous(span, stretch_bits + offset, -1) == previous
   }
 }
 

@@ -1,6 +1,6 @@
 // The report on where a vector's memory goes.
 import ./crowded { Crowded }
-import ./stretches { Layout, Stretches }
+import ./stretches { Stretches, listing }
 import ./words { stretch_bits, word_bits }
 
 // The size of each of a vector's lists, in bytes. It leaves out the BitVector record itself, whose
@@ -44,8 +44,7 @@ pub fn measure(crowded: Crowded, stretches: Stretches) -> Space {
 
 fn measure_select(crowded: Crowded, stretches: Stretches, bit: Bool) -> SelectSpace {
   pieces = if bit { stretches.one_pieces } else { stretches.zero_pieces }
-  layout = if bit { Layout.ones_listed } else { Layout.zeros_listed }
-  listed = stretches.all.filter(stretch => stretch.layout == layout)
+  listed = stretches.all.filter(stretch => stretch.layout == listing(bit))
   SelectSpace {
     sampled_stretches: crowded.size.ceil_div(stretch_bits),
     listed_stretches: listed.size,

@@ -13,6 +13,11 @@ const min_listed_bits = 16_384
 
 pub type Layout = crowded | ones_listed | zeros_listed
 
+// The layout that lists the ones, or the zeros.
+pub inline fn listing(bit: Bool) -> Layout {
+  if bit { :ones_listed } else { :zeros_listed }
+}
+
 // Chooses the layout for a stretch of `size` bits.
 pub fn choose_layout(ones: Size, size: Size) -> Layout {
   require ones <= size <= stretch_bits
@@ -73,8 +78,8 @@ pub fn Stretches.new(
   neighbors = List.filled_by(built.all.size, index => {
     (before, through) = (ones_before[index], ones_before[index + 1])
     Neighbors {
-      previous: if before > 0 { built.select_one(crowded, before - 1) } else { nowhere },
-      next: if through < ones { built.select_one(crowded, through) } else { nowhere },
+      previous: if before > 0 { built.select(crowded, true, before - 1) } else { nowhere },
+      next: if through < ones { built.select(crowded, true, through) } else { nowhere },
     }
   })
 
@@ -84,79 +89,62 @@ pub fn Stretches.new(
 
 pub fn Stretches.table_bytes(self) -> Int { @all.size * 19 + @neighbors.size * 16 }
 
-pub simd fn Stretches.get(self, crowded: Crowded, position: Size) -> Bool {
+// The queries below take a position inside the vector, or an n that exists. Each picks a stretch's
+// layout in its caller's code, so that the vector code for each layout is a small function.
+pub inline fn Stretches.get(self, crowded: Crowded, position: Size) -> Bool {
   stretch = @all[position / stretch_bits]
-  offset = position % stretch_bits
-  if stretch.layout is :crowded { return crowded.get(stretch.start + offset) }
-
-  index = @lists.count_before(stretch.span(), position)
-  is_listed = (index < stretch.count) & (@lists.select_listed(stretch.span(), index) == offset)
-  is_listed == (stretch.layout is :ones_listed)
-}
-
-pub simd fn Stretches.rank(self, crowded: Crowded, position: Size) -> Int {
-  stretch = @all[position / stretch_bits]
-  offset = position % stretch_bits
-  stretch.ones_before + match stretch.layout {
-    :ones_listed => @lists.count_before(stretch.span(), position)
-    :zeros_listed => offset - @lists.count_before(stretch.span(), position)
-    :crowded => crowded.rank(stretch.start + offset) - crowded.count_before(true, stretch.start)
+  match stretch.layout {
+    :ones_listed => @lists.has(stretch.span(), position)
+    :zeros_listed => not @lists.has(stretch.span(), position)
+    :crowded => crowded.get(stretch.start + position % stretch_bits)
   }
 }
 
-// Each returns the position of the nth one or zero, which has to exist.
-pub simd fn Stretches.select_one(self, crowded: Crowded, n: Size) -> Int {
-  @select(crowded, @one_pieces, true, n)
+pub inline fn Stretches.rank(self, crowded: Crowded, position: Size) -> Int {
+  stretch = @all[position / stretch_bits]
+  offset = position % stretch_bits
+  in_stretch = match stretch.layout {
+    :ones_listed => @lists.rank(stretch.span(), position)
+    :zeros_listed => offset - @lists.rank(stretch.span(), position)
+    :crowded => crowded.rank(stretch.start + offset) - crowded.count_before(true, stretch.start)
+  }
+
+  stretch.ones_before + in_stretch
 }
 
-pub simd fn Stretches.select_zero(self, crowded: Crowded, n: Size) -> Int {
-  @select(crowded, @zero_pieces, false, n)
-}
-
-inline fn Stretches.select(self, crowded: Crowded, pieces: Pieces, bit: Bool, n: Size) -> Int {
-  piece = pieces.find(n)
+pub inline fn Stretches.select(self, crowded: Crowded, bit: Bool, n: Size) -> Int {
+  piece = if bit { @one_pieces.find(n) } else { @zero_pieces.find(n) }
   stretch = @all[piece.stretch]
   base = piece.stretch * stretch_bits
   within = n - piece.before
-  base
-    + if stretch.layout == (if bit { Layout.ones_listed } else { Layout.zeros_listed }) {
-      @lists.select_listed(stretch.span(), within)
-    } else if stretch.layout is :crowded {
-      crowded.select(bit, crowded.count_before(bit, stretch.start) + within) - stretch.start
-    } else {
-      @lists.select_unlisted(stretch.span(), base, u16(within))
-    }
+  if stretch.layout == listing(bit) { return base + @lists.select_listed(stretch.span(), within) }
+  if stretch.layout == listing(not bit) {
+    return base + @lists.select_unlisted(stretch.span(), base, u16(within))
+  }
+
+  base - stretch.start + crowded.select(bit, crowded.count_before(bit, stretch.start) + within)
 }
 
-// Returns the first one at or after a position inside the vector.
-pub simd fn Stretches.next_one(self, crowded: Crowded, position: Size) -> Int? {
+// Returns the first one at or after a position.
+pub inline fn Stretches.next_one(self, crowded: Crowded, position: Size) -> Int? {
   stretch = @all[position / stretch_bits]
   if stretch.layout is not :ones_listed { return @next_unlisted_one(crowded, position) }
-
-  index = @lists.count_before(stretch.span(), position)
-  listed = position - position % stretch_bits + @lists.select_listed(stretch.span(), index)
-  beyond = @neighbors[position / stretch_bits].next
-  somewhere(if index < stretch.count { listed } else { beyond })
+  somewhere(@lists.next(stretch.span(), position, @neighbors[position / stretch_bits].next))
 }
 
-// Returns the last one at or before a position inside the vector.
-pub simd fn Stretches.previous_one(self, crowded: Crowded, position: Size) -> Int? {
+// Returns the last one at or before a position.
+pub inline fn Stretches.previous_one(self, crowded: Crowded, position: Size) -> Int? {
   stretch = @all[position / stretch_bits]
   if stretch.layout is not :ones_listed { return @previous_unlisted_one(crowded, position) }
-
-  count = @lists.count_through(stretch.span(), position)
-  index = max(count - 1, 0)
-  listed = position - position % stretch_bits + @lists.select_listed(stretch.span(), index)
-  beyond = @neighbors[position / stretch_bits].previous
-  somewhere(if count > 0 { listed } else { beyond })
+  somewhere(@lists.previous(stretch.span(), position, @neighbors[position / stretch_bits].previous))
 }
 
 simd fn Stretches.next_unlisted_one(self, crowded: Crowded, position: Size) -> Int? {
   stretch = @all[position / stretch_bits]
   if stretch.layout is :zeros_listed {
-    if @get(crowded, position) { return position }
+    if not @lists.has(stretch.span(), position) { return position }
     n = @rank(crowded, position)
-    return if n < @ones { @select_one(crowded, n) } else { none }
+    return if n < @ones { @select(crowded, true, n) } else { none }
   }
 
   from = stretch.start + position % stretch_bits
@@ -170,9 +158,9 @@ simd fn Stretches.next_unlisted_one(self, crowded: Crowded, position: Size) -> I
 simd fn Stretches.previous_unlisted_one(self, crowded: Crowded, position: Size) -> Int? {
   stretch = @all[position / stretch_bits]
   if stretch.layout is :zeros_listed {
-    if @get(crowded, position) { return position }
+    if not @lists.has(stretch.span(), position) { return position }
     n = @rank(crowded, position)
-    return if n > 0 { @select_one(crowded, n - 1) } else { none }
+    return if n > 0 { @select(crowded, true, n - 1) } else { none }
   }
 
   from = stretch.start + position % stretch_bits
