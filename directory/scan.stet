@@ -32,25 +32,25 @@ pub inline fn rank_from_boundary(words: [u64], position: Size) -> Int {
 }
 
 // Returns the offset of a word's nth one, by counting the offsets that have at most n ones up to
-// and including them. With AVX-512, each loop is one or two instructions.
+// and including them. With AVX-512, the whole of it takes about 14 instructions.
 inline fn select_in_word(word: u64, n: u8) -> Int {
   tested claim if n < word.count_ones() {
     (word >> result) & 1 == 1 and bits_below(word, result).count_ones() == n
   }
 
   var before_byte = [u64(0); 8]
-  for k in 0..8 { before_byte[k] = word & ((u64(1) << (8 * k)) - 1) }
-  for k in 0..8 { before_byte[k] = u64(before_byte[k].count_ones()) }
-
-  var own_byte = [u64(0); 8]
-  for k in 0..8 { own_byte[k] = word >> (8 * k) }
-  var before = [u8(0); word_bits], through = [u8(0); word_bits]
-  for k in 0..word_bits { before[k] = u8.wrap(before_byte[k / 8]) }
-  for k in 0..word_bits {
-    through[k] = u8.wrap(own_byte[k / 8]) & (u8(255) >> (7 - k % 8))
+  for k in 0..8 {
+    before_byte[k] = u64((word & ((u64(1) << (8 * k)) - 1)).count_ones())
   }
 
-  for k in 0..word_bits { through[k] = u8(through[k].count_ones()) +% before[k] }
+  var through = [u8(0); word_bits]
+  for k in 0..word_bits {
+    through[k] = u8.wrap(word >> (k / 8 * 8)) & (u8(255) >> (7 - k % 8))
+  }
+
+  for k in 0..word_bits {
+    through[k] = u8(through[k].count_ones()) +% u8.wrap(before_byte[k / 8])
+  }
 
   var passed: u64 = 0
   for k in 0..word_bits {
