@@ -58,6 +58,28 @@ pub fn build_from_positions(positions: [Int], size: Size) -> Built {
 
 // Visits each stretch in turn with the offsets of its positions, in the order that they were given.
 inline fn for_each_stretch(positions: [Int], size: Size, visit: fn([u16])) {
+  if positions.is_sorted() {
+    for_each_sorted(positions, size, visit)
+  } else {
+    for_each_unsorted(positions, size, visit)
+  }
+}
+
+inline fn for_each_sorted(positions: [Int], size: Size, visit: fn([u16])) {
+  var offsets = List<u16>(), start = 0
+  for base in 0..size by stretch_bits {
+    var end = start
+    while end < positions.size and positions[end] - base < stretch_bits { end += 1 }
+
+    offsets.clear()
+    for position in positions[start..end] { offsets.push(u16.wrap(position)) }
+    visit(offsets)
+    start = end
+  }
+}
+
+// This is a counting sort by stretch.
+inline fn for_each_unsorted(positions: [Int], size: Size, visit: fn([u16])) {
   var cursors = List.filled(size.ceil_div(stretch_bits), 0), start = 0
   for position in positions { cursors[position / stretch_bits] += 1 }
   for edit cursor in cursors { (cursor, start) = (start, start + cursor) }
