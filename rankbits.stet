@@ -53,7 +53,7 @@ data Lead { size: Size, ones: Size, zeros: Size }
 
 // Builds a vector with a one wherever `bits` is true.
 pub fn BitVector.from_bits(bits: [Bool]) -> BitVector {
-  freeze(build_from_words(pack(bits), bits.size), bits.size)
+  freeze(build_from_words(pack(bits), bits.size, is_packed: true), bits.size)
 }
 
 // Builds a vector of `size` bits with ones at these positions, which may repeat and come in any
@@ -77,12 +77,12 @@ pub fn BitVector.from_words(take words: List<u64>, size: Size) -> BitVector fail
   needed = size.ceil_div(word_bits)
   if words.size != needed { fail :wrong_word_count(words.size, needed) }
   pad(edit words, size)
-  freeze(build_from_words(words, size), size)
+  freeze(build_from_words(words, size, is_packed: false), size)
 }
 
 fn freeze(take built: Built, size: Size) -> BitVector {
   Built { ones, crowded, stretches } = take built
-  (lead_size, lead_ones) = match stretches.all.find_where(stretch => stretch.layout != :crowded) {
+  (lead_size, lead_ones) = match stretches.all.find_where(stretch => stretch.layout() != :crowded) {
     some(index) => (index * stretch_bits, stretches.all[index].ones_before)
     none => (size, ones)
   }

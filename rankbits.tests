@@ -10,7 +10,7 @@ data Spared { position: Int, words: Int }
 // Returns where a position is in the crowded words, or none if its stretch is listed.
 fn BitVector.word_position(self, position: Int) -> Int? {
   stretch = @stretches.all.get(position / stretch_bits) else return position
-  if stretch.layout is :crowded { stretch.start + position % stretch_bits } else { none }
+  if stretch.layout() is :crowded { stretch.start() + position % stretch_bits } else { none }
 }
 
 fn damaged(vector: BitVector, spared: [Spared]) -> BitVector {

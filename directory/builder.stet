@@ -6,8 +6,10 @@ import ./words { padded_word_count, set_bit, stretch_bits, stretch_words, word_b
 
 pub data Built { ones: Size, crowded: Crowded, stretches: Stretches }
 
-// Builds from padded words, and moves the crowded ones to the front of that same list.
-pub fn build_from_words(take words: List<u64>, size: Size) -> Built {
+// Builds from padded words, and moves the crowded ones to the front of that same list. Freeing the
+// rest takes a copy, which adds to the peak of memory. That doesn't matter if the words were made
+// from an input that's much larger, as `is_packed` says.
+pub fn build_from_words(take words: List<u64>, size: Size, is_packed: Bool) -> Built {
   require words.size == padded_word_count(size)
 
   var builder = Builder { size }
@@ -18,9 +20,10 @@ pub fn build_from_words(take words: List<u64>, size: Size) -> Built {
     if layout is :crowded and to < from { words.copy_items(from, to, count) }
   }
 
-  // Freeing the rest takes a copy, which mustn't add more than a quarter to the peak of memory.
   kept = padded_word_count(builder.crowded_size)
-  if kept <= words.size / 4 {
+  is_copy_small = kept <= words.size / 4
+  are_lists_large = builder.lists.offset_count() * 16 > size / 32
+  if kept < words.size and (is_packed or is_copy_small or are_lists_large) {
     words.truncate(kept)
     words.shrink_to_fit()
   }
@@ -35,7 +38,7 @@ pub fn build_from_positions(positions: [Int], size: Size) -> Built {
   if positions.size * 16 >= size {
     var all_words = List.filled(padded_word_count(size), u64(0))
     for position in positions { set_bit(edit all_words, position) }
-    return build_from_words(all_words, size)
+    return build_from_words(all_words, size, is_packed: true)
   }
 
   var builder = Builder { size }, kept = List<u64>(), words = List<u64>()
@@ -141,7 +144,7 @@ fn Builder.add(edit self, layout: Layout, ones: Size, offsets: [u16]) {
   span = @lists.add(offsets)
   start = if layout is :crowded { @crowded_size } else { span.start }
   if layout is :crowded { @crowded_size += @next_size() }
-  @stretches.push(Stretch { ones_before: @ones, start, count: span.count, layout })
+  @stretches.push(Stretch(@ones, layout, start, span.count))
   @ones += ones
 }
 

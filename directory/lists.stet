@@ -47,6 +47,7 @@ pub fn Lists.finish(edit self) {
   @offsets.shrink_to_fit()
 }
 
+pub fn Lists.offset_count(self) -> Int { @offsets.size }
 pub fn Lists.mark_bytes(self) -> Int { @marks.size * 2 }
 
 pub fn Lists.padding_bytes(self) -> Int {

@@ -44,13 +44,13 @@ pub fn measure(crowded: Crowded, stretches: Stretches) -> Space {
 
 fn measure_select(crowded: Crowded, stretches: Stretches, bit: Bool) -> SelectSpace {
   pieces = if bit { stretches.one_pieces } else { stretches.zero_pieces }
-  listed = stretches.all.filter(stretch => stretch.layout == listing(bit))
+  listed = stretches.all.filter(stretch => stretch.layout() == listing(bit))
   SelectSpace {
     sampled_stretches: crowded.size.ceil_div(stretch_bits),
     listed_stretches: listed.size,
     headers: pieces.piece_bytes(),
     samples: pieces.sample_bytes() + crowded.sample_bytes(bit),
-    positions: listed.sum(stretch => Int(stretch.count)) * 2,
+    positions: listed.sum(stretch => Int(stretch.count())) * 2,
   }
 }
 

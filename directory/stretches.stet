@@ -31,16 +31,26 @@ pub fn choose_layout(ones: Size, size: Size) -> Layout {
   if (size - ones) * scarce_spacing < size { :zeros_listed } else { :crowded }
 }
 
-pub data Stretch {
-  ones_before: Size,
-  // Its first position in the crowded words, or where its list starts.
-  start: Size,
-  // The length of its list.
-  count: u16,
-  layout: Layout,
+// Its layout, count and start share a word, which keeps this to 16 bytes.
+pub type Stretch { pub readonly ones_before: Size, packed: u64 }
+
+pub fn Stretch.new(ones_before: Size, layout: Layout, start: Size, count: u16) -> Stretch {
+  require count < stretch_bits / scarce_spacing
+
+  Stretch { ones_before, packed: (u64(start) << 13) | (u64(count) << 2) | u64(Int(layout)) }
 }
 
-inline fn Stretch.span(self) -> Span { Span { start: @start, count: @count } }
+pub inline fn Stretch.layout(self) -> Layout {
+  if @packed & 1 != 0 { :ones_listed } else if @packed & 2 != 0 { :zeros_listed } else { :crowded }
+}
+
+// Its first position in the crowded words, or where its list starts.
+pub inline fn Stretch.start(self) -> Size { Int(@packed >> 13) }
+
+// The length of its list.
+pub inline fn Stretch.count(self) -> u16 { u16((@packed >> 2) & 0x7ff) }
+
+inline fn Stretch.span(self) -> Span { Span { start: @start(), count: @count() } }
 
 // The nearest ones outside a stretch, so that a search crosses a gap of any length in one step.
 data Neighbors { previous: Int, next: Int }
@@ -87,26 +97,26 @@ pub fn Stretches.new(
   built
 }
 
-pub fn Stretches.table_bytes(self) -> Int { @all.size * 19 + @neighbors.size * 16 }
+pub fn Stretches.table_bytes(self) -> Int { (@all.size + @neighbors.size) * 16 }
 
 // The queries below take a position inside the vector, or an n that exists. Each picks a stretch's
 // layout in its caller's code, so that the vector code for each layout is a small function.
 pub inline fn Stretches.get(self, crowded: Crowded, position: Size) -> Bool {
   stretch = @all[position / stretch_bits]
-  match stretch.layout {
+  match stretch.layout() {
     :ones_listed => @lists.has(stretch.span(), position)
     :zeros_listed => not @lists.has(stretch.span(), position)
-    :crowded => crowded.get(stretch.start + position % stretch_bits)
+    :crowded => crowded.get(stretch.start() + position % stretch_bits)
   }
 }
 
 pub inline fn Stretches.rank(self, crowded: Crowded, position: Size) -> Int {
   stretch = @all[position / stretch_bits]
   offset = position % stretch_bits
-  in_stretch = match stretch.layout {
+  in_stretch = match stretch.layout() {
     :ones_listed => @lists.rank(stretch.span(), position)
     :zeros_listed => offset - @lists.rank(stretch.span(), position)
-    :crowded => crowded.rank(stretch.start + offset) - crowded.count_before(true, stretch.start)
+    :crowded => crowded.rank(stretch.start() + offset) - crowded.count_before(true, stretch.start())
   }
 
   stretch.ones_before + in_stretch
@@ -117,38 +127,38 @@ pub inline fn Stretches.select(self, crowded: Crowded, bit: Bool, n: Size) -> In
   stretch = @all[piece.stretch]
   base = piece.stretch * stretch_bits
   within = n - piece.before
-  if stretch.layout == listing(bit) { return base + @lists.select_listed(stretch.span(), within) }
-  if stretch.layout == listing(not bit) {
+  if stretch.layout() == listing(bit) { return base + @lists.select_listed(stretch.span(), within) }
+  if stretch.layout() == listing(not bit) {
     return base + @lists.select_unlisted(stretch.span(), base, u16(within))
   }
 
-  base - stretch.start + crowded.select(bit, crowded.count_before(bit, stretch.start) + within)
+  base - stretch.start() + crowded.select(bit, crowded.count_before(bit, stretch.start()) + within)
 }
 
 // Returns the first one at or after a position.
 pub inline fn Stretches.next_one(self, crowded: Crowded, position: Size) -> Int? {
   stretch = @all[position / stretch_bits]
-  if stretch.layout is not :ones_listed { return @next_unlisted_one(crowded, position) }
+  if stretch.layout() is not :ones_listed { return @next_unlisted_one(crowded, position) }
   somewhere(@lists.next(stretch.span(), position, @neighbors[position / stretch_bits].next))
 }
 
 // Returns the last one at or before a position.
 pub inline fn Stretches.previous_one(self, crowded: Crowded, position: Size) -> Int? {
   stretch = @all[position / stretch_bits]
-  if stretch.layout is not :ones_listed { return @previous_unlisted_one(crowded, position) }
+  if stretch.layout() is not :ones_listed { return @previous_unlisted_one(crowded, position) }
   somewhere(@lists.previous(stretch.span(), position, @neighbors[position / stretch_bits].previous))
 }
 
 simd fn Stretches.next_unlisted_one(self, crowded: Crowded, position: Size) -> Int? {
   stretch = @all[position / stretch_bits]
-  if stretch.layout is :zeros_listed {
+  if stretch.layout() is :zeros_listed {
     if not @lists.has(stretch.span(), position) { return position }
     n = @rank(crowded, position)
     return if n < @ones { @select(crowded, true, n) } else { none }
   }
 
-  from = stretch.start + position % stretch_bits
-  if crowded.next_one(from) is some(found) and found < stretch.start + stretch_bits {
+  from = stretch.start() + position % stretch_bits
+  if crowded.next_one(from) is some(found) and found < stretch.start() + stretch_bits {
     return position + (found - from)
   }
 
@@ -157,14 +167,14 @@ simd fn Stretches.next_unlisted_one(self, crowded: Crowded, position: Size) -> I
 
 simd fn Stretches.previous_unlisted_one(self, crowded: Crowded, position: Size) -> Int? {
   stretch = @all[position / stretch_bits]
-  if stretch.layout is :zeros_listed {
+  if stretch.layout() is :zeros_listed {
     if not @lists.has(stretch.span(), position) { return position }
     n = @rank(crowded, position)
     return if n > 0 { @select(crowded, true, n - 1) } else { none }
   }
 
-  from = stretch.start + position % stretch_bits
-  if crowded.previous_one(from) is some(found) and found >= stretch.start {
+  from = stretch.start() + position % stretch_bits
+  if crowded.previous_one(from) is some(found) and found >= stretch.start() {
     return position - (from - found)
   }
 

@@ -10,3 +10,9 @@ test choose_layout {
   0, 16_383      => :crowded
   16_383, 16_383 => :crowded
 }
+
+test "a stretch gives back what was packed in it" {
+  (layout, start, count) = (each(Layout.all), each(0, 1, (1 << 51) - 1), each(u16(0), 1, 2047))
+  stretch = Stretch(7, layout, start, count)
+  expect (stretch.layout(), stretch.start(), stretch.count()) == (layout, start, count)
+}

@@ -46,9 +46,15 @@ test "crowded stretches are found after they've moved, whether or not the rest i
   listed = stretch_of(each(Density.empty, Density.packed)).repeat(between)
   runs = listed + stretch_of(:half) + listed + [Run { density: :half, size: 77 }]
   bits = bits_of(runs, 2)
-  vector = BitVector.from_bits(bits)
+  vector = BitVector.from_words(words_with_dirty_padding(bits), bits.size)
   expect (vector.space().padding < 100) == (between == 4)
+  expect BitVector.from_bits(bits).space().padding < 100
   expect_plain_answers(vector, bits)
+}
+
+test "the words of listed stretches are freed if their lists are large" {
+  bits = bits_of(stretch_of(:thin) + stretch_of(:half), 2)
+  expect BitVector.from_words(words_with_dirty_padding(bits), bits.size).space().padding < 100
 }
 
 test "few positions give the same vector as its bits do, in any order and with repeats" {

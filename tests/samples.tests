@@ -43,7 +43,10 @@ pub fn words_with_dirty_padding(bits: [Bool]) -> List<u64> {
   words
 }
 
-// The limit that the README states: a tenth of the bits, plus 128 bytes.
+// The limits that the README states. The directory gets a tenth of the bits, plus 128 bytes.
 pub fn expect_small_directory(vector: BitVector) {
   expect vector.space().directory() <= vector.size / 8 / 10 + 128
+
+  // Lists only add to the words where they're small, so the whole is under 114% of the bits.
+  expect vector.space().total() <= vector.size / 8 * 114 / 100 + 192
 }

@@ -1,4 +1,5 @@
 import rankbits { BitVector, SelectSpace }
+import sim
 import ./samples { Runs, bits_of, expect_small_directory }
 
 fn evenly_spaced(count: Size, spacing: Size) -> BitVector {
@@ -10,7 +11,7 @@ test "the report has a line for each list" {
   expect "{BitVector.from_positions([5, 9, 75_535], 75_536).space()}" == """
     bits                      1,256 B
     padding                      56 B
-    superblock counts            78 B
+    superblock counts            72 B
     block counts                168 B
     ones: headers                48 B
     ones: samples                48 B in 1 stretch
@@ -18,7 +19,7 @@ test "the report has a line for each list" {
     zeros: headers               48 B
     zeros: samples               48 B in 1 stretch
     zeros: positions              0 B in 0 stretches
-    total                     1,754 B
+    total                     1,748 B
     """
 }
 
@@ -64,4 +65,14 @@ test "the directory is small for any mix of densities" (runs: Runs, seed: Int) {
 // A layout costs the most just after the density at which it's first chosen.
 test "the directory is small on both sides of each change of layout" {
   expect_small_directory(evenly_spaced(10_000, (1 << each(1..=11)) + each(-1, 0, 1)))
+}
+
+test "the report accounts for all that a copy of the vector allocates" {
+  crowded = List.filled_by(300_000, n => n * 3)
+  scarce = List.filled_by(30_000, n => 900_000 + n * 3000)
+  vector = BitVector.from_positions(crowded + scarce, 100_000_000)
+  var copies = List<BitVector>()
+  copies.reserve(1)
+  allocated = sim.bytes_allocated(() => copies.push(copy vector))
+  expect allocated == vector.space().total()
 }
