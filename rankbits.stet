@@ -120,7 +120,7 @@ pub inline fn BitVector.rank_zeros(self, position: Int) -> Int {
 
 // Returns the position of the one that has n ones before it, or none if there's no such one.
 pub inline fn BitVector.select_one(self, n: Int) -> Int? {
-  tested claim (result is not none) == (0 <= n < @ones)
+  claim (result is not none) == (0 <= n < @ones)
   claim terminates
   claim never allocates
 
@@ -130,7 +130,7 @@ pub inline fn BitVector.select_one(self, n: Int) -> Int? {
 
 // Returns the position of the zero that has n zeros before it, or none if there's no such zero.
 pub inline fn BitVector.select_zero(self, n: Int) -> Int? {
-  tested claim (result is not none) == (0 <= n < @zeros)
+  claim (result is not none) == (0 <= n < @zeros)
   claim terminates
   claim never allocates
 

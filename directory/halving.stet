@@ -13,7 +13,7 @@ pub inline fn last_reached(low: Int, width: u16, is_reached: fn(Int) -> Bool) ->
 // Returns the start and the width of the range that's left.
 inline fn narrow(low: Int, width: u16, is_reached: fn(Int) -> Bool) -> (Int, Int) {
   // The limit on halvings never cuts a search short.
-  tested claim result.1 == 0
+  claim result.1 == 0
 
   var index = low, gap = Int(width)
   for halvings in 0..max_halvings {

@@ -23,8 +23,8 @@ pub fn choose_layout(ones: Size, size: Size) -> Layout {
   require ones <= size <= stretch_bits
 
   // Bits are listed exactly when they're scarcer than one in 32, unless the stretch is short.
-  tested claim (result is :ones_listed) == (size >= 16_384 and ones * 32 < size)
-  tested claim (result is :zeros_listed) == (size >= 16_384 and (size - ones) * 32 < size)
+  claim (result is :ones_listed) == (size >= 16_384 and ones * 32 < size)
+  claim (result is :zeros_listed) == (size >= 16_384 and (size - ones) * 32 < size)
 
   if size < min_listed_bits { return :crowded }
   if ones * scarce_spacing < size { return :ones_listed }

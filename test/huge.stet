@@ -23,12 +23,20 @@ fn is_right_at(vector: BitVector, rare_bit: Bool, period: Size, position: Int) -
   is_rare = position % period == 0
   bit = is_rare == rare_bit
   n = if is_rare { rare_before } else { position - rare_before }
-  rank(vector, bit, position) == n and select(vector, bit, n) == position
+  rank(vector, bit, position) == n
+    and select(vector, bit, n) == position
+    and (not rare_bit or has_right_neighbors(vector, period, position))
+}
+
+fn has_right_neighbors(vector: BitVector, period: Size, position: Int) -> Bool {
+  next = position.round_up(period)
+  vector.previous_one(position) == position - position % period
+    and vector.next_one(position) == (if next < size { next } else { none })
 }
 
 fn main() -> u8 {
-  // The first period is sampled, and the second is listed.
-  for (rare_bit, period) in [(true, 1001), (false, 5003)] {
+  // The first two list their rare bits, and the last keeps its words.
+  for (rare_bit, period) in [(true, 1001), (false, 5003), (true, 31)] {
     vector = vector_with_rare(rare_bit, period)
     for distance in 0..size by 4999 {
       position = size - 1 - distance
@@ -42,7 +50,7 @@ fn main() -> u8 {
 
     space = vector.space()
     Console.print("{space}")
-    if space.directory() > space.bits / 10 {
+    if space.directory() > size / 8 / 10 {
       Log.line("the directory is too large, with period {period}")
       return 1
     }
