@@ -4,6 +4,7 @@
 - **Does "the nth one" count from 0 or from 1?** From 0. Rank counts the ones *before* a position, so only that makes the rank of the nth one equal n, as the spec asks.
 - **Who states the number of words that a query may scan?** The package does, in constants. A caller can't tune it.
 - **Is a set bit its own neighbor?** Here it is: both searches include the position that they start from.
+- **Does a stretch that's listed also keep its words?** No, its list is the only copy of its bits. So the space report's `bits` has only the crowded stretches, and `directory()` leaves out the listed positions, which `total()` includes.
 
 ## Rules that must always hold
 1. The vector holds exactly the bits that I gave it, and nothing changes them afterward.
@@ -16,6 +17,6 @@
 
 ## Other rules
 - `from_positions` reports the first position in the list that's outside the vector.
-- `from_words` keeps any spare capacity that its list came with, since freeing that would copy the bits.
+- `from_words` builds in the list that it's given. It copies the crowded words out, and frees the list, only if they're at most a quarter of it, or if some stretches are listed and their positions take over 1/32 of it. Otherwise it keeps the list's spare capacity, and the listed stretches' words, which the space report counts as padding.
 - The space report counts the items in the vector's lists. It leaves out that spare capacity, the vector's own record and the allocator's overhead.
-- The last stretch reaches to the end of the vector, so a clump of ones before a long empty tail may be listed.
+- In the space report, a crowded stretch counts as sampled for both ones and zeros. A listed one counts only for the kind that it lists, and an empty one lists its ones.

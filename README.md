@@ -1,6 +1,6 @@
 # rankbits
 
-A frozen bit vector for compact indexes, as a Stet package. It counts the ones before any position (*rank*) and finds the nth one or zero (*select*) in constant time, with a directory that's about 7% of the size of the bits.
+A frozen bit vector for compact indexes, as a Stet package. It counts the ones before any position (*rank*) and finds the nth one or zero (*select*) in constant time, with a directory that's about 7% of the size of the bits. Where ones or zeros are scarce, it stores only their positions.
 
 Add it to your project with `stet add PATH/TO/THIS/FOLDER local/rankbits`, and then:
 
@@ -35,39 +35,49 @@ Positions and n count from 0. A query takes any Int, and outside the vector ther
 | `next_one(position)`, `previous_one(position)` | The nearest one at or after, or at or before, or none | 12, `neighbor_scan_limit` |
 | `space()` | The bytes of each part, with `directory()` and `total()`, and how many stretches got each layout. It prints as a table. | |
 
-A vector always stores all of its bits, so it takes `size / 8` bytes even if few are set. Check a size that comes from outside before you build with it.
+Even a vector with no ones takes about `size / 600` bytes. Check a size that comes from outside before you build with it.
 
 ## How it works
 
-**Rank** has two layers of counts: a whole count for every 65,536 bits, and 16 bits for every block of 512. It reads one of each, and counts from the nearer end of the block.
+A vector is cut into stretches of 65,536 bits, and each gets the layout that suits its density.
 
-**Select** cuts the ones into stretches of 8,192, and does the same for the zeros.
-- A stretch where fewer than one bit in 2,048 is set lists their positions, so a select reads the answer and scans nothing. Density is measured over whole blocks, up to where the next stretch starts.
-- Any other stretch samples the block of every 2^k-th one, where k puts samples 1,024 to 2,048 bits apart on average. A select reads two samples, compares eight block counts at once, and scans one block. Where the ones are clumped, it first halves the gap between the samples, at most 13 times. So it reads at most 25 entries of the directory.
+**A crowded stretch keeps its words.**
+- Rank has two layers of counts: a whole count for every stretch, and 16 bits for every block of 256. It reads one of each, and counts from the nearer end of the block.
+- Select samples the position of every 16,384th one and zero, or closer ones if the bits are unevenly spread. It guesses a position between two samples, fetches the counts and the words there together, compares eight counts at once, and scans one block.
 
-The directory never takes more than a tenth of the bits' size, plus 128 bytes.
+**A stretch where fewer than one bit in 32 is set lists their positions,** in 16 bits each, and drops its words. So does one whose zeros are that scarce. A last stretch of under 16,384 bits always keeps its words.
+- Selecting a listed bit reads the answer.
+- Any other query guesses its place in the list from a count for every 4,096 bits, and compares 16 positions at once, which fill four words.
+
+If any stretch is listed, a table leads each query to its stretch. It also has the nearest one on each side, so a search crosses a gap of any length in one step. Whenever a guess misses, the query halves the range that's left, at most 16 times.
+
+The directory never takes more than a tenth of the bits' size, plus 128 bytes. It doesn't include the listed positions, which take the place of words. The whole vector never takes more than 114% of the bits' size, plus 192 bytes.
 
 ## Speed
 
-These are for random queries on random bits, half of them set, on one core of a recent Xeon server. To measure your own machine, build with `stet build bench/main.stet -o tmp/bench`, and run `tmp/bench 1000000000`.
+These are for random queries on random bits, on one core of a recent Xeon server. A select in crowded words uses AVX-512, and takes two to three times as long without it.
 
-| Bits | Build from words | Rank | Select |
-|-|-|-|-|
-| A million | under 1 ms | 5 to 9 ns | 25 to 40 ns |
-| A billion | 45 ms | 35 ns | 130 ns |
+| Bits | Set | Space, against `size / 8` | Build from words | Rank | Select a one | Next one |
+|-|-|-|-|-|-|-|
+| A million | half | 107% | under 1 ms | 3 ns | 10 ns | 2 ns |
+| A billion | half | 107% | 30 ms | 22 ns | 40 ns | 8 ns |
+| A billion | 1 in 100 | 18% | 55 ms | 22 ns | 15 ns | 30 ns |
+| A billion | 1 in 10,000 | 2% | 35 ms | 5 ns | 8 ns | 6 ns |
+
+To measure your own machine, build with `stet build bench/main.stet -o tmp/bench`, and run `tmp/bench 1000000000`. bench/load.stet times the whole work of a compact index, with a wavelet matrix.
 
 ## What's proved, and what's tested
 
 Proved:
 - Rank, select and the searches for a neighbor always end. The compiler also checks that they never allocate.
-- The limit of 13 halvings always leaves a range that's small enough for the last comparison.
+- The limit of 16 halvings always narrows a range to one place. That it's the right place is only tested.
 - A select gives none exactly when n is negative, or isn't below the vector's count of ones or zeros.
 - `from_positions` and `from_words` fail in exactly the cases above.
-- Given a stretch's count and span, its layout follows the density rule above. Measuring those two is only tested.
+- Given a stretch's size and its count of ones, the layout that's chosen follows the density rule above. Counting them, and building that layout, are only tested.
 
 Only tested:
-- That the answers are right, including that the rank of the nth one or zero is n and that padding never counts. They're compared with plain counts and lists at every position of generated vectors, around each rare bit of lopsided ones with tens of millions of bits, and at a sample of positions in vectors of 4.4 billion.
-- The limits on words read. The tests invert all the words that a query shouldn't need, and expect the same answers.
-- The space report, and the limit on the directory's size.
+- That the answers are right, including that the rank of the nth one or zero is n and that padding never counts. They're compared with plain counts and lists at every position of generated vectors and of each pair of layouts, around each rare bit of lopsided ones with tens of millions of bits, and at a sample of positions in vectors of 4.4 billion.
+- The limits on words read. The tests invert all the words that a query shouldn't need, and expect the same answers. They don't count what it reads of a list.
+- The space report, which is compared with what a copy of a vector allocates, and the limits on its size.
 
 Indexes into the directory are checked at run time.

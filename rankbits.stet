@@ -10,7 +10,8 @@ import ./directory/stretches { Stretches }
 import ./directory/words { pack, pad, stretch_bits, word_bits }
 
 // The most words of bits that each kind of query reads, whatever the vector's size or density. A
-// search for a neighbor reads a few nearby words, and then takes a rank and a select.
+// search for a neighbor reads a few nearby words, and then takes a rank and a select. The limits
+// are a promise to callers, and leave some room: a rank now reads 2 words, and a select 4.
 pub const rank_scan_limit = 4
 pub const select_scan_limit = 8
 pub const neighbor_scan_limit = rank_scan_limit + select_scan_limit

@@ -1,6 +1,6 @@
 // Vectors of tens of millions of bits, where one kind of bit comes in clumps with long gaps between
-// them. Only these have whole stretches that are listed, or samples that are far apart. They're too
-// long to check at every position, so they're checked at each rare bit and on both sides of it.
+// them. They have many stretches that are listed or empty, and samples that are far apart. They're
+// too long to check at every position, so they're checked at each rare bit and on both sides of it.
 import rankbits { BitVector }
 import ./samples { expect_small_directory }
 
@@ -57,7 +57,7 @@ fn expect_plain_answers(clumps: [Clump], tail: Size) {
   expect_small_directory(inverse)
 }
 
-test "a stretch that's all gap, at the widest that's sampled and just past it" {
+test "two clumps with a gap of about 2^24 bits between them" {
   before = each(1, 4096, 8191)
   gap = (1 << 24) - 8192 + each(-512, 0, 512)
   clumps = [Clump { gap: 0, count: before, spacing: 1 }, Clump { gap, count: 9000, spacing: 1 }]
