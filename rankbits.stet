@@ -146,7 +146,7 @@ pub inline fn BitVector.next_one(self, position: Int) -> Int? {
 
   if 0 <= position < @lead.size {
     if @crowded.next_in_word(position) is some(found) { return found }
-    if @lead.size == @size { return @crowded.next_one(position) }
+    if @lead.size == @size { return @crowded.next_one(position, @size) }
   }
 
   if 0 <= position < @size { return @stretches.next_one(@crowded, position) }
@@ -160,7 +160,7 @@ pub inline fn BitVector.previous_one(self, position: Int) -> Int? {
 
   if 0 <= position < @lead.size {
     if @crowded.previous_in_word(position) is some(found) { return found }
-    return @crowded.previous_one(position)
+    return @crowded.previous_one(0, position)
   }
 
   if 0 <= position < @size { return @stretches.previous_one(@crowded, position) }

@@ -1,6 +1,6 @@
 // The scan limits. Each query is repeated on a copy of the vector where every word that it isn't
 // meant to read has been inverted, and has to give the same answer.
-import ./tests/samples { Runs, bits_of }
+import ./tests/samples { Run, Runs, bits_of }
 
 expect (rank_scan_limit, select_scan_limit, neighbor_scan_limit) == (4, 8, 12)
 
@@ -26,8 +26,7 @@ fn damaged(vector: BitVector, spared: [Spared]) -> BitVector {
   BitVector { ..vector, crowded: Crowded { ..vector.crowded, words } }
 }
 
-test "a query needs no more words than its limit" (runs: Runs, seed: Int) {
-  vector = BitVector.from_bits(bits_of(runs, seed))
+fn expect_within_limits(vector: BitVector) {
   for position in 0..vector.size by 4099 {
     start = Spared { position, words: rank_scan_limit }
     for_rank = damaged(vector, [start])
@@ -53,6 +52,20 @@ test "a query needs no more words than its limit" (runs: Runs, seed: Int) {
       expect damaged(vector, groups).previous_one(position) == previous
     }
   }
+}
+
+test "a query needs no more words than its limit" (runs: Runs, seed: Int) {
+  expect_within_limits(BitVector.from_bits(bits_of(runs, seed)))
+}
+
+test "a search doesn't run on into words that are beyond a listed stretch" {
+  runs = [
+    Run { density: :empty, size: 16_762 },
+    Run { density: :full, size: 49_054 },
+    Run { density: :scarce, size: 65_353 },
+  ]
+
+  expect_within_limits(BitVector.from_bits(bits_of(runs, 0)))
 }
 
 test "a listed stretch answers without any word" {

@@ -2,7 +2,7 @@
 // position here is one in those words, and is the vector's too if no earlier stretch is listed.
 import ./counts { Counts }
 import ./samples { Samples }
-import ./words { padded_word_count, stretch_bits, word_bits }
+import ./words { block_bits, padded_word_count, stretch_bits, word_bits }
 
 // Each kind of bit may have a sample for this many bits of the whole vector.
 const bits_per_sample = 8192
@@ -71,27 +71,29 @@ pub inline fn Crowded.previous_in_word(self, position: Size) -> Int? {
   if rest != 0 { position - rest.leading_zeros() } else { none }
 }
 
-pub simd fn Crowded.next_one(self, position: Size) -> Int? {
+// Returns the first one in `position..end`, which ends where a stretch does.
+pub simd fn Crowded.next_one(self, position: Size, end: Size) -> Int? {
   if @next_in_word(position) is some(found) { return found }
 
   first = position / word_bits + 1
-  for index in first..min(first + nearby_words, @size.ceil_div(word_bits)) {
+  for index in first..min(first + nearby_words, end.ceil_div(word_bits)) {
     if @next_in_word(index * word_bits) is some(found) { return found }
   }
 
   n = @rank(position)
-  if n < @ones { @select_one(n) } else { none }
+  if n < @counts.ones_before(end.ceil_div(block_bits)) { @select_one(n) } else { none }
 }
 
-pub simd fn Crowded.previous_one(self, position: Size) -> Int? {
+// Returns the last one in `start..=position`, which starts where a stretch does.
+pub simd fn Crowded.previous_one(self, start: Size, position: Size) -> Int? {
   if @previous_in_word(position) is some(found) { return found }
 
   end = position / word_bits
-  for index in reverse max(end - nearby_words, 0)..end {
+  for index in reverse max(end - nearby_words, start / word_bits)..end {
     if @previous_in_word(index * word_bits + word_bits - 1) is some(found) { return found }
   }
 
   // The position itself doesn't hold a one, so its rank counts every candidate.
   n = @rank(position)
-  if n > 0 { @select_one(n - 1) } else { none }
+  if n > @count_before(true, start) { @select_one(n - 1) } else { none }
 }

@@ -158,10 +158,8 @@ simd fn Stretches.next_unlisted_one(self, crowded: Crowded, position: Size) -> I
   }
 
   from = stretch.start() + position % stretch_bits
-  if crowded.next_one(from) is some(found) and found < stretch.start() + stretch_bits {
-    return position + (found - from)
-  }
-
+  end = min(stretch.start() + stretch_bits, crowded.size)
+  if crowded.next_one(from, end) is some(found) { return position + (found - from) }
   somewhere(@neighbors[position / stretch_bits].next)
 }
 
@@ -174,9 +172,7 @@ simd fn Stretches.previous_unlisted_one(self, crowded: Crowded, position: Size) 
   }
 
   from = stretch.start() + position % stretch_bits
-  if crowded.previous_one(from) is some(found) and found >= stretch.start() {
-    return position - (from - found)
-  }
+  if crowded.previous_one(stretch.start(), from) is some(found) { return position - (from - found) }
 
   somewhere(@neighbors[position / stretch_bits].previous)
 }
