@@ -83,8 +83,8 @@ pub fn BitVector.from_words(take words: List<u64>, size: Size) -> BitVector fail
 
 fn freeze(take built: Built, size: Size) -> BitVector {
   Built { ones, crowded, stretches } = take built
-  (lead_size, lead_ones) = match stretches.all.find_where(stretch => stretch.layout() != :crowded) {
-    some(index) => (index * stretch_bits, stretches.all[index].ones_before)
+  (lead_size, lead_ones) = match stretches.first_listed() {
+    some(index) => (index * stretch_bits, stretches.all.at(index).ones_before)
     none => (size, ones)
   }
 

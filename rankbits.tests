@@ -1,5 +1,6 @@
 // The scan limits. Each query is repeated on a copy of the vector where every word that it isn't
 // meant to read has been inverted, and has to give the same answer.
+import ./directory/metered { Words }
 import ./tests/samples { Run, Runs, bits_of }
 
 expect (rank_scan_limit, select_scan_limit, neighbor_scan_limit) == (4, 8, 12)
@@ -9,21 +10,22 @@ data Spared { position: Int, words: Int }
 
 // Returns where a position is in the crowded words, or none if its stretch is listed.
 fn BitVector.word_position(self, position: Int) -> Int? {
-  stretch = @stretches.all.get(position / stretch_bits) else return position
+  if position / stretch_bits >= @stretches.all.count() { return position }
+  stretch = @stretches.all.at(position / stretch_bits)
   if stretch.layout() is :crowded { stretch.start() + position % stretch_bits } else { none }
 }
 
 fn damaged(vector: BitVector, spared: [Spared]) -> BitVector {
-  var words = vector.crowded.words.map(word => ~word)
+  var words = List.filled_by(vector.crowded.words.count(), index => ~vector.crowded.words.at(index))
   for group in spared {
     position = vector.word_position(group.position) else continue
     first = position / 64 / group.words * group.words
     for index in first..min(first + group.words, words.size) {
-      words[index] = vector.crowded.words[index]
+      words[index] = vector.crowded.words.at(index)
     }
   }
 
-  BitVector { ..vector, crowded: Crowded { ..vector.crowded, words } }
+  BitVector { ..vector, crowded: Crowded { ..vector.crowded, words: Words(words) } }
 }
 
 fn expect_within_limits(vector: BitVector) {

@@ -1,6 +1,6 @@
 // Chooses each stretch's layout, and sorts a vector's bits into crowded words and lists.
 import ./crowded { Crowded }
-import ./lists { Lists }
+import ./lists { OpenLists }
 import ./stretches { Layout, Stretch, Stretches, choose_layout }
 import ./words { padded_word_count, set_bit, stretch_bits, stretch_words, word_bits }
 
@@ -113,7 +113,7 @@ type Builder {
   ones: Size = 0,
   crowded_size: Size = 0,
   stretches: List<Stretch> = [],
-  lists: Lists = Lists.empty(),
+  lists: OpenLists = OpenLists.empty(),
   scratch: List<u16> = [],
 }
 
@@ -155,8 +155,8 @@ fn Builder.finish(take self, take words: List<u64>) -> Built {
   }
 
   @stretches.shrink_to_fit()
-  @lists.finish()
-  stretches = Stretches(take @stretches, take @lists, crowded, @size, @ones)
+  lists = (take @lists).finish()
+  stretches = Stretches(take @stretches, lists, crowded, @size, @ones)
   Built { ones: @ones, crowded, stretches }
 }
 

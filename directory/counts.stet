@@ -1,12 +1,13 @@
 // The two layers of counts, which answer rank and lead a select to its block.
+import ./metered { Entries, Words, entry_window }
 import ./scan { half_block_bits, rank_from_boundary }
 import ./words { block_bits, block_words, stretch_bits }
 
 // A superblock is one stretch of 2^16 bits, so a count within one fits in a u16.
 const superblock_blocks = stretch_bits / block_bits
 
-// The number of counts that a select compares, all at once. They fill one 16-byte vector.
-const window_blocks = 8
+// A select compares the counts of this many blocks at once.
+const window_blocks = entry_window
 
 // How many of a window's boundaries come before the block that it's centered on.
 const lead = window_blocks / 2 - 1
@@ -14,10 +15,10 @@ const lead = window_blocks / 2 - 1
 // Boundary b is where block b starts, and the last one is where the last block ends.
 pub type Counts {
   // The number of ones before every 256th boundary.
-  superblocks: List<Size>,
+  superblocks: Entries<Size>,
   // The low 16 bits of the number of ones before each boundary, from boundary `-lead` on. The first
   // and last counts are repeated, so that a window can be centered on any block.
-  blocks: List<u16>,
+  blocks: Entries<u16>,
 }
 
 pub fn Counts.new(words: [u64]) -> Counts {
@@ -35,23 +36,23 @@ pub fn Counts.new(words: [u64]) -> Counts {
   }
 
   blocks[lead + block_count..].fill(u16.wrap(ones))
-  Counts { superblocks, blocks }
+  Counts { superblocks: Entries(superblocks), blocks: Entries(blocks) }
 }
 
-pub inline fn Counts.block_count(self) -> Int { @blocks.size - lead - window_blocks }
-pub fn Counts.superblock_bytes(self) -> Int { @superblocks.size * 8 }
-pub fn Counts.block_bytes(self) -> Int { @blocks.size * 2 }
+pub inline fn Counts.block_count(self) -> Int { @blocks.count() - lead - window_blocks }
+pub fn Counts.superblock_bytes(self) -> Int { @superblocks.count() * 8 }
+pub fn Counts.block_bytes(self) -> Int { @blocks.count() * 2 }
 
-pub inline fn Counts.ones_before_stretch(self, stretch: Size) -> Int { @superblocks[stretch] }
+pub inline fn Counts.ones_before_stretch(self, stretch: Size) -> Int { @superblocks.at(stretch) }
 
 pub inline fn Counts.ones_before(self, boundary: Size) -> Int {
-  base = @superblocks[boundary / superblock_blocks]
-  base + Int(@blocks[lead + boundary] -% u16.wrap(base))
+  base = @superblocks.at(boundary / superblock_blocks)
+  base + Int(@blocks.at(lead + boundary) -% u16.wrap(base))
 }
 
 // Counts the ones before a position. It starts from the nearer boundary, forward or backward, so it
 // only reads half of a block.
-pub inline fn Counts.rank(self, words: [u64], position: Size) -> Int {
+pub inline fn Counts.rank(self, words: Words, position: Size) -> Int {
   boundary = (position + half_block_bits) / block_bits
   @ones_before(boundary) + rank_from_boundary(words, position)
 }
@@ -71,7 +72,7 @@ pub inline fn Counts.walk_to(self, bit: Bool, n: Size, start: Size) -> Size {
 // rule for `distance` applies.
 pub inline fn Counts.block_near(self, bit: Bool, n: Size, center: Size) -> Int? {
   // This is the test `distance(…) < 0`, written on u16s so that it becomes vector code.
-  window = @blocks[center..center + window_blocks]
+  window = @blocks.window(center)
   from_center = u16.wrap(n - center * block_bits)
   var beyond: u32 = 0
   for k in 0..window_blocks {
@@ -92,7 +93,7 @@ pub inline fn Counts.block_near(self, bit: Bool, n: Size, center: Size) -> Int? 
 // layer, so the answer has to fit in an i16. It does for any boundary between the two samples
 // around the nth bit, or within a window of those.
 pub inline fn Counts.distance(self, bit: Bool, boundary: Int, n: Size) -> Int {
-  ones = @blocks[lead + boundary]
+  ones = @blocks.at(lead + boundary)
   before = if bit { ones } else { u16.wrap(boundary) *% block_bits -% ones }
   Int(i16.wrap(u16.wrap(n) -% before))
 }
@@ -100,6 +101,6 @@ pub inline fn Counts.distance(self, bit: Bool, boundary: Int, n: Size) -> Int {
 // Returns `distance` for the block that has the nth one or zero. That's under 256, and a block has
 // 256 bits, so the low bytes are enough.
 pub inline fn Counts.rank_in_block(self, bit: Bool, block: Int, n: Size) -> u8 {
-  ones = u8.wrap(@blocks[lead + block])
+  ones = u8.wrap(@blocks.at(lead + block))
   if bit { u8.wrap(n) -% ones } else { u8.wrap(n) +% ones }
 }

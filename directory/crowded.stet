@@ -1,6 +1,7 @@
 // The words of a vector's crowded stretches, joined together, with a directory of their own. A
 // position here is one in those words, and is the vector's too if no earlier stretch is listed.
 import ./counts { Counts }
+import ./metered { Words }
 import ./samples { Samples }
 import ./words { block_bits, padded_word_count, stretch_bits, word_bits }
 
@@ -14,16 +15,17 @@ pub data Crowded {
   size: Size,
   ones: Size,
   // Any words past the last block are left over from listed stretches, and are never read.
-  words: List<u64>,
+  words: Words,
   counts: Counts,
   one_samples: Samples,
   zero_samples: Samples,
-} where words.size >= padded_word_count(size)
+} where words.count() >= padded_word_count(size)
 
-pub fn Crowded.new(take words: List<u64>, size: Size, vector_size: Size) -> Crowded {
-  require words.size >= padded_word_count(size)
+pub fn Crowded.new(take packed: List<u64>, size: Size, vector_size: Size) -> Crowded {
+  require packed.size >= padded_word_count(size)
 
-  counts = Counts(words[..padded_word_count(size)])
+  counts = Counts(packed[..padded_word_count(size)])
+  words = Words(packed)
   ones = counts.ones_before(counts.block_count())
   budget = vector_size / bits_per_sample
   one_samples = Samples(words, counts, true, ones, size, budget)
@@ -36,7 +38,7 @@ pub fn Crowded.sample_bytes(self, bit: Bool) -> Int {
 }
 
 pub inline fn Crowded.get(self, position: Size) -> Bool {
-  (@words[position / word_bits] >> (position % word_bits)) & 1 == 1
+  (@words.at(position / word_bits) >> (position % word_bits)) & 1 == 1
 }
 
 pub inline fn Crowded.rank(self, position: Size) -> Int { @counts.rank(@words, position) }
@@ -61,13 +63,13 @@ simd fn Crowded.select_zero(self, n: Size) -> Int {
 
 // Returns the first one at or after a position in the same word.
 pub inline fn Crowded.next_in_word(self, position: Size) -> Int? {
-  rest = @words[position / word_bits] >> (position % word_bits)
+  rest = @words.at(position / word_bits) >> (position % word_bits)
   if rest != 0 { position + rest.trailing_zeros() } else { none }
 }
 
 // Returns the last one at or before a position in the same word.
 pub inline fn Crowded.previous_in_word(self, position: Size) -> Int? {
-  rest = @words[position / word_bits] <<% (word_bits - 1 - position % word_bits)
+  rest = @words.at(position / word_bits) <<% (word_bits - 1 - position % word_bits)
   if rest != 0 { position - rest.leading_zeros() } else { none }
 }
 

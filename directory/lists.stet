@@ -2,29 +2,35 @@
 // takes the place of the stretch's words. "Listed" bits are ones in some stretches, and zeros in
 // others.
 import ./halving { last_reached }
+import ./metered { Entries, Offsets, offset_window }
 import ./words { stretch_bits }
 
 // There's a count for each segment, from which a search guesses where to look in a list.
 const segment_bits = 4096
 const stretch_segments = stretch_bits / segment_bits
 
-// The number of offsets that a search compares at once. They fill four words.
-pub const window = 16
+// A search compares this many offsets at once.
+const window = offset_window
 
 // Where one stretch's list is.
 pub data Span { start: Size, count: u16 }
 
 pub type Lists {
-  // Every stretch's list, one after another. Once it's finished, a window of padding follows.
-  offsets: List<u16> = [],
+  // Every stretch's list, one after another, and then a window of padding.
+  offsets: Offsets,
   // The low 16 bits of the number of offsets before each segment of the vector, and after the last.
-  marks: List<u16> = [],
+  marks: Entries<u16>,
 }
 
-pub fn Lists.empty() -> Lists { Lists {} }
+pub fn Lists.empty() -> Lists { Lists { offsets: Offsets([]), marks: Entries([]) } }
+
+// Lists that are still being added to.
+pub type OpenLists { offsets: List<u16> = [], marks: List<u16> = [] }
+
+pub fn OpenLists.empty() -> OpenLists { OpenLists {} }
 
 // Adds the next stretch, given its offsets in order. A stretch that keeps its words has none.
-pub fn Lists.add(edit self, offsets: [u16]) -> Span {
+pub fn OpenLists.add(edit self, offsets: [u16]) -> Span {
   span = Span { start: @offsets.size, count: u16(offsets.size) }
   var ends = [0; stretch_segments]
   for index, offset in offsets { ends[offset / segment_bits] = index + 1 }
@@ -39,23 +45,23 @@ pub fn Lists.add(edit self, offsets: [u16]) -> Span {
   span
 }
 
-// Call this after the last stretch, and before any query.
-pub fn Lists.finish(edit self) {
+pub fn OpenLists.finish(take self) -> Lists {
   @marks.push(u16.wrap(@offsets.size))
   @marks.shrink_to_fit()
   @offsets.grow_by(window, 0)
   @offsets.shrink_to_fit()
+  Lists { offsets: Offsets(take @offsets), marks: Entries(take @marks) }
 }
 
-pub fn Lists.offset_count(self) -> Int { @offsets.size }
-pub fn Lists.mark_bytes(self) -> Int { @marks.size * 2 }
+pub fn OpenLists.offset_count(self) -> Int { @offsets.size }
+pub fn Lists.mark_bytes(self) -> Int { @marks.count() * 2 }
 
 pub fn Lists.padding_bytes(self) -> Int {
-  if @offsets.is_empty() { 0 } else { window * 2 }
+  if @offsets.count() == 0 { 0 } else { window * 2 }
 }
 
 // Returns the offset of the nth listed bit. If n is the list's count, the result is meaningless.
-pub inline fn Lists.select_listed(self, span: Span, n: Int) -> Int { @offsets[span.start + n] }
+pub inline fn Lists.select_listed(self, span: Span, n: Int) -> Int { @offsets.at(span.start + n) }
 
 // The queries below take a position of the vector, and stay within that position's stretch. Each
 // answers for an empty list without a call, since a long gap is all empty lists.
@@ -121,7 +127,7 @@ inline fn Lists.search(self, span: Span, near: Int, is_past: fn(u16, u16) -> Boo
   passed = @compare(span, first, is_past).trailing_zeros()
   if 0 < passed < window { return first + passed }
 
-  last_reached(0, span.count, n => not is_past(u16(n - 1), @offsets[span.start + n - 1]))
+  last_reached(0, span.count, n => not is_past(u16(n - 1), @offsets.at(span.start + n - 1)))
 }
 
 // Estimates how many listed bits come before a position, as if its segment's were evenly spread.
@@ -129,14 +135,14 @@ inline fn Lists.guess(self, span: Span, position: Int) -> Int {
   require position >= 0
 
   segment = position / segment_bits
-  in_segment = Int(@marks[segment + 1] -% @marks[segment])
-  before_segment = Int(@marks[segment] -% u16.wrap(span.start))
+  in_segment = Int(@marks.at(segment + 1) -% @marks.at(segment))
+  before_segment = Int(@marks.at(segment) -% u16.wrap(span.start))
   before_segment + in_segment * (position % segment_bits) / segment_bits
 }
 
 // Returns a bit for each offset in the window from the index `first`.
 inline fn Lists.compare(self, span: Span, first: Size, is_past: fn(u16, u16) -> Bool) -> u32 {
-  row = @offsets[span.start + first..span.start + first + window]
+  row = @offsets.window(span.start + first)
   var mask: u32 = 0
   for k in 0..window {
     mask |= if is_past(u16.wrap(first) +% u16(k), row[k]) { u32(1) << k } else { 0 }

@@ -2,11 +2,11 @@ import random
 
 // Checks a list that has another on each side, against a walk over its stretch.
 fn expect_plain_answers(offsets: [u16]) {
-  var lists = Lists.empty()
-  _ = lists.add([3, 65_535])
-  span = lists.add(offsets)
-  _ = lists.add([0, 1, 40_000])
-  lists.finish()
+  var open = OpenLists.empty()
+  _ = open.add([3, 65_535])
+  span = open.add(offsets)
+  _ = open.add([0, 1, 40_000])
+  lists = open.finish()
 
   var listed = 0
   for offset in 0..stretch_bits {

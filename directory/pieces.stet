@@ -2,6 +2,7 @@
 // another for its zeros. A piece is a stretch that has any such bits, so that a gap of any length
 // costs a search nothing.
 import ./halving { last_reached }
+import ./metered { Entries }
 
 // Samples are at most 2^15 bits apart, so the number of pieces between two fits in a u16.
 const max_shift = 15
@@ -13,9 +14,9 @@ pub data Piece { before: Size, stretch: Size }
 
 pub type Pieces {
   // It ends with an extra piece, which has all of the bits before it.
-  pieces: List<Piece> = [],
+  pieces: Entries<Piece> = Entries([]),
   // The piece that has every 2^shift-th bit, and then the last piece.
-  samples: List<Size> = [],
+  samples: Entries<Size> = Entries([]),
   shift: Shift = 0,
 }
 
@@ -47,18 +48,18 @@ pub fn Pieces.new(stretch_count: Size, before: fn(Int) -> Int) -> Pieces {
   }
 
   samples.push(last)
-  Pieces { pieces, samples, shift }
+  Pieces { pieces: Entries(pieces), samples: Entries(samples), shift }
 }
 
-pub fn Pieces.piece_bytes(self) -> Int { @pieces.size * 16 }
-pub fn Pieces.sample_bytes(self) -> Int { @samples.size * 8 }
+pub fn Pieces.piece_bytes(self) -> Int { @pieces.count() * 16 }
+pub fn Pieces.sample_bytes(self) -> Int { @samples.count() * 8 }
 
 // Returns the piece that has the nth bit, which has to exist.
 pub inline fn Pieces.find(self, n: Size) -> Piece {
-  sampled = @samples[n >> @shift]
-  likely = sampled + Int(@pieces[sampled + 1].before <= n)
-  if n < @pieces[likely + 1].before { return @pieces[likely] }
+  sampled = @samples.at(n >> @shift)
+  likely = sampled + Int(@pieces.at(sampled + 1).before <= n)
+  if n < @pieces.at(likely + 1).before { return @pieces.at(likely) }
 
-  width = u16(@samples[(n >> @shift) + 1] - likely)
-  @pieces[last_reached(likely, width, index => @pieces[index].before <= n)]
+  width = u16(@samples.at((n >> @shift) + 1) - likely)
+  @pieces.at(last_reached(likely, width, index => @pieces.at(index).before <= n))
 }

@@ -10,7 +10,7 @@ fn expect_found(counts: [Int]) {
     expect pieces.find(before[stretch]) == piece and pieces.find(before[stretch + 1] - 1) == piece
   }
 
-  expect pieces.samples.size <= 2 * pieces.pieces.size
+  expect pieces.samples.count() <= 2 * pieces.pieces.count()
 }
 
 type Magnitude = Int where 0 <= it <= 17

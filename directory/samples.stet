@@ -6,6 +6,7 @@
 // its words together, so it only waits for memory once.
 import ./counts { Counts }
 import ./halving { last_reached }
+import ./metered { Entries, Words }
 import ./scan { select_in_block }
 import ./words { block_bits }
 
@@ -24,14 +25,14 @@ const max_trials = 256
 pub type Samples {
   // The position of every 2^shift-th bit. The last item is where the next would be, if the bits
   // went on at the same density, so it may be outside the words.
-  positions: List<Size>,
+  positions: Entries<Size>,
   shift: Shift,
 }
 
 // Samples the `total` ones, or zeros, that are among the first `size` bits of `words`. It only
 // makes more than `budget` samples if the widest spacing takes more.
 pub fn Samples.new(
-  words: [u64],
+  words: Words,
   counts: Counts,
   bit: Bool,
   total: Size,
@@ -50,14 +51,14 @@ pub fn Samples.new(
 
 simd fn sample_every(
   shift: Shift,
-  words: [u64],
+  words: Words,
   counts: Counts,
   bit: Bool,
   total: Size,
   size: Size,
 ) -> Samples {
   var positions = List<Size>(), block = 0
-  if total == 0 { return Samples { positions, shift } }
+  if total == 0 { return Samples { positions: Entries(positions), shift } }
 
   positions.reserve_exact(total.ceil_div(1 << shift) + 1)
   for n in 0..total by 1 << shift {
@@ -68,11 +69,11 @@ simd fn sample_every(
   last = positions[positions.size - 1]
   from_last = total - ((positions.size - 1) << shift)
   positions.push(last + ((size - last) << shift) / from_last)
-  Samples { positions, shift }
+  Samples { positions: Entries(positions), shift }
 }
 
-simd fn Samples.mean_error(self, words: [u64], counts: Counts, bit: Bool, total: Size) -> Int {
-  trials = min(4 * @positions.size, max_trials)
+simd fn Samples.mean_error(self, words: Words, counts: Counts, bit: Bool, total: Size) -> Int {
+  trials = min(4 * @positions.count(), max_trials)
   var error = 0
   for trial in 1..=trials {
     // Multiples of the golden ratio are well spread, and don't fall into step with the samples.
@@ -83,17 +84,17 @@ simd fn Samples.mean_error(self, words: [u64], counts: Counts, bit: Bool, total:
   error / trials
 }
 
-pub fn Samples.bytes(self) -> Int { @positions.size * 8 }
+pub fn Samples.bytes(self) -> Int { @positions.count() * 8 }
 
 inline fn Samples.guess(self, n: Size) -> Int {
-  high = @positions[(n >> @shift) + 1]
-  low = @positions[n >> @shift]
+  high = @positions.at((n >> @shift) + 1)
+  low = @positions.at(n >> @shift)
   low + (((high - low) * (n & ((1 << @shift) - 1))) >> @shift)
 }
 
 // Returns the position of the nth bit, which has to exist. The other arguments are the ones that
 // this was built from.
-pub inline fn Samples.select(self, words: [u64], counts: Counts, bit: Bool, n: Size) -> Int {
+pub inline fn Samples.select(self, words: Words, counts: Counts, bit: Bool, n: Size) -> Int {
   guess = @guess(n)
   words.prefetch((guess - prefetch_reach) >> 6)
   words.prefetch((guess + prefetch_reach) >> 6)
@@ -102,14 +103,14 @@ pub inline fn Samples.select(self, words: [u64], counts: Counts, bit: Bool, n: S
 }
 
 // Returns the position of the nth bit, wherever that is between its two samples.
-simd fn Samples.search(self, words: [u64], counts: Counts, bit: Bool, n: Size) -> Int {
-  low = @positions[n >> @shift] / block_bits
-  high = min(@positions[(n >> @shift) + 1] / block_bits, counts.block_count() - 1)
+simd fn Samples.search(self, words: Words, counts: Counts, bit: Bool, n: Size) -> Int {
+  low = @positions.at(n >> @shift) / block_bits
+  high = min(@positions.at((n >> @shift) + 1) / block_bits, counts.block_count() - 1)
   block = last_reached(low, u16(high - low), block => counts.distance(bit, block, n) >= 0)
   position_in(words, counts, bit, n, block)
 }
 
 // Returns the position of the nth bit, given the block that has it.
-inline fn position_in(words: [u64], counts: Counts, bit: Bool, n: Size, block: Int) -> Int {
+inline fn position_in(words: Words, counts: Counts, bit: Bool, n: Size, block: Int) -> Int {
   select_in_block(words, block, bit, counts.rank_in_block(bit, block, n))
 }

@@ -3,8 +3,8 @@ import ./words { pack }
 
 // Selects every one and every zero, and returns the shift that the ones got.
 fn expect_plain_selects(bits: [Bool], budget: Size) -> Shift {
-  words = pack(bits)
-  counts = Counts(words)
+  words = Words(pack(bits))
+  counts = Counts(pack(bits))
   ones = bits.count(bit => bit)
   samples = [
     Samples(words, counts, false, bits.size - ones, bits.size, budget),

@@ -1,5 +1,6 @@
 // The last part of a query, which reads words once the directory has named their block. Nothing
 // here branches on the bits, since such a branch couldn't be predicted.
+import ./metered { Words }
 import ./words { bits_below, block_bits, block_words, word_bits }
 
 pub const half_block_bits = block_bits / 2
@@ -23,11 +24,11 @@ fn make_reaches() -> [Reach; block_bits] {
 }
 
 // Returns the rank of a position, less the rank of the nearest boundary between blocks.
-pub inline fn rank_from_boundary(words: [u64], position: Size) -> Int {
+pub inline fn rank_from_boundary(words: Words, position: Size) -> Int {
   reach = reaches[position % block_bits]
   first = position / half_block_bits * 2
-  high = words[first + 1] & reach.high
-  low = words[first] & reach.low
+  high = words.at(first + 1) & reach.high
+  low = words.at(first) & reach.low
   reach.sign * (low.count_ones() + high.count_ones())
 }
 
@@ -62,18 +63,19 @@ inline fn select_in_word(word: u64, n: u8) -> Int {
 
 // Returns the position of a block's nth one, or its nth zero if `bit` is false. The block has to
 // have more than n of them.
-pub inline fn select_in_block(words: [u64], block: Int, bit: Bool, n: u8) -> Int {
-  require 0 <= block < words.size / block_words
+pub inline fn select_in_block(words: Words, block: Int, bit: Bool, n: u8) -> Int {
+  require 0 <= block < words.count() / block_words
 
   first = block * block_words
-  in_half = words[first].count_ones() + words[first + 1].count_ones()
+  in_half = words.at(first).count_ones() + words.at(first + 1).count_ones()
   past_half = if bit { Int(n) - in_half } else { Int(n) - half_block_bits + in_half }
   pair = if past_half >= 0 { first + 2 } else { first }
   in_pair = if past_half >= 0 { past_half } else { Int(n) }
 
-  in_first = words[pair].count_ones()
+  in_first = words.at(pair).count_ones()
   past_word = if bit { in_pair - in_first } else { in_pair - word_bits + in_first }
   index = if past_word >= 0 { pair + 1 } else { pair }
   in_word = if past_word >= 0 { past_word } else { in_pair }
-  index * word_bits + select_in_word(if bit { words[index] } else { ~words[index] }, u8(in_word))
+  index * word_bits
+    + select_in_word(if bit { words.at(index) } else { ~words.at(index) }, u8(in_word))
 }

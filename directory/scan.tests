@@ -1,8 +1,9 @@
 fn expect_plain_selects(block: [u64]) {
+  words = Words(copy block)
   var seen = [0, 0]
   for offset in 0..block_bits {
     bit = (block[offset / 64] >> (offset % 64)) & 1 == 1
-    expect select_in_block(block, 0, bit, u8(seen[Int(bit)])) == offset
+    expect select_in_block(words, 0, bit, u8(seen[Int(bit)])) == offset
     seen[Int(bit)] += 1
   }
 }

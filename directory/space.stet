@@ -34,7 +34,7 @@ pub fn measure(crowded: Crowded, stretches: Stretches) -> Space {
   used_words = crowded.size.ceil_div(word_bits)
   Space {
     bits: used_words * 8,
-    padding: (crowded.words.size - used_words) * 8 + stretches.lists.padding_bytes(),
+    padding: (crowded.words.count() - used_words) * 8 + stretches.lists.padding_bytes(),
     superblock_counts: crowded.counts.superblock_bytes() + stretches.table_bytes(),
     block_counts: crowded.counts.block_bytes() + stretches.lists.mark_bytes(),
     ones: measure_select(crowded, stretches, true),
@@ -44,13 +44,21 @@ pub fn measure(crowded: Crowded, stretches: Stretches) -> Space {
 
 fn measure_select(crowded: Crowded, stretches: Stretches, bit: Bool) -> SelectSpace {
   pieces = if bit { stretches.one_pieces } else { stretches.zero_pieces }
-  listed = stretches.all.filter(stretch => stretch.layout() == listing(bit))
+  var listed_stretches = 0, listed_bits = 0
+  for index in 0..stretches.all.count() {
+    stretch = stretches.all.at(index)
+    if stretch.layout() == listing(bit) {
+      listed_stretches += 1
+      listed_bits += stretch.count()
+    }
+  }
+
   SelectSpace {
     sampled_stretches: crowded.size.ceil_div(stretch_bits),
-    listed_stretches: listed.size,
+    listed_stretches,
     headers: pieces.piece_bytes(),
     samples: pieces.sample_bytes() + crowded.sample_bytes(bit),
-    positions: listed.sum(stretch => Int(stretch.count())) * 2,
+    positions: listed_bits * 2,
   }
 }
 

@@ -2,6 +2,7 @@
 // zeros are scarce lists them instead. This table sends each query to its stretch's words or list.
 import ./crowded { Crowded }
 import ./lists { Lists, Span }
+import ./metered { Entries }
 import ./pieces { Pieces }
 import ./words { stretch_bits }
 
@@ -65,8 +66,8 @@ inline fn somewhere(position: Int) -> Int? {
 // A vector whose stretches are all crowded leaves this empty, and needs only its words.
 pub type Stretches {
   ones: Size = 0,
-  pub readonly all: List<Stretch> = [],
-  neighbors: List<Neighbors> = [],
+  pub readonly all: Entries<Stretch> = Entries([]),
+  neighbors: Entries<Neighbors> = Entries([]),
   pub readonly lists: Lists = Lists.empty(),
   pub readonly one_pieces: Pieces = Pieces.empty(),
   pub readonly zero_pieces: Pieces = Pieces.empty(),
@@ -84,8 +85,8 @@ pub fn Stretches.new(
   ones_before = List.filled_by(all.size + 1, index => all.get(index)?.ones_before else ones)
   one_pieces = Pieces(all.size, index => ones_before[index])
   zero_pieces = Pieces(all.size, index => min(index * stretch_bits, size) - ones_before[index])
-  var built = Stretches { ones, all, lists, one_pieces, zero_pieces }
-  neighbors = List.filled_by(built.all.size, index => {
+  var built = Stretches { ones, all: Entries(all), lists, one_pieces, zero_pieces }
+  neighbors = List.filled_by(built.all.count(), index => {
     (before, through) = (ones_before[index], ones_before[index + 1])
     Neighbors {
       previous: if before > 0 { built.select(crowded, true, before - 1) } else { nowhere },
@@ -93,16 +94,25 @@ pub fn Stretches.new(
     }
   })
 
-  built.neighbors = neighbors
+  built.neighbors = Entries(neighbors)
   built
 }
 
-pub fn Stretches.table_bytes(self) -> Int { (@all.size + @neighbors.size) * 16 }
+// Returns the index of the first stretch that isn't crowded.
+pub fn Stretches.first_listed(self) -> Size? {
+  for index in 0..@all.count() {
+    if @all.at(index).layout() != :crowded { return index }
+  }
+
+  none
+}
+
+pub fn Stretches.table_bytes(self) -> Int { (@all.count() + @neighbors.count()) * 16 }
 
 // The queries below take a position inside the vector, or an n that exists. Each picks a stretch's
 // layout in its caller's code, so that the vector code for each layout is a small function.
 pub inline fn Stretches.get(self, crowded: Crowded, position: Size) -> Bool {
-  stretch = @all[position / stretch_bits]
+  stretch = @all.at(position / stretch_bits)
   match stretch.layout() {
     :ones_listed => @lists.has(stretch.span(), position)
     :zeros_listed => not @lists.has(stretch.span(), position)
@@ -111,7 +121,7 @@ pub inline fn Stretches.get(self, crowded: Crowded, position: Size) -> Bool {
 }
 
 pub inline fn Stretches.rank(self, crowded: Crowded, position: Size) -> Int {
-  stretch = @all[position / stretch_bits]
+  stretch = @all.at(position / stretch_bits)
   offset = position % stretch_bits
   in_stretch = match stretch.layout() {
     :ones_listed => @lists.rank(stretch.span(), position)
@@ -124,7 +134,7 @@ pub inline fn Stretches.rank(self, crowded: Crowded, position: Size) -> Int {
 
 pub inline fn Stretches.select(self, crowded: Crowded, bit: Bool, n: Size) -> Int {
   piece = if bit { @one_pieces.find(n) } else { @zero_pieces.find(n) }
-  stretch = @all[piece.stretch]
+  stretch = @all.at(piece.stretch)
   base = piece.stretch * stretch_bits
   within = n - piece.before
   if stretch.layout() == listing(bit) { return base + @lists.select_listed(stretch.span(), within) }
@@ -137,20 +147,22 @@ pub inline fn Stretches.select(self, crowded: Crowded, bit: Bool, n: Size) -> In
 
 // Returns the first one at or after a position.
 pub inline fn Stretches.next_one(self, crowded: Crowded, position: Size) -> Int? {
-  stretch = @all[position / stretch_bits]
+  stretch = @all.at(position / stretch_bits)
   if stretch.layout() is not :ones_listed { return @next_unlisted_one(crowded, position) }
-  somewhere(@lists.next(stretch.span(), position, @neighbors[position / stretch_bits].next))
+  somewhere(@lists.next(stretch.span(), position, @neighbors.at(position / stretch_bits).next))
 }
 
 // Returns the last one at or before a position.
 pub inline fn Stretches.previous_one(self, crowded: Crowded, position: Size) -> Int? {
-  stretch = @all[position / stretch_bits]
+  stretch = @all.at(position / stretch_bits)
   if stretch.layout() is not :ones_listed { return @previous_unlisted_one(crowded, position) }
-  somewhere(@lists.previous(stretch.span(), position, @neighbors[position / stretch_bits].previous))
+  somewhere(
+    @lists.previous(stretch.span(), position, @neighbors.at(position / stretch_bits).previous)
+  )
 }
 
 simd fn Stretches.next_unlisted_one(self, crowded: Crowded, position: Size) -> Int? {
-  stretch = @all[position / stretch_bits]
+  stretch = @all.at(position / stretch_bits)
   if stretch.layout() is :zeros_listed {
     if not @lists.has(stretch.span(), position) { return position }
     n = @rank(crowded, position)
@@ -160,11 +172,11 @@ simd fn Stretches.next_unlisted_one(self, crowded: Crowded, position: Size) -> I
   from = stretch.start() + position % stretch_bits
   end = min(stretch.start() + stretch_bits, crowded.size)
   if crowded.next_one(from, end) is some(found) { return position + (found - from) }
-  somewhere(@neighbors[position / stretch_bits].next)
+  somewhere(@neighbors.at(position / stretch_bits).next)
 }
 
 simd fn Stretches.previous_unlisted_one(self, crowded: Crowded, position: Size) -> Int? {
-  stretch = @all[position / stretch_bits]
+  stretch = @all.at(position / stretch_bits)
   if stretch.layout() is :zeros_listed {
     if not @lists.has(stretch.span(), position) { return position }
     n = @rank(crowded, position)
@@ -174,5 +186,5 @@ simd fn Stretches.previous_unlisted_one(self, crowded: Crowded, position: Size) 
   from = stretch.start() + position % stretch_bits
   if crowded.previous_one(stretch.start(), from) is some(found) { return position - (from - found) }
 
-  somewhere(@neighbors[position / stretch_bits].previous)
+  somewhere(@neighbors.at(position / stretch_bits).previous)
 }

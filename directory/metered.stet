@@ -1,0 +1,45 @@
+// The lists that a vector keeps. Their items are private to this module, so a query can only read
+// them by the calls below, and a claim that counts those calls covers all that it reads.
+
+// The bits of crowded stretches.
+pub type Words { items: List<u64> }
+
+pub inline fn Words.new(take items: List<u64>) -> Words { Words { items } }
+pub inline fn Words.count(self) -> Size { @items.size }
+pub inline fn Words.at(self, index: Int) -> u64 { @items[index] }
+
+// This is only a hint to the cache, and reads nothing.
+pub inline fn Words.prefetch(self, index: Int) { @items.prefetch(index) }
+
+// The number of offsets that a search compares at once. They fill four words.
+pub const offset_window = 16
+
+// The lists of the other stretches.
+pub type Offsets { items: List<u16> }
+
+pub inline fn Offsets.new(take items: List<u16>) -> Offsets { Offsets { items } }
+pub inline fn Offsets.count(self) -> Size { @items.size }
+pub inline fn Offsets.at(self, index: Int) -> u16 { @items[index] }
+pub inline fn Offsets.window(self, first: Int) -> [u16] { @items[first..first + offset_window] }
+
+// The number of counts that a select compares at once. They fill one 16-byte vector.
+pub const entry_window = 8
+
+// One list of the directory.
+pub type Entries<T: Plain> { items: List<T> }
+
+pub inline fn Entries.new(take items: List<T>) -> Entries<T> { Entries { items } }
+pub inline fn Entries.count(self) -> Size { @items.size }
+pub inline fn Entries.at(self, index: Int) -> T { @items[index] }
+pub inline fn Entries.window(self, first: Int) -> [T] { @items[first..first + entry_window] }
+
+// How much of each kind of list the function that asks has read.
+pub spec fn words_read() -> Int { Words.at.calls.size }
+
+pub spec fn offsets_read() -> Int {
+  Offsets.at.calls.size + offset_window * Offsets.window.calls.size
+}
+
+pub spec fn entries_read() -> Int {
+  Entries.at.calls.size + entry_window * Entries.window.calls.size
+}
