@@ -23,17 +23,28 @@ demo/main.stet uses it to index the lines of a text. Build that with `stet build
 
 Positions and n count from 0. A query takes any Int, and outside the vector there are neither ones nor zeros.
 
-| Call | What it gives | Words of bits read, at most |
-|-|-|-|
-| `BitVector.from_bits(bools)` | A vector with those bits | |
-| `BitVector.from_positions(positions, size)` | A vector with ones there, in any order and with repeats. It fails if one is outside `0..size`. | |
-| `BitVector.from_words(words, size)` | A vector that takes over a `List<u64>`, lowest bit first, and ignores the rest of the last word. It fails unless there are just enough words. | |
-| `size`, `ones`, `zeros` | How many bits, ones and zeros it has | |
-| `get(position)` | The bit, or none outside the vector | 1 |
-| `rank_ones(position)`, `rank_zeros(position)` | How many come before the position | 4, `rank_scan_limit` |
-| `select_one(n)`, `select_zero(n)` | The position of the nth, or none | 8, `select_scan_limit` |
-| `next_one(position)`, `previous_one(position)` | The nearest one at or after, or at or before, or none | 12, `neighbor_scan_limit` |
-| `space()` | The bytes of each part, with `directory()` and `total()`, and how many stretches got each layout. It prints as a table. | |
+| Call | What it gives |
+|-|-|
+| `BitVector.from_bits(bools)` | A vector with those bits |
+| `BitVector.from_positions(positions, size)` | A vector with ones there, in any order and with repeats. It fails if one is outside `0..size`. |
+| `BitVector.from_words(words, size)` | A vector that takes over a `List<u64>`, lowest bit first, and ignores the rest of the last word. It fails unless there are just enough words. |
+| `size`, `ones`, `zeros` | How many bits, ones and zeros it has |
+| `get(position)` | The bit, or none outside the vector |
+| `rank_ones(position)`, `rank_zeros(position)` | How many come before the position |
+| `select_one(n)`, `select_zero(n)` | The position of the nth, or none |
+| `next_one(position)`, `previous_one(position)` | The nearest one at or after, or at or before, or none |
+| `space()` | The bytes of each part, with `directory()` and `total()`, and how many stretches got each layout. It prints as a table. |
+
+No query reads more than this, whatever the vector's size, density or layouts.
+
+| Query | Words of crowded stretches | Positions of listed stretches, four to a word | Entries of the directory |
+|-|-|-|-|
+| `get` | 1 | 28 | 4 |
+| A rank | 4 | 27 | 4 |
+| A select | 8 | 27 | 52 |
+| A search for a neighbor | 12 | 82 | 61 |
+
+Each number is a constant. A select's are `select_scan_limit`, `select_list_limit` and `select_directory_limit`, and the others begin with `get_`, `rank_` and `neighbor_`.
 
 Even a vector with no ones takes about `size / 600` bytes. Check a size that comes from outside before you build with it.
 
@@ -69,7 +80,7 @@ To measure your own machine, build with `stet build bench/main.stet -o tmp/bench
 ## What's proved, and what's tested
 
 Proved:
-- Rank, select and the searches for a neighbor always end. The compiler also checks that they never allocate.
+- No query reads more words, listed positions or entries of the directory than the table above says, and each always ends. The compiler also checks that they never allocate.
 - The limit of 16 halvings always narrows a range to one place. That it's the right place is only tested.
 - A select gives none exactly when n is negative, or isn't below the vector's count of ones or zeros.
 - `from_positions` and `from_words` fail in exactly the cases above.
@@ -77,7 +88,6 @@ Proved:
 
 Only tested:
 - That the answers are right, including that the rank of the nth one or zero is n and that padding never counts. They're compared with plain counts and lists at every position of generated vectors and of each pair of layouts, around each rare bit of lopsided ones with tens of millions of bits, and at a sample of positions in vectors of 4.4 billion.
-- The limits on words read. The tests invert all the words that a query shouldn't need, and expect the same answers. They don't count what it reads of a list.
 - The space report, which is compared with what a copy of a vector allocates, and the limits on its size.
 
 Indexes into the directory are checked at run time.

@@ -5,16 +5,32 @@ pub module
 
 import ./directory/builder { Built, build_from_positions, build_from_words }
 import ./directory/crowded { Crowded }
+import ./directory/metered { entries_read, offsets_read, words_read }
 import ./directory/space
 import ./directory/stretches { Stretches }
 import ./directory/words { pack, pad, stretch_bits, word_bits }
 
-// The most words of bits that each kind of query reads, whatever the vector's size or density. A
-// search for a neighbor reads a few nearby words, and then takes a rank and a select. The limits
-// are a promise to callers, and leave some room: a rank now reads 2 words, and a select 4.
+// The most words of crowded stretches that each kind of query reads, whatever the vector's size or
+// density. A search for a neighbor reads a few nearby words, and then takes a rank and a select.
+// The limits are a promise to callers, and leave some room: a rank now reads 2 words, and a
+// select 4.
+pub const get_scan_limit = 1
 pub const rank_scan_limit = 4
 pub const select_scan_limit = 8
 pub const neighbor_scan_limit = rank_scan_limit + select_scan_limit
+
+// The most positions of listed stretches that each reads, of which four fill a word. A search of a
+// list compares 16 at once, and if that misses, reads one for each of at most 11 halvings.
+pub const get_list_limit = 28
+pub const rank_list_limit = 27
+pub const select_list_limit = 27
+pub const neighbor_list_limit = get_list_limit + rank_list_limit + select_list_limit
+
+// The most entries of the directory that each reads. An entry takes from 2 to 16 bytes.
+pub const get_directory_limit = 4
+pub const rank_directory_limit = 4
+pub const select_directory_limit = 52
+pub const neighbor_directory_limit = 61
 
 pub type Space = space.Space
 pub type SelectSpace = space.SelectSpace
@@ -94,6 +110,12 @@ fn freeze(take built: Built, size: Size) -> BitVector {
 
 // Returns the bit at a position, or none if that's outside the vector.
 pub inline fn BitVector.get(self, position: Int) -> Bool? {
+  claim words_read() <= get_scan_limit
+  claim offsets_read() <= get_list_limit
+  claim entries_read() <= get_directory_limit
+  claim terminates
+  claim never allocates
+
   if 0 <= position < @lead.size { return @crowded.get(position) }
   if 0 <= position < @size { @stretches.get(@crowded, position) } else { none }
 }
@@ -101,6 +123,9 @@ pub inline fn BitVector.get(self, position: Int) -> Bool? {
 // Counts the ones before a position, which may be outside the vector. It doesn't count the bit at
 // that position.
 pub inline fn BitVector.rank_ones(self, position: Int) -> Int {
+  claim words_read() <= rank_scan_limit
+  claim offsets_read() <= rank_list_limit
+  claim entries_read() <= rank_directory_limit
   claim terminates
   claim never allocates
 
@@ -111,6 +136,9 @@ pub inline fn BitVector.rank_ones(self, position: Int) -> Int {
 
 // Counts the zeros before a position. There are none outside the vector.
 pub inline fn BitVector.rank_zeros(self, position: Int) -> Int {
+  claim words_read() <= rank_scan_limit
+  claim offsets_read() <= rank_list_limit
+  claim entries_read() <= rank_directory_limit
   claim terminates
   claim never allocates
 
@@ -122,6 +150,9 @@ pub inline fn BitVector.rank_zeros(self, position: Int) -> Int {
 // Returns the position of the one that has n ones before it, or none if there's no such one.
 pub inline fn BitVector.select_one(self, n: Int) -> Int? {
   claim (result is not none) == (0 <= n < @ones)
+  claim words_read() <= select_scan_limit
+  claim offsets_read() <= select_list_limit
+  claim entries_read() <= select_directory_limit
   claim terminates
   claim never allocates
 
@@ -132,6 +163,9 @@ pub inline fn BitVector.select_one(self, n: Int) -> Int? {
 // Returns the position of the zero that has n zeros before it, or none if there's no such zero.
 pub inline fn BitVector.select_zero(self, n: Int) -> Int? {
   claim (result is not none) == (0 <= n < @zeros)
+  claim words_read() <= select_scan_limit
+  claim offsets_read() <= select_list_limit
+  claim entries_read() <= select_directory_limit
   claim terminates
   claim never allocates
 
@@ -141,6 +175,9 @@ pub inline fn BitVector.select_zero(self, n: Int) -> Int? {
 
 // Returns the first one at or after a position, which may be outside the vector.
 pub inline fn BitVector.next_one(self, position: Int) -> Int? {
+  claim words_read() <= neighbor_scan_limit
+  claim offsets_read() <= neighbor_list_limit
+  claim entries_read() <= neighbor_directory_limit
   claim terminates
   claim never allocates
 
@@ -155,6 +192,9 @@ pub inline fn BitVector.next_one(self, position: Int) -> Int? {
 
 // Returns the last one at or before a position, which may be outside the vector.
 pub inline fn BitVector.previous_one(self, position: Int) -> Int? {
+  claim words_read() <= neighbor_scan_limit
+  claim offsets_read() <= neighbor_list_limit
+  claim entries_read() <= neighbor_directory_limit
   claim terminates
   claim never allocates
 

@@ -3,7 +3,11 @@
 import ./directory/metered { Words }
 import ./tests/samples { Run, Runs, bits_of }
 
-expect (rank_scan_limit, select_scan_limit, neighbor_scan_limit) == (4, 8, 12)
+// The claims use these limits, and README.md states them.
+expect (get_scan_limit, rank_scan_limit, select_scan_limit, neighbor_scan_limit) == (1, 4, 8, 12)
+expect (get_list_limit, rank_list_limit, select_list_limit, neighbor_list_limit) == (28, 27, 27, 82)
+expect (get_directory_limit, rank_directory_limit) == (4, 4)
+expect (select_directory_limit, neighbor_directory_limit) == (52, 61)
 
 // A position, and the size of the aligned group of words around it that's left intact.
 data Spared { position: Int, words: Int }

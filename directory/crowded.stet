@@ -1,7 +1,7 @@
 // The words of a vector's crowded stretches, joined together, with a directory of their own. A
 // position here is one in those words, and is the vector's too if no earlier stretch is listed.
 import ./counts { Counts }
-import ./metered { Words }
+import ./metered { Words, entries_read, offsets_read, words_read }
 import ./samples { Samples }
 import ./words { block_bits, padded_word_count, stretch_bits, word_bits }
 
@@ -55,9 +55,15 @@ pub inline fn Crowded.select(self, bit: Bool, n: Size) -> Int {
 }
 
 // Each kind has its own copy of the vector code.
-simd fn Crowded.select_one(self, n: Size) -> Int { @one_samples.select(@words, @counts, true, n) }
+simd fn Crowded.select_one(self, n: Size) -> Int {
+  claim words_read() <= 4, offsets_read() == 0, entries_read() <= 29
+
+  @one_samples.select(@words, @counts, true, n)
+}
 
 simd fn Crowded.select_zero(self, n: Size) -> Int {
+  claim words_read() <= 4, offsets_read() == 0, entries_read() <= 29
+
   @zero_samples.select(@words, @counts, false, n)
 }
 
@@ -75,6 +81,8 @@ pub inline fn Crowded.previous_in_word(self, position: Size) -> Int? {
 
 // Returns the first one in `position..end`, which ends where a stretch does.
 pub simd fn Crowded.next_one(self, position: Size, end: Size) -> Int? {
+  claim words_read() <= 11, offsets_read() == 0, entries_read() <= 33
+
   if @next_in_word(position) is some(found) { return found }
 
   first = position / word_bits + 1
@@ -88,6 +96,8 @@ pub simd fn Crowded.next_one(self, position: Size, end: Size) -> Int? {
 
 // Returns the last one in `start..=position`, which starts where a stretch does.
 pub simd fn Crowded.previous_one(self, start: Size, position: Size) -> Int? {
+  claim words_read() <= 11, offsets_read() == 0, entries_read() <= 32
+
   if @previous_in_word(position) is some(found) { return found }
 
   end = position / word_bits

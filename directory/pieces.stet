@@ -2,7 +2,7 @@
 // another for its zeros. A piece is a stretch that has any such bits, so that a gap of any length
 // costs a search nothing.
 import ./halving { last_reached }
-import ./metered { Entries }
+import ./metered { Entries, entries_read, offsets_read, words_read }
 
 // Samples are at most 2^15 bits apart, so the number of pieces between two fits in a u16.
 const max_shift = 15
@@ -56,6 +56,8 @@ pub fn Pieces.sample_bytes(self) -> Int { @samples.count() * 8 }
 
 // Returns the piece that has the nth bit, which has to exist.
 pub inline fn Pieces.find(self, n: Size) -> Piece {
+  claim words_read() == 0, offsets_read() == 0, entries_read() <= 21
+
   sampled = @samples.at(n >> @shift)
   likely = sampled + Int(@pieces.at(sampled + 1).before <= n)
   if n < @pieces.at(likely + 1).before { return @pieces.at(likely) }

@@ -6,7 +6,7 @@
 // its words together, so it only waits for memory once.
 import ./counts { Counts }
 import ./halving { last_reached }
-import ./metered { Entries, Words }
+import ./metered { Entries, Words, entries_read, offsets_read, words_read }
 import ./scan { select_in_block }
 import ./words { block_bits }
 
@@ -104,6 +104,8 @@ pub inline fn Samples.select(self, words: Words, counts: Counts, bit: Bool, n: S
 
 // Returns the position of the nth bit, wherever that is between its two samples.
 simd fn Samples.search(self, words: Words, counts: Counts, bit: Bool, n: Size) -> Int {
+  claim words_read() <= 4, offsets_read() == 0, entries_read() <= 19
+
   low = @positions.at(n >> @shift) / block_bits
   high = min(@positions.at((n >> @shift) + 1) / block_bits, counts.block_count() - 1)
   block = last_reached(low, u16(high - low), block => counts.distance(bit, block, n) >= 0)

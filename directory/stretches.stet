@@ -2,7 +2,7 @@
 // zeros are scarce lists them instead. This table sends each query to its stretch's words or list.
 import ./crowded { Crowded }
 import ./lists { Lists, Span }
-import ./metered { Entries }
+import ./metered { Entries, entries_read, offsets_read, words_read }
 import ./pieces { Pieces }
 import ./words { stretch_bits }
 
@@ -112,6 +112,8 @@ pub fn Stretches.table_bytes(self) -> Int { (@all.count() + @neighbors.count()) 
 // The queries below take a position inside the vector, or an n that exists. Each picks a stretch's
 // layout in its caller's code, so that the vector code for each layout is a small function.
 pub inline fn Stretches.get(self, crowded: Crowded, position: Size) -> Bool {
+  claim words_read() <= 1, offsets_read() <= 28, entries_read() <= 4
+
   stretch = @all.at(position / stretch_bits)
   match stretch.layout() {
     :ones_listed => @lists.has(stretch.span(), position)
@@ -121,6 +123,8 @@ pub inline fn Stretches.get(self, crowded: Crowded, position: Size) -> Bool {
 }
 
 pub inline fn Stretches.rank(self, crowded: Crowded, position: Size) -> Int {
+  claim words_read() <= 2, offsets_read() <= 27, entries_read() <= 4
+
   stretch = @all.at(position / stretch_bits)
   offset = position % stretch_bits
   in_stretch = match stretch.layout() {
@@ -133,6 +137,8 @@ pub inline fn Stretches.rank(self, crowded: Crowded, position: Size) -> Int {
 }
 
 pub inline fn Stretches.select(self, crowded: Crowded, bit: Bool, n: Size) -> Int {
+  claim words_read() <= 4, offsets_read() <= 27, entries_read() <= 52
+
   piece = if bit { @one_pieces.find(n) } else { @zero_pieces.find(n) }
   stretch = @all.at(piece.stretch)
   base = piece.stretch * stretch_bits
@@ -162,6 +168,8 @@ pub inline fn Stretches.previous_one(self, crowded: Crowded, position: Size) -> 
 }
 
 simd fn Stretches.next_unlisted_one(self, crowded: Crowded, position: Size) -> Int? {
+  claim words_read() <= 11, offsets_read() <= 82, entries_read() <= 60
+
   stretch = @all.at(position / stretch_bits)
   if stretch.layout() is :zeros_listed {
     if not @lists.has(stretch.span(), position) { return position }
@@ -176,6 +184,8 @@ simd fn Stretches.next_unlisted_one(self, crowded: Crowded, position: Size) -> I
 }
 
 simd fn Stretches.previous_unlisted_one(self, crowded: Crowded, position: Size) -> Int? {
+  claim words_read() <= 11, offsets_read() <= 82, entries_read() <= 60
+
   stretch = @all.at(position / stretch_bits)
   if stretch.layout() is :zeros_listed {
     if not @lists.has(stretch.span(), position) { return position }
