@@ -1,6 +1,9 @@
 // The last part of a query, which reads words once the directory has named their block. Nothing
 // here branches on the bits, since such a branch couldn't be predicted.
+part proofs/scan
+
 import ./metered { Words }
+import ./model { ones_below, word_counts_grow, word_ends, word_steps }
 import ./words { bits_below, block_bits, block_words, word_bits }
 
 pub const half_block_bits = block_bits / 2
@@ -35,27 +38,52 @@ pub inline fn rank_from_boundary(words: Words, position: Size) -> Int {
 // Returns the offset of a word's nth one, by counting the offsets that have at most n ones up to
 // and including them. With AVX-512, the whole of it takes about 14 instructions.
 inline fn select_in_word(word: u64, n: u8) -> Int {
-  tested claim if n < word.count_ones() {
+  claim if n < word.count_ones() {
     (word >> result) & 1 == 1 and bits_below(word, result).count_ones() == n
   }
 
+  claim if n < word.count_ones() { has_bit(word, result) and ones_below(word, result) == n }
+
   var before_byte = [u64(0); 8]
   for k in 0..8 {
+    invariant every j in 0..k { before_byte[j] == ones_below(word, 8 * j) }
+
+    proof unfold ones_below(word, 8 * k)
     before_byte[k] = u64((word & ((u64(1) << (8 * k)) - 1)).count_ones())
   }
 
   var through = [u8(0); word_bits]
   for k in 0..word_bits {
+    invariant every j in 0..k { through[j] == byte_through(word, j) }
+
     through[k] = u8.wrap(word >> (k / 8 * 8)) & (u8(255) >> (7 - k % 8))
   }
 
   for k in 0..word_bits {
+    invariant every j in 0..k { through[j] == ones_below(word, j + 1) }
+    invariant every j in k..word_bits { through[j] == byte_through(word, j) }
+
+    proof byte_counts(word, k)
     through[k] = u8(through[k].count_ones()) +% u8.wrap(before_byte[k / 8])
   }
 
   var passed: u64 = 0
+  spec var found = 0
+  proof word_ends(word)
   for k in 0..word_bits {
+    invariant 0 <= found <= k and passed == (1 << found) - 1 and ones_below(word, found) <= n
+    invariant found == k or ones_below(word, found + 1) > n
+
+    proof if found < k { word_counts_grow(word, found + 1, k + 1) }
+    proof mask_grows(passed, found)
     passed |= if through[k] <= n { u64(1) << k } else { 0 }
+    spec found += Int(through[k] <= n)
+  }
+
+  proof mask_counts(passed, found)
+  proof if found < word_bits {
+    word_steps(word, found)
+    unfold ones_below(word, found)
   }
 
   passed.count_ones()

@@ -1,0 +1,54 @@
+// What the claims are about: a plain list of Bools, counted one at a time. None of this is
+// compiled.
+part proofs/model
+
+// There are no ones outside the list.
+pub spec fn bit_at(bits: [Bool], position: Int) -> Bool {
+  0 <= position < bits.size and bits[position]
+}
+
+// The number of ones before `end`.
+pub spec fn ones_to(bits: [Bool], end: Int) -> Int {
+  opaque
+
+  claim 0 <= result <= max(end, 0)
+
+  if end <= 0 { 0 } else { ones_to(bits, end - 1) + Int(bit_at(bits, end - 1)) }
+}
+
+// The number of ones, or of zeros, before `end`. Like the directory, it takes padding for zeros.
+pub spec fn count_to(bits: [Bool], bit: Bool, end: Int) -> Int {
+  if bit { ones_to(bits, end) } else { end - ones_to(bits, end) }
+}
+
+// The number of ones, or of zeros, in the whole list.
+pub spec fn total_of(bits: [Bool], bit: Bool) -> Int { count_to(bits, bit, bits.size) }
+
+// The nth one, or the nth zero, is at this position.
+pub spec fn is_nth(bits: [Bool], bit: Bool, n: Int, position: Int) -> Bool {
+  0 <= position < bits.size and bits[position] == bit and count_to(bits, bit, position) == n
+}
+
+// The word has the 64 bits from `start` on.
+pub spec fn is_word(word: u64, bits: [Bool], start: Int) -> Bool {
+  opaque
+  every offset in 0..64 { has_bit(word, offset) == bit_at(bits, start + offset) }
+}
+
+// The number of words in whole blocks of 256 bits.
+pub spec fn words_for(size: Int) -> Int { (size + 255) / 256 * 4 }
+
+// The words start with these bits, and then have zeros to the end of a block.
+pub spec fn packs(words: [u64], bits: [Bool]) -> Bool {
+  words_for(bits.size) <= words.size
+    and every index in 0..words_for(bits.size) { is_word(words[index], bits, index * 64) }
+}
+
+// The number of ones among a word's lowest bits.
+pub spec fn ones_below(word: u64, end: Int) -> Int {
+  opaque
+
+  require 0 <= end <= 64
+
+  if end == 64 { word.count_ones() } else { (word & ((u64(1) << end) - 1)).count_ones() }
+}

@@ -1,0 +1,116 @@
+part of model
+
+// Each position adds at most 1 to a count, and adds it to the count of the bit that it holds.
+pub proof fn counts_grow(bits: [Bool], from: Int, to: Int) {
+  require from <= to
+  decreases to - from
+  claim 0 <= ones_to(bits, to) - ones_to(bits, from) <= to - from
+  claim if from < to and bit_at(bits, from) { ones_to(bits, from) < ones_to(bits, to) }
+  claim if from < to and not bit_at(bits, from) {
+    ones_to(bits, to) - ones_to(bits, from) < to - from
+  }
+
+  if from < to {
+    counts_grow(bits, from, to - 1)
+    count_steps(bits, to - 1)
+  }
+}
+
+pub proof fn count_steps(bits: [Bool], position: Int) {
+  claim ones_to(bits, position + 1) == ones_to(bits, position) + Int(bit_at(bits, position))
+
+  unfold ones_to(bits, position + 1)
+}
+
+// The same as `counts_grow`, for positions in either order.
+pub proof fn counts_compare(bits: [Bool], a: Int, b: Int) {
+  claim if a <= b { 0 <= ones_to(bits, b) - ones_to(bits, a) <= b - a }
+  claim if b <= a { 0 <= ones_to(bits, a) - ones_to(bits, b) <= a - b }
+  claim if a < b and bit_at(bits, a) { ones_to(bits, a) < ones_to(bits, b) }
+  claim if a < b and not bit_at(bits, a) { ones_to(bits, b) - ones_to(bits, a) < b - a }
+
+  if a <= b { counts_grow(bits, a, b) } else { counts_grow(bits, b, a) }
+}
+
+pub proof fn padding_has_no_ones(bits: [Bool], end: Int) {
+  require bits.size <= end
+  decreases end - bits.size
+  claim ones_to(bits, end) == ones_to(bits, bits.size)
+
+  if end > bits.size {
+    padding_has_no_ones(bits, end - 1)
+    count_steps(bits, end - 1)
+  }
+}
+
+pub proof fn word_steps(word: u64, offset: Int) {
+  require 0 <= offset < 64
+  claim ones_below(word, offset + 1) == ones_below(word, offset) + Int(has_bit(word, offset)) by {
+    unfold ones_below(word, offset + 1)
+    unfold ones_below(word, offset)
+    cases offset
+  }
+}
+
+pub proof fn word_ends(word: u64) {
+  claim ones_below(word, 0) == 0 and ones_below(word, 64) == word.count_ones()
+
+  unfold ones_below(word, 0)
+  unfold ones_below(word, 64)
+}
+
+pub proof fn word_has_bit(word: u64, bits: [Bool], start: Int, offset: Int) {
+  require is_word(word, bits, start), 0 <= offset < 64
+  claim has_bit(word, offset) == bit_at(bits, start + offset)
+
+  unfold is_word(word, bits, start)
+}
+
+// The processor's count of a word's ones agrees with counting one at a time.
+pub proof fn word_counts(word: u64, bits: [Bool], start: Int, end: Int) {
+  require is_word(word, bits, start), 0 <= end <= 64
+  decreases end
+  claim ones_below(word, end) == ones_to(bits, start + end) - ones_to(bits, start)
+
+  word_ends(word)
+  if end > 0 {
+    word_counts(word, bits, start, end - 1)
+    word_steps(word, end - 1)
+    word_has_bit(word, bits, start, end - 1)
+    count_steps(bits, start + end - 1)
+  }
+}
+
+pub proof fn whole_word_counts(word: u64, bits: [Bool], start: Int) {
+  require is_word(word, bits, start)
+  claim word.count_ones() == ones_to(bits, start + 64) - ones_to(bits, start)
+
+  word_counts(word, bits, start, 64)
+  word_ends(word)
+}
+
+pub proof fn word_counts_grow(word: u64, from: Int, to: Int) {
+  require 0 <= from <= to <= 64
+  decreases to - from
+  claim 0 <= ones_below(word, to) - ones_below(word, from) <= to - from
+
+  if from < to {
+    word_counts_grow(word, from, to - 1)
+    word_steps(word, to - 1)
+  }
+}
+
+pub proof fn inverse_counts(word: u64, end: Int) {
+  require 0 <= end <= 64
+  decreases end
+  claim ones_below(~word, end) == end - ones_below(word, end)
+
+  word_ends(word)
+  word_ends(~word)
+  if end > 0 {
+    inverse_counts(word, end - 1)
+    word_steps(word, end - 1)
+    word_steps(~word, end - 1)
+    prove has_bit(~word, end - 1) != has_bit(word, end - 1)
+  }
+}
