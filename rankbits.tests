@@ -29,7 +29,10 @@ fn damaged(vector: BitVector, spared: [Spared]) -> BitVector {
     }
   }
 
-  BitVector { ..vector, crowded: Crowded { ..vector.crowded, words: Words(words) } }
+  BitVector {
+    ..vector,
+    crowded: Crowded { ..vector.crowded, words: Words(words, vector.crowded.words.bits) },
+  }
 }
 
 fn expect_within_limits(vector: BitVector) {

@@ -1,6 +1,7 @@
 // Chooses each stretch's layout, and sorts a vector's bits into crowded words and lists.
 import ./crowded { Crowded }
 import ./lists { OpenLists }
+import ./model { unpacked }
 import ./stretches { Layout, Stretch, Stretches, choose_layout }
 import ./words { padded_word_count, set_bit, stretch_bits, stretch_words, word_bits }
 
@@ -149,7 +150,7 @@ fn Builder.add(edit self, layout: Layout, ones: Size, offsets: [u16]) {
 }
 
 fn Builder.finish(take self, take words: List<u64>) -> Built {
-  crowded = Crowded(words, @crowded_size, @size)
+  crowded = Crowded(words, @crowded_size, @size, proof_only(unpacked(words, @crowded_size)))
   if @crowded_size == @size {
     return Built { ones: @ones, crowded, stretches: Stretches.empty() }
   }

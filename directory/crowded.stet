@@ -21,11 +21,16 @@ pub data Crowded {
   zero_samples: Samples,
 } where words.count() >= padded_word_count(size)
 
-pub fn Crowded.new(take packed: List<u64>, size: Size, vector_size: Size) -> Crowded {
+pub fn Crowded.new(
+  take packed: List<u64>,
+  size: Size,
+  vector_size: Size,
+  bits: ProofOnly<List<Bool>>,
+) -> Crowded {
   require packed.size >= padded_word_count(size)
 
-  counts = Counts(packed[..padded_word_count(size)])
-  words = Words(packed)
+  counts = Counts(packed[..padded_word_count(size)], bits)
+  words = Words(packed, bits)
   ones = counts.ones_before(counts.block_count())
   budget = vector_size / bits_per_sample
   one_samples = Samples(words, counts, true, ones, size, budget)

@@ -1,12 +1,26 @@
 // The lists that a vector keeps. Their items are private to this module, so a query can only read
 // them by the calls below, and a claim that counts those calls covers all that it reads.
+import ./model { is_word, packs, words_for }
 
 // The bits of crowded stretches.
-pub type Words { items: List<u64> }
+pub type Words { items: List<u64>, pub readonly bits: ProofOnly<List<Bool>> }
+  claim packs(@items, @bits)
 
-pub inline fn Words.new(take items: List<u64>) -> Words { Words { items } }
+pub inline fn Words.new(take items: List<u64>, bits: ProofOnly<List<Bool>>) -> Words {
+  proved require packs(items, bits)
+  claim result.bits == bits and result.count() == items.size
+
+  Words { items, bits }
+}
+
 pub inline fn Words.count(self) -> Size { @items.size }
-pub inline fn Words.at(self, index: Int) -> u64 { @items[index] }
+
+pub inline fn Words.at(self, index: Int) -> u64 {
+  proved require 0 <= index < words_for(@bits.size)
+  claim is_word(result, @bits, index * 64)
+
+  @items[index]
+}
 
 // This is only a hint to the cache, and reads nothing.
 pub inline fn Words.prefetch(self, index: Int) { @items.prefetch(index) }
@@ -18,6 +32,7 @@ pub const offset_window = 16
 pub type Offsets { items: List<u16> }
 
 pub inline fn Offsets.new(take items: List<u16>) -> Offsets { Offsets { items } }
+pub spec fn Offsets.all(self) -> [u16] { @items }
 pub inline fn Offsets.count(self) -> Size { @items.size }
 pub inline fn Offsets.at(self, index: Int) -> u16 { @items[index] }
 pub inline fn Offsets.window(self, first: Int) -> [u16] { @items[first..first + offset_window] }
@@ -29,6 +44,7 @@ pub const entry_window = 8
 pub type Entries<T: Plain> { items: List<T> }
 
 pub inline fn Entries.new(take items: List<T>) -> Entries<T> { Entries { items } }
+pub spec fn Entries.all(self) -> [T] { @items }
 pub inline fn Entries.count(self) -> Size { @items.size }
 pub inline fn Entries.at(self, index: Int) -> T { @items[index] }
 pub inline fn Entries.window(self, first: Int) -> [T] { @items[first..first + entry_window] }

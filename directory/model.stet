@@ -29,6 +29,12 @@ pub spec fn is_nth(bits: [Bool], bit: Bool, n: Int, position: Int) -> Bool {
   0 <= position < bits.size and bits[position] == bit and count_to(bits, bit, position) == n
 }
 
+// The nth one or zero is in this block of 256 bits.
+pub spec fn is_block_of(bits: [Bool], bit: Bool, n: Int, block: Int) -> Bool {
+  0 <= block * 256 < bits.size
+    and count_to(bits, bit, block * 256) <= n < count_to(bits, bit, block * 256 + 256)
+}
+
 // The word has the 64 bits from `start` on.
 pub spec fn is_word(word: u64, bits: [Bool], start: Int) -> Bool {
   opaque
@@ -51,4 +57,11 @@ pub spec fn ones_below(word: u64, end: Int) -> Int {
   require 0 <= end <= 64
 
   if end == 64 { word.count_ones() } else { (word & ((u64(1) << end) - 1)).count_ones() }
+}
+
+// The first `size` bits of some words, lowest bit first.
+pub spec fn unpacked(words: [u64], size: Int) -> [Bool] {
+  require 0 <= size <= 64 * words.size
+
+  range_list(0, size).map(position => has_bit(words[position / 64], position % 64))
 }

@@ -3,8 +3,8 @@ import ./words { pack }
 
 // Selects every one and every zero, and returns the shift that the ones got.
 fn expect_plain_selects(bits: [Bool], budget: Size) -> Shift {
-  words = Words(pack(bits))
-  counts = Counts(pack(bits))
+  words = Words(pack(bits), proof_only(bits))
+  counts = Counts(pack(bits), proof_only(bits))
   ones = bits.count(bit => bit)
   samples = [
     Samples(words, counts, false, bits.size - ones, bits.size, budget),

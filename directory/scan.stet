@@ -3,7 +3,10 @@
 part proofs/scan
 
 import ./metered { Words }
-import ./model { ones_below, word_counts_grow, word_ends, word_steps }
+import ./model {
+  bit_at, count_to, is_word, ones_below, ones_to, whole_word_counts, word_counts, word_counts_grow,
+  word_ends, word_is_counted, word_steps,
+}
 import ./words { bits_below, block_bits, block_words, word_bits }
 
 pub const half_block_bits = block_bits / 2
@@ -28,10 +31,19 @@ fn make_reaches() -> [Reach; block_bits] {
 
 // Returns the rank of a position, less the rank of the nearest boundary between blocks.
 pub inline fn rank_from_boundary(words: Words, position: Size) -> Int {
+  proved require position < words.bits.size
+  claim result == ones_to(words.bits, position) - ones_to(words.bits, (position + 128) / 256 * 256)
+  claim never panics
+
   reach = reaches[position % block_bits]
   first = position / half_block_bits * 2
   high = words.at(first + 1) & reach.high
   low = words.at(first) & reach.low
+  proof {
+    half_block_counts(words.at(first), words.at(first + 1), words.bits, first * 64, position % 128)
+    reach_is(position % block_bits)
+  }
+
   reach.sign * (low.count_ones() + high.count_ones())
 }
 
@@ -93,8 +105,22 @@ inline fn select_in_word(word: u64, n: u8) -> Int {
 // have more than n of them.
 pub inline fn select_in_block(words: Words, block: Int, bit: Bool, n: u8) -> Int {
   require 0 <= block < words.count() / block_words
+  proved require 0 <= block * block_bits < words.bits.size
+  proved require count_to(words.bits, bit, block * block_bits) + n
+    < count_to(words.bits, bit, block * block_bits + block_bits)
+  claim block * block_bits <= result < block * block_bits + block_bits
+  claim bit_at(words.bits, result) == bit
+  claim count_to(words.bits, bit, result) == count_to(words.bits, bit, block * block_bits) + n
+  claim never panics
 
   first = block * block_words
+  proof {
+    whole_word_counts(words.at(first), words.bits, first * 64)
+    whole_word_counts(words.at(first + 1), words.bits, first * 64 + 64)
+    whole_word_counts(words.at(first + 2), words.bits, first * 64 + 128)
+    whole_word_counts(words.at(first + 3), words.bits, first * 64 + 192)
+  }
+
   in_half = words.at(first).count_ones() + words.at(first + 1).count_ones()
   past_half = if bit { Int(n) - in_half } else { Int(n) - half_block_bits + in_half }
   pair = if past_half >= 0 { first + 2 } else { first }
@@ -104,6 +130,7 @@ pub inline fn select_in_block(words: Words, block: Int, bit: Bool, n: u8) -> Int
   past_word = if bit { in_pair - in_first } else { in_pair - word_bits + in_first }
   index = if past_word >= 0 { pair + 1 } else { pair }
   in_word = if past_word >= 0 { past_word } else { in_pair }
-  index * word_bits
-    + select_in_word(if bit { words.at(index) } else { ~words.at(index) }, u8(in_word))
+  word = if bit { words.at(index) } else { ~words.at(index) }
+  proof word_is_counted(words.at(index), word, words.bits, bit, index * word_bits)
+  index * word_bits + select_in_word(word, u8(in_word))
 }

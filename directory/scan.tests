@@ -1,5 +1,7 @@
+import ./model { unpacked }
+
 fn expect_plain_selects(block: [u64]) {
-  words = Words(copy block)
+  words = Words(copy block, proof_only(unpacked(block, 256)))
   var seen = [0, 0]
   for offset in 0..block_bits {
     bit = (block[offset / 64] >> (offset % 64)) & 1 == 1

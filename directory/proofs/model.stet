@@ -114,3 +114,25 @@ pub proof fn inverse_counts(word: u64, end: Int) {
     prove has_bit(~word, end - 1) != has_bit(word, end - 1)
   }
 }
+
+// A search for zeros looks for the ones of an inverted word.
+pub proof fn word_is_counted(stored: u64, word: u64, bits: [Bool], bit: Bool, start: Int) {
+  require is_word(stored, bits, start), word == if bit { stored } else { ~stored }
+  claim word.count_ones() == count_to(bits, bit, start + 64) - count_to(bits, bit, start)
+  claim every offset in 0..64 {
+    has_bit(word, offset) == (bit_at(bits, start + offset) == bit)
+  } by {
+    word_has_bit(stored, bits, start, offset)
+  }
+
+  claim every end in 0..=64 {
+    ones_below(word, end) == count_to(bits, bit, start + end) - count_to(bits, bit, start)
+  } by {
+    word_counts(stored, bits, start, end)
+    inverse_counts(stored, end)
+  }
+
+  word_ends(word)
+  word_counts(stored, bits, start, 64)
+  inverse_counts(stored, 64)
+}
