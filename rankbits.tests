@@ -1,6 +1,6 @@
 // The scan limits. Each query is repeated on a copy of the vector where every word that it isn't
 // meant to read has been inverted, and has to give the same answer.
-import ./directory/metered { Words }
+import ./directory/crowded { with_words }
 import ./tests/samples { Run, Runs, bits_of }
 
 // The claims use these limits, and README.md states them.
@@ -29,10 +29,7 @@ fn damaged(vector: BitVector, spared: [Spared]) -> BitVector {
     }
   }
 
-  BitVector {
-    ..vector,
-    crowded: Crowded { ..vector.crowded, words: Words(words, vector.crowded.words.bits) },
-  }
+  BitVector { ..vector, crowded: with_words(vector.crowded, words) }
 }
 
 fn expect_within_limits(vector: BitVector) {

@@ -1,5 +1,5 @@
 // The two layers of counts, which answer rank and lead a select to its block.
-import ./metered { Entries, Words, entry_window }
+import ./metered { Entries, Words, entry_window, entries_read, offsets_read, words_read }
 import ./model {
   count_to, counts_compare, counts_grow, is_block_of, ones_to, packs, padding_has_no_ones, total_of,
   whole_word_counts, words_for,
@@ -108,6 +108,7 @@ pub inline fn Counts.ones_before(self, boundary: Size) -> Int {
 pub inline fn Counts.rank(self, words: Words, position: Size) -> Int {
   proved require words.bits == @bits, position < @bits.size
   claim result == ones_to(@bits, position)
+  claim words_read() <= 2, offsets_read() == 0, entries_read() <= 2
   claim never panics
 
   boundary = (position + half_block_bits) / block_bits
@@ -150,6 +151,7 @@ pub inline fn Counts.block_near(self, bit: Bool, n: Size, center: Size) -> Int? 
   // This leaves room for the rest of the window, so each distance fits in an i16.
   proved require (n - count_to(@bits, bit, center * block_bits)).abs() < 32_768 - 1024
   claim if result is some(block) { is_block_of(@bits, bit, n, block) }
+  claim words_read() == 0, offsets_read() == 0, entries_read() <= 8
   claim never panics
 
   // This is the test `distance(…) < 0`, written on u16s so that it becomes vector code.
@@ -190,9 +192,11 @@ pub inline fn Counts.block_near(self, bit: Bool, n: Size, center: Size) -> Int? 
 // Returns n minus the number of ones, or of zeros, before a boundary. It only reads the lower
 // layer, so the answer has to fit in an i16.
 pub inline fn Counts.distance(self, bit: Bool, boundary: Int, n: Size) -> Int {
-  proved require 0 <= boundary <= @block_count()
-  proved require -32_768 <= n - count_to(@bits, bit, boundary * block_bits) < 32_768
-  claim result == n - count_to(@bits, bit, boundary * block_bits)
+  require 0 <= boundary <= @block_count()
+
+  spec exact = n - count_to(@bits, bit, boundary * block_bits)
+
+  claim if -32_768 <= exact < 32_768 { result == exact }
   claim never panics
 
   ones = @blocks.at(lead + boundary)

@@ -5,19 +5,21 @@ const max_halvings = 16
 
 // Returns the last index in `low..=low + width` that `is_reached`. The index `low` counts as
 // reached, and no index is reached unless those before it are.
-pub inline fn last_reached(low: Int, width: u16, is_reached: fn(Int) -> Bool) -> Int {
-  (index, _) = narrow(low, width, is_reached)
-  index
-}
-
-// Returns the start and the width of the range that's left.
-inline fn narrow(low: Int, width: u16, is_reached: fn(Int) -> Bool) -> (Int, Int) {
-  // The limit on halvings never cuts a search short.
-  claim result.1 == 0
+pub inline fn last_reached(low: Size, width: u16, is_reached: fn(Int) -> Bool) -> Int {
+  // It ends where a reached index meets one that isn't, so the limit on halvings never cuts it
+  // short.
+  claim low <= result <= low + width
+  claim result == low or is_reached(result)
+  claim result == low + width or not is_reached(result + 1)
 
   var index = low, gap = Int(width)
   for halvings in 0..max_halvings {
     invariant 0 <= gap <= 0xffff >> halvings
+    invariant low <= index and index + gap <= low + width
+    invariant index == low or is_reached(index)
+    invariant index + gap == low + width
+      or not is_reached(index + gap + 1)
+      or (gap > 0 and not is_reached(index + gap))
 
     if gap == 0 { break }
     step = (gap + 1) >> 1
@@ -25,5 +27,5 @@ inline fn narrow(low: Int, width: u16, is_reached: fn(Int) -> Bool) -> (Int, Int
     gap -= step
   }
 
-  (index, gap)
+  index
 }

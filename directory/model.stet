@@ -65,3 +65,21 @@ pub spec fn unpacked(words: [u64], size: Int) -> [Bool] {
 
   range_list(0, size).map(position => has_bit(words[position / 64], position % 64))
 }
+
+// The number of stretches of 65,536 bits, counting a shorter one at the end.
+pub spec fn stretches_for(size: Int) -> Int { (size + 65_535) / 65_536 }
+
+pub spec fn stretch_of(bits: [Bool], index: Int) -> [Bool] {
+  opaque
+
+  require 0 <= index, index * 65_536 < bits.size
+  claim result.size == min(65_536, bits.size - index * 65_536)
+
+  bits[index * 65_536..min(index * 65_536 + 65_536, bits.size)]
+}
+
+// In each whole stretch, at least one bit in 32 is a one, and at least one in 32 is a zero.
+pub spec fn is_dense(bits: [Bool]) -> Bool {
+  opaque
+  every index in 0..bits.size / 65_536 { 2048 <= total_of(stretch_of(bits, index), true) <= 63_488 }
+}

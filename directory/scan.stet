@@ -2,7 +2,7 @@
 // here branches on the bits, since such a branch couldn't be predicted.
 part proofs/scan
 
-import ./metered { Words }
+import ./metered { Words, entries_read, offsets_read, words_read }
 import ./model {
   bit_at, count_to, is_word, ones_below, ones_to, whole_word_counts, word_counts, word_counts_grow,
   word_ends, word_is_counted, word_steps,
@@ -111,6 +111,7 @@ pub inline fn select_in_block(words: Words, block: Int, bit: Bool, n: u8) -> Int
   claim block * block_bits <= result < block * block_bits + block_bits
   claim bit_at(words.bits, result) == bit
   claim count_to(words.bits, bit, result) == count_to(words.bits, bit, block * block_bits) + n
+  claim words_read() <= 4, offsets_read() == 0, entries_read() == 0
   claim never panics
 
   first = block * block_words

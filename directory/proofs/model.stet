@@ -136,3 +136,54 @@ pub proof fn word_is_counted(stored: u64, word: u64, bits: [Bool], bit: Bool, st
   word_counts(stored, bits, start, 64)
   inverse_counts(stored, 64)
 }
+
+pub proof fn stretch_has_bit(bits: [Bool], index: Int, offset: Int) {
+  require 0 <= index, index * 65_536 < bits.size, 0 <= offset < 65_536
+  claim bit_at(stretch_of(bits, index), offset) == bit_at(bits, index * 65_536 + offset)
+
+  unfold stretch_of(bits, index)
+}
+
+// A count in a stretch goes on from the count before it.
+pub proof fn stretch_counts(bits: [Bool], index: Int, end: Int) {
+  require 0 <= index, index * 65_536 < bits.size, 0 <= end <= 65_536
+  decreases end
+  claim ones_to(stretch_of(bits, index), end)
+    == ones_to(bits, index * 65_536 + end) - ones_to(bits, index * 65_536)
+
+  if end > 0 {
+    stretch_counts(bits, index, end - 1)
+    stretch_has_bit(bits, index, end - 1)
+    count_steps(stretch_of(bits, index), end - 1)
+    count_steps(bits, index * 65_536 + end - 1)
+  }
+}
+
+proof fn dense_stretches_add_up(bits: [Bool], first: Int, end: Int) {
+  require is_dense(bits), 0 <= first <= end, end * 65_536 <= bits.size
+  decreases end - first
+  claim 2048 * (end - first)
+    <= ones_to(bits, end * 65_536) - ones_to(bits, first * 65_536)
+    <= 63_488 * (end - first)
+
+  if first < end {
+    dense_stretches_add_up(bits, first, end - 1)
+    stretch_counts(bits, end - 1, 65_536)
+    prove 2048 <= total_of(stretch_of(bits, end - 1), true) <= 63_488 by { unfold is_dense(bits) }
+  }
+}
+
+// In dense bits, a few bits of either kind can't be far apart.
+pub proof fn dense_bits_are_close(bits: [Bool], bit: Bool, from: Int, to: Int) {
+  require is_dense(bits), 0 <= from <= to <= bits.size
+  claim to - from <= 32 * (count_to(bits, bit, to) - count_to(bits, bit, from)) + 2 * 65_536
+
+  first = from / 65_536 + 1
+  end = to / 65_536
+  counts_grow(bits, from, to)
+  if first <= end {
+    dense_stretches_add_up(bits, first, end)
+    counts_grow(bits, from, first * 65_536)
+    counts_grow(bits, end * 65_536, to)
+  }
+}
