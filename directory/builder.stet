@@ -23,7 +23,7 @@ pub fn build_from_words(take words: List<u64>, size: Size, is_packed: Bool) -> B
 
   kept = padded_word_count(builder.crowded_size)
   is_copy_small = kept <= words.size / 4
-  are_lists_large = builder.lists.offset_count() * 16 > size / 32
+  are_lists_large = builder.lists.offsets.size * 16 > size / 32
   if kept < words.size and (is_packed or is_copy_small or are_lists_large) {
     words.truncate(kept)
     words.shrink_to_fit()

@@ -14,7 +14,10 @@ pub inline fn last_reached(low: Size, width: u16, is_reached: fn(Int) -> Bool) -
 
   var index = low, gap = Int(width)
   for halvings in 0..max_halvings {
-    invariant 0 <= gap <= 0xffff >> halvings
+    invariant 0 <= gap <= Int(width) >> halvings
+
+    // A narrow range takes fewer halvings, which the limits on reads rely on.
+    invariant 1 << halvings <= 2 * width + 1
     invariant low <= index and index + gap <= low + width
     invariant index == low or is_reached(index)
     invariant index + gap == low + width

@@ -1,8 +1,11 @@
 // The stretches whose scarce bits are listed outright. A list holds their offsets in order, and
 // takes the place of the stretch's words. "Listed" bits are ones in some stretches, and zeros in
 // others.
+part proofs/lists
+
 import ./halving { last_reached }
-import ./metered { Entries, Offsets, offset_window }
+import ./metered { Entries, Offsets, offset_window, entries_read, offsets_read, words_read }
+import ./model { count_to, counts_compare, is_listing, is_nth, total_of }
 import ./words { stretch_bits }
 
 // There's a count for each segment, from which a search guesses where to look in a list.
@@ -24,19 +27,60 @@ pub type Lists {
 
 pub fn Lists.empty() -> Lists { Lists { offsets: Offsets([]), marks: Entries([]) } }
 
+pub spec fn Lists.all(self) -> [u16] { @offsets.all() }
+
+pub spec fn Lists.of(self, span: Span) -> [u16] {
+  require span.start + span.count <= @all().size
+
+  @all()[span.start..span.start + span.count]
+}
+
+// There's a list here that's in order, and there are marks for the stretch of this position.
+pub spec fn Lists.can_search(self, span: Span, position: Int) -> Bool {
+  span.start + span.count + window <= @all().size
+    and span.count < 2048
+    and is_in_order(@of(span))
+    and 0 <= position
+    and (position / stretch_bits + 1) * stretch_segments < @marks.count()
+}
+
+pub spec fn is_in_order(offsets: [u16]) -> Bool {
+  opaque
+  every index in 1..offsets.size { offsets[index - 1] < offsets[index] }
+}
+
+// The number of offsets that are below `end`.
+pub spec fn listed_below(offsets: [u16], end: Int) -> Int {
+  opaque
+
+  claim 0 <= result <= offsets.size
+
+  offsets.count(offset => offset < end)
+}
+
 // Lists that are still being added to.
-pub type OpenLists { offsets: List<u16> = [], marks: List<u16> = [] }
+pub type OpenLists { pub readonly offsets: List<u16> = [], pub readonly marks: List<u16> = [] }
 
 pub fn OpenLists.empty() -> OpenLists { OpenLists {} }
 
 // Adds the next stretch, given its offsets in order. A stretch that keeps its words has none.
 pub fn OpenLists.add(edit self, offsets: [u16]) -> Span {
+  proved require offsets.size < 2048
+  claim @offsets == old @offsets + offsets and @marks.size == old @marks.size + stretch_segments
+  claim result.start == old @offsets.size and result.count == offsets.size
+
   span = Span { start: @offsets.size, count: u16(offsets.size) }
   var ends = [0; stretch_segments]
-  for index, offset in offsets { ends[offset / segment_bits] = index + 1 }
+  for index, offset in offsets {
+    invariant every end in ends { 0 <= end <= index }
+
+    ends[offset / segment_bits] = index + 1
+  }
 
   var before = 0
-  for end in ends {
+  for segment, end in ends {
+    invariant @marks.size == old @marks.size + segment and 0 <= before <= offsets.size
+
     @marks.push(u16.wrap(span.start + before))
     before = max(before, end)
   }
@@ -46,6 +90,9 @@ pub fn OpenLists.add(edit self, offsets: [u16]) -> Span {
 }
 
 pub fn OpenLists.finish(take self) -> Lists {
+  claim result.all().size == @offsets.size + window and result.all()[..@offsets.size] == @offsets
+  claim result.mark_bytes() == (@marks.size + 1) * 2
+
   @marks.push(u16.wrap(@offsets.size))
   @marks.shrink_to_fit()
   @offsets.grow_by(window, 0)
@@ -53,7 +100,6 @@ pub fn OpenLists.finish(take self) -> Lists {
   Lists { offsets: Offsets(take @offsets), marks: Entries(take @marks) }
 }
 
-pub fn OpenLists.offset_count(self) -> Int { @offsets.size }
 pub fn Lists.mark_bytes(self) -> Int { @marks.count() * 2 }
 
 pub fn Lists.padding_bytes(self) -> Int {
@@ -61,71 +107,166 @@ pub fn Lists.padding_bytes(self) -> Int {
 }
 
 // Returns the offset of the nth listed bit. If n is the list's count, the result is meaningless.
-pub inline fn Lists.select_listed(self, span: Span, n: Int) -> Int { @offsets.at(span.start + n) }
+pub inline fn Lists.select_listed(self, span: Span, n: Int) -> Int {
+  proved require 0 <= n <= span.count, span.start + span.count < @all().size
+  claim if n < span.count { result == @of(span)[n] }
+  claim 0 <= result < stretch_bits
+  claim never panics
+
+  @offsets.at(span.start + n)
+}
 
 // The queries below take a position of the vector, and stay within that position's stretch. Each
 // answers for an empty list without a call, since a long gap is all empty lists.
 pub inline fn Lists.has(self, span: Span, position: Size) -> Bool {
+  proved require @can_search(span, position)
+  spec index = listed_below(@of(span), position % stretch_bits)
+  claim result == (index < span.count and @of(span)[index] == position % stretch_bits)
+  claim words_read() == 0, offsets_read() <= 28, entries_read() <= 3
+  claim never panics
+
   @next(span, position, -1) == position
 }
 
 // Counts the listed bits before a position.
 pub inline fn Lists.rank(self, span: Span, position: Size) -> Int {
+  proved require @can_search(span, position)
+  claim result == listed_below(@of(span), position % stretch_bits)
+  claim words_read() == 0, offsets_read() <= 27, entries_read() <= 3
+  claim never panics
+
   if span.count == 0 { 0 } else { @search_rank(span, position) }
 }
 
 // Returns the first listed position at or after this one, or else `beyond`.
 pub inline fn Lists.next(self, span: Span, position: Size, beyond: Int) -> Int {
+  proved require @can_search(span, position)
+  spec index = listed_below(@of(span), position % stretch_bits)
+  spec base = position - position % stretch_bits
+  claim result == if index < span.count { base + @of(span)[index] } else { beyond }
+  claim words_read() == 0, offsets_read() <= 28, entries_read() <= 3
+  claim never panics
+
   if span.count == 0 { beyond } else { @search_next(span, position, beyond) }
 }
 
 // Returns the last listed position at or before this one, or else `beyond`.
 pub inline fn Lists.previous(self, span: Span, position: Size, beyond: Int) -> Int {
+  proved require @can_search(span, position)
+  spec index = listed_below(@of(span), position % stretch_bits + 1)
+  spec base = position - position % stretch_bits
+  claim result == if index > 0 { base + @of(span)[index - 1] } else { beyond }
+  claim words_read() == 0, offsets_read() <= 28, entries_read() <= 3
+  claim never panics
+
   if span.count == 0 { beyond } else { @search_previous(span, position, beyond) }
 }
 
 // Returns the offset of the nth bit that isn't listed, in the stretch that starts at `base`.
 pub inline fn Lists.select_unlisted(self, span: Span, base: Size, n: u16) -> Int {
+  proved require @can_search(span, base), base % stretch_bits == 0, n + span.count < stretch_bits
+  spec index = listed_below(@of(span), result)
+  claim result == n + index and (index == span.count or @of(span)[index] > result)
+  claim words_read() == 0, offsets_read() <= 27, entries_read() <= 3
+  claim never panics
+
   if span.count == 0 { n } else { @search_unlisted(span, base, n) }
 }
 
 simd fn Lists.search_rank(self, span: Span, position: Size) -> Int {
-  @search(span, position, (_, offset) => offset >= u16.wrap(position))
+  proved require @can_search(span, position)
+  claim result == listed_below(@of(span), position % stretch_bits)
+  claim words_read() == 0, offsets_read() <= 27, entries_read() <= 3
+  claim never panics
+
+  index = @search(span, position, (_, offset) => offset >= u16.wrap(position))
+  proof split_is_count(@of(span), index, position % stretch_bits)
+  index
 }
 
 simd fn Lists.search_next(self, span: Span, position: Size, beyond: Int) -> Int {
+  proved require @can_search(span, position)
+  spec below = listed_below(@of(span), position % stretch_bits)
+  spec base = position - position % stretch_bits
+  claim result == if below < span.count { base + @of(span)[below] } else { beyond }
+  claim words_read() == 0, offsets_read() <= 28, entries_read() <= 3
+  claim never panics
+
   index = @search(span, position, (_, offset) => offset >= u16.wrap(position))
+  proof split_is_count(@of(span), index, position % stretch_bits)
   listed = position - position % stretch_bits + @select_listed(span, index)
   if index < span.count { listed } else { beyond }
 }
 
 simd fn Lists.search_previous(self, span: Span, position: Size, beyond: Int) -> Int {
+  proved require @can_search(span, position)
+  spec below = listed_below(@of(span), position % stretch_bits + 1)
+  spec base = position - position % stretch_bits
+  claim result == if below > 0 { base + @of(span)[below - 1] } else { beyond }
+  claim words_read() == 0, offsets_read() <= 28, entries_read() <= 3
+  claim never panics
+
   index = @search(span, position, (_, offset) => offset > u16.wrap(position))
+  proof split_is_count(@of(span), index, position % stretch_bits + 1)
   listed = position - position % stretch_bits + @select_listed(span, max(index - 1, 0))
   if index > 0 { listed } else { beyond }
 }
 
 simd fn Lists.search_unlisted(self, span: Span, base: Size, n: u16) -> Int {
+  proved require @can_search(span, base), base % stretch_bits == 0, n + span.count < stretch_bits
+  spec index = listed_below(@of(span), result)
+  claim result == n + index and (index == span.count or @of(span)[index] > result)
+  claim words_read() == 0, offsets_read() <= 27, entries_read() <= 3
+  claim never panics
+
   near = base + Int(n) + Int(n) * Int(span.count) / stretch_bits
 
   // An offset less its index is the number of unlisted bits before it.
-  Int(n) + @search(span, near, (index, offset) => offset -% index > n)
+  prove 0 <= Int(n) * Int(span.count) / stretch_bits <= span.count
+  listed = @search(span, near, (index, offset) => offset -% index > n)
+  proof {
+    if listed > 0 { offsets_spread(@of(span), 0, listed - 1) }
+    if listed < span.count { offsets_spread(@of(span), 0, listed) }
+    split_is_count(@of(span), listed, n + listed)
+  }
+
+  Int(n) + listed
 }
 
 // Returns the index of the first offset that `is_past`, which gets each with its index, or else the
 // list's count. It's quickest if that's close to the position `near`, in the same stretch.
 inline fn Lists.search(self, span: Span, near: Int, is_past: fn(u16, u16) -> Bool) -> Int {
   require near >= 0
+  proved require @can_search(span, near)
+  claim 0 <= result <= span.count
+  claim result == 0 or not is_past(u16(result - 1), @of(span)[result - 1])
+  claim result == span.count or is_past(u16(result), @of(span)[result])
+  claim words_read() == 0, offsets_read() <= 27, entries_read() <= 3
 
   // A short list's window runs on into other lists, whose offsets mustn't count.
   count = Int(span.count)
   if count <= window {
-    return min(@compare(span, 0, is_past).trailing_zeros(), count)
+    short_mask = @compare(span, 0, is_past)
+    proof lowest_bit_is_first(short_mask)
+    return min(short_mask.trailing_zeros(), count)
   }
 
   first = min(max(@guess(span, near) - window / 2, 0), count - window)
-  passed = @compare(span, first, is_past).trailing_zeros()
+  mask = @compare(span, first, is_past)
+  proof lowest_bit_is_first(mask)
+  passed = mask.trailing_zeros()
   if 0 < passed < window { return first + passed }
+
+  @halve(span, is_past)
+}
+
+// The same search, over the whole list.
+inline fn Lists.halve(self, span: Span, is_past: fn(u16, u16) -> Bool) -> Int {
+  proved require span.start + span.count <= @all().size, span.count < 2048
+  claim 0 <= result <= span.count
+  claim result == 0 or not is_past(u16(result - 1), @of(span)[result - 1])
+  claim result == span.count or is_past(u16(result), @of(span)[result])
+  claim words_read() == 0, offsets_read() <= 11, entries_read() == 0
 
   last_reached(0, span.count, n => not is_past(u16(n - 1), @offsets.at(span.start + n - 1)))
 }
@@ -133,6 +274,9 @@ inline fn Lists.search(self, span: Span, near: Int, is_past: fn(u16, u16) -> Boo
 // Estimates how many listed bits come before a position, as if its segment's were evenly spread.
 inline fn Lists.guess(self, span: Span, position: Int) -> Int {
   require position >= 0
+  proved require position / segment_bits + 1 < @marks.count()
+  claim 0 <= result <= 2 * stretch_bits
+  claim never panics
 
   segment = position / segment_bits
   in_segment = Int(@marks.at(segment + 1) -% @marks.at(segment))
@@ -142,9 +286,21 @@ inline fn Lists.guess(self, span: Span, position: Int) -> Int {
 
 // Returns a bit for each offset in the window from the index `first`.
 inline fn Lists.compare(self, span: Span, first: Size, is_past: fn(u16, u16) -> Bool) -> u32 {
+  proved require first < 2048, span.start + first + window <= @all().size
+  claim every k in 0..window {
+    has_bit32(result, k) == is_past(u16(first + k), @all()[span.start + first + k])
+  }
+
+  claim words_read() == 0, offsets_read() <= 16, entries_read() == 0
+
   row = @offsets.window(span.start + first)
   var mask: u32 = 0
+  proof zero_has_no_bits()
   for k in 0..window {
+    invariant every j in 0..k { has_bit32(mask, j) == is_past(u16(first + j), row[j]) }
+    invariant every j in k..32 { not has_bit32(mask, j) }
+
+    proof set_bit_if32(mask, k, is_past(u16(first + k), row[k]))
     mask |= if is_past(u16.wrap(first) +% u16(k), row[k]) { u32(1) << k } else { 0 }
   }
 

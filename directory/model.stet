@@ -83,3 +83,10 @@ pub spec fn is_dense(bits: [Bool]) -> Bool {
   opaque
   every index in 0..bits.size / 65_536 { 2048 <= total_of(stretch_of(bits, index), true) <= 63_488 }
 }
+
+// These are the offsets of all of a stretch's ones, or of all its zeros, in order.
+pub spec fn is_listing(offsets: [u16], bits: [Bool], bit: Bool) -> Bool {
+  opaque
+  offsets.size == total_of(bits, bit)
+    and every n, offset in offsets { is_nth(bits, bit, n, offset) }
+}
