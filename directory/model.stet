@@ -90,3 +90,10 @@ pub spec fn is_listing(offsets: [u16], bits: [Bool], bit: Bool) -> Bool {
   offsets.size == total_of(bits, bit)
     and every n, offset in offsets { is_nth(bits, bit, n, offset) }
 }
+
+// The number of items that it takes to sample every 2^shift-th of `total` bits, with one to end on.
+pub spec fn sample_count(total: Int, shift: Int) -> Int {
+  require 0 <= shift <= 15
+
+  if total <= 0 { 0 } else { ((total - 1) >> shift) + 2 }
+}

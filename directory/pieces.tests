@@ -1,9 +1,9 @@
 // Checks the first and the last bit of each stretch, given how many bits each has.
 fn expect_found(counts: [Int]) {
-  var before: List<Int> = [0]
+  var before: List<Size> = [0]
   for stretch, count in counts { before.push(before[stretch] + count) }
 
-  pieces = Pieces(counts.size, stretch => before[stretch])
+  pieces = Pieces(before)
   for stretch, count in counts {
     if count == 0 { continue }
     piece = Piece { before: before[stretch], stretch }

@@ -10,8 +10,8 @@ import ./counts { Counts }
 import ./halving { last_reached }
 import ./metered { Entries, Words, entries_read, offsets_read, words_read }
 import ./model {
-  count_to, counts_compare, counts_grow, dense_bits_are_close, is_block_of, is_dense, is_nth,
-  total_of,
+  count_is_rounded_up, count_to, counts_compare, counts_grow, dense_bits_are_close, is_block_of,
+  is_dense, is_nth, sample_count, sample_exists, split_at_sample, total_of,
 }
 import ./scan { select_in_block }
 import ./words { block_bits }
@@ -38,11 +38,6 @@ pub type Samples {
 }
   claim is_dense(@bits) and @bits.size <= 1 << 54
   claim are_samples(@positions.all(), @shift, @bits, @bit)
-
-// The number of items that it takes to sample `total` bits.
-pub spec fn sample_count(total: Int, shift: Shift) -> Int {
-  if total <= 0 { 0 } else { ((total - 1) >> shift) + 2 }
-}
 
 spec fn are_samples(positions: [Size], shift: Shift, bits: [Bool], bit: Bool) -> Bool {
   opaque

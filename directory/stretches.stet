@@ -82,9 +82,12 @@ pub fn Stretches.new(
   size: Size,
   ones: Size,
 ) -> Stretches {
-  ones_before = List.filled_by(all.size + 1, index => all.get(index)?.ones_before else ones)
-  one_pieces = Pieces(all.size, index => ones_before[index])
-  zero_pieces = Pieces(all.size, index => min(index * stretch_bits, size) - ones_before[index])
+  ones_before = List<Size>.filled_by(all.size + 1, index => all.get(index)?.ones_before else ones)
+  zeros_before = List<Size>.filled_by(
+    all.size + 1,
+    index => min(index * stretch_bits, size) - ones_before[index],
+  )
+  (one_pieces, zero_pieces) = (Pieces(ones_before), Pieces(zeros_before))
   var built = Stretches { ones, all: Entries(all), lists, one_pieces, zero_pieces }
   neighbors = List.filled_by(built.all.count(), index => {
     (before, through) = (ones_before[index], ones_before[index + 1])

@@ -187,3 +187,25 @@ pub proof fn dense_bits_are_close(bits: [Bool], bit: Bool, from: Int, to: Int) {
     counts_grow(bits, end * 65_536, to)
   }
 }
+
+pub proof fn count_is_rounded_up(total: Size, shift: Int) {
+  require 0 <= shift <= 15, total > 0
+  claim total.ceil_div(1 << shift) + 1 == sample_count(total, shift) by { cases shift }
+}
+
+pub proof fn sample_exists(total: Size, shift: Int, index: Int) {
+  require 0 <= shift <= 15, 0 <= index < sample_count(total, shift) - 1
+  claim 0 <= index << shift < total by { cases shift }
+  claim (index << shift) - ((index - 1) << shift) == 1 << shift by { cases shift }
+  claim if index == sample_count(total, shift) - 2 { total - (index << shift) <= 1 << shift } by {
+    cases shift
+  }
+}
+
+pub proof fn split_at_sample(n: Size, total: Int, shift: Int) {
+  require 0 <= shift <= 15, n < total
+  claim 0 <= n >> shift < sample_count(total, shift) - 1 by { cases shift }
+  claim n == ((n >> shift) << shift) + (n & ((1 << shift) - 1)) by { cases shift }
+  claim 0 <= n & ((1 << shift) - 1) < 1 << shift by { cases shift }
+  claim ((n >> shift) + 1) << shift == ((n >> shift) << shift) + (1 << shift) by { cases shift }
+}

@@ -8,34 +8,12 @@ spec fn Samples.interpolated(self, n: Size) -> Int {
   @low(n) + (((@high(n) - @low(n)) * (n & ((1 << @shift) - 1))) >> @shift)
 }
 
-proof fn count_is_rounded_up(total: Size, shift: Shift) {
-  require total > 0
-  claim total.ceil_div(1 << shift) + 1 == sample_count(total, shift) by { cases shift }
-}
-
-proof fn sample_exists(total: Size, shift: Shift, index: Int) {
-  require 0 <= index < sample_count(total, shift) - 1
-  claim 0 <= index << shift < total by { cases shift }
-  claim 0 < (index << shift) - ((index - 1) << shift) <= 16_384 by { cases shift }
-  claim if index == sample_count(total, shift) - 2 { total - (index << shift) <= 1 << shift } by {
-    cases shift
-  }
-}
-
 proof fn extrapolation_is_beyond(last: Int, size: Int, from_last: Int, shift: Shift) {
   require 0 <= last < size, size - last <= 1 << 20, 0 < from_last <= 1 << shift
 
   spec item = last + ((size - last) << shift) / from_last
   claim is_beyond(last, item, size, from_last, shift) by { cases shift }
   claim item - last <= 1 << 34 by { cases shift }
-}
-
-proof fn split_at_sample(n: Size, total: Int, shift: Shift) {
-  require n < total
-  claim 0 <= n >> shift < sample_count(total, shift) - 1 by { cases shift }
-  claim n == ((n >> shift) << shift) + (n & ((1 << shift) - 1)) by { cases shift }
-  claim 0 <= n & ((1 << shift) - 1) < 1 << shift by { cases shift }
-  claim ((n >> shift) + 1) << shift == ((n >> shift) << shift) + (1 << shift) by { cases shift }
 }
 
 // The nth bit is between two items, which are at most 2^14 bits of its kind and ten stretches
