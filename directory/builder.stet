@@ -157,7 +157,7 @@ fn Builder.finish(take self, take words: List<u64>) -> Built {
 
   @stretches.shrink_to_fit()
   lists = (take @lists).finish()
-  stretches = Stretches(take @stretches, lists, crowded, @size, @ones)
+  stretches = Stretches(take @stretches, lists, crowded, @size, @ones, proof_only([]))
   Built { ones: @ones, crowded, stretches }
 }
 

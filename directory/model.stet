@@ -29,6 +29,22 @@ pub spec fn is_nth(bits: [Bool], bit: Bool, n: Int, position: Int) -> Bool {
   0 <= position < bits.size and bits[position] == bit and count_to(bits, bit, position) == n
 }
 
+// This is the first one at or after a position, or none if there isn't any.
+pub spec fn is_next_one(bits: [Bool], position: Int, found: Int?) -> Bool {
+  match found {
+    some(one) => is_nth(bits, true, ones_to(bits, position), one)
+    none => ones_to(bits, position) == total_of(bits, true)
+  }
+}
+
+// This is the last one at or before a position, or none if there isn't any.
+pub spec fn is_previous_one(bits: [Bool], position: Int, found: Int?) -> Bool {
+  match found {
+    some(one) => is_nth(bits, true, ones_to(bits, position + 1) - 1, one)
+    none => ones_to(bits, position + 1) == 0
+  }
+}
+
 // The nth one or zero is in this block of 256 bits.
 pub spec fn is_block_of(bits: [Bool], bit: Bool, n: Int, block: Int) -> Bool {
   0 <= block * 256 < bits.size

@@ -1,8 +1,14 @@
 // A vector is cut into stretches of 65,536 bits. A crowded one keeps its words. One whose ones or
 // zeros are scarce lists them instead. This table sends each query to its stretch's words or list.
+part proofs/stretches
+
 import ./crowded { Crowded }
-import ./lists { Lists, Span }
+import ./lists { Lists, Span, listed_below, listing_counts, listing_has, listing_is_in_order }
 import ./metered { Entries, entries_read, offsets_read, words_read }
+import ./model {
+  bit_at, count_steps, count_to, counts_compare, counts_grow, is_listing, is_next_one, is_nth,
+  is_previous_one, ones_to, stretch_counts, stretch_has_bit, stretch_of, stretches_for, total_of,
+}
 import ./pieces { Pieces }
 import ./words { stretch_bits }
 
@@ -19,13 +25,17 @@ pub inline fn listing(bit: Bool) -> Layout {
   if bit { :ones_listed } else { :zeros_listed }
 }
 
+// Bits are listed exactly when they're scarcer than one in 32, unless the stretch is short.
+pub spec fn suits(layout: Layout, ones: Int, size: Int) -> Bool {
+  (layout is :ones_listed) == (size >= 16_384 and ones * 32 < size)
+    and (layout is :zeros_listed) == (size >= 16_384 and (size - ones) * 32 < size)
+}
+
 // Chooses the layout for a stretch of `size` bits.
 pub fn choose_layout(ones: Size, size: Size) -> Layout {
   require ones <= size <= stretch_bits
 
-  // Bits are listed exactly when they're scarcer than one in 32, unless the stretch is short.
-  claim (result is :ones_listed) == (size >= 16_384 and ones * 32 < size)
-  claim (result is :zeros_listed) == (size >= 16_384 and (size - ones) * 32 < size)
+  claim suits(result, ones, size)
 
   if size < min_listed_bits { return :crowded }
   if ones * scarce_spacing < size { return :ones_listed }
@@ -37,6 +47,8 @@ pub type Stretch { pub readonly ones_before: Size, packed: u64 }
 
 pub fn Stretch.new(ones_before: Size, layout: Layout, start: Size, count: u16) -> Stretch {
   require count < stretch_bits / scarce_spacing
+  claim result.ones_before == ones_before and result.layout() == layout
+  claim result.start() == start and result.count() == count
 
   Stretch { ones_before, packed: (u64(start) << 13) | (u64(count) << 2) | u64(Int(layout)) }
 }
@@ -71,9 +83,75 @@ pub type Stretches {
   pub readonly lists: Lists = Lists.empty(),
   pub readonly one_pieces: Pieces = Pieces.empty(),
   pub readonly zero_pieces: Pieces = Pieces.empty(),
+  // The bits of the whole vector, and those of its crowded stretches.
+  pub readonly bits: ProofOnly<List<Bool>> = proof_only([]),
+  pub readonly kept: ProofOnly<List<Bool>> = proof_only([]),
+}
+  claim @bits.size <= 1 << 56 and @ones == total_of(@bits, true)
+  claim @all.all().size == stretches_for(@bits.size)
+  claim @bits.size == 0 or are_entries(@all.all(), @bits, @lists, @kept)
+  claim counts_stretches(@one_pieces.before, @bits, true)
+  claim counts_stretches(@zero_pieces.before, @bits, false)
+
+// The entry leads to the bits of this stretch, in the layout that their density calls for.
+pub spec fn Stretch.leads_to(self, bits: [Bool], index: Int, offsets: [u16], kept: [Bool]) -> Bool {
+  opaque
+
+  require 0 <= index < stretches_for(bits.size)
+
+  own = stretch_of(bits, index)
+  (start, end) = (@start(), @start() + @count())
+  @ones_before == ones_to(bits, index * stretch_bits)
+    and suits(@layout(), total_of(own, true), own.size)
+    and if @layout() is :crowded {
+      start % stretch_bits == 0
+        and start < kept.size
+        and stretch_of(kept, start / stretch_bits) == own
+    } else {
+      end <= offsets.size and is_listing(offsets[start..end], own, @layout() is :ones_listed)
+    }
 }
 
-pub fn Stretches.empty() -> Stretches { Stretches {} }
+// These are the entries of a vector's first stretches.
+pub spec fn lead_to(all: [Stretch], bits: [Bool], offsets: [u16], kept: [Bool]) -> Bool {
+  opaque
+  all.size <= stretches_for(bits.size)
+    and every index, stretch in all { stretch.leads_to(bits, index, offsets, kept) }
+}
+
+pub spec fn are_entries(all: [Stretch], bits: [Bool], lists: Lists, kept: [Bool]) -> Bool {
+  lists.mark_bytes() == (all.size * 16 + 1) * 2
+    and lists.all().size >= 16
+    and lead_to(all, bits, lists.all()[..lists.all().size - 16], kept)
+}
+
+// The list has the number of ones, or of zeros, before each stretch, and then their total.
+spec fn counts_stretches(before: [Size], bits: [Bool], bit: Bool) -> Bool {
+  opaque
+  before.size == stretches_for(bits.size) + 1 and every index, count in before {
+    count == count_to(bits, bit, min(index * stretch_bits, bits.size))
+  }
+}
+
+// The neighbors are found by selects on the rest of the table, so they can't be in its claims.
+pub spec fn Stretches.has_neighbors(self) -> Bool { are_neighbors(@neighbors.all(), @bits) }
+
+spec fn are_neighbors(neighbors: [Neighbors], bits: [Bool]) -> Bool {
+  opaque
+  neighbors.size == stretches_for(bits.size)
+    and every index, pair in neighbors { pair.surround(bits, index) }
+}
+
+spec fn Neighbors.surround(self, bits: [Bool], index: Int) -> Bool {
+  is_previous_one(bits, index * stretch_bits - 1, somewhere(@previous))
+    and is_next_one(bits, min((index + 1) * stretch_bits, bits.size), somewhere(@next))
+}
+
+pub fn Stretches.empty() -> Stretches {
+  claim result.bits.size == 0
+
+  Stretches {}
+}
 
 pub fn Stretches.new(
   take all: List<Stretch>,
@@ -81,24 +159,83 @@ pub fn Stretches.new(
   crowded: Crowded,
   size: Size,
   ones: Size,
+  bits: ProofOnly<List<Bool>>,
 ) -> Stretches {
-  ones_before = List<Size>.filled_by(all.size + 1, index => all.get(index)?.ones_before else ones)
-  zeros_before = List<Size>.filled_by(
-    all.size + 1,
-    index => min(index * stretch_bits, size) - ones_before[index],
-  )
-  (one_pieces, zero_pieces) = (Pieces(ones_before), Pieces(zeros_before))
-  var built = Stretches { ones, all: Entries(all), lists, one_pieces, zero_pieces }
-  neighbors = List.filled_by(built.all.count(), index => {
-    (before, through) = (ones_before[index], ones_before[index + 1])
-    Neighbors {
-      previous: if before > 0 { built.select(crowded, true, before - 1) } else { nowhere },
-      next: if through < ones { built.select(crowded, true, through) } else { nowhere },
-    }
-  })
+  proved require size == bits.size, ones == total_of(bits, true), all.size == stretches_for(size)
+  proved require are_entries(all, bits, lists, crowded.bits())
+  claim result.bits == bits and result.kept == crowded.bits() and result.has_neighbors()
+  claim never panics
 
-  built.neighbors = Entries(neighbors)
+  proof entries_count(all, bits, lists.all()[..lists.all().size - 16], crowded.bits())
+  ones_before = counts_before(all, size, ones, true, bits)
+  (one_pieces, zero_pieces) =
+    (Pieces(ones_before), Pieces(counts_before(all, size, ones, false, bits)))
+  kept: ProofOnly<List<Bool>> = proof_only(crowded.bits())
+  var built = Stretches { ones, all: Entries(all), lists, one_pieces, zero_pieces, bits, kept }
+  built.neighbors = Entries(built.find_neighbors(crowded, ones_before))
   built
+}
+
+// Returns the number of ones, or of zeros, before each stretch, and then their total.
+fn counts_before(
+  all: [Stretch],
+  size: Size,
+  ones: Size,
+  bit: Bool,
+  bits: ProofOnly<List<Bool>>,
+) -> List<Size> {
+  proved require size == bits.size, ones == total_of(bits, true), all.size == stretches_for(size)
+  proved require every index, stretch in all {
+    stretch.ones_before == ones_to(bits, index * stretch_bits)
+  }
+
+  claim counts_stretches(result, bits, bit)
+  claim result.size == all.size + 1 and result[0] == 0
+  claim every index in 1..result.size { 0 <= result[index] - result[index - 1] <= stretch_bits }
+  claim never panics
+
+  var counts = List<Size>()
+  counts.reserve_exact(all.size + 1)
+  for index in 0..all.size + 1 {
+    invariant counts.size == index
+    invariant every done in 0..index {
+      counts[done] == count_to(bits, bit, min(done * stretch_bits, size))
+    }
+
+    ones_before = if index < all.size { all[index].ones_before } else { ones }
+    counts.push(if bit { ones_before } else { min(index * stretch_bits, size) - ones_before })
+  }
+
+  prove every index in 1..counts.size {
+    0 <= counts[index] - counts[index - 1] <= stretch_bits
+  } by {
+    counts_grow(bits, (index - 1) * stretch_bits, min(index * stretch_bits, size))
+  }
+
+  proof unfold counts_stretches(counts, bits, bit)
+  counts
+}
+
+fn Stretches.find_neighbors(self, crowded: Crowded, ones_before: [Size]) -> List<Neighbors> {
+  proved require @kept == crowded.bits(), counts_stretches(ones_before, @bits, true)
+  claim are_neighbors(result, @bits)
+  claim never panics
+
+  var neighbors = List<Neighbors>()
+  neighbors.reserve_exact(@all.count())
+  for index in 0..@all.count() {
+    invariant neighbors.size == index
+    invariant every done, pair in neighbors { pair.surround(@bits, done) }
+
+    proof stretch_is_counted(ones_before, @bits, true, index)
+    (before, through) = (ones_before[index], ones_before[index + 1])
+    previous = if before > 0 { @select(crowded, true, before - 1) } else { nowhere }
+    next = if through < @ones { @select(crowded, true, through) } else { nowhere }
+    neighbors.push(Neighbors { previous, next })
+  }
+
+  proof unfold are_neighbors(neighbors, @bits)
+  neighbors
 }
 
 // Returns the index of the first stretch that isn't crowded.
@@ -112,11 +249,15 @@ pub fn Stretches.first_listed(self) -> Size? {
 
 pub fn Stretches.table_bytes(self) -> Int { (@all.count() + @neighbors.count()) * 16 }
 
-// The queries below take a position inside the vector, or an n that exists. Each picks a stretch's
-// layout in its caller's code, so that the vector code for each layout is a small function.
+// Each query picks a stretch's layout in its caller's code, so that the vector code for each layout
+// is a small function.
 pub inline fn Stretches.get(self, crowded: Crowded, position: Size) -> Bool {
+  proved require @kept == crowded.bits(), position < @bits.size
+  claim result == @bits[position]
+  claim never panics
   claim words_read() <= 1, offsets_read() <= 28, entries_read() <= 4
 
+  proof locate(self, position / stretch_bits, position % stretch_bits)
   stretch = @all.at(position / stretch_bits)
   match stretch.layout() {
     :ones_listed => @lists.has(stretch.span(), position)
@@ -126,8 +267,12 @@ pub inline fn Stretches.get(self, crowded: Crowded, position: Size) -> Bool {
 }
 
 pub inline fn Stretches.rank(self, crowded: Crowded, position: Size) -> Int {
+  proved require @kept == crowded.bits(), position < @bits.size
+  claim result == ones_to(@bits, position)
+  claim never panics
   claim words_read() <= 2, offsets_read() <= 27, entries_read() <= 4
 
+  proof locate(self, position / stretch_bits, position % stretch_bits)
   stretch = @all.at(position / stretch_bits)
   offset = position % stretch_bits
   in_stretch = match stretch.layout() {
@@ -140,39 +285,81 @@ pub inline fn Stretches.rank(self, crowded: Crowded, position: Size) -> Int {
 }
 
 pub inline fn Stretches.select(self, crowded: Crowded, bit: Bool, n: Size) -> Int {
+  proved require @kept == crowded.bits(), n < total_of(@bits, bit)
+  claim is_nth(@bits, bit, n, result)
+  claim never panics
   claim words_read() <= 4, offsets_read() <= 27, entries_read() <= 52
 
+  proof pieces_count(self, bit)
   piece = if bit { @one_pieces.find(n) } else { @zero_pieces.find(n) }
+  proof piece_is_stretch(self, bit, piece.stretch)
   stretch = @all.at(piece.stretch)
   base = piece.stretch * stretch_bits
   within = n - piece.before
-  if stretch.layout() == listing(bit) { return base + @lists.select_listed(stretch.span(), within) }
-  if stretch.layout() == listing(not bit) {
-    return base + @lists.select_unlisted(stretch.span(), base, u16(within))
+  if stretch.layout() == listing(bit) {
+    proof listed_at(self, piece.stretch, within)
+    return base + @lists.select_listed(stretch.span(), within)
   }
 
-  base - stretch.start() + crowded.select(bit, crowded.count_before(bit, stretch.start()) + within)
+  if stretch.layout() == listing(not bit) {
+    offset = @lists.select_unlisted(stretch.span(), base, u16(within))
+    proof locate(self, piece.stretch, offset)
+    return base + offset
+  }
+
+  found = crowded.select(bit, crowded.count_before(bit, stretch.start()) + within)
+  proof kept_at(self, piece.stretch, bit, n, found)
+  base - stretch.start() + found
 }
 
 // Returns the first one at or after a position.
 pub inline fn Stretches.next_one(self, crowded: Crowded, position: Size) -> Int? {
+  proved require @kept == crowded.bits(), position < @bits.size, @has_neighbors()
+  claim is_next_one(@bits, position, result)
+  claim words_read() <= 11, offsets_read() <= 82, entries_read() <= 61
+  claim never panics
+
+  proof around(self, position)
+
   stretch = @all.at(position / stretch_bits)
   if stretch.layout() is not :ones_listed { return @next_unlisted_one(crowded, position) }
+  proof listed_at(
+    self,
+    position / stretch_bits,
+    listed_below(@lists.of(stretch.span()), position % stretch_bits),
+  )
   somewhere(@lists.next(stretch.span(), position, @neighbors.at(position / stretch_bits).next))
 }
 
 // Returns the last one at or before a position.
 pub inline fn Stretches.previous_one(self, crowded: Crowded, position: Size) -> Int? {
+  proved require @kept == crowded.bits(), position < @bits.size, @has_neighbors()
+  claim is_previous_one(@bits, position, result)
+  claim words_read() <= 11, offsets_read() <= 82, entries_read() <= 61
+  claim never panics
+
+  proof around(self, position)
+
   stretch = @all.at(position / stretch_bits)
   if stretch.layout() is not :ones_listed { return @previous_unlisted_one(crowded, position) }
+  proof listed_at(
+    self,
+    position / stretch_bits,
+    listed_below(@lists.of(stretch.span()), position % stretch_bits + 1) - 1,
+  )
   somewhere(
     @lists.previous(stretch.span(), position, @neighbors.at(position / stretch_bits).previous)
   )
 }
 
 simd fn Stretches.next_unlisted_one(self, crowded: Crowded, position: Size) -> Int? {
+  proved require @kept == crowded.bits(), position < @bits.size, @has_neighbors()
+  proved require @all.all()[position / stretch_bits].layout() is not :ones_listed
+  claim is_next_one(@bits, position, result)
+  claim never panics
   claim words_read() <= 11, offsets_read() <= 82, entries_read() <= 60
 
+  proof around(self, position)
   stretch = @all.at(position / stretch_bits)
   if stretch.layout() is :zeros_listed {
     if not @lists.has(stretch.span(), position) { return position }
@@ -182,13 +369,22 @@ simd fn Stretches.next_unlisted_one(self, crowded: Crowded, position: Size) -> I
 
   from = stretch.start() + position % stretch_bits
   end = min(stretch.start() + stretch_bits, crowded.size)
-  if crowded.next_one(from, end) is some(found) { return position + (found - from) }
+  if crowded.next_one(from, end) is some(found) {
+    proof kept_one_at(self, position / stretch_bits, from, found)
+    return position + (found - from)
+  }
+
   somewhere(@neighbors.at(position / stretch_bits).next)
 }
 
 simd fn Stretches.previous_unlisted_one(self, crowded: Crowded, position: Size) -> Int? {
+  proved require @kept == crowded.bits(), position < @bits.size, @has_neighbors()
+  proved require @all.all()[position / stretch_bits].layout() is not :ones_listed
+  claim is_previous_one(@bits, position, result)
+  claim never panics
   claim words_read() <= 11, offsets_read() <= 82, entries_read() <= 60
 
+  proof around(self, position)
   stretch = @all.at(position / stretch_bits)
   if stretch.layout() is :zeros_listed {
     if not @lists.has(stretch.span(), position) { return position }
@@ -197,7 +393,10 @@ simd fn Stretches.previous_unlisted_one(self, crowded: Crowded, position: Size) 
   }
 
   from = stretch.start() + position % stretch_bits
-  if crowded.previous_one(stretch.start(), from) is some(found) { return position - (from - found) }
+  if crowded.previous_one(stretch.start(), from) is some(found) {
+    proof kept_one_at(self, position / stretch_bits, from + 1, found)
+    return position - (from - found)
+  }
 
   somewhere(@neighbors.at(position / stretch_bits).previous)
 }
