@@ -3,12 +3,13 @@
 
 pub module
 
-import ./directory/builder { Built, build_from_positions, build_from_words }
+import ./directory/builder { Built, Lead, build_from_positions, build_from_words }
 import ./directory/crowded { Crowded }
 import ./directory/metered { entries_read, offsets_read, words_read }
+import ./directory/model { unpacked }
 import ./directory/space
 import ./directory/stretches { Stretches }
-import ./directory/words { pack, pad, stretch_bits, word_bits }
+import ./directory/words { pack, pad, word_bits }
 
 // The most words of crowded stretches that each kind of query reads, whatever the vector's size or
 // density. A search for a neighbor reads a few nearby words, and then takes a rank and a select.
@@ -64,13 +65,12 @@ pub type BitVector {
   stretches: Stretches,
 } where ones + zeros == size, lead.size <= crowded.size, lead.ones <= ones, lead.zeros <= zeros
 
-// The part of a vector before its first listed stretch, which is often all of it. A query there
-// goes straight to the crowded words.
-data Lead { size: Size, ones: Size, zeros: Size }
-
 // Builds a vector with a one wherever `bits` is true.
 pub fn BitVector.from_bits(bits: [Bool]) -> BitVector {
-  freeze(build_from_words(pack(bits), bits.size, is_packed: true), bits.size)
+  freeze(
+    build_from_words(pack(bits), bits.size, is_packed: true, bits: proof_only(bits)),
+    bits.size,
+  )
 }
 
 // Builds a vector of `size` bits with ones at these positions, which may repeat and come in any
@@ -93,18 +93,13 @@ pub fn BitVector.from_words(take words: List<u64>, size: Size) -> BitVector fail
 
   needed = size.ceil_div(word_bits)
   if words.size != needed { fail :wrong_word_count(words.size, needed) }
+  bits: ProofOnly<List<Bool>> = proof_only(unpacked(words, size))
   pad(edit words, size)
-  freeze(build_from_words(words, size, is_packed: false), size)
+  freeze(build_from_words(words, size, is_packed: false, bits: bits), size)
 }
 
 fn freeze(take built: Built, size: Size) -> BitVector {
-  Built { ones, crowded, stretches } = take built
-  (lead_size, lead_ones) = match stretches.first_listed() {
-    some(index) => (index * stretch_bits, stretches.all.at(index).ones_before)
-    none => (size, ones)
-  }
-
-  lead = Lead { size: lead_size, ones: lead_ones, zeros: lead_size - lead_ones }
+  Built { ones, lead, crowded, stretches } = take built
   BitVector { size, ones, zeros: size - ones, lead, crowded, stretches }
 }
 

@@ -1,24 +1,73 @@
 // Chooses each stretch's layout, and sorts a vector's bits into crowded words and lists.
+part proofs/builder
+
 import ./crowded { Crowded }
-import ./lists { OpenLists }
-import ./model { unpacked }
-import ./stretches { Layout, Stretch, Stretches, choose_layout }
+import ./lists { OpenLists, listing_has }
+import ./model {
+  bit_at, count_to, counts_compare, counts_grow, is_dense, is_listing, is_nth, is_word, ones_below,
+  ones_to, packs, padding_has_no_ones, start_alike, stretch_counts, stretch_has_bit, stretch_of,
+  stretches_for, total_of, whole_word_counts, word_has_bit, word_is_counted, words_for,
+}
+import ./stretches { Layout, Stretch, Stretches, choose_layout, lead_to, suits }
 import ./words { padded_word_count, set_bit, stretch_bits, stretch_words, word_bits }
 
-pub data Built { ones: Size, crowded: Crowded, stretches: Stretches }
+// The part of a vector before its first listed stretch, which is often all of it. A query there
+// goes straight to the crowded words.
+pub data Lead { size: Size, ones: Size, zeros: Size }
+
+// The lead is at the start of both the vector's bits and the crowded ones.
+pub spec fn Lead.starts(self, bits: [Bool], kept: [Bool]) -> Bool {
+  @size <= kept.size <= bits.size
+    and start_alike(bits, kept, @size)
+    and @ones == ones_to(bits, @size)
+    and @zeros == @size - @ones
+}
+
+pub data Built { ones: Size, lead: Lead, crowded: Crowded, stretches: Stretches }
+
+pub spec fn Built.holds(self, bits: [Bool]) -> Bool {
+  @ones == total_of(bits, true) and are_parts(@lead, @crowded, @stretches, bits)
+}
+
+// The parts hold these bits. The table is only there if the lead isn't the whole vector.
+pub spec fn are_parts(lead: Lead, crowded: Crowded, stretches: Stretches, bits: [Bool]) -> Bool {
+  lead.starts(bits, crowded.bits())
+    and (lead.size == bits.size
+      or (stretches.bits == bits
+        and stretches.kept == crowded.bits()
+        and stretches.has_neighbors()))
+}
 
 // Builds from padded words, and moves the crowded ones to the front of that same list. Freeing the
 // rest takes a copy, which adds to the peak of memory. That doesn't matter if the words were made
 // from an input that's much larger, as `is_packed` says.
-pub fn build_from_words(take words: List<u64>, size: Size, is_packed: Bool) -> Built {
+pub fn build_from_words(
+  take words: List<u64>,
+  size: Size,
+  is_packed: Bool,
+  bits: ProofOnly<List<Bool>>,
+) -> Built {
   require words.size == padded_word_count(size)
+  proved require packs(words, bits), size == bits.size
+  claim result.holds(bits)
 
-  var builder = Builder { size }
+  spec given = words
+  var builder = Builder(size, bits)
   for index in 0..size.ceil_div(stretch_bits) {
+    invariant builder.bits == bits and builder.stretches.size == index and words.size == given.size
+    invariant packs(words, builder.kept)
+    invariant every at in index * stretch_words..words.size { words[at] == given[at] }
+
+    spec kept_before = builder.kept
     (from, to) = (index * stretch_words, builder.crowded_size / word_bits)
     count = min(stretch_words, words.size - from)
+    prove words[from..from + count] == given[from..from + count]
+    proof stretch_is_packed(given, bits, index, given[from..from + count])
     layout = builder.add_words(words[from..from + count])
     if layout is :crowded and to < from { words.copy_items(from, to, count) }
+    proof if layout is :crowded {
+      packs_join(words, kept_before, given[from..from + count], stretch_of(bits, index))
+    }
   }
 
   kept = padded_word_count(builder.crowded_size)
@@ -39,10 +88,10 @@ pub fn build_from_positions(positions: [Int], size: Size) -> Built {
   if positions.size * 16 >= size {
     var all_words = List.filled(padded_word_count(size), u64(0))
     for position in positions { set_bit(edit all_words, position) }
-    return build_from_words(all_words, size, is_packed: true)
+    return build_from_words(all_words, size, is_packed: true, bits: proof_only([]))
   }
 
-  var builder = Builder { size }, kept = List<u64>(), words = List<u64>()
+  var builder = Builder(size, proof_only([])), kept = List<u64>(), words = List<u64>()
   for_each_stretch(positions, size, offsets => {
     bits = builder.next_size()
     if is_rising(offsets) and choose_layout(offsets.size, bits) is :ones_listed {
@@ -112,10 +161,48 @@ simd fn is_rising(offsets: [u16]) -> Bool {
 type Builder {
   size: Size,
   ones: Size = 0,
+  lead: Lead = Lead { size: 0, ones: 0, zeros: 0 },
   crowded_size: Size = 0,
   stretches: List<Stretch> = [],
   lists: OpenLists = OpenLists.empty(),
   scratch: List<u16> = [],
+  // The bits of the whole vector, and those of its crowded stretches so far.
+  bits: ProofOnly<List<Bool>>,
+  kept: ProofOnly<List<Bool>> = proof_only([]),
+}
+  claim @size == @bits.size and @ones == ones_to(@bits, @done())
+  claim @stretches.size <= stretches_for(@size) and @lists.marks.size == 16 * @stretches.size
+  claim lead_to(@stretches, @bits, @lists.offsets, @kept)
+  claim @crowded_size == @kept.size and @crowded_size + 32 * @lists.offsets.size <= @done()
+  claim is_dense(@kept) and (@crowded_size % stretch_bits == 0 or @done() == @size)
+  claim @lead.starts(@bits, @kept) and (@crowded_size < @done() or @lead.size == @done())
+
+// The number of bits in the stretches so far.
+spec fn Builder.done(self) -> Int { min(@stretches.size * stretch_bits, @size) }
+
+spec fn Builder.is_done(self) -> Bool { @stretches.size == stretches_for(@bits.size) }
+
+spec fn Builder.next_bits(self) -> [Bool] {
+  require not @is_done()
+
+  stretch_of(@bits, @stretches.size)
+}
+
+// This is the builder `before`, with one more stretch in this layout.
+spec fn Builder.follows(self, before: Builder, layout: Layout) -> Bool {
+  require not before.is_done()
+
+  @bits == before.bits
+    and @stretches.size == before.stretches.size + 1
+    and @kept == if layout is :crowded { before.kept + before.next_bits() } else { before.kept }
+}
+
+fn Builder.new(size: Size, bits: ProofOnly<List<Bool>>) -> Builder {
+  proved require size == bits.size
+  claim result.bits == bits and result.stretches.size == 0 and result.kept.size == 0
+
+  proof nothing_is_built(bits)
+  Builder { size, bits }
 }
 
 // The number of bits in the stretch that's added next.
@@ -123,7 +210,11 @@ fn Builder.next_size(self) -> Int { min(stretch_bits, @size - @stretches.size * 
 
 // Adds the next stretch. If it's crowded, the caller has to keep its words.
 fn Builder.add_words(edit self, words: [u64]) -> Layout {
-  (size, ones) = (@next_size(), count_ones(words))
+  proved require not @is_done(), packs(words, @next_bits()), words.size == words_for(@next_size())
+  claim @follows(old self, result)
+
+  bits: ProofOnly<List<Bool>> = proof_only(@next_bits())
+  (size, ones) = (@next_size(), count_ones(words, bits))
   layout = choose_layout(ones, size)
   listed = match layout {
     :crowded => 0
@@ -133,7 +224,11 @@ fn Builder.add_words(edit self, words: [u64]) -> Layout {
 
   var offsets = @scratch.take()
   if listed > 0 {
-    list_offsets(words, layout is :ones_listed, listed, edit offsets)
+    list_offsets(words, layout is :ones_listed, listed, edit offsets, bits)
+  }
+
+  proof if listed == 0 {
+    unfold is_listing(offsets[..listed], bits, layout is :ones_listed)
   }
 
   @add(layout, ones, offsets[..listed])
@@ -142,55 +237,148 @@ fn Builder.add_words(edit self, words: [u64]) -> Layout {
 }
 
 fn Builder.add(edit self, layout: Layout, ones: Size, offsets: [u16]) {
+  proved require not @is_done(),
+    ones == total_of(@next_bits(), true),
+    suits(layout, ones, @next_size())
+  proved require if layout is :crowded {
+    offsets.size == 0
+  } else {
+    is_listing(offsets, @next_bits(), layout is :ones_listed)
+  }
+
+  claim @follows(old self, layout)
+
+  spec before = self
+  spec own = @next_bits()
+  proof {
+    if layout is not :crowded { listing_has(offsets, own, layout is :ones_listed, 0) }
+    stretch_counts(@bits, @stretches.size, own.size)
+  }
+
+  (base, size) = (@stretches.size * stretch_bits, @next_size())
   span = @lists.add(offsets)
   start = if layout is :crowded { @crowded_size } else { span.start }
-  if layout is :crowded { @crowded_size += @next_size() }
-  @stretches.push(Stretch(@ones, layout, start, span.count))
+  stretch = Stretch(@ones, layout, start, span.count)
+  @stretches.push(stretch)
   @ones += ones
+  if layout is :crowded {
+    proof crowded_stretch_is_added(before, stretch)
+    @crowded_size += size
+    @kept = proof_only(@kept + own)
+    if start == base {
+      @lead = Lead { size: base + size, ones: @ones, zeros: base + size - @ones }
+    }
+  } else {
+    proof listed_stretch_is_added(before, stretch, offsets)
+  }
 }
 
 fn Builder.finish(take self, take words: List<u64>) -> Built {
-  crowded = Crowded(words, @crowded_size, @size, proof_only(unpacked(words, @crowded_size)))
+  proved require @is_done(), packs(words, @kept)
+  claim result.holds(@bits)
+
+  crowded = Crowded(words, @crowded_size, @size, @kept)
   if @crowded_size == @size {
-    return Built { ones: @ones, crowded, stretches: Stretches.empty() }
+    return Built { ones: @ones, lead: @lead, crowded, stretches: Stretches.empty() }
   }
 
   @stretches.shrink_to_fit()
-  lists = (take @lists).finish()
-  stretches = Stretches(take @stretches, lists, crowded, @size, @ones, proof_only([]))
-  Built { ones: @ones, crowded, stretches }
+  Builder { size, ones, lead, stretches: all, lists, bits, .. } = take self
+  stretches = Stretches(all, lists.finish(), crowded, size, ones, bits)
+  Built { ones, lead, crowded, stretches }
 }
 
-simd fn count_ones(words: [u64]) -> Int {
+simd fn count_ones(words: [u64], bits: ProofOnly<List<Bool>>) -> Int {
+  proved require packs(words, bits), words.size == words_for(bits.size)
+  claim result == total_of(bits, true)
+
   var ones = 0
   for index in 0..words.size / 8 {
+    invariant ones == ones_to(bits, index * 8 * word_bits)
+
     row = words.chunk(index, 8)
     var counts = [u64(0); 8]
-    for k in 0..8 { counts[k] = u64(row[k].count_ones()) }
+    for k in 0..8 {
+      invariant every done in 0..k { counts[done] == row[done].count_ones() }
+
+      counts[k] = u64(row[k].count_ones())
+    }
+
     var sum: u64 = 0
-    for k in 0..8 { sum += counts[k] }
+    for k in 0..8 {
+      invariant ones + sum == ones_to(bits, (index * 8 + k) * word_bits)
+
+      proof whole_word_counts(row[k], bits, (index * 8 + k) * word_bits)
+      sum += counts[k]
+    }
+
     ones += Int(sum)
   }
 
-  for word in words.last_items(words.size % 8) { ones += word.count_ones() }
+  for index in words.size / 8 * 8..words.size {
+    invariant ones == ones_to(bits, index * word_bits)
+
+    proof whole_word_counts(words[index], bits, index * word_bits)
+    ones += words[index].count_ones()
+  }
+
+  proof padding_has_no_ones(bits, words.size * word_bits)
   ones
 }
 
-// Writes the offsets of a stretch's first `count` ones, or zeros, to the start of a list.
-simd fn list_offsets(words: [u64], bit: Bool, count: Size, edit offsets: List<u16>) {
+// Writes the offsets of a stretch's `count` ones, or zeros, to the start of a list.
+simd fn list_offsets(
+  words: [u64],
+  bit: Bool,
+  count: Size,
+  edit offsets: List<u16>,
+  bits: ProofOnly<List<Bool>>,
+) {
+  proved require packs(words, bits), words.size == words_for(bits.size), bits.size <= stretch_bits
+  proved require count == total_of(bits, bit)
+  claim count <= offsets.size and is_listing(offsets[..count], bits, bit)
+
   // The last word may go on with padding, which looks like more zeros.
   offsets.grow_to(count + word_bits, 0)
   flip = if bit { 0 } else { u64.max_value() }
   var listed = 0
   for index, word in words {
+    invariant listed == count_to(bits, bit, index * word_bits) and offsets.size >= count + word_bits
+    invariant every n in 0..min(listed, count) { is_nth(bits, bit, n, offsets[n]) }
+
     if listed >= count { break }
 
     // Few words have over two, and writing two whether or not they're there saves a branch.
     var rest = word ^ flip
     found = rest.count_ones()
-    for k in 0..2 { offsets[listed + k] = take_lowest(index, edit rest) }
-    for k in 2..found { offsets[listed + k] = take_lowest(index, edit rest) }
+    spec sought = rest
+    proof word_is_rest(word, sought, bits, bit, index * word_bits)
+    for k in 0..2 {
+      invariant is_rest(rest, sought, k) and offsets.size >= count + word_bits
+      invariant every n in 0..min(listed + min(k, found), count) {
+        is_nth(bits, bit, n, offsets[n])
+      }
+
+      proof lowest_is_next(rest, word, sought, k, bits, bit, index * word_bits)
+      offsets[listed + k] = take_lowest(index, edit rest)
+    }
+
+    for k in 2..found {
+      invariant is_rest(rest, sought, k) and offsets.size >= count + word_bits
+      invariant every n in 0..min(listed + min(k, found), count) {
+        is_nth(bits, bit, n, offsets[n])
+      }
+
+      proof lowest_is_next(rest, word, sought, k, bits, bit, index * word_bits)
+      offsets[listed + k] = take_lowest(index, edit rest)
+    }
+
     listed += found
+  }
+
+  proof {
+    counts_grow(bits, bits.size, words.size * word_bits)
+    unfold is_listing(offsets[..count], bits, bit)
   }
 }
 

@@ -113,3 +113,8 @@ pub spec fn sample_count(total: Int, shift: Int) -> Int {
 
   if total <= 0 { 0 } else { ((total - 1) >> shift) + 2 }
 }
+
+pub spec fn start_alike(a: [Bool], b: [Bool], size: Int) -> Bool {
+  opaque
+  every position in 0..size { bit_at(a, position) == bit_at(b, position) }
+}

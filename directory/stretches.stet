@@ -238,15 +238,6 @@ fn Stretches.find_neighbors(self, crowded: Crowded, ones_before: [Size]) -> List
   neighbors
 }
 
-// Returns the index of the first stretch that isn't crowded.
-pub fn Stretches.first_listed(self) -> Size? {
-  for index in 0..@all.count() {
-    if @all.at(index).layout() != :crowded { return index }
-  }
-
-  none
-}
-
 pub fn Stretches.table_bytes(self) -> Int { (@all.count() + @neighbors.count()) * 16 }
 
 // Each query picks a stretch's layout in its caller's code, so that the vector code for each layout
