@@ -1,12 +1,13 @@
 // Chooses each stretch's layout, and sorts a vector's bits into crowded words and lists.
-part proofs/builder
+part positions, proofs/builder, proofs/positions
 
 import ./crowded { Crowded }
-import ./lists { OpenLists, listing_has }
+import ./lists { OpenLists, is_in_order, listing_has, offsets_spread }
 import ./model {
-  bit_at, count_to, counts_compare, counts_grow, is_dense, is_listing, is_nth, is_word, ones_below,
-  ones_to, packs, padding_has_no_ones, start_alike, stretch_counts, stretch_has_bit, stretch_of,
-  stretches_for, total_of, whole_word_counts, word_has_bit, word_is_counted, words_for,
+  bit_at, count_steps, count_to, counts_compare, counts_grow, is_dense, is_listing, is_nth, is_set,
+  is_word, marked, ones_below, ones_to, packs, padding_has_no_ones, set_bits_are_packed,
+  start_alike, stretch_counts, stretch_has_bit, stretch_of, stretches_for, total_of,
+  whole_word_counts, word_has_bit, word_is_counted, words_for,
 }
 import ./stretches { Layout, Stretch, Stretches, choose_layout, lead_to, suits }
 import ./words { padded_word_count, set_bit, stretch_bits, stretch_words, word_bits }
@@ -79,83 +80,6 @@ pub fn build_from_words(
   }
 
   builder.finish(words)
-}
-
-// Builds from positions that are all inside the vector. Unless there are many, it goes a stretch at
-// a time, and so never holds the words of a listed one.
-pub fn build_from_positions(positions: [Int], size: Size) -> Built {
-  // Past this density, the offsets would take more room than all of the words.
-  if positions.size * 16 >= size {
-    var all_words = List.filled(padded_word_count(size), u64(0))
-    for position in positions { set_bit(edit all_words, position) }
-    return build_from_words(all_words, size, is_packed: true, bits: proof_only([]))
-  }
-
-  var builder = Builder(size, proof_only([])), kept = List<u64>(), words = List<u64>()
-  for_each_stretch(positions, size, offsets => {
-    bits = builder.next_size()
-    if is_rising(offsets) and choose_layout(offsets.size, bits) is :ones_listed {
-      builder.add(:ones_listed, offsets.size, offsets)
-      return
-    }
-
-    words.clear()
-    words.grow_to(padded_word_count(bits), 0)
-    for offset in offsets { set_bit(edit words, offset) }
-    if builder.add_words(words) is :crowded { kept.extend(words) }
-  })
-
-  kept.shrink_to_fit()
-  builder.finish(kept)
-}
-
-// Visits each stretch in turn with the offsets of its positions, in the order that they were given.
-inline fn for_each_stretch(positions: [Int], size: Size, visit: fn([u16])) {
-  if positions.is_sorted() {
-    for_each_sorted(positions, size, visit)
-  } else {
-    for_each_unsorted(positions, size, visit)
-  }
-}
-
-inline fn for_each_sorted(positions: [Int], size: Size, visit: fn([u16])) {
-  var offsets = List<u16>(), start = 0
-  for base in 0..size by stretch_bits {
-    var end = start
-    while end < positions.size and positions[end] - base < stretch_bits { end += 1 }
-
-    offsets.clear()
-    for position in positions[start..end] { offsets.push(u16.wrap(position)) }
-    visit(offsets)
-    start = end
-  }
-}
-
-// This is a counting sort by stretch.
-inline fn for_each_unsorted(positions: [Int], size: Size, visit: fn([u16])) {
-  var cursors = List.filled(size.ceil_div(stretch_bits), 0), start = 0
-  for position in positions { cursors[position / stretch_bits] += 1 }
-  for edit cursor in cursors { (cursor, start) = (start, start + cursor) }
-
-  var offsets = List.filled(positions.size, u16(0))
-  for position in positions {
-    edit cursor = cursors[position / stretch_bits]
-    offsets[cursor] = u16(position % stretch_bits)
-    cursor += 1
-  }
-
-  // Each cursor has moved from the start of its stretch's offsets to their end.
-  start = 0
-  for end in cursors {
-    visit(offsets[start..end])
-    start = end
-  }
-}
-
-simd fn is_rising(offsets: [u16]) -> Bool {
-  var falls: u16 = 0
-  for index in 1..offsets.size { falls |= u16(Int(offsets[index - 1] >= offsets[index])) }
-  falls == 0
 }
 
 type Builder {

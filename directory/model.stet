@@ -118,3 +118,13 @@ pub spec fn start_alike(a: [Bool], b: [Bool], size: Int) -> Bool {
   opaque
   every position in 0..size { bit_at(a, position) == bit_at(b, position) }
 }
+
+// `size` bits, with ones at these positions.
+pub spec fn marked(positions: [Int], size: Int) -> [Bool] {
+  range_list(0, size).map(position => positions.has(position))
+}
+
+// The bit at a position of some words.
+pub spec fn is_set(words: [u64], position: Int) -> Bool {
+  0 <= position < 64 * words.size and has_bit(words[position / 64], position % 64)
+}

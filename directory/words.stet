@@ -2,7 +2,7 @@
 // of the first word.
 part proofs/words
 
-import ./model { bit_at, is_word, packs, unpacked, words_for }
+import ./model { bit_at, is_set, is_word, packs, unpacked, words_for }
 
 pub const word_bits = 64
 pub const block_words = 4
@@ -19,6 +19,13 @@ pub type WordOffset = Int where 0 <= it < word_bits
 pub inline fn bits_below(word: u64, offset: WordOffset) -> u64 { word & ((u64(1) << offset) - 1) }
 
 pub inline fn set_bit(edit words: [u64], position: Size) {
+  proved require position < 64 * words.size
+  claim every other in 0..64 * words.size {
+    is_set(words, other) == (is_set(old words, other) or other == position)
+  }
+
+  proof set_bit_if(words[position / word_bits], position % word_bits, true)
+
   words[position / word_bits] |= u64(1) << (position % word_bits)
 }
 

@@ -6,7 +6,7 @@ proof fn lowest_bit_is_first(mask: u32) {
   claim first == 0 or not has_bit32(mask, first - 1)
 }
 
-proof fn offsets_spread(offsets: [u16], first: Int, last: Int) {
+pub proof fn offsets_spread(offsets: [u16], first: Int, last: Int) {
   require is_in_order(offsets), 0 <= first <= last < offsets.size
   decreases last - first
   claim offsets[last] - offsets[first] >= last - first

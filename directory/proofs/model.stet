@@ -209,3 +209,17 @@ pub proof fn split_at_sample(n: Size, total: Int, shift: Int) {
   claim 0 <= n & ((1 << shift) - 1) < 1 << shift by { cases shift }
   claim ((n >> shift) + 1) << shift == ((n >> shift) << shift) + (1 << shift) by { cases shift }
 }
+
+pub proof fn set_bits_are_packed(words: [u64], bits: [Bool]) {
+  require words.size == words_for(bits.size)
+  require every position in 0..64 * words.size { is_set(words, position) == bit_at(bits, position) }
+  claim packs(words, bits)
+
+  prove every index in 0..words.size { is_word(words[index], bits, index * 64) } by {
+    prove every k in 0..64 { has_bit(words[index], k) == bit_at(bits, index * 64 + k) } by {
+      prove is_set(words, index * 64 + k) == bit_at(bits, index * 64 + k)
+    }
+
+    unfold is_word(words[index], bits, index * 64)
+  }
+}
