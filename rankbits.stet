@@ -3,10 +3,15 @@
 
 pub module
 
-import ./directory/builder { Built, Lead, build_from_positions, build_from_words }
+part directory/proofs/rankbits
+
+import ./directory/builder { Built, Lead, are_parts, build_from_positions, build_from_words }
 import ./directory/crowded { Crowded }
 import ./directory/metered { entries_read, offsets_read, words_read }
-import ./directory/model { unpacked }
+import ./directory/model {
+  alike_bits_count_alike, count_steps, count_to, counts_are_plain, counts_compare, counts_grow,
+  is_nth, marked, ones_to, padding_has_no_ones, total_of, unpacked,
+}
 import ./directory/space
 import ./directory/stretches { Stretches }
 import ./directory/words { pack, pad, word_bits }
@@ -63,26 +68,50 @@ pub type BitVector {
   lead: Lead,
   crowded: Crowded,
   stretches: Stretches,
+  // The bits that it was given, which the claims are about. They aren't stored.
+  pub readonly bits: ProofOnly<List<Bool>>,
 } where ones + zeros == size, lead.size <= crowded.size, lead.ones <= ones, lead.zeros <= zeros
+  claim @size == @bits.size and @ones == @bits.count(bit => bit)
+  claim are_parts(@lead, @crowded, @stretches, @bits)
+
+// How many of the bits before a position are ones, or zeros.
+pub spec fn BitVector.count_before(self, bit: Bool, position: Int) -> Int {
+  opaque
+  @bits[..min(max(position, 0), @bits.size)].count(held => held == bit)
+}
+
+// Outside the vector there are neither ones nor zeros.
+pub spec fn BitVector.holds(self, bit: Bool, position: Int) -> Bool {
+  0 <= position < @bits.size and @bits[position] == bit
+}
+
+pub spec fn BitVector.has_no_one(self, from: Int, to: Int) -> Bool {
+  opaque
+  every position in from..to { not @holds(true, position) }
+}
 
 // Builds a vector with a one wherever `bits` is true.
 pub fn BitVector.from_bits(bits: [Bool]) -> BitVector {
-  freeze(
-    build_from_words(pack(bits), bits.size, is_packed: true, bits: proof_only(bits)),
-    bits.size,
-  )
+  claim result.bits == bits
+
+  built = build_from_words(pack(bits), bits.size, is_packed: true, bits: proof_only(bits))
+  freeze(built, bits.size, proof_only(bits))
 }
 
 // Builds a vector of `size` bits with ones at these positions, which may repeat and come in any
 // order.
 pub fn BitVector.from_positions(positions: [Int], size: Size) -> BitVector fails BuildError {
   claim fails == positions.any(position => position < 0 or position >= size)
+  claim if succeeds {
+    result.size == size
+      and every position in 0..size { result.bits[position] == positions.has(position) }
+  }
 
   if positions.first_where(position => not 0 <= position < size) is some(position) {
     fail :position_outside(position, size)
   }
 
-  freeze(build_from_positions(positions, size), size)
+  freeze(build_from_positions(positions, size), size, proof_only(marked(positions, size)))
 }
 
 // Builds a vector from `size` packed bits, where position 0 is the lowest bit of the first word.
@@ -90,27 +119,43 @@ pub fn BitVector.from_positions(positions: [Int], size: Size) -> BitVector fails
 // mean that the size is wrong and that bits would be lost.
 pub fn BitVector.from_words(take words: List<u64>, size: Size) -> BitVector fails BuildError {
   claim fails == not (64 * old words.size - 64 < size <= 64 * old words.size)
+  claim if succeeds {
+    result.size == size and every position in 0..size {
+      result.bits[position] == has_bit((old words)[position / 64], position % 64)
+    }
+  }
 
   needed = size.ceil_div(word_bits)
   if words.size != needed { fail :wrong_word_count(words.size, needed) }
   bits: ProofOnly<List<Bool>> = proof_only(unpacked(words, size))
   pad(edit words, size)
-  freeze(build_from_words(words, size, is_packed: false, bits: bits), size)
+  freeze(build_from_words(words, size, is_packed: false, bits: bits), size, bits)
 }
 
-fn freeze(take built: Built, size: Size) -> BitVector {
+fn freeze(take built: Built, size: Size, bits: ProofOnly<List<Bool>>) -> BitVector {
+  proved require built.holds(bits), size == bits.size
+  claim result.bits == bits
+
+  proof {
+    counts_are_plain(bits, size)
+    counts_grow(bits, built.lead.size, size)
+  }
+
   Built { ones, lead, crowded, stretches } = take built
-  BitVector { size, ones, zeros: size - ones, lead, crowded, stretches }
+  BitVector { size, ones, zeros: size - ones, lead, crowded, stretches, bits }
 }
 
 // Returns the bit at a position, or none if that's outside the vector.
 pub inline fn BitVector.get(self, position: Int) -> Bool? {
+  claim result == @bits.get(position)
   claim words_read() <= get_scan_limit
   claim offsets_read() <= get_list_limit
   claim entries_read() <= get_directory_limit
   claim terminates
   claim never allocates
+  claim never panics
 
+  proof counted_at(self, position)
   if 0 <= position < @lead.size { return @crowded.get(position) }
   if 0 <= position < @size { @stretches.get(@crowded, position) } else { none }
 }
@@ -118,12 +163,15 @@ pub inline fn BitVector.get(self, position: Int) -> Bool? {
 // Counts the ones before a position, which may be outside the vector. It doesn't count the bit at
 // that position.
 pub inline fn BitVector.rank_ones(self, position: Int) -> Int {
+  claim result == @count_before(true, position)
   claim words_read() <= rank_scan_limit
   claim offsets_read() <= rank_list_limit
   claim entries_read() <= rank_directory_limit
   claim terminates
   claim never allocates
+  claim never panics
 
+  proof counted_at(self, position)
   if 0 <= position < @lead.size { return @crowded.rank(position) }
   if position < 0 { return 0 }
   if position < @size { @stretches.rank(@crowded, position) } else { @ones }
@@ -131,12 +179,15 @@ pub inline fn BitVector.rank_ones(self, position: Int) -> Int {
 
 // Counts the zeros before a position. There are none outside the vector.
 pub inline fn BitVector.rank_zeros(self, position: Int) -> Int {
+  claim result == @count_before(false, position)
   claim words_read() <= rank_scan_limit
   claim offsets_read() <= rank_list_limit
   claim entries_read() <= rank_directory_limit
   claim terminates
   claim never allocates
+  claim never panics
 
+  proof counted_at(self, position)
   if 0 <= position < @lead.size { return position - @crowded.rank(position) }
   if position < 0 { return 0 }
   if position < @size { position - @stretches.rank(@crowded, position) } else { @zeros }
@@ -145,12 +196,15 @@ pub inline fn BitVector.rank_zeros(self, position: Int) -> Int {
 // Returns the position of the one that has n ones before it, or none if there's no such one.
 pub inline fn BitVector.select_one(self, n: Int) -> Int? {
   claim (result is not none) == (0 <= n < @ones)
+  claim if result is some(found) { @holds(true, found) and @count_before(true, found) == n }
   claim words_read() <= select_scan_limit
   claim offsets_read() <= select_list_limit
   claim entries_read() <= select_directory_limit
   claim terminates
   claim never allocates
+  claim never panics
 
+  proof selects_are_right(self, true, n)
   if 0 <= n < @lead.ones { return @crowded.select(true, n) }
   if 0 <= n < @ones { @stretches.select(@crowded, true, n) } else { none }
 }
@@ -158,24 +212,34 @@ pub inline fn BitVector.select_one(self, n: Int) -> Int? {
 // Returns the position of the zero that has n zeros before it, or none if there's no such zero.
 pub inline fn BitVector.select_zero(self, n: Int) -> Int? {
   claim (result is not none) == (0 <= n < @zeros)
+  claim if result is some(found) { @holds(false, found) and @count_before(false, found) == n }
   claim words_read() <= select_scan_limit
   claim offsets_read() <= select_list_limit
   claim entries_read() <= select_directory_limit
   claim terminates
   claim never allocates
+  claim never panics
 
+  proof selects_are_right(self, false, n)
   if 0 <= n < @lead.zeros { return @crowded.select(false, n) }
   if 0 <= n < @zeros { @stretches.select(@crowded, false, n) } else { none }
 }
 
 // Returns the first one at or after a position, which may be outside the vector.
 pub inline fn BitVector.next_one(self, position: Int) -> Int? {
+  claim match result {
+    some(found) => position <= found and @holds(true, found) and @has_no_one(position, found)
+    none => @has_no_one(position, @size)
+  }
+
   claim words_read() <= neighbor_scan_limit
   claim offsets_read() <= neighbor_list_limit
   claim entries_read() <= neighbor_directory_limit
   claim terminates
   claim never allocates
+  claim never panics
 
+  proof searches_ahead_are_right(self, position)
   if 0 <= position < @lead.size {
     if @crowded.next_in_word(position) is some(found) { return found }
     if @lead.size == @size { return @crowded.next_one(position, @size) }
@@ -187,12 +251,20 @@ pub inline fn BitVector.next_one(self, position: Int) -> Int? {
 
 // Returns the last one at or before a position, which may be outside the vector.
 pub inline fn BitVector.previous_one(self, position: Int) -> Int? {
+  claim match result {
+    some(found) =>
+      found <= position and @holds(true, found) and @has_no_one(found + 1, position + 1)
+    none => @has_no_one(0, position + 1)
+  }
+
   claim words_read() <= neighbor_scan_limit
   claim offsets_read() <= neighbor_list_limit
   claim entries_read() <= neighbor_directory_limit
   claim terminates
   claim never allocates
+  claim never panics
 
+  proof searches_back_are_right(self, position)
   if 0 <= position < @lead.size {
     if @crowded.previous_in_word(position) is some(found) { return found }
     return @crowded.previous_one(0, position)

@@ -19,6 +19,7 @@ pub data Lead { size: Size, ones: Size, zeros: Size }
 // The lead is at the start of both the vector's bits and the crowded ones.
 pub spec fn Lead.starts(self, bits: [Bool], kept: [Bool]) -> Bool {
   @size <= kept.size <= bits.size
+    and (@size == bits.size or @size % stretch_bits == 0)
     and start_alike(bits, kept, @size)
     and @ones == ones_to(bits, @size)
     and @zeros == @size - @ones

@@ -62,9 +62,9 @@ pub inline fn Crowded.get(self, position: Size) -> Bool {
   claim result == @bits()[position]
   claim never panics
 
-  proof word_has_bit(@words.at(position / 64), @bits(), position / 64 * 64, position % 64)
-
-  (@words.at(position / word_bits) >> (position % word_bits)) & 1 == 1
+  word = @words.at(position / word_bits)
+  proof word_has_bit(word, @bits(), position / 64 * 64, position % 64)
+  (word >> (position % word_bits)) & 1 == 1
 }
 
 pub inline fn Crowded.rank(self, position: Size) -> Int {
@@ -122,9 +122,9 @@ pub inline fn Crowded.next_in_word(self, position: Size) -> Int? {
   claim if result is none { ones_to(@bits(), end) == rank }
   claim never panics
 
-  proof next_bit_is_next_one(@words.at(position / 64), @bits(), position / 64 * 64, position % 64)
-
-  rest = @words.at(position / word_bits) >> (position % word_bits)
+  word = @words.at(position / word_bits)
+  proof next_bit_is_next_one(word, @bits(), position / 64 * 64, position % 64)
+  rest = word >> (position % word_bits)
   if rest != 0 { position + rest.trailing_zeros() } else { none }
 }
 
@@ -137,14 +137,10 @@ pub inline fn Crowded.previous_in_word(self, position: Size) -> Int? {
   claim if result is none { ones_to(@bits(), start) == rank }
   claim never panics
 
-  proof previous_bit_is_previous_one(
-    @words.at(position / 64),
-    @bits(),
-    position / 64 * 64,
-    position % 64,
-  )
-
-  rest = @words.at(position / word_bits) <<% (word_bits - 1 - position % word_bits)
+  word = @words.at(position / word_bits)
+  offset = position % word_bits
+  rest = word <<% (word_bits - 1 - offset)
+  proof previous_bit_is_previous_one(word, @bits(), start, offset, rest)
   if rest != 0 { position - rest.leading_zeros() } else { none }
 }
 

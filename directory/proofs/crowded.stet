@@ -25,10 +25,9 @@ proof fn next_bit_is_next_one(word: u64, bits: [Bool], start: Int, offset: Int) 
   }
 }
 
-proof fn previous_bit_is_previous_one(word: u64, bits: [Bool], start: Int, offset: Int) {
-  require is_word(word, bits, start), 0 <= offset < 64
+proof fn previous_bit_is_previous_one(word: u64, bits: [Bool], start: Int, offset: Int, rest: u64) {
+  require is_word(word, bits, start), 0 <= offset < 64, rest == word <<% (63 - offset)
 
-  spec rest = word <<% (63 - offset)
   spec found = offset - rest.leading_zeros()
   claim if rest != 0 {
     0 <= found and is_nth(bits, true, ones_to(bits, start + offset + 1) - 1, start + found)

@@ -223,3 +223,30 @@ pub proof fn set_bits_are_packed(words: [u64], bits: [Bool]) {
     unfold is_word(words[index], bits, index * 64)
   }
 }
+
+// The model's counts are the ones that std's `count` gives.
+pub proof fn counts_are_plain(bits: [Bool], end: Int) {
+  require 0 <= end <= bits.size
+  decreases end
+  claim bits[..end].count(bit => bit) == ones_to(bits, end)
+  claim bits[..end].count(bit => bit == true) == ones_to(bits, end)
+  claim bits[..end].count(bit => bit == false) == end - ones_to(bits, end)
+
+  if end > 0 {
+    counts_are_plain(bits, end - 1)
+    count_steps(bits, end - 1)
+  }
+}
+
+pub proof fn alike_bits_count_alike(a: [Bool], b: [Bool], size: Int, end: Int) {
+  require start_alike(a, b, size), 0 <= end <= size
+  decreases end
+  claim ones_to(a, end) == ones_to(b, end) and (end == size or bit_at(a, end) == bit_at(b, end))
+
+  unfold start_alike(a, b, size)
+  if end > 0 {
+    alike_bits_count_alike(a, b, size, end - 1)
+    count_steps(a, end - 1)
+    count_steps(b, end - 1)
+  }
+}

@@ -1,0 +1,47 @@
+// The spec's rules that relate two calls. Each is proved of the real queries, for every vector.
+import ./rankbits { BitVector }
+
+// Selecting the nth one lands on a one whose rank is n.
+pub proof fn rank_undoes_select_one(vector: BitVector, n: Int) {
+  require 0 <= n < vector.ones
+  claim vector.select_one(n) is some(found)
+    and vector.get(found) == true
+    and vector.rank_ones(found) == n
+}
+
+// Selecting the nth zero lands on a zero whose rank is n.
+pub proof fn rank_undoes_select_zero(vector: BitVector, n: Int) {
+  require 0 <= n < vector.zeros
+  claim vector.select_zero(n) is some(found)
+    and vector.get(found) == false
+    and vector.rank_zeros(found) == n
+}
+
+// Padding is never counted: the two ranks add up to the number of real bits before a position.
+pub proof fn padding_is_never_counted(vector: BitVector, position: Int) {
+  claim vector.rank_ones(position) + vector.rank_zeros(position) == position.clamp(0, vector.size)
+  claim if position >= vector.size {
+    vector.rank_ones(position) == vector.ones and vector.rank_zeros(position) == vector.zeros
+  }
+}
+
+// Padding is never found.
+pub proof fn padding_is_never_found(vector: BitVector, argument: Int) {
+  claim if vector.select_one(argument) is some(found) { 0 <= found < vector.size }
+  claim if vector.select_zero(argument) is some(found) { 0 <= found < vector.size }
+  claim if vector.next_one(argument) is some(found) { 0 <= found < vector.size }
+  claim if vector.previous_one(argument) is some(found) { 0 <= found < vector.size }
+  claim (vector.get(argument) is none) == (argument < 0 or argument >= vector.size)
+}
+
+// No one is missed: whichever side a search starts from, it stops at this one or before it.
+pub proof fn no_one_is_skipped(vector: BitVector, one: Int, start: Int) {
+  require vector.get(one) == true
+  claim if start <= one {
+    vector.next_one(start) is some(found) and start <= found <= one
+  }
+
+  claim if start >= one {
+    vector.previous_one(start) is some(found) and one <= found <= start
+  }
+}
