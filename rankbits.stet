@@ -2,6 +2,7 @@
 // zero (select). Positions and n both count from 0.
 
 pub module
+must only panic explicitly
 
 part directory/proofs/rankbits
 

@@ -9,7 +9,7 @@ import ./model {
   start_alike, stretch_counts, stretch_has_bit, stretch_of, stretches_for, total_of,
   whole_word_counts, word_has_bit, word_is_counted, words_for,
 }
-import ./stretches { Layout, Stretch, Stretches, choose_layout, lead_to, suits }
+import ./stretches { Layout, Start, Stretch, Stretches, choose_layout, lead_to, suits }
 import ./words { padded_word_count, set_bit, stretch_bits, stretch_words, word_bits }
 
 // The part of a vector before its first listed stretch, which is often all of it. A query there
@@ -183,7 +183,8 @@ fn Builder.add(edit self, layout: Layout, ones: Size, offsets: [u16]) {
   (base, size) = (@stretches.size * stretch_bits, @next_size())
   span = @lists.add(offsets)
   start = if layout is :crowded { @crowded_size } else { span.start }
-  stretch = Stretch(@ones, layout, start, span.count)
+  fitted = Start.of(start) else panic("a vector's words, and its lists, take under 256 TiB")
+  stretch = Stretch(@ones, layout, fitted, span.count)
   @stretches.push(stretch)
   @ones += ones
   if layout is :crowded {

@@ -262,11 +262,14 @@ inline fn Lists.search(self, span: Span, near: Int, is_past: fn(u16, u16) -> Boo
 
 // The same search, over the whole list.
 inline fn Lists.halve(self, span: Span, is_past: fn(u16, u16) -> Bool) -> Int {
-  proved require span.start + span.count <= @all().size, span.count < 2048
+  require span.start + span.count <= @offsets.count()
+
+  proved require span.count < 2048
   claim 0 <= result <= span.count
   claim result == 0 or not is_past(u16(result - 1), @of(span)[result - 1])
   claim result == span.count or is_past(u16(result), @of(span)[result])
   claim words_read() == 0, offsets_read() <= 11, entries_read() == 0
+  claim never panics
 
   last_reached(0, span.count, n => not is_past(u16(n - 1), @offsets.at(span.start + n - 1)))
 }

@@ -34,8 +34,18 @@ pub type Offsets { items: List<u16> }
 pub inline fn Offsets.new(take items: List<u16>) -> Offsets { Offsets { items } }
 pub spec fn Offsets.all(self) -> [u16] { @items }
 pub inline fn Offsets.count(self) -> Size { @items.size }
-pub inline fn Offsets.at(self, index: Int) -> u16 { @items[index] }
-pub inline fn Offsets.window(self, first: Int) -> [u16] { @items[first..first + offset_window] }
+
+pub inline fn Offsets.at(self, index: Int) -> u16 {
+  require 0 <= index < @count()
+
+  @items[index]
+}
+
+pub inline fn Offsets.window(self, first: Int) -> [u16] {
+  require 0 <= first <= @count() - offset_window
+
+  @items[first..first + offset_window]
+}
 
 // The number of counts that a select compares at once. They fill one 16-byte vector.
 pub const entry_window = 8
@@ -46,8 +56,18 @@ pub type Entries<T: Plain> { items: List<T> }
 pub inline fn Entries.new(take items: List<T>) -> Entries<T> { Entries { items } }
 pub spec fn Entries.all(self) -> [T] { @items }
 pub inline fn Entries.count(self) -> Size { @items.size }
-pub inline fn Entries.at(self, index: Int) -> T { @items[index] }
-pub inline fn Entries.window(self, first: Int) -> [T] { @items[first..first + entry_window] }
+
+pub inline fn Entries.at(self, index: Int) -> T {
+  require 0 <= index < @count()
+
+  @items[index]
+}
+
+pub inline fn Entries.window(self, first: Int) -> [T] {
+  require 0 <= first <= @count() - entry_window
+
+  @items[first..first + entry_window]
+}
 
 // How much of each kind of list the function that asks has read.
 pub spec fn words_read() -> Int { Words.at.calls.size }

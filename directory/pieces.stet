@@ -158,7 +158,20 @@ pub inline fn Pieces.find(self, n: Size) -> Piece {
   }
 
   width = u16(@samples.at((n >> @shift) + 1) - likely)
-  found = last_reached(likely, width, index => @pieces.at(index).before <= n)
+  found = @halve(likely, width, n)
   proof piece_at(pieces, @before, found)
   @pieces.at(found)
+}
+
+// Returns the last piece in `first..=first + width` that starts at or before the nth bit.
+inline fn Pieces.halve(self, first: Size, width: u16, n: Size) -> Int {
+  require first + width < @pieces.count()
+
+  claim first <= result <= first + width
+  claim result == first or @pieces.all()[result].before <= n
+  claim result == first + width or @pieces.all()[result + 1].before > n
+  claim words_read() == 0, offsets_read() == 0, entries_read() <= 16
+  claim never panics
+
+  last_reached(first, width, index => @pieces.at(index).before <= n)
 }

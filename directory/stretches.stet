@@ -42,10 +42,13 @@ pub fn choose_layout(ones: Size, size: Size) -> Layout {
   if (size - ones) * scarce_spacing < size { :zeros_listed } else { :crowded }
 }
 
+// What fits beside a layout and a count.
+pub type Start = Int where 0 <= it < 1 << 51
+
 // Its layout, count and start share a word, which keeps this to 16 bytes.
 pub type Stretch { pub readonly ones_before: Size, packed: u64 }
 
-pub fn Stretch.new(ones_before: Size, layout: Layout, start: Size, count: u16) -> Stretch {
+pub fn Stretch.new(ones_before: Size, layout: Layout, start: Start, count: u16) -> Stretch {
   require count < stretch_bits / scarce_spacing
   claim result.ones_before == ones_before and result.layout() == layout
   claim result.start() == start and result.count() == count
