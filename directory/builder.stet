@@ -9,7 +9,10 @@ import ./model {
   start_alike, stretch_counts, stretch_has_bit, stretch_of, stretches_for, total_of,
   whole_word_counts, word_has_bit, word_is_counted, words_for,
 }
-import ./stretches { Layout, Start, Stretch, Stretches, choose_layout, lead_to, suits }
+import ./space { are_small }
+import ./stretches {
+  Layout, Start, Stretch, Stretches, choose_layout, lead_to, listed_count, suits,
+}
 import ./words { padded_word_count, set_bit, stretch_bits, stretch_words, word_bits }
 
 // The part of a vector before its first listed stretch, which is often all of it. A query there
@@ -34,6 +37,7 @@ pub spec fn Built.holds(self, bits: [Bool]) -> Bool {
 // The parts hold these bits. The table is only there if the lead isn't the whole vector.
 pub spec fn are_parts(lead: Lead, crowded: Crowded, stretches: Stretches, bits: [Bool]) -> Bool {
   lead.starts(bits, crowded.bits())
+    and are_small(crowded, stretches, bits.size)
     and (lead.size == bits.size
       or (stretches.bits == bits
         and stretches.kept == crowded.bits()
@@ -99,6 +103,8 @@ type Builder {
   claim @stretches.size <= stretches_for(@size) and @lists.marks.size == 16 * @stretches.size
   claim lead_to(@stretches, @bits, @lists.offsets, @kept)
   claim @crowded_size == @kept.size and @crowded_size + 32 * @lists.offsets.size <= @done()
+  claim listed_count(@stretches) == @lists.offsets.size
+  claim @crowded_size == @done() or @crowded_size + 16_384 <= @done()
   claim is_dense(@kept) and (@crowded_size % stretch_bits == 0 or @done() == @size)
   claim @lead.starts(@bits, @kept) and (@crowded_size < @done() or @lead.size == @done())
 
@@ -201,6 +207,10 @@ fn Builder.add(edit self, layout: Layout, ones: Size, offsets: [u16]) {
 
 fn Builder.finish(take self, take words: List<u64>) -> Built {
   proved require @is_done(), packs(words, @kept)
+
+  // The words of listed stretches are only left behind the crowded ones if the lists are small.
+  proved require words.size == words_for(@crowded_size)
+    or (words.size == words_for(@size) and @lists.offsets.size * 512 <= @size)
   claim result.holds(@bits)
 
   crowded = Crowded(words, @crowded_size, @size, @kept)

@@ -41,6 +41,8 @@ pub fn Crowded.new(
   require packed.size >= padded_word_count(size)
   proved require packs(packed, bits), is_dense(bits), size == bits.size
   claim result.bits() == bits and result.words.count() == packed.size
+  claim result.directory_bytes()
+    <= size / 128 + size / 8192 + 34 + 16 * max(vector_size / 8192, size / 16_384 + 2)
   claim never panics
 
   counts = Counts(packed[..padded_word_count(size)], bits)
@@ -51,6 +53,10 @@ pub fn Crowded.new(
   one_samples = Samples(words, counts, true, ones, size, budget)
   zero_samples = Samples(words, counts, false, size - ones, size, budget)
   Crowded { size, ones, words, counts, one_samples, zero_samples }
+}
+
+pub spec fn Crowded.directory_bytes(self) -> Int {
+  @counts.superblock_bytes() + @counts.block_bytes() + @one_samples.bytes() + @zero_samples.bytes()
 }
 
 pub fn Crowded.sample_bytes(self, bit: Bool) -> Int {

@@ -1,6 +1,6 @@
 // The report on where a vector's memory goes.
 import ./crowded { Crowded }
-import ./stretches { Stretches, listing }
+import ./stretches { Stretch, Stretches, listed_count, listing }
 import ./words { stretch_bits, word_bits }
 
 // The size of each of a vector's lists, in bytes. It leaves out the BitVector record itself, whose
@@ -30,7 +30,27 @@ pub data SelectSpace {
   positions: Size,
 }
 
+spec fn directory_bytes(crowded: Crowded, stretches: Stretches) -> Int {
+  crowded.directory_bytes() + stretches.directory_bytes()
+}
+
+spec fn total_bytes(crowded: Crowded, stretches: Stretches) -> Int {
+  crowded.words.count() * 8 + stretches.lists.all().size * 2 + directory_bytes(crowded, stretches)
+}
+
+// The limits on space, for a vector of `size` bits.
+pub spec fn are_small(crowded: Crowded, stretches: Stretches, size: Int) -> Bool {
+  directory_bytes(crowded, stretches) <= size / 8 / 10 + 128
+    and total_bytes(crowded, stretches) <= size / 8 * 114 / 100 + 192
+}
+
 pub fn measure(crowded: Crowded, stretches: Stretches) -> Space {
+  // The report's lines add up to the sizes of the lists.
+  claim result.directory() == directory_bytes(crowded, stretches)
+  claim result.total() == total_bytes(crowded, stretches)
+
+  proof both_kinds_are_listed(stretches.all.all())
+
   used_words = crowded.size.ceil_div(word_bits)
   Space {
     bits: used_words * 8,
@@ -42,10 +62,27 @@ pub fn measure(crowded: Crowded, stretches: Stretches) -> Space {
   }
 }
 
+// The number of offsets in the stretches that list ones, or zeros.
+spec fn listed_of(all: [Stretch], bit: Bool) -> Int {
+  all.sum(stretch => if stretch.layout() == listing(bit) { Int(stretch.count()) } else { 0 })
+}
+
+proof fn both_kinds_are_listed(all: [Stretch]) {
+  claim listed_of(all, true) + listed_of(all, false) == listed_count(all)
+}
+
 fn measure_select(crowded: Crowded, stretches: Stretches, bit: Bool) -> SelectSpace {
+  spec own = if bit { stretches.one_pieces } else { stretches.zero_pieces }
+  claim result.headers + result.samples
+    == own.piece_bytes() + own.sample_bytes() + crowded.sample_bytes(bit)
+  claim result.positions == listed_of(stretches.all.all(), bit) * 2
+
   pieces = if bit { stretches.one_pieces } else { stretches.zero_pieces }
   var listed_stretches = 0, listed_bits = 0
   for index in 0..stretches.all.count() {
+    invariant listed_bits == listed_of(stretches.all.all()[..index], bit)
+    invariant 0 <= listed_stretches <= index and 0 <= listed_bits <= 2048 * index
+
     stretch = stretches.all.at(index)
     if stretch.layout() == listing(bit) {
       listed_stretches += 1

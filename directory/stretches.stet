@@ -93,6 +93,7 @@ pub type Stretches {
   claim @bits.size <= 1 << 56 and @ones == total_of(@bits, true)
   claim @all.all().size == stretches_for(@bits.size)
   claim @bits.size == 0 or are_entries(@all.all(), @bits, @lists, @kept)
+  claim listed_count(@all.all()) * 2 + @lists.padding_bytes() == @lists.all().size * 2
   claim counts_stretches(@one_pieces.before, @bits, true)
   claim counts_stretches(@zero_pieces.before, @bits, false)
 
@@ -128,6 +129,11 @@ pub spec fn are_entries(all: [Stretch], bits: [Bool], lists: Lists, kept: [Bool]
     and lead_to(all, bits, lists.all()[..lists.all().size - 16], kept)
 }
 
+// The number of offsets in these stretches' lists.
+pub spec fn listed_count(all: [Stretch]) -> Int {
+  all.sum(stretch => if stretch.layout() is :crowded { 0 } else { Int(stretch.count()) })
+}
+
 // The list has the number of ones, or of zeros, before each stretch, and then their total.
 spec fn counts_stretches(before: [Size], bits: [Bool], bit: Bool) -> Bool {
   opaque
@@ -151,7 +157,7 @@ spec fn Neighbors.surround(self, bits: [Bool], index: Int) -> Bool {
 }
 
 pub fn Stretches.empty() -> Stretches {
-  claim result.bits.size == 0
+  claim result.bits.size == 0 and result.directory_bytes() == 0 and result.lists.all().size == 0
 
   Stretches {}
 }
@@ -165,7 +171,9 @@ pub fn Stretches.new(
   bits: ProofOnly<List<Bool>>,
 ) -> Stretches {
   proved require size == bits.size, ones == total_of(bits, true), all.size == stretches_for(size)
-  proved require are_entries(all, bits, lists, crowded.bits())
+  proved require are_entries(all, bits, lists, crowded.bits()),
+    listed_count(all) + 16 == lists.all().size
+  claim result.directory_bytes() <= 128 * all.size + 50 and result.lists.all() == lists.all()
   claim result.bits == bits and result.kept == crowded.bits() and result.has_neighbors()
   claim never panics
 
@@ -221,7 +229,7 @@ fn counts_before(
 
 fn Stretches.find_neighbors(self, crowded: Crowded, ones_before: [Size]) -> List<Neighbors> {
   proved require @kept == crowded.bits(), counts_stretches(ones_before, @bits, true)
-  claim are_neighbors(result, @bits)
+  claim are_neighbors(result, @bits) and result.size == @all.count()
   claim never panics
 
   var neighbors = List<Neighbors>()
@@ -239,6 +247,13 @@ fn Stretches.find_neighbors(self, crowded: Crowded, ones_before: [Size]) -> List
 
   proof unfold are_neighbors(neighbors, @bits)
   neighbors
+}
+
+pub spec fn Stretches.directory_bytes(self) -> Int {
+  @table_bytes()
+    + @lists.mark_bytes()
+    + (@one_pieces.piece_bytes() + @one_pieces.sample_bytes())
+    + (@zero_pieces.piece_bytes() + @zero_pieces.sample_bytes())
 }
 
 pub fn Stretches.table_bytes(self) -> Int { (@all.count() + @neighbors.count()) * 16 }

@@ -76,3 +76,27 @@ test "the report accounts for all that a copy of the vector allocates" {
   allocated = sim.bytes_allocated(() => copies.push(copy vector))
   expect allocated == vector.space().total()
 }
+
+// Lumpy bits use up the budget for samples, and one listed stretch brings in the table.
+fn lumpy_with_lists(stretches_per_list: Size) -> BitVector {
+  var words = List.filled(64 * 1024, u64(0))
+  for index, edit word in words {
+    is_listed = index / 1024 % stretches_per_list == 1
+    word = if is_listed {
+      if index % 1024 < 1000 { 0b11 } else { 0 }
+    } else {
+      if index / 50 % 2 == 0 { u64.max_value() } else { 0 }
+    }
+  }
+
+  BitVector.from_words(words, words.size * 64)
+}
+
+test "lumpy stretches with a few long lists among them come close to both limits" {
+  bytes = 64 * 8192
+  (one_in_32, one_in_16) = (lumpy_with_lists(32), lumpy_with_lists(16))
+  expect_small_directory(one_in_32)
+  expect_small_directory(one_in_16)
+  expect one_in_32.space().directory() > bytes * 9 / 100
+  expect one_in_16.space().total() > bytes * 111 / 100
+}
