@@ -271,7 +271,7 @@ inline fn Lists.halve(self, span: Span, is_past: fn(u16, u16) -> Bool) -> Int {
   claim words_read() == 0, offsets_read() <= 11, entries_read() == 0
   claim never panics
 
-  last_reached(0, span.count, n => not is_past(u16(n - 1), @offsets.at(span.start + n - 1)))
+  last_reached(0, span.count, n => not is_past(u16(n - 1), @offsets.probe(span.start + n - 1)))
 }
 
 // Estimates how many listed bits come before a position, as if its segment's were evenly spread.

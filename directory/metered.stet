@@ -36,13 +36,20 @@ pub spec fn Offsets.all(self) -> [u16] { @items }
 pub inline fn Offsets.count(self) -> Size { @items.size }
 
 pub inline fn Offsets.at(self, index: Int) -> u16 {
-  require 0 <= index < @count()
+  proved require 0 <= index < @count()
 
   @items[index]
 }
 
+// The same, for a closure, which can't meet a `proved require`.
+pub inline fn Offsets.probe(self, index: Int) -> u16 {
+  require 0 <= index < @count()
+
+  @at(index)
+}
+
 pub inline fn Offsets.window(self, first: Int) -> [u16] {
-  require 0 <= first <= @count() - offset_window
+  proved require 0 <= first <= @count() - offset_window
 
   @items[first..first + offset_window]
 }
@@ -58,13 +65,20 @@ pub spec fn Entries.all(self) -> [T] { @items }
 pub inline fn Entries.count(self) -> Size { @items.size }
 
 pub inline fn Entries.at(self, index: Int) -> T {
-  require 0 <= index < @count()
+  proved require 0 <= index < @count()
 
   @items[index]
 }
 
+// The same, for a closure, which can't meet a `proved require`.
+pub inline fn Entries.probe(self, index: Int) -> T {
+  require 0 <= index < @count()
+
+  @at(index)
+}
+
 pub inline fn Entries.window(self, first: Int) -> [T] {
-  require 0 <= first <= @count() - entry_window
+  proved require 0 <= first <= @count() - entry_window
 
   @items[first..first + entry_window]
 }

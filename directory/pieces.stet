@@ -163,8 +163,9 @@ pub inline fn Pieces.find(self, n: Size) -> Piece {
   @pieces.at(found)
 }
 
-// Returns the last piece in `first..=first + width` that starts at or before the nth bit.
-inline fn Pieces.halve(self, first: Size, width: u16, n: Size) -> Int {
+// Returns the last piece in `first..=first + width` that starts at or before the nth bit. It seldom
+// runs, and `simd` keeps its unrolled loop out of each caller of a select.
+simd fn Pieces.halve(self, first: Size, width: u16, n: Size) -> Int {
   require first + width < @pieces.count()
 
   claim first <= result <= first + width
@@ -173,5 +174,5 @@ inline fn Pieces.halve(self, first: Size, width: u16, n: Size) -> Int {
   claim words_read() == 0, offsets_read() == 0, entries_read() <= 16
   claim never panics
 
-  last_reached(first, width, index => @pieces.at(index).before <= n)
+  last_reached(first, width, index => @pieces.probe(index).before <= n)
 }
