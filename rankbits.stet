@@ -10,8 +10,7 @@ import ./directory/builder { Built, Lead, are_parts, build_from_positions, build
 import ./directory/crowded { Crowded }
 import ./directory/metered { entries_read, offsets_read, words_read }
 import ./directory/model {
-  alike_bits_count_alike, count_steps, count_to, counts_are_plain, counts_compare, counts_grow,
-  is_nth, marked, ones_to, padding_has_no_ones, total_of, unpacked,
+  count_to, counts_compare, counts_grow, is_nth, marked, ones_to, total_of, unpacked,
 }
 import ./directory/space
 import ./directory/stretches { Stretches }
@@ -136,11 +135,6 @@ pub fn BitVector.from_words(take words: List<u64>, size: Size) -> BitVector fail
 fn freeze(take built: Built, size: Size, bits: ProofOnly<List<Bool>>) -> BitVector {
   proved require built.holds(bits), size == bits.size
   claim result.bits == bits
-
-  proof {
-    counts_are_plain(bits, size)
-    counts_grow(bits, built.lead.size, size)
-  }
 
   Built { ones, lead, crowded, stretches } = take built
   BitVector { size, ones, zeros: size - ones, lead, crowded, stretches, bits }

@@ -2,12 +2,11 @@
 part positions, proofs/builder, proofs/positions
 
 import ./crowded { Crowded }
-import ./lists { OpenLists, is_in_order, listing_has, offsets_spread }
+import ./lists { OpenLists, is_in_order }
 import ./model {
-  bit_at, count_steps, count_to, counts_compare, counts_grow, is_dense, is_listing, is_nth, is_set,
-  is_word, marked, ones_below, ones_to, packs, padding_has_no_ones, set_bits_are_packed,
-  start_alike, stretch_counts, stretch_has_bit, stretch_of, stretches_for, total_of,
-  whole_word_counts, word_has_bit, word_is_counted, words_for,
+  bit_at, count_to, counts_compare, counts_grow, is_dense, is_listing, is_nth, is_set, is_word,
+  marked, ones_below, ones_to, packs, set_bits_are_packed, start_alike, stretch_counts, stretch_of,
+  stretches_for, total_of, whole_word_counts, word_is_counted, words_for,
 }
 import ./space { are_small }
 import ./stretches {
@@ -67,7 +66,6 @@ pub fn build_from_words(
     spec kept_before = builder.kept
     (from, to) = (index * stretch_words, builder.crowded_size / word_bits)
     count = min(stretch_words, words.size - from)
-    prove words[from..from + count] == given[from..from + count]
     proof stretch_is_packed(given, bits, index, given[from..from + count])
     layout = builder.add_words(words[from..from + count])
     if layout is :crowded and to < from { words.copy_items(from, to, count) }
@@ -132,7 +130,6 @@ fn Builder.new(size: Size, bits: ProofOnly<List<Bool>>) -> Builder {
   proved require size == bits.size
   claim result.bits == bits and result.stretches.size == 0 and result.kept.size == 0
 
-  proof nothing_is_built(bits)
   Builder { size, bits }
 }
 
@@ -158,10 +155,6 @@ fn Builder.add_words(edit self, words: [u64]) -> Layout {
     list_offsets(words, layout is :ones_listed, listed, edit offsets, bits)
   }
 
-  proof if listed == 0 {
-    unfold is_listing(offsets[..listed], bits, layout is :ones_listed)
-  }
-
   @add(layout, ones, offsets[..listed])
   @scratch = offsets
   layout
@@ -181,10 +174,7 @@ fn Builder.add(edit self, layout: Layout, ones: Size, offsets: [u16]) {
 
   spec before = self
   spec own = @next_bits()
-  proof {
-    if layout is not :crowded { listing_has(offsets, own, layout is :ones_listed, 0) }
-    stretch_counts(@bits, @stretches.size, own.size)
-  }
+  proof stretch_counts(@bits, @stretches.size, own.size)
 
   (base, size) = (@stretches.size * stretch_bits, @next_size())
   span = @lists.add(offsets)
@@ -234,11 +224,7 @@ simd fn count_ones(words: [u64], bits: ProofOnly<List<Bool>>) -> Int {
 
     row = words.chunk(index, 8)
     var counts = [u64(0); 8]
-    for k in 0..8 {
-      invariant every done in 0..k { counts[done] == row[done].count_ones() }
-
-      counts[k] = u64(row[k].count_ones())
-    }
+    for k in 0..8 { counts[k] = u64(row[k].count_ones()) }
 
     var sum: u64 = 0
     for k in 0..8 {
@@ -254,11 +240,9 @@ simd fn count_ones(words: [u64], bits: ProofOnly<List<Bool>>) -> Int {
   for index in words.size / 8 * 8..words.size {
     invariant ones == ones_to(bits, index * word_bits)
 
-    proof whole_word_counts(words[index], bits, index * word_bits)
     ones += words[index].count_ones()
   }
 
-  proof padding_has_no_ones(bits, words.size * word_bits)
   ones
 }
 
@@ -280,6 +264,8 @@ simd fn list_offsets(
   var listed = 0
   for index, word in words {
     invariant listed == count_to(bits, bit, index * word_bits) and offsets.size >= count + word_bits
+
+    // What's written past `listed` means nothing, and the next word writes over it.
     invariant every n in 0..min(listed, count) { is_nth(bits, bit, n, offsets[n]) }
 
     if listed >= count { break }
@@ -290,7 +276,6 @@ simd fn list_offsets(
     spec sought = rest
     proof word_is_rest(word, sought, bits, bit, index * word_bits)
     for k in 0..2 {
-      invariant is_rest(rest, sought, k) and offsets.size >= count + word_bits
       invariant every n in 0..min(listed + min(k, found), count) {
         is_nth(bits, bit, n, offsets[n])
       }
@@ -300,7 +285,6 @@ simd fn list_offsets(
     }
 
     for k in 2..found {
-      invariant is_rest(rest, sought, k) and offsets.size >= count + word_bits
       invariant every n in 0..min(listed + min(k, found), count) {
         is_nth(bits, bit, n, offsets[n])
       }
@@ -312,10 +296,7 @@ simd fn list_offsets(
     listed += found
   }
 
-  proof {
-    counts_grow(bits, bits.size, words.size * word_bits)
-    unfold is_listing(offsets[..count], bits, bit)
-  }
+  proof counts_grow(bits, bits.size, words.size * word_bits)
 }
 
 // Clears a word's lowest one and returns its offset, which is meaningless if there was none.

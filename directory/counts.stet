@@ -1,8 +1,8 @@
 // The two layers of counts, which answer rank and lead a select to its block.
 import ./metered { Entries, Words, entry_window, entries_read, offsets_read, words_read }
 import ./model {
-  count_to, counts_compare, counts_grow, is_block_of, ones_to, packs, padding_has_no_ones, total_of,
-  whole_word_counts, words_for,
+  count_to, counts_compare, counts_grow, is_block_of, ones_to, packs, total_of, whole_word_counts,
+  words_for,
 }
 import ./scan { half_block_bits, rank_from_boundary }
 import ./words { block_bits, block_words, stretch_bits }
@@ -64,13 +64,6 @@ pub fn Counts.new(words: [u64], bits: ProofOnly<List<Bool>>) -> Counts {
     if boundary % superblock_blocks == 0 { superblocks[boundary / superblock_blocks] = ones }
   }
 
-  prove every index in lead + block_count..blocks.size {
-    ones_to(bits, (index - lead) * block_bits) == ones
-  } by {
-    padding_has_no_ones(bits, (index - lead) * block_bits)
-    padding_has_no_ones(bits, block_count * block_bits)
-  }
-
   blocks[lead + block_count..].fill(u16.wrap(ones))
   Counts { superblocks: Entries(superblocks), blocks: Entries(blocks), bits }
 }
@@ -96,8 +89,6 @@ pub inline fn Counts.ones_before(self, boundary: Size) -> Int {
   proved require boundary <= @block_count()
   claim result == ones_to(@bits, boundary * block_bits)
   claim never panics
-
-  proof counts_grow(@bits, boundary / superblock_blocks * stretch_bits, boundary * block_bits)
 
   base = @superblocks.at(boundary / superblock_blocks)
   base + Int(@blocks.at(lead + boundary) -% u16.wrap(base))
@@ -177,14 +168,13 @@ pub inline fn Counts.block_near(self, bit: Bool, n: Size, center: Size) -> Int? 
       from_center -% u16.wrap((k - lead) * block_bits) +% window[k]
     }
 
-    prove left == (n - before) % 65_536 or left == (n - before) + 65_536
     prove (i16.wrap(left) < 0) == (n < before)
     spec reached += Int(before <= n)
     beyond |= if i16.wrap(left) < 0 { u32(1) << k } else { 0 }
   }
 
   after = beyond.count_ones()
-  prove after == window_blocks - reached by { cases reached }
+  prove after == window_blocks - reached
   proof counts_compare(@bits, @bits.size, (center - lead + reached - 1) * block_bits)
   if 0 < after < window_blocks { center - lead + window_blocks - 1 - after } else { none }
 }

@@ -5,9 +5,8 @@ part proofs/crowded
 import ./counts { Counts }
 import ./metered { Words, entries_read, offsets_read, words_read }
 import ./model {
-  count_steps, count_to, counts_compare, counts_grow, is_dense, is_nth, is_word, ones_below,
-  ones_to, packs, padding_has_no_ones, total_of, whole_word_counts, word_counts, word_has_bit,
-  word_steps,
+  count_to, counts_compare, counts_grow, is_dense, is_nth, is_word, ones_below, ones_to, packs,
+  padding_has_no_ones, total_of, whole_word_counts, word_counts, word_has_bit, word_steps,
 }
 import ./samples { Samples }
 import ./words { block_bits, padded_word_count, stretch_bits, word_bits }
@@ -69,7 +68,6 @@ pub inline fn Crowded.get(self, position: Size) -> Bool {
   claim never panics
 
   word = @words.at(position / word_bits)
-  proof word_has_bit(word, @bits(), position / 64 * 64, position % 64)
   (word >> (position % word_bits)) & 1 == 1
 }
 
@@ -163,6 +161,7 @@ pub simd fn Crowded.next_one(self, position: Size, end: Size) -> Int? {
 
   first = position / word_bits + 1
   for index in first..min(first + nearby_words, end.ceil_div(word_bits)) {
+    // The words so far had no one.
     invariant ones_to(@bits(), index * word_bits) == rank
 
     if @next_in_word(index * word_bits) is some(found) { return found }
@@ -196,6 +195,7 @@ pub simd fn Crowded.previous_one(self, start: Size, position: Size) -> Int? {
 
   end = position / word_bits
   for index in reverse max(end - nearby_words, start / word_bits)..end {
+    // The words so far had no one.
     invariant ones_to(@bits(), index * word_bits) == rank
 
     if @previous_in_word(index * word_bits + word_bits - 1) is some(found) { return found }
@@ -205,8 +205,6 @@ pub simd fn Crowded.previous_one(self, start: Size, position: Size) -> Int? {
   n = @rank(position)
   proof {
     counts_grow(@bits(), end * word_bits, position)
-    count_steps(@bits(), position)
-    counts_grow(@bits(), start, position)
     counts_grow(@bits(), position, @size)
   }
 

@@ -71,16 +71,10 @@ pub fn OpenLists.add(edit self, offsets: [u16]) -> Span {
 
   span = Span { start: @offsets.size, count: u16(offsets.size) }
   var ends = [0; stretch_segments]
-  for index, offset in offsets {
-    invariant every end in ends { 0 <= end <= index }
-
-    ends[offset / segment_bits] = index + 1
-  }
+  for index, offset in offsets { ends[offset / segment_bits] = index + 1 }
 
   var before = 0
-  for segment, end in ends {
-    invariant @marks.size == old @marks.size + segment and 0 <= before <= offsets.size
-
+  for end in ends {
     @marks.push(u16.wrap(span.start + before))
     before = max(before, end)
   }
@@ -226,7 +220,6 @@ simd fn Lists.search_unlisted(self, span: Span, base: Size, n: u16) -> Int {
   listed = @search(span, near, (index, offset) => offset -% index > n)
   proof {
     if listed > 0 { offsets_spread(@of(span), 0, listed - 1) }
-    if listed < span.count { offsets_spread(@of(span), 0, listed) }
     split_is_count(@of(span), listed, n + listed)
   }
 
@@ -247,13 +240,11 @@ inline fn Lists.search(self, span: Span, near: Int, is_past: fn(u16, u16) -> Boo
   count = Int(span.count)
   if count <= window {
     short_mask = @compare(span, 0, is_past)
-    proof lowest_bit_is_first(short_mask)
     return min(short_mask.trailing_zeros(), count)
   }
 
   first = min(max(@guess(span, near) - window / 2, 0), count - window)
   mask = @compare(span, first, is_past)
-  proof lowest_bit_is_first(mask)
   passed = mask.trailing_zeros()
   if 0 < passed < window { return first + passed }
 
@@ -298,12 +289,9 @@ inline fn Lists.compare(self, span: Span, first: Size, is_past: fn(u16, u16) -> 
 
   row = @offsets.window(span.start + first)
   var mask: u32 = 0
-  proof zero_has_no_bits()
   for k in 0..window {
-    invariant every j in 0..k { has_bit32(mask, j) == is_past(u16(first + j), row[j]) }
     invariant every j in k..32 { not has_bit32(mask, j) }
 
-    proof set_bit_if32(mask, k, is_past(u16(first + k), row[k]))
     mask |= if is_past(u16.wrap(first) +% u16(k), row[k]) { u32(1) << k } else { 0 }
   }
 

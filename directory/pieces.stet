@@ -5,7 +5,7 @@ part proofs/pieces
 
 import ./halving { last_reached }
 import ./metered { Entries, entries_read, offsets_read, words_read }
-import ./model { count_is_rounded_up, sample_count, sample_exists, split_at_sample }
+import ./model { count_is_rounded_up, sample_count, split_at_sample }
 
 // Samples are at most 2^15 bits apart, so the number of pieces between two fits in a u16.
 const max_shift = 15
@@ -79,9 +79,10 @@ pub fn Pieces.new(before: [Size]) -> Pieces {
   var pieces = List<Piece>()
   for stretch in 0..stretch_count {
     invariant pieces.size <= stretch and pieces.size <= before[stretch] <= pieces.size * 65_536
+
+    // With an extra piece to end on, these are the pieces of the stretches so far.
     invariant are_pieces(pieces + [Piece { before: before[stretch], stretch: 0 }], before, stretch)
 
-    proof piece_is_added(pieces, before, stretch)
     if before[stretch + 1] > before[stretch] {
       pieces.push(Piece { before: before[stretch], stretch })
     }
@@ -89,10 +90,7 @@ pub fn Pieces.new(before: [Size]) -> Pieces {
 
   // This makes one or two samples for each piece, so two samples seldom have a whole piece between.
   shift = min((total / pieces.size).bit_width() - 1, max_shift)
-  proof {
-    samples_are_few(total, pieces.size, shift)
-    pieces_are_ended(pieces, before, stretch_count)
-  }
+  proof samples_are_few(total, pieces.size, shift)
 
   pieces.push(Piece { before: total, stretch: stretch_count })
   pieces.shrink_to_fit()
@@ -112,11 +110,6 @@ fn sample_pieces(pieces: [Piece], shift: Shift) -> List<Size> {
   var samples = List<Size>(), index = 0
   samples.reserve_exact(total.ceil_div(1 << shift) + 1)
   for sample in 0..total.ceil_div(1 << shift) {
-    invariant samples.size == sample
-    invariant 0 <= index < pieces.size - 1 and pieces[index].before <= sample << shift
-    invariant every done in 0..sample { has_bit_number(pieces, samples[done], done << shift) }
-
-    proof sample_exists(total, shift, sample)
     n = sample << shift
     while pieces[index + 1].before <= n {
       invariant 0 <= index < pieces.size - 1 and pieces[index].before <= n
@@ -128,7 +121,6 @@ fn sample_pieces(pieces: [Piece], shift: Shift) -> List<Size> {
   }
 
   samples.push(pieces.size - 2)
-  proof unfold are_piece_samples(samples, shift, pieces)
   samples
 }
 

@@ -30,15 +30,7 @@ fn words_at(positions: [Int], size: Size) -> List<u64> {
   claim packs(result, marked(positions, size)) and result.size == words_for(size)
 
   var words = List.filled(padded_word_count(size), u64(0))
-  proof zero_has_no_bits()
-  for index, position in positions {
-    invariant words.size == words_for(size)
-    invariant every other in 0..64 * words.size {
-      is_set(words, other) == positions[..index].has(other)
-    }
-
-    set_bit(edit words, position)
-  }
+  for position in positions { set_bit(edit words, position) }
 
   proof set_bits_are_packed(words, marked(positions, size))
   words
@@ -62,27 +54,19 @@ fn Filler.add_sorted(edit self, positions: [Int]) {
   var offsets = List<u16>(), start = 0
   for stretch in 0..@builder.size.ceil_div(stretch_bits) {
     invariant @builder.stretches.size == stretch and @builder.bits == old @builder.bits
-    invariant 0 <= start <= positions.size
-    invariant every at in 0..start { positions[at] < stretch * stretch_bits }
     invariant every at in start..positions.size { positions[at] >= stretch * stretch_bits }
 
     base = stretch * stretch_bits
     var end = start
     while end < positions.size and positions[end] - base < stretch_bits {
-      invariant start <= end <= positions.size
       invariant every at in 0..end { positions[at] < base + stretch_bits }
 
       end += 1
     }
 
-    prove every at in end..positions.size { positions[at] >= base + stretch_bits } by {
-      sorted_positions_rise(positions, end, at)
-    }
-
     offsets.clear()
     for index, position in positions[start..end] {
       invariant offsets.size == index
-      invariant every done in 0..index { offsets[done] == positions[start + done] - base }
 
       offsets.push(u16.wrap(position))
     }
@@ -104,11 +88,7 @@ fn Filler.add_unsorted(edit self, positions: [Int]) {
     invariant start == start_of(positions, stretch, positions.size)
 
     prove is_placed(offsets, end, positions, stretch, positions.size)
-    proof {
-      unfold is_placed(offsets, end, positions, stretch, positions.size)
-      unfold start_of(positions, stretch + 1, positions.size)
-      offsets_mark_stretch(positions, @builder.size, stretch)
-    }
+    proof offsets_mark_stretch(positions, @builder.size, stretch)
 
     @add(offsets[start..end])
     start = end
@@ -125,12 +105,8 @@ fn sort_by_stretch(positions: [Int], size: Size) -> (List<u16>, List<Int>) {
   }
 
   var cursors = stretch_starts(positions, size), offsets = List.filled(positions.size, u16(0))
-  prove every stretch, cursor in cursors { is_placed(offsets, cursor, positions, stretch, 0) } by {
-    nothing_is_placed(offsets, positions, stretch)
-  }
-
   for index, position in positions {
-    invariant cursors.size == stretches_for(size) and offsets.size == positions.size
+    // Each stretch's offsets so far are in its own part of the list, up to its cursor.
     invariant every stretch, end in cursors { is_placed(offsets, end, positions, stretch, index) }
 
     proof next_is_placed(offsets, cursors, positions, index)
@@ -204,11 +180,6 @@ fn set_offsets(edit words: [u64], offsets: [u16], bits: ProofOnly<List<Bool>>) {
     words.all(word => word == 0)
   claim packs(words, bits)
 
-  proof {
-    zero_has_no_bits()
-    unfold mark(offsets, bits)
-  }
-
   for index, offset in offsets {
     invariant every other in 0..64 * words.size {
       is_set(words, other) == has_offset(offsets[..index], other)
@@ -216,21 +187,13 @@ fn set_offsets(edit words: [u64], offsets: [u16], bits: ProofOnly<List<Bool>>) {
 
     set_bit(edit words, offset)
   }
-
-  proof set_bits_are_packed(words, bits)
 }
 
 simd fn is_rising(offsets: [u16]) -> Bool {
   claim if result { is_in_order(offsets) }
 
   var falls: u16 = 0
-  for index in 1..offsets.size {
-    invariant if falls == 0 {
-      every done in 1..index { offsets[done - 1] < offsets[done] }
-    }
-
-    falls |= u16(Int(offsets[index - 1] >= offsets[index]))
-  }
+  for index in 1..offsets.size { falls |= u16(Int(offsets[index - 1] >= offsets[index])) }
 
   falls == 0
 }

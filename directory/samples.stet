@@ -11,7 +11,7 @@ import ./halving { last_reached }
 import ./metered { Entries, Words, entries_read, offsets_read, words_read }
 import ./model {
   count_is_rounded_up, count_to, counts_compare, counts_grow, dense_bits_are_close, is_block_of,
-  is_dense, is_nth, sample_count, sample_exists, split_at_sample, total_of,
+  is_dense, is_nth, sample_count, split_at_sample, total_of,
 }
 import ./scan { select_in_block }
 import ./words { block_bits }
@@ -72,10 +72,6 @@ pub fn Samples.new(
 
   var samples = sample_every(max_shift, words, counts, bit, total, size)
   for shift in reverse 0..max_shift {
-    invariant samples.bits == words.bits and samples.bit == bit
-    invariant samples.bytes() <= 8 * max(budget, sample_count(total, max_shift))
-
-    proof if total > 0 { count_is_rounded_up(total, shift) }
     if total == 0 or total.ceil_div(1 << shift) + 1 > budget { break }
     if samples.mean_error(words, counts, bit, total) <= wanted_error { break }
     samples = sample_every(shift, words, counts, bit, total, size)
@@ -115,7 +111,6 @@ simd fn sample_every(
     }
 
     proof {
-      sample_exists(total, shift, index)
       counts_grow(words.bits, block * block_bits, block * block_bits + block_bits)
     }
 
@@ -127,16 +122,11 @@ simd fn sample_every(
   last = positions[positions.size - 1]
   from_last = total - ((positions.size - 1) << shift)
   proof {
-    sample_exists(total, shift, positions.size - 1)
-    prove is_nth(words.bits, bit, (positions.size - 1) << shift, last)
     dense_bits_are_close(words.bits, bit, last, size)
     extrapolation_is_beyond(last, size, from_last, shift)
   }
 
   positions.push(last + ((size - last) << shift) / from_last)
-  prove are_samples(positions, shift, words.bits, bit) by {
-    unfold are_samples(positions, shift, words.bits, bit)
-  }
 
   Samples { positions: Entries(positions), shift, bits: words.bits, bit: proof_only(bit) }
 }
@@ -175,7 +165,6 @@ inline fn Samples.guess(self, n: Size) -> Int {
   high = @positions.at((n >> @shift) + 1)
   low = @positions.at(n >> @shift)
   proof {
-    samples_surround(self, n)
     guess_is_between(self, n)
     counts_grow(@bits, low, @interpolated(n))
     counts_grow(@bits, @interpolated(n), min(high, @bits.size))

@@ -5,7 +5,7 @@ part proofs/scan
 import ./metered { Words, entries_read, offsets_read, words_read }
 import ./model {
   bit_at, count_to, is_word, ones_below, ones_to, whole_word_counts, word_counts, word_counts_grow,
-  word_ends, word_is_counted, word_steps,
+  word_is_counted, word_steps,
 }
 import ./words { bits_below, block_bits, block_words, word_bits }
 
@@ -58,22 +58,16 @@ inline fn select_in_word(word: u64, n: u8) -> Int {
 
   var before_byte = [u64(0); 8]
   for k in 0..8 {
-    invariant every j in 0..k { before_byte[j] == ones_below(word, 8 * j) }
-
-    proof unfold ones_below(word, 8 * k)
     before_byte[k] = u64((word & ((u64(1) << (8 * k)) - 1)).count_ones())
   }
 
   var through = [u8(0); word_bits]
   for k in 0..word_bits {
-    invariant every j in 0..k { through[j] == byte_through(word, j) }
-
     through[k] = u8.wrap(word >> (k / 8 * 8)) & (u8(255) >> (7 - k % 8))
   }
 
   for k in 0..word_bits {
     invariant every j in 0..k { through[j] == ones_below(word, j + 1) }
-    invariant every j in k..word_bits { through[j] == byte_through(word, j) }
 
     proof byte_counts(word, k)
     through[k] = u8(through[k].count_ones()) +% u8.wrap(before_byte[k / 8])
@@ -81,7 +75,6 @@ inline fn select_in_word(word: u64, n: u8) -> Int {
 
   var passed: u64 = 0
   spec var found = 0
-  proof word_ends(word)
   for k in 0..word_bits {
     invariant 0 <= found <= k and passed == (1 << found) - 1 and ones_below(word, found) <= n
     invariant found == k or ones_below(word, found + 1) > n
@@ -93,10 +86,7 @@ inline fn select_in_word(word: u64, n: u8) -> Int {
   }
 
   proof mask_counts(passed, found)
-  proof if found < word_bits {
-    word_steps(word, found)
-    unfold ones_below(word, found)
-  }
+  proof if found < word_bits { word_steps(word, found) }
 
   passed.count_ones()
 }
@@ -119,7 +109,6 @@ pub inline fn select_in_block(words: Words, block: Int, bit: Bool, n: u8) -> Int
     whole_word_counts(words.at(first), words.bits, first * 64)
     whole_word_counts(words.at(first + 1), words.bits, first * 64 + 64)
     whole_word_counts(words.at(first + 2), words.bits, first * 64 + 128)
-    whole_word_counts(words.at(first + 3), words.bits, first * 64 + 192)
   }
 
   in_half = words.at(first).count_ones() + words.at(first + 1).count_ones()

@@ -80,9 +80,6 @@ fn measure_select(crowded: Crowded, stretches: Stretches, bit: Bool) -> SelectSp
   pieces = if bit { stretches.one_pieces } else { stretches.zero_pieces }
   var listed_stretches = 0, listed_bits = 0
   for index in 0..stretches.all.count() {
-    invariant listed_bits == listed_of(stretches.all.all()[..index], bit)
-    invariant 0 <= listed_stretches <= index and 0 <= listed_bits <= 2048 * index
-
     stretch = stretches.all.at(index)
     if stretch.layout() == listing(bit) {
       listed_stretches += 1

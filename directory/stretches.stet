@@ -3,11 +3,11 @@
 part proofs/stretches
 
 import ./crowded { Crowded }
-import ./lists { Lists, Span, listed_below, listing_counts, listing_has, listing_is_in_order }
+import ./lists { Lists, Span, listed_below, listing_counts }
 import ./metered { Entries, entries_read, offsets_read, words_read }
 import ./model {
-  bit_at, count_steps, count_to, counts_compare, counts_grow, is_listing, is_next_one, is_nth,
-  is_previous_one, ones_to, stretch_counts, stretch_has_bit, stretch_of, stretches_for, total_of,
+  bit_at, count_to, counts_compare, counts_grow, is_listing, is_next_one, is_nth, is_previous_one,
+  ones_to, stretch_counts, stretch_has_bit, stretch_of, stretches_for, total_of,
 }
 import ./pieces { Pieces }
 import ./words { stretch_bits }
@@ -177,7 +177,6 @@ pub fn Stretches.new(
   claim result.bits == bits and result.kept == crowded.bits() and result.has_neighbors()
   claim never panics
 
-  proof entries_count(all, bits, lists.all()[..lists.all().size - 16], crowded.bits())
   ones_before = counts_before(all, size, ones, true, bits)
   (one_pieces, zero_pieces) =
     (Pieces(ones_before), Pieces(counts_before(all, size, ones, false, bits)))
@@ -223,7 +222,6 @@ fn counts_before(
     counts_grow(bits, (index - 1) * stretch_bits, min(index * stretch_bits, size))
   }
 
-  proof unfold counts_stretches(counts, bits, bit)
   counts
 }
 
@@ -238,14 +236,12 @@ fn Stretches.find_neighbors(self, crowded: Crowded, ones_before: [Size]) -> List
     invariant neighbors.size == index
     invariant every done, pair in neighbors { pair.surround(@bits, done) }
 
-    proof stretch_is_counted(ones_before, @bits, true, index)
     (before, through) = (ones_before[index], ones_before[index + 1])
     previous = if before > 0 { @select(crowded, true, before - 1) } else { nowhere }
     next = if through < @ones { @select(crowded, true, through) } else { nowhere }
     neighbors.push(Neighbors { previous, next })
   }
 
-  proof unfold are_neighbors(neighbors, @bits)
   neighbors
 }
 

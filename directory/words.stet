@@ -1,7 +1,5 @@
 // Bits in machine words, and the blocks that the words are grouped in. Position 0 is the lowest bit
 // of the first word.
-part proofs/words
-
 import ./model { bit_at, is_set, is_word, packs, unpacked, words_for }
 
 pub const word_bits = 64
@@ -24,8 +22,6 @@ pub inline fn set_bit(edit words: [u64], position: Size) {
     is_set(words, other) == (is_set(old words, other) or other == position)
   }
 
-  proof set_bit_if(words[position / word_bits], position % word_bits, true)
-
   words[position / word_bits] |= u64(1) << (position % word_bits)
 }
 
@@ -45,11 +41,6 @@ pub fn pad(edit words: List<u64>, size: Size) {
 
   words.reserve_exact(padded_word_count(size) - words.size)
   words.grow_to(padded_word_count(size), 0)
-  prove every index in 0..words.size {
-    is_word(words[index], unpacked(old words, size), index * 64)
-  } by {
-    word_is_padded(words[index], old words, size, index)
-  }
 }
 
 // Packs bits into padded words. The loop over a whole word becomes a vector comparison.
@@ -63,36 +54,25 @@ pub simd fn pack(bits: [Bool]) -> List<u64> {
 
     row = bits.chunk(index, word_bits)
     var word: u64 = 0
-    proof zero_has_no_bits()
     for offset in 0..word_bits {
       invariant every k in 0..64 { has_bit(word, k) == (k < offset and row[k]) }
 
-      proof set_bit_if(word, offset, row[offset])
       word |= if row[offset] { u64(1) << offset } else { 0 }
     }
 
-    proof unfold is_word(word, bits, index * 64)
     words.push(word)
   }
 
   if bits.size % word_bits != 0 {
     var word: u64 = 0
     spec start = words.size * word_bits
-    proof zero_has_no_bits()
     for offset, bit in bits.last_items(bits.size % word_bits) {
       invariant every k in 0..64 { has_bit(word, k) == (k < offset and bit_at(bits, start + k)) }
 
-      proof set_bit_if(word, offset, bit)
       word |= if bit { u64(1) << offset } else { 0 }
     }
 
-    proof unfold is_word(word, bits, start)
     words.push(word)
-  }
-
-  prove every index in words.size..words_for(bits.size) { is_word(0, bits, index * 64) } by {
-    zero_has_no_bits()
-    unfold is_word(0, bits, index * 64)
   }
 
   words.grow_to(padded_word_count(bits.size), 0)

@@ -1,41 +1,11 @@
 part of builder
 
-proof fn nothing_is_built(bits: [Bool]) {
-  claim lead_to([], bits, [], []) and is_dense([]) and start_alike(bits, [], 0)
-}
-
 proof fn stretch_is_packed(words: [u64], bits: [Bool], index: Int, own: [u64]) {
   require packs(words, bits),
     words.size == words_for(bits.size),
     0 <= index < stretches_for(bits.size)
   require own == words[index * 1024..min(index * 1024 + 1024, words.size)]
   claim packs(own, stretch_of(bits, index)) and own.size == words_for(stretch_of(bits, index).size)
-
-  prove every at in 0..own.size { is_word(own[at], stretch_of(bits, index), at * 64) } by {
-    prove is_word(own[at], bits, (index * 1024 + at) * 64)
-    prove every k in 0..64 {
-      has_bit(own[at], k) == bit_at(stretch_of(bits, index), at * 64 + k)
-    } by {
-      word_has_bit(own[at], bits, (index * 1024 + at) * 64, k)
-      stretch_has_bit(bits, index, at * 64 + k)
-    }
-
-    unfold is_word(own[at], stretch_of(bits, index), at * 64)
-  }
-}
-
-proof fn word_is_joined(word: u64, front: [Bool], back: [Bool], start: Int) {
-  require if start < front.size {
-    start + 64 <= front.size and is_word(word, front, start)
-  } else {
-    is_word(word, back, start - front.size)
-  }
-
-  claim is_word(word, front + back, start)
-
-  unfold is_word(word, front, start)
-  unfold is_word(word, back, start - front.size)
-  unfold is_word(word, front + back, start)
 }
 
 proof fn packs_join(words: [u64], front: [Bool], added: [u64], back: [Bool]) {
@@ -43,22 +13,6 @@ proof fn packs_join(words: [u64], front: [Bool], added: [u64], back: [Bool]) {
   require front.size / 64 + added.size <= words.size
   require every at in 0..added.size { words[front.size / 64 + at] == added[at] }
   claim packs(words, front + back)
-
-  prove every at in 0..words_for(front.size + back.size) {
-    is_word(words[at], front + back, at * 64)
-  } by {
-    if at >= front.size / 64 { prove words[at] == added[at - front.size / 64] }
-    word_is_joined(words[at], front, back, at * 64)
-  }
-}
-
-proof fn stretch_of_joined(front: [Bool], back: [Bool], index: Int) {
-  require front.size % 65_536 == 0, 0 < back.size <= 65_536, 0 <= index <= front.size / 65_536
-  claim stretch_of(front + back, index)
-    == if index < front.size / 65_536 { stretch_of(front, index) } else { back }
-
-  unfold stretch_of(front + back, index)
-  if index < front.size / 65_536 { unfold stretch_of(front, index) }
 }
 
 // An entry stays right as more is added to the lists and to the crowded bits.
@@ -67,19 +21,7 @@ proof fn entries_stay(builder: Builder, offsets: [u16], more: [Bool]) {
 
   spec (all, bits, kept, listed) =
     (builder.stretches, builder.bits, builder.kept, builder.lists.offsets)
-  claim every index, stretch in all {
-    stretch.leads_to(bits, index, listed + offsets, kept + more)
-  } by {
-    prove stretch.leads_to(bits, index, listed, kept) by { unfold lead_to(all, bits, listed, kept) }
-    unfold stretch.leads_to(bits, index, listed, kept)
-    unfold stretch.leads_to(bits, index, listed + offsets, kept + more)
-    if stretch.layout() is not :crowded {
-      end = stretch.start() + stretch.count()
-      prove (listed + offsets)[stretch.start()..end] == listed[stretch.start()..end]
-    } else {
-      if more.size > 0 { stretch_of_joined(kept, more, stretch.start() / 65_536) }
-    }
-  }
+  claim every index, stretch in all { stretch.leads_to(bits, index, listed + offsets, kept + more) }
 }
 
 proof fn listed_stretch_is_added(builder: Builder, stretch: Stretch, offsets: [u16]) {
@@ -96,14 +38,6 @@ proof fn listed_stretch_is_added(builder: Builder, stretch: Stretch, offsets: [u
   require is_listing(offsets, own, stretch.layout() is :ones_listed)
 
   claim lead_to(all + [stretch], bits, listed + offsets, kept)
-
-  entries_stay(builder, offsets, [])
-  prove (listed + offsets)[listed.size..listed.size + offsets.size] == offsets
-  prove stretch.leads_to(bits, all.size, listed + offsets, kept) by {
-    unfold stretch.leads_to(bits, all.size, listed + offsets, kept)
-  }
-
-  unfold lead_to(all + [stretch], bits, listed + offsets, kept)
 }
 
 proof fn crowded_stretch_is_added(builder: Builder, stretch: Stretch) {
@@ -121,27 +55,6 @@ proof fn crowded_stretch_is_added(builder: Builder, stretch: Stretch) {
   claim if kept.size == builder.done() { start_alike(bits, kept + own, kept.size + own.size) }
 
   entries_stay(builder, [], own)
-  stretch_of_joined(kept, own, kept.size / 65_536)
-  prove stretch.leads_to(bits, all.size, listed, kept + own) by {
-    unfold stretch.leads_to(bits, all.size, listed, kept + own)
-  }
-
-  unfold lead_to(all + [stretch], bits, listed, kept + own)
-  prove is_dense(kept + own) by {
-    prove every index in 0..kept.size / 65_536 {
-      stretch_of(kept + own, index) == stretch_of(kept, index)
-    } by {
-      stretch_of_joined(kept, own, index)
-    }
-
-    unfold is_dense(kept)
-    unfold is_dense(kept + own)
-  }
-
-  unfold stretch_of(bits, all.size)
-  unfold start_alike(bits, kept, builder.lead.size)
-  unfold start_alike(bits, kept + own, builder.lead.size)
-  unfold start_alike(bits, kept + own, kept.size + own.size)
 }
 
 // What's left of a word once its lowest `taken` ones have been cleared.
@@ -160,7 +73,6 @@ proof fn word_is_rest(stored: u64, word: u64, bits: [Bool], bit: Bool, start: In
   claim is_rest(word, word, 0)
 
   word_is_counted(stored, word, bits, bit, start)
-  unfold is_rest(word, word, 0)
 }
 
 proof fn lowest_is_cleared(rest: u64, word: u64) {
@@ -187,10 +99,8 @@ proof fn rest_shrinks(rest: u64, word: u64, taken: Int) {
   claim if taken < word.count_ones() { has_bit(word, lowest) and ones_below(word, lowest) == taken }
 
   unfold is_rest(rest, word, taken)
-  unfold is_rest(rest & (rest -% 1), word, taken + 1)
   lowest_is_cleared(rest, word)
   mask_splits(word, from_lowest(rest))
-  unfold ones_below(word, lowest)
 }
 
 proof fn lowest_is_next(

@@ -20,7 +20,6 @@ proof fn next_bit_is_next_one(word: u64, bits: [Bool], start: Int, offset: Int) 
     word_counts(word, bits, start, found)
     unfold ones_below(word, found)
   } else {
-    prove word & ((u64(1) << offset) - 1) == word
     whole_word_counts(word, bits, start)
   }
 }

@@ -10,16 +10,7 @@ pub proof fn counts_grow(bits: [Bool], from: Int, to: Int) {
     ones_to(bits, to) - ones_to(bits, from) < to - from
   }
 
-  if from < to {
-    counts_grow(bits, from, to - 1)
-    count_steps(bits, to - 1)
-  }
-}
-
-pub proof fn count_steps(bits: [Bool], position: Int) {
-  claim ones_to(bits, position + 1) == ones_to(bits, position) + Int(bit_at(bits, position))
-
-  unfold ones_to(bits, position + 1)
+  if from < to { counts_grow(bits, from, to - 1) }
 }
 
 // The same as `counts_grow`, for positions in either order.
@@ -28,8 +19,6 @@ pub proof fn counts_compare(bits: [Bool], a: Int, b: Int) {
   claim if b <= a { 0 <= ones_to(bits, a) - ones_to(bits, b) <= a - b }
   claim if a < b and bit_at(bits, a) { ones_to(bits, a) < ones_to(bits, b) }
   claim if a < b and not bit_at(bits, a) { ones_to(bits, b) - ones_to(bits, a) < b - a }
-
-  if a <= b { counts_grow(bits, a, b) } else { counts_grow(bits, b, a) }
 }
 
 pub proof fn padding_has_no_ones(bits: [Bool], end: Int) {
@@ -37,10 +26,7 @@ pub proof fn padding_has_no_ones(bits: [Bool], end: Int) {
   decreases end - bits.size
   claim ones_to(bits, end) == ones_to(bits, bits.size)
 
-  if end > bits.size {
-    padding_has_no_ones(bits, end - 1)
-    count_steps(bits, end - 1)
-  }
+  if end > bits.size { padding_has_no_ones(bits, end - 1) }
 }
 
 pub proof fn word_steps(word: u64, offset: Int) {
@@ -48,22 +34,16 @@ pub proof fn word_steps(word: u64, offset: Int) {
   claim ones_below(word, offset + 1) == ones_below(word, offset) + Int(has_bit(word, offset)) by {
     unfold ones_below(word, offset + 1)
     unfold ones_below(word, offset)
-    cases offset
   }
 }
 
 pub proof fn word_ends(word: u64) {
   claim ones_below(word, 0) == 0 and ones_below(word, 64) == word.count_ones()
-
-  unfold ones_below(word, 0)
-  unfold ones_below(word, 64)
 }
 
 pub proof fn word_has_bit(word: u64, bits: [Bool], start: Int, offset: Int) {
   require is_word(word, bits, start), 0 <= offset < 64
   claim has_bit(word, offset) == bit_at(bits, start + offset)
-
-  unfold is_word(word, bits, start)
 }
 
 // The processor's count of a word's ones agrees with counting one at a time.
@@ -72,12 +52,9 @@ pub proof fn word_counts(word: u64, bits: [Bool], start: Int, end: Int) {
   decreases end
   claim ones_below(word, end) == ones_to(bits, start + end) - ones_to(bits, start)
 
-  word_ends(word)
   if end > 0 {
     word_counts(word, bits, start, end - 1)
     word_steps(word, end - 1)
-    word_has_bit(word, bits, start, end - 1)
-    count_steps(bits, start + end - 1)
   }
 }
 
@@ -86,7 +63,6 @@ pub proof fn whole_word_counts(word: u64, bits: [Bool], start: Int) {
   claim word.count_ones() == ones_to(bits, start + 64) - ones_to(bits, start)
 
   word_counts(word, bits, start, 64)
-  word_ends(word)
 }
 
 pub proof fn word_counts_grow(word: u64, from: Int, to: Int) {
@@ -106,11 +82,9 @@ pub proof fn inverse_counts(word: u64, end: Int) {
   claim ones_below(~word, end) == end - ones_below(word, end)
 
   word_ends(word)
-  word_ends(~word)
   if end > 0 {
     inverse_counts(word, end - 1)
     word_steps(word, end - 1)
-    word_steps(~word, end - 1)
     prove has_bit(~word, end - 1) != has_bit(word, end - 1)
   }
 }
@@ -121,8 +95,6 @@ pub proof fn word_is_counted(stored: u64, word: u64, bits: [Bool], bit: Bool, st
   claim word.count_ones() == count_to(bits, bit, start + 64) - count_to(bits, bit, start)
   claim every offset in 0..64 {
     has_bit(word, offset) == (bit_at(bits, start + offset) == bit)
-  } by {
-    word_has_bit(stored, bits, start, offset)
   }
 
   claim every end in 0..=64 {
@@ -132,16 +104,12 @@ pub proof fn word_is_counted(stored: u64, word: u64, bits: [Bool], bit: Bool, st
     inverse_counts(stored, end)
   }
 
-  word_ends(word)
   word_counts(stored, bits, start, 64)
-  inverse_counts(stored, 64)
 }
 
 pub proof fn stretch_has_bit(bits: [Bool], index: Int, offset: Int) {
   require 0 <= index, index * 65_536 < bits.size, 0 <= offset < 65_536
   claim bit_at(stretch_of(bits, index), offset) == bit_at(bits, index * 65_536 + offset)
-
-  unfold stretch_of(bits, index)
 }
 
 // A count in a stretch goes on from the count before it.
@@ -151,12 +119,7 @@ pub proof fn stretch_counts(bits: [Bool], index: Int, end: Int) {
   claim ones_to(stretch_of(bits, index), end)
     == ones_to(bits, index * 65_536 + end) - ones_to(bits, index * 65_536)
 
-  if end > 0 {
-    stretch_counts(bits, index, end - 1)
-    stretch_has_bit(bits, index, end - 1)
-    count_steps(stretch_of(bits, index), end - 1)
-    count_steps(bits, index * 65_536 + end - 1)
-  }
+  if end > 0 { stretch_counts(bits, index, end - 1) }
 }
 
 proof fn dense_stretches_add_up(bits: [Bool], first: Int, end: Int) {
@@ -169,7 +132,6 @@ proof fn dense_stretches_add_up(bits: [Bool], first: Int, end: Int) {
   if first < end {
     dense_stretches_add_up(bits, first, end - 1)
     stretch_counts(bits, end - 1, 65_536)
-    prove 2048 <= total_of(stretch_of(bits, end - 1), true) <= 63_488 by { unfold is_dense(bits) }
   }
 }
 
@@ -190,63 +152,19 @@ pub proof fn dense_bits_are_close(bits: [Bool], bit: Bool, from: Int, to: Int) {
 
 pub proof fn count_is_rounded_up(total: Size, shift: Int) {
   require 0 <= shift <= 15, total > 0
-  claim total.ceil_div(1 << shift) + 1 == sample_count(total, shift) by { cases shift }
-}
-
-pub proof fn sample_exists(total: Size, shift: Int, index: Int) {
-  require 0 <= shift <= 15, 0 <= index < sample_count(total, shift) - 1
-  claim 0 <= index << shift < total by { cases shift }
-  claim (index << shift) - ((index - 1) << shift) == 1 << shift by { cases shift }
-  claim if index == sample_count(total, shift) - 2 { total - (index << shift) <= 1 << shift } by {
-    cases shift
-  }
+  claim total.ceil_div(1 << shift) + 1 == sample_count(total, shift)
 }
 
 pub proof fn split_at_sample(n: Size, total: Int, shift: Int) {
   require 0 <= shift <= 15, n < total
-  claim 0 <= n >> shift < sample_count(total, shift) - 1 by { cases shift }
-  claim n == ((n >> shift) << shift) + (n & ((1 << shift) - 1)) by { cases shift }
-  claim 0 <= n & ((1 << shift) - 1) < 1 << shift by { cases shift }
-  claim ((n >> shift) + 1) << shift == ((n >> shift) << shift) + (1 << shift) by { cases shift }
+  claim 0 <= n >> shift < sample_count(total, shift) - 1
+  claim n == ((n >> shift) << shift) + (n & ((1 << shift) - 1))
+  claim 0 <= n & ((1 << shift) - 1) < 1 << shift
+  claim ((n >> shift) + 1) << shift == ((n >> shift) << shift) + (1 << shift)
 }
 
 pub proof fn set_bits_are_packed(words: [u64], bits: [Bool]) {
   require words.size == words_for(bits.size)
   require every position in 0..64 * words.size { is_set(words, position) == bit_at(bits, position) }
   claim packs(words, bits)
-
-  prove every index in 0..words.size { is_word(words[index], bits, index * 64) } by {
-    prove every k in 0..64 { has_bit(words[index], k) == bit_at(bits, index * 64 + k) } by {
-      prove is_set(words, index * 64 + k) == bit_at(bits, index * 64 + k)
-    }
-
-    unfold is_word(words[index], bits, index * 64)
-  }
-}
-
-// The model's counts are the ones that std's `count` gives.
-pub proof fn counts_are_plain(bits: [Bool], end: Int) {
-  require 0 <= end <= bits.size
-  decreases end
-  claim bits[..end].count(bit => bit) == ones_to(bits, end)
-  claim bits[..end].count(bit => bit == true) == ones_to(bits, end)
-  claim bits[..end].count(bit => bit == false) == end - ones_to(bits, end)
-
-  if end > 0 {
-    counts_are_plain(bits, end - 1)
-    count_steps(bits, end - 1)
-  }
-}
-
-pub proof fn alike_bits_count_alike(a: [Bool], b: [Bool], size: Int, end: Int) {
-  require start_alike(a, b, size), 0 <= end <= size
-  decreases end
-  claim ones_to(a, end) == ones_to(b, end) and (end == size or bit_at(a, end) == bit_at(b, end))
-
-  unfold start_alike(a, b, size)
-  if end > 0 {
-    alike_bits_count_alike(a, b, size, end - 1)
-    count_steps(a, end - 1)
-    count_steps(b, end - 1)
-  }
 }

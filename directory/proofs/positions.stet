@@ -19,17 +19,7 @@ proof fn offsets_are_listed_up_to(offsets: [u16], bits: [Bool], end: Int) {
   claim count <= offsets.size and (count == offsets.size or offsets[count] >= end)
   claim every n in 0..count { offsets[n] < end and is_nth(bits, true, n, offsets[n]) }
 
-  if end > 0 {
-    offsets_are_listed_up_to(offsets, bits, end - 1)
-    count_steps(bits, end - 1)
-    unfold mark(offsets, bits)
-    next = ones_to(bits, end - 1)
-    prove every later in next + 1..offsets.size { offsets[later] > offsets[next] } by {
-      offsets_spread(offsets, next, later)
-    }
-
-    prove bits[end - 1] == (next < offsets.size and offsets[next] == end - 1)
-  }
+  if end > 0 { offsets_are_listed_up_to(offsets, bits, end - 1) }
 }
 
 proof fn rising_offsets_are_listing(offsets: [u16], bits: [Bool]) {
@@ -37,36 +27,6 @@ proof fn rising_offsets_are_listing(offsets: [u16], bits: [Bool]) {
   claim is_listing(offsets, bits, true) and offsets.size == total_of(bits, true)
 
   offsets_are_listed_up_to(offsets, bits, bits.size)
-  unfold mark(offsets, bits)
-  unfold is_listing(offsets, bits, true)
-}
-
-proof fn sorted_positions_rise(positions: [Int], first: Int, last: Int) {
-  require every i in 1..positions.size { positions[i - 1] <= positions[i] }
-  require 0 <= first <= last < positions.size
-  decreases last - first
-  claim positions[first] <= positions[last]
-
-  if first < last { sorted_positions_rise(positions, first, last - 1) }
-}
-
-// Offsets mark a stretch if they stand for just the positions that are in it.
-proof fn same_positions_mark(positions: [Int], size: Int, stretch: Int, offsets: [u16]) {
-  require are_inside(positions, size), 0 <= stretch < stretches_for(size)
-  require are_offsets_of(offsets, positions, stretch)
-  claim mark(offsets, stretch_of(marked(positions, size), stretch))
-
-  (bits, base) = (marked(positions, size), stretch * 65_536)
-  own = stretch_of(bits, stretch)
-  prove every at in 0..65_536 { bit_at(own, at) == positions.has(base + at) } by {
-    stretch_has_bit(bits, stretch, at)
-  }
-
-  prove every at in 0..own.size { has_offset(offsets, at) or not own[at] } by {
-    prove own[at] == positions.has(base + at)
-  }
-
-  unfold mark(offsets, own)
 }
 
 spec fn are_offsets_of(offsets: [u16], positions: [Int], stretch: Int) -> Bool {
@@ -88,12 +48,6 @@ proof fn run_marks_stretch(positions: [Int], size: Int, stretch: Int, start: Int
   require every at in end..positions.size { positions[at] >= base + 65_536 }
 
   claim mark(offsets, stretch_of(marked(positions, size), stretch))
-
-  prove every at in start..end { has_offset(offsets, positions[at] - base) } by {
-    prove offsets[at - start] == positions[at] - base
-  }
-
-  same_positions_mark(positions, size, stretch, offsets)
 }
 
 // The offsets of those of the first `end` positions that are in this stretch.
@@ -122,10 +76,7 @@ proof fn offsets_are_of_stretch(positions: [Int], stretch: Int, end: Int) {
   decreases end
   claim are_offsets_of(offsets_in(positions, stretch, end), positions[..end], stretch)
 
-  if end > 0 {
-    offsets_are_of_stretch(positions, stretch, end - 1)
-    unfold offsets_in(positions, stretch, end)
-  }
+  if end > 0 { offsets_are_of_stretch(positions, stretch, end - 1) }
 }
 
 proof fn offsets_mark_stretch(positions: [Int], size: Int, stretch: Int) {
@@ -136,7 +87,6 @@ proof fn offsets_mark_stretch(positions: [Int], size: Int, stretch: Int) {
   )
 
   offsets_are_of_stretch(positions, stretch, positions.size)
-  same_positions_mark(positions, size, stretch, offsets_in(positions, stretch, positions.size))
 }
 
 proof fn start_steps(positions: [Int], stretch: Int, end: Int) {
@@ -185,14 +135,6 @@ spec fn is_placed(offsets: [u16], cursor: Int, positions: [Int], stretch: Int, e
   start <= cursor <= offsets.size and offsets[start..cursor] == offsets_in(positions, stretch, end)
 }
 
-proof fn nothing_is_placed(offsets: [u16], positions: [Int], stretch: Int) {
-  require offsets.size == positions.size, 0 <= stretch
-  claim is_placed(offsets, start_of(positions, stretch, positions.size), positions, stretch, 0)
-
-  starts_fit(positions, stretch, positions.size)
-  unfold is_placed(offsets, start_of(positions, stretch, positions.size), positions, stretch, 0)
-}
-
 proof fn next_is_placed(offsets: [u16], cursors: [Int], positions: [Int], index: Int) {
   require offsets.size == positions.size, 0 <= index < positions.size
   require 0 <= positions[index] < cursors.size * 65_536
@@ -204,15 +146,9 @@ proof fn next_is_placed(offsets: [u16], cursors: [Int], positions: [Int], index:
   claim every stretch, cursor in cursors {
     is_placed(placed, cursor + Int(stretch == own), positions, stretch, index + 1)
   } by {
-    unfold is_placed(offsets, cursor, positions, stretch, index)
-    unfold is_placed(placed, cursor + Int(stretch == own), positions, stretch, index + 1)
-    unfold offsets_in(positions, stretch, index + 1)
     if stretch < own { places_are_apart(positions, stretch, own, index) }
     if stretch > own { places_are_apart(positions, own, stretch, index + 1) }
   }
 
-  unfold is_placed(offsets, cursors[own], positions, own, index)
-  unfold offsets_in(positions, own, index + 1)
-  places_are_apart(positions, own, own + 1, index + 1)
   starts_fit(positions, own + 1, positions.size)
 }

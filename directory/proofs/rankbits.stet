@@ -9,14 +9,6 @@ proof fn counted_at(vector: BitVector, position: Int) {
   claim vector.count_before(false, position) == count_to(bits, false, end)
   claim if 0 <= position <= vector.lead.size { ones_to(bits, position) == ones_to(kept, position) }
   claim if 0 <= position < vector.lead.size { bits[position] == kept[position] }
-
-  counts_are_plain(bits, end)
-  counts_are_plain(bits, bits.size)
-  unfold vector.count_before(true, position)
-  unfold vector.count_before(false, position)
-  if 0 <= position <= vector.lead.size {
-    alike_bits_count_alike(bits, kept, vector.lead.size, position)
-  }
 }
 
 // A bit that's found in the lead of the crowded words is the same bit of the vector.
@@ -26,7 +18,6 @@ proof fn found_in_lead(vector: BitVector, bit: Bool, n: Int, found: Int) {
   claim is_nth(vector.bits, bit, n, found)
 
   counted_at(vector, vector.lead.size)
-  counted_at(vector, found)
   counts_compare(vector.crowded.bits(), vector.lead.size, found)
 }
 
@@ -47,7 +38,6 @@ proof fn selects_are_right(vector: BitVector, bit: Bool, n: Int) {
     counted_at(vector, found)
   }
 
-  counted_at(vector, vector.lead.size)
   counts_grow(kept, vector.lead.size, kept.size)
 }
 
@@ -55,22 +45,12 @@ proof fn selects_are_right(vector: BitVector, bit: Bool, n: Int) {
 proof fn same_rank_skips_nothing(vector: BitVector, from: Int, to: Int) {
   require ones_to(vector.bits, from) == ones_to(vector.bits, to)
   claim vector.has_no_one(from, to)
-
-  prove every position in from..to { not vector.holds(true, position) } by {
-    counts_grow(vector.bits, from, position)
-    counts_grow(vector.bits, position, to)
-  }
-
-  unfold vector.has_no_one(from, to)
 }
 
 proof fn ranked_at(vector: BitVector, position: Int) {
   claim vector.ones == total_of(vector.bits, true)
   claim vector.count_before(true, position) == ones_to(vector.bits, position)
   claim if position >= vector.size { ones_to(vector.bits, position) == vector.ones }
-
-  counted_at(vector, position)
-  if position >= vector.size { padding_has_no_ones(vector.bits, position) }
 }
 
 proof fn searches_ahead_are_right(vector: BitVector, position: Int) {
@@ -90,14 +70,8 @@ proof fn searches_ahead_are_right(vector: BitVector, position: Int) {
     }
   } by {
     counted_at(vector, found)
-    counts_compare(bits, found, position)
     same_rank_skips_nothing(vector, position, found)
   }
-
-  counted_at(vector, lead)
-  counted_at(vector, position)
-  ranked_at(vector, position)
-  if rank == vector.ones { same_rank_skips_nothing(vector, position, vector.size) }
 }
 
 proof fn searches_back_are_right(vector: BitVector, position: Int) {
@@ -115,14 +89,9 @@ proof fn searches_back_are_right(vector: BitVector, position: Int) {
     }
   } by {
     counted_at(vector, found)
-    counted_at(vector, position + 1)
     counts_compare(kept, position + 1, found)
-    counts_compare(bits, position + 1, found)
-    count_steps(bits, found)
     same_rank_skips_nothing(vector, found + 1, position + 1)
   }
 
-  counted_at(vector, position + 1)
   ranked_at(vector, position + 1)
-  if rank == 0 { same_rank_skips_nothing(vector, 0, position + 1) }
 }

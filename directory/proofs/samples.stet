@@ -12,8 +12,8 @@ proof fn extrapolation_is_beyond(last: Int, size: Int, from_last: Int, shift: Sh
   require 0 <= last < size, size - last <= 1 << 20, 0 < from_last <= 1 << shift
 
   spec item = last + ((size - last) << shift) / from_last
-  claim is_beyond(last, item, size, from_last, shift) by { cases shift }
-  claim item - last <= 1 << 34 by { cases shift }
+  claim is_beyond(last, item, size, from_last, shift)
+  claim item - last <= 1 << 34
 }
 
 // The nth bit is between two items, which are at most 2^14 bits of its kind and ten stretches
@@ -34,12 +34,7 @@ proof fn samples_surround(samples: Samples, n: Size) {
   index = n >> shift
   split_at_sample(n, total_of(bits, bit), shift)
   unfold are_samples(samples.positions.all(), shift, bits, bit)
-  counts_grow(bits, 0, bits.size)
-  sample_exists(total_of(bits, bit), shift, index)
   prove is_nth(bits, bit, index << shift, low)
-  if index + 2 < samples.positions.all().size {
-    prove is_nth(bits, bit, (index + 1) << shift, samples.high(n))
-  }
 
   counts_compare(bits, low, end)
   dense_bits_are_close(bits, bit, low, end)
@@ -47,9 +42,7 @@ proof fn samples_surround(samples: Samples, n: Size) {
 
 proof fn share_is_less(width: Int, part: Int, whole: Int, limit: Int, shift: Shift) {
   require 0 < width, 0 <= part < whole <= 16_384, width * whole <= limit << shift, limit <= 1 << 20
-  claim 0 <= width * part < 1 << 34 and 0 <= (width * part) >> shift < limit by { cases shift }
-
-  prove 0 <= width * part < width * whole
+  claim 0 <= width * part < 1 << 34 and 0 <= (width * part) >> shift < limit
 }
 
 proof fn guess_is_between(samples: Samples, n: Size) {
@@ -61,9 +54,7 @@ proof fn guess_is_between(samples: Samples, n: Size) {
 
   (bits, bit, shift) = (samples.bits, samples.bit, samples.shift)
   samples_surround(samples, n)
-  split_at_sample(n, total_of(bits, bit), shift)
   if high < bits.size {
-    prove (high - low) * (1 << shift) == (high - low) << shift by { cases shift }
     share_is_less(high - low, rest, 1 << shift, high - low, shift)
   } else {
     share_is_less(
@@ -87,10 +78,6 @@ proof fn blocks_surround(bits: [Bool], bit: Bool, n: Int, from: Int, to: Int, lo
   claim every block in low + 1..=high {
     (n - count_to(bits, bit, block * 256)).abs() <= 16_384
   } by {
-    counts_grow(bits, from, block * 256)
     counts_grow(bits, block * 256, to)
   }
-
-  counts_grow(bits, low * 256, from)
-  counts_grow(bits, to, high * 256 + 256)
 }

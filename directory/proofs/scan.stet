@@ -17,14 +17,8 @@ proof fn byte_counts(word: u64, offset: Int) {
     == ones_below(word, offset / 8 * 8) + byte_through(word, offset).count_ones()
 
   word_steps(word, offset)
-  word_ends(word)
-  word_counts_grow(word, 0, offset + 1)
-  unfold byte_through(word, offset)
-  if offset % 8 == 0 {
-    prove byte_through(word, offset).count_ones() == Int(has_bit(word, offset))
-  } else {
+  if offset % 8 == 0 {} else {
     byte_counts(word, offset - 1)
-    unfold byte_through(word, offset - 1)
     prove byte_through(word, offset).count_ones()
       == byte_through(word, offset - 1).count_ones() + Int(has_bit(word, offset))
   }
@@ -32,12 +26,12 @@ proof fn byte_counts(word: u64, offset: Int) {
 
 proof fn mask_grows(mask: u64, count: Int) {
   require 0 <= count < 64, mask == (1 << count) - 1
-  claim mask | (u64(1) << count) == (1 << (count + 1)) - 1 by { cases count }
+  claim mask | (u64(1) << count) == (1 << (count + 1)) - 1
 }
 
 proof fn mask_counts(mask: u64, count: Int) {
   require 0 <= count <= 64, mask == (1 << count) - 1
-  claim mask.count_ones() == count by { cases count }
+  claim mask.count_ones() == count
 }
 
 // The mask of a word's bits below `end`, which may be outside it.
@@ -60,8 +54,6 @@ proof fn mask_splits(word: u64, end: Int) {
   claim (word & mask_below(end)).count_ones() == ones_below(word, min(max(end, 0), 64))
   claim (word & ~mask_below(end)).count_ones()
     == word.count_ones() - (word & mask_below(end)).count_ones()
-
-  unfold ones_below(word, min(max(end, 0), 64))
 }
 
 proof fn half_block_counts(low: u64, high: u64, bits: [Bool], start: Int, offset: Int) {

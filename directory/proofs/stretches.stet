@@ -32,16 +32,6 @@ spec fn Stretches.agrees_at(self, index: Int, offset: Int) -> Bool {
   }
 }
 
-proof fn entries_count(all: [Stretch], bits: [Bool], offsets: [u16], kept: [Bool]) {
-  require lead_to(all, bits, offsets, kept)
-  claim every index, stretch in all {
-    stretch.ones_before == ones_to(bits, index * stretch_bits)
-  } by {
-    unfold lead_to(all, bits, offsets, kept)
-    unfold stretch.leads_to(bits, index, offsets, kept)
-  }
-}
-
 proof fn entry_at(table: Stretches, index: Int) {
   require 0 <= index < table.all.all().size
 
@@ -58,16 +48,7 @@ proof fn entry_at(table: Stretches, index: Int) {
   }
 
   offsets = table.lists.all()[..table.lists.all().size - 16]
-  prove stretch.leads_to(table.bits, index, offsets, table.kept) by {
-    unfold lead_to(table.all.all(), table.bits, offsets, table.kept)
-  }
-
-  unfold stretch.leads_to(table.bits, index, offsets, table.kept)
-  if stretch.layout() is not :crowded {
-    prove table.lists.of(stretch.span())
-      == offsets[stretch.start()..stretch.start() + stretch.count()]
-    listing_is_in_order(table.lists.of(stretch.span()), own, stretch.layout() is :ones_listed)
-  }
+  prove stretch.leads_to(table.bits, index, offsets, table.kept)
 }
 
 proof fn locate(table: Stretches, index: Int, offset: Int) {
@@ -82,12 +63,8 @@ proof fn locate(table: Stretches, index: Int, offset: Int) {
   if offset < own.size { stretch_has_bit(table.bits, index, offset) }
   if stretch.layout() is :crowded {
     stretch_counts(table.kept, stretch.start() / stretch_bits, offset)
-    if offset < own.size {
-      stretch_has_bit(table.kept, stretch.start() / stretch_bits, offset)
-    }
   } else {
     stretch_counts(table.bits, index, own.size)
-    listing_has(table.lists.of(stretch.span()), own, stretch.layout() is :ones_listed, 0)
     listing_counts(table.lists.of(stretch.span()), own, stretch.layout() is :ones_listed, offset)
   }
 }
@@ -105,11 +82,7 @@ proof fn listed_at(table: Stretches, index: Int, n: Int) {
   }
 
   entry_at(table, index)
-  listing_has(table.lists.of(span), stretch_of(table.bits, index), bit, n)
-  if 0 <= n < span.count {
-    stretch_counts(table.bits, index, table.lists.of(span)[n])
-    stretch_has_bit(table.bits, index, table.lists.of(span)[n])
-  }
+  if 0 <= n < span.count { stretch_counts(table.bits, index, table.lists.of(span)[n]) }
 }
 
 // A select in the crowded words stays in its stretch, and finds the vector's nth bit.
@@ -126,7 +99,6 @@ proof fn kept_at(table: Stretches, index: Int, bit: Bool, n: Int, found: Int) {
 
   locate(table, index, table.length(index))
   counts_compare(table.kept, found, start)
-  counts_compare(table.kept, start + table.length(index), found)
   locate(table, index, found - start)
 }
 
@@ -136,10 +108,6 @@ proof fn stretch_is_counted(before: [Size], bits: [Bool], bit: Bool, index: Int)
   claim before[index] == count_to(bits, bit, index * stretch_bits)
   claim before[index + 1] == count_to(bits, bit, min((index + 1) * stretch_bits, bits.size))
   claim before[index] <= before[index + 1] <= total_of(bits, bit)
-
-  unfold counts_stretches(before, bits, bit)
-  counts_grow(bits, index * stretch_bits, min((index + 1) * stretch_bits, bits.size))
-  counts_grow(bits, min((index + 1) * stretch_bits, bits.size), bits.size)
 }
 
 spec fn Stretches.pieces(self, bit: Bool) -> Pieces {
@@ -149,8 +117,6 @@ spec fn Stretches.pieces(self, bit: Bool) -> Pieces {
 proof fn pieces_count(table: Stretches, bit: Bool) {
   claim table.pieces(bit).total() == total_of(table.bits, bit)
   claim table.pieces(bit).before.size == table.all.all().size + 1
-
-  unfold counts_stretches(table.pieces(bit).before, table.bits, bit)
 }
 
 proof fn piece_is_stretch(table: Stretches, bit: Bool, index: Int) {
@@ -184,12 +150,9 @@ proof fn around(table: Stretches, position: Int) {
   claim ones_to(table.bits, position + 1) == rank + Int(table.bits[position])
   claim ones_to(table.bits, position + 1) <= table.ones
 
-  unfold are_neighbors(table.neighbors.all(), table.bits)
   locate(table, index, position % stretch_bits)
   locate(table, index, position % stretch_bits + 1)
   locate(table, index, table.length(index))
-  count_steps(table.bits, position)
-  counts_grow(table.bits, position + 1, table.bits.size)
 }
 
 // A one that's found in a crowded stretch's words is in the same place in the vector.
@@ -207,7 +170,6 @@ proof fn kept_one_at(table: Stretches, index: Int, from: Int, found: Int) {
   spec shift = index * stretch_bits - start
   claim is_nth(table.bits, true, ones_to(table.bits, from + shift) + ahead, found + shift)
 
-  counts_compare(table.kept, found, from)
   locate(table, index, from - start)
   locate(table, index, found - start)
 }
