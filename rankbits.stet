@@ -93,6 +93,7 @@ pub spec fn BitVector.has_no_one(self, from: Int, to: Int) -> Bool {
 // Builds a vector with a one wherever `bits` is true.
 pub fn BitVector.from_bits(bits: [Bool]) -> BitVector {
   claim result.bits == bits
+  claim terminates
 
   built = build_from_words(pack(bits), bits.size, is_packed: true, bits: proof_only(bits))
   freeze(built, bits.size, proof_only(bits))
@@ -106,6 +107,8 @@ pub fn BitVector.from_positions(positions: [Int], size: Size) -> BitVector fails
     result.size == size
       and every position in 0..size { result.bits[position] == positions.has(position) }
   }
+
+  claim terminates
 
   if positions.first_where(position => not 0 <= position < size) is some(position) {
     fail :position_outside(position, size)
@@ -124,6 +127,8 @@ pub fn BitVector.from_words(take words: List<u64>, size: Size) -> BitVector fail
       result.bits[position] == has_bit((old words)[position / 64], position % 64)
     }
   }
+
+  claim terminates
 
   needed = size.ceil_div(word_bits)
   if words.size != needed { fail :wrong_word_count(words.size, needed) }
