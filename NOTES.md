@@ -2,7 +2,7 @@
 
 ## Open questions about the spec
 - **Does "the nth one" count from 0 or from 1?** From 0. Rank counts the ones *before* a position, so only that makes the rank of the nth one equal n, as the spec asks.
-- **Who states the number of words that a query may scan?** The package does, in constants. A caller can't tune it.
+- **Who states the number of words that a query may scan?** The package does, in constants. A caller can't tune it. A listed stretch has no words, so its limit is in positions, four to a word, and the directory has a third limit. A rank in a list can read 27 positions, which is more bytes than the 4 words of `rank_scan_limit`.
 - **Is a set bit its own neighbor?** Here it is: both searches include the position that they start from.
 - **Does a stretch that's listed also keep its words?** No, its list is the only copy of its bits. So the space report's `bits` has only the crowded stretches, and `directory()` leaves out the listed positions, which `total()` includes.
 
@@ -12,7 +12,7 @@
 3. If I select the nth one, I land on a one whose rank is n. The same holds for zeros.
 4. Padding in the last word is never counted or found, as a one or as a zero.
 5. A search for a neighboring one never skips a one.
-6. No query scans more than the stated number of words, however long or lopsided the vector is.
+6. No query reads more than the stated number of words, of listed positions or of entries of the directory, however long or lopsided the vector is.
 7. The directory stays small, and the space report leaves none of it out.
 
 ## Other rules

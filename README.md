@@ -79,15 +79,23 @@ To measure your own machine, build with `stet build bench/main.stet -o tmp/bench
 
 ## What's proved, and what's tested
 
-Proved:
-- No query reads more words, listed positions or entries of the directory than the table above says, and each always ends. The compiler also checks that they never allocate.
-- The limit of 16 halvings always narrows a range to one place. That it's the right place is only tested.
-- A select gives none exactly when n is negative, or isn't below the vector's count of ones or zeros.
-- `from_positions` and `from_words` fail in exactly the cases above.
-- Given a stretch's size and its count of ones, the layout that's chosen follows the density rule above. Counting them, and building that layout, are only tested.
+Proved, for every input and every layout:
+- **A vector holds exactly the bits that it was given,** whichever way it's built, and `size`, `ones` and `zeros` count them. `from_positions` and `from_words` fail in exactly the cases above.
+- **Every query gives the right answer for those bits.** `get` gives the bit, and a rank is a plain count of the bits before the position. A select lands on the bit that has n of its kind before it, and gives none exactly when there's no such bit. A search for a neighbor finds a one and skips none, and gives none only if there's none on that side.
+- The rank of the nth one or zero is n. Padding is never counted or found.
+- **No query reads more words, listed positions or entries of the directory than the table above says.** The count leaves out the vector's own record, one entry of a constant table of masks for each rank, and a select's two hints to the cache.
+- Each stretch gets the layout that the density rule above gives it.
+- The space report's `directory()` and `total()` are within the limits above. Each is the length of the vector's lists times the size of their items.
+- Queries and building always end, and a query never panics. The compiler also checks that it never allocates.
+- No index, sum or conversion in the package can fail. Building panics only if the words or the lists would take 256 TiB. Running out of memory isn't covered.
+
+The claims are in rankbits.stet, and those on two calls are in proved.stet. They're about `bits`, a list of Bools that only proofs can read, so your own claims can use it too. The lemmas are in directory/proofs/.
 
 Only tested:
-- That the answers are right, including that the rank of the nth one or zero is n and that padding never counts. They're compared with plain counts and lists at every position of generated vectors and of each pair of layouts, around each rare bit of lopsided ones with tens of millions of bits, and at a sample of positions in vectors of 4.4 billion.
-- The space report, which is compared with what a copy of a vector allocates, and the limits on its size.
+- That the report has the right size for each item, and leaves out no list. It's compared with what a copy of a vector allocates. How it splits the total among its lines, its counts of stretches and its text are tested by examples.
+- That unevenly spread bits get closer samples, and when `from_words` frees its list. Whatever those choose, the answers and the limits are proved.
+- Which position or word count a failure reports.
 
-Indexes into the directory are checked at run time.
+Speed is only measured. A poor guess would make a query slower, but can't make it wrong or take it past its limits.
+
+The tests also compare the answers with plain counts and lists: at every position of generated vectors and of each pair of layouts, around each rare bit of lopsided ones with tens of millions of bits, and at a sample of positions in vectors of 4.4 billion.

@@ -1,5 +1,6 @@
-// The scan limits. Each query is repeated on a copy of the vector where every word that it isn't
-// meant to read has been inverted, and has to give the same answer.
+// The scan limits, from outside the count that the claims keep. Each query is repeated on a copy of
+// the vector where every word that it isn't meant to read has been inverted, and has to give the
+// same answer.
 import ./directory/crowded { with_words }
 import ./directory/words { stretch_bits }
 import ./tests/samples { Run, Runs, bits_of }
