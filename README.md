@@ -27,7 +27,7 @@ Positions and n count from 0. A query takes any Int, and outside the vector ther
 |-|-|
 | `BitVector.from_bits(bools)` | A vector with those bits |
 | `BitVector.from_positions(positions, size)` | A vector with ones there, in any order and with repeats. It fails if one is outside `0..size`. |
-| `BitVector.from_words(words, size)` | A vector that takes over a `List<u64>`, lowest bit first, and ignores the rest of the last word. It fails unless there are just enough words. |
+| `BitVector.from_words(words, size)` | A vector that takes over a `List<u64>`, lowest bit first, and ignores the rest of the last word. It fails unless there are just enough words. It also takes a `copy_limit` (below). |
 | `size`, `ones`, `zeros` | How many bits, ones and zeros it has |
 | `get(position)` | The bit, or none outside the vector |
 | `rank_ones(position)`, `rank_zeros(position)` | How many come before the position |
@@ -48,6 +48,8 @@ Each number is a constant. A select's are `select_scan_limit`, `select_list_limi
 
 Even a vector with no ones takes about `size / 600` bytes. Check a size that comes from outside before you build with it.
 
+`from_words` copies out the words that it needs and frees your list, if they take at most `copy_limit` bytes. That's 32 MiB unless you pass it. Past the limit it may keep the list, so that the bits are never in memory twice. The list's spare capacity then stays too, and **neither `space()` nor the limits on space count it.** So raise the limit for a large list that you've truncated, or pass 0 to build faster from one that has no spare capacity.
+
 ## How it works
 
 A vector is cut into stretches of 65,536 bits, and each gets the layout that suits its density.
@@ -62,7 +64,7 @@ A vector is cut into stretches of 65,536 bits, and each gets the layout that sui
 
 If any stretch is listed, a table leads each query to its stretch. It also has the nearest one on each side, so a search crosses a gap of any length in one step. Whenever a guess misses, the query halves the range that's left, at most 16 times.
 
-The directory never takes more than a tenth of the bits' size, plus 128 bytes. It doesn't include the listed positions, which take the place of words. The whole vector never takes more than 114% of the bits' size, plus 192 bytes.
+The directory never takes more than a tenth of the bits' size, plus 128 bytes. It doesn't include the listed positions, which take the place of words. All that the vector's lists hold never takes more than 114% of the bits' size, plus 192 bytes. The allocator may round a list up by a quarter.
 
 ## Speed
 

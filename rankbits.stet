@@ -38,6 +38,10 @@ pub const rank_directory_limit = 4
 pub const select_directory_limit = 52
 pub const neighbor_directory_limit = 61
 
+// A list that was pushed to more bytes than this takes little real memory for its spare capacity,
+// since those pages have never been touched.
+pub const default_copy_limit = 32 << 20
+
 pub type Space = space.Space
 pub type SelectSpace = space.SelectSpace
 
@@ -95,7 +99,7 @@ pub fn BitVector.from_bits(bits: [Bool]) -> BitVector {
   claim result.bits == bits
   claim terminates
 
-  built = build_from_words(pack(bits), bits.size, is_packed: true, bits: proof_only(bits))
+  built = build_from_words(pack(bits), bits.size, :packed, proof_only(bits))
   freeze(built, bits.size, proof_only(bits))
 }
 
@@ -120,7 +124,14 @@ pub fn BitVector.from_positions(positions: [Int], size: Size) -> BitVector fails
 // Builds a vector from `size` packed bits, where position 0 is the lowest bit of the first word.
 // The rest of the last word is ignored, whatever it holds. A spare word is refused, since it would
 // mean that the size is wrong and that bits would be lost.
-pub fn BitVector.from_words(take words: List<u64>, size: Size) -> BitVector fails BuildError {
+//
+// If the words that it keeps take at most `copy_limit` bytes, it copies them out and frees the
+// list. Otherwise it may keep the list, spare capacity and all, so as not to hold the bits twice.
+pub fn BitVector.from_words(
+  take words: List<u64>,
+  size: Size,
+  copy_limit: Size = default_copy_limit,
+) -> BitVector fails BuildError {
   claim fails == not (64 * old words.size - 64 < size <= 64 * old words.size)
   claim if succeeds {
     result.size == size and every position in 0..size {
@@ -134,7 +145,7 @@ pub fn BitVector.from_words(take words: List<u64>, size: Size) -> BitVector fail
   if words.size != needed { fail :wrong_word_count(words.size, needed) }
   bits: ProofOnly<List<Bool>> = proof_only(unpacked(words, size))
   pad(edit words, size)
-  freeze(build_from_words(words, size, is_packed: false, bits: bits), size, bits)
+  freeze(build_from_words(words, size, :given(copy_limit), bits), size, bits)
 }
 
 fn freeze(take built: Built, size: Size, bits: ProofOnly<List<Bool>>) -> BitVector {

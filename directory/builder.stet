@@ -43,13 +43,19 @@ pub spec fn are_parts(lead: Lead, crowded: Crowded, stretches: Stretches, bits: 
         and stretches.has_neighbors()))
 }
 
+// Where a list of words came from, which decides when it's worth copying the crowded ones out.
+pub type Origin =
+  // It was made from an input that's much larger, and has no spare capacity.
+  | packed
+  // It's the caller's, and there's no way to ask a list how much spare capacity it has.
+  | given(copy_limit: Size)
+
 // Builds from padded words, and moves the crowded ones to the front of that same list. Freeing the
-// rest takes a copy, which adds to the peak of memory. That doesn't matter if the words were made
-// from an input that's much larger, as `is_packed` says.
+// rest takes a copy, which adds to the peak of memory.
 pub fn build_from_words(
   take words: List<u64>,
   size: Size,
-  is_packed: Bool,
+  origin: Origin,
   bits: ProofOnly<List<Bool>>,
 ) -> Built {
   require words.size == padded_word_count(size)
@@ -75,9 +81,13 @@ pub fn build_from_words(
   }
 
   kept = padded_word_count(builder.crowded_size)
-  is_copy_small = kept <= words.size / 4
   are_lists_large = builder.lists.offsets.size * 16 > size / 32
-  if kept < words.size and (is_packed or is_copy_small or are_lists_large) {
+  should_copy = match origin {
+    :packed => kept < words.size
+    :given(copy_limit) => kept * 8 <= copy_limit or kept <= words.size / 4 or are_lists_large
+  }
+
+  if should_copy {
     words.truncate(kept)
     words.shrink_to_fit()
   }

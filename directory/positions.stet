@@ -14,7 +14,7 @@ pub fn build_from_positions(positions: [Int], size: Size) -> Built {
   // Past this density, the offsets would take more room than all of the words.
   bits: ProofOnly<List<Bool>> = proof_only(marked(positions, size))
   if positions.size * 16 >= size {
-    return build_from_words(words_at(positions, size), size, is_packed: true, bits: bits)
+    return build_from_words(words_at(positions, size), size, :packed, bits)
   }
 
   var filler = Filler { builder: Builder(size, bits) }

@@ -46,7 +46,7 @@ test "crowded stretches are found after they've moved, whether or not the rest i
   listed = stretch_of(each(Density.empty, Density.packed)).repeat(between)
   runs = listed + stretch_of(:half) + listed + [Run { density: :half, size: 77 }]
   bits = bits_of(runs, 2)
-  vector = BitVector.from_words(words_with_dirty_padding(bits), bits.size)
+  vector = BitVector.from_words(words_with_dirty_padding(bits), bits.size, copy_limit: 0)
   expect (vector.space().padding < 100) == (between == 4)
   expect BitVector.from_bits(bits).space().padding < 100
   expect_plain_answers(vector, bits)
@@ -54,7 +54,19 @@ test "crowded stretches are found after they've moved, whether or not the rest i
 
 test "the words of listed stretches are freed if their lists are large" {
   bits = bits_of(stretch_of(:thin) + stretch_of(:half), 2)
-  expect BitVector.from_words(words_with_dirty_padding(bits), bits.size).space().padding < 100
+  vector = BitVector.from_words(words_with_dirty_padding(bits), bits.size, copy_limit: 0)
+  expect vector.space().padding < 100
+}
+
+test "the list is freed if its crowded words are within the limit on copying" {
+  bits = bits_of(stretch_of(:empty) + stretch_of(:half), 2)
+  words = words_with_dirty_padding(bits)
+  freed = BitVector.from_bits(bits).space()
+  expect BitVector.from_words(words, bits.size).space() == freed
+  expect BitVector.from_words(words, bits.size, copy_limit: 8192).space() == freed
+
+  kept = BitVector.from_words(words, bits.size, copy_limit: 8191).space()
+  expect kept.padding == freed.padding + 8192
 }
 
 test "few positions give the same vector as its bits do, in any order and with repeats" {

@@ -77,6 +77,15 @@ test "the report accounts for all that a copy of the vector allocates" {
   expect allocated == vector.space().total()
 }
 
+test "crowded words of over 32 MiB aren't held twice" {
+  bytes = (32 << 20) + 8
+  var words = List.filled(bytes / 8, u64(0x5555)), ones = 0
+  allocated =
+    sim.bytes_allocated(() => { ones = BitVector.from_words(words.take(), bytes * 8).ones })
+
+  expect ones == bytes and allocated < bytes / 10
+}
+
 // Lumpy bits use up the budget for samples, and one listed stretch brings in the table.
 fn lumpy_with_lists(stretches_per_list: Size) -> BitVector {
   var words = List.filled(64 * 1024, u64(0))
@@ -89,7 +98,7 @@ fn lumpy_with_lists(stretches_per_list: Size) -> BitVector {
     }
   }
 
-  BitVector.from_words(words, words.size * 64)
+  BitVector.from_words(words, words.size * 64, copy_limit: 0)
 }
 
 test "lumpy stretches with a few long lists among them come close to both limits" {
