@@ -89,7 +89,7 @@ Proved, for every input and every layout:
 - Each stretch gets the layout that the density rule above gives it.
 - The space report's `directory()` and `total()` are within the limits above. Each is the length of the vector's lists times the size of their items.
 - Queries and building always end, and a query never panics. The compiler also checks that it never allocates.
-- No index, sum or conversion in the package can fail. Building panics only if the words or the lists would take 256 TiB. Running out of memory isn't covered.
+- No index, sum or conversion in the package can fail. Building never panics for a vector of up to 2^51 bits, which is 256 TiB. Running out of memory isn't covered.
 
 The claims are in rankbits.stet, and those on two calls are in proved.stet. They're about `bits`, a list of Bools that only proofs can read, so your own claims can use it too. The lemmas are in directory/proofs/.
 

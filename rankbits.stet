@@ -6,7 +6,9 @@ must only panic explicitly
 
 part directory/proofs/rankbits
 
-import ./directory/builder { Built, Lead, are_parts, build_from_positions, build_from_words }
+import ./directory/builder {
+  Built, Lead, are_parts, build_from_positions, build_from_words, too_large,
+}
 import ./directory/crowded { Crowded }
 import ./directory/metered { entries_read, offsets_read, words_read }
 import ./directory/model {
@@ -98,6 +100,7 @@ pub spec fn BitVector.has_no_one(self, from: Int, to: Int) -> Bool {
 pub fn BitVector.from_bits(bits: [Bool]) -> BitVector {
   claim result.bits == bits
   claim terminates
+  claim never panics except [too_large]
 
   built = build_from_words(pack(bits), bits.size, :packed, proof_only(bits))
   freeze(built, bits.size, proof_only(bits))
@@ -113,6 +116,7 @@ pub fn BitVector.from_positions(positions: [Int], size: Size) -> BitVector fails
   }
 
   claim terminates
+  claim never panics except [too_large]
 
   if positions.first_where(position => not 0 <= position < size) is some(position) {
     fail :position_outside(position, size)
@@ -140,6 +144,7 @@ pub fn BitVector.from_words(
   }
 
   claim terminates
+  claim never panics except [too_large]
 
   needed = size.ceil_div(word_bits)
   if words.size != needed { fail :wrong_word_count(words.size, needed) }

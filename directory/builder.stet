@@ -189,7 +189,7 @@ fn Builder.add(edit self, layout: Layout, ones: Size, offsets: [u16]) {
   (base, size) = (@stretches.size * stretch_bits, @next_size())
   span = @lists.add(offsets)
   start = if layout is :crowded { @crowded_size } else { span.start }
-  fitted = Start.of(start) else panic("a vector's words, and its lists, take under 256 TiB")
+  fitted = Start.of(start) else too_large(@size)
   stretch = Stretch(@ones, layout, fitted, span.count)
   @stretches.push(stretch)
   @ones += ones
@@ -203,6 +203,13 @@ fn Builder.add(edit self, layout: Layout, ones: Size, offsets: [u16]) {
   } else {
     proof listed_stretch_is_added(before, stretch, offsets)
   }
+}
+
+// This is the only way that building can panic.
+pub fn too_large(size: Size) -> never {
+  proved require size > 1 << 51
+
+  panic("a vector of {size} bits needs 256 TiB or more for its words or its lists")
 }
 
 fn Builder.finish(take self, take words: List<u64>) -> Built {
