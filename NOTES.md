@@ -16,7 +16,6 @@
 7. The directory stays small, and the space report leaves none of it out.
 
 ## Other rules
-- `from_positions` reports the first position in the list that's outside the vector.
 - `from_words` builds in the list that it's given. It copies the crowded words out, and frees the list, only if they take at most `copy_limit` bytes, or are at most a quarter of it, or if some stretches are listed and their positions take over 1/32 of it. Otherwise it keeps the list's spare capacity, and the listed stretches' words, which the space report counts as padding.
 - The space report counts the items in the vector's lists. It leaves out that spare capacity, the vector's own record and the allocator's overhead.
 - In the space report, a crowded stretch counts as sampled for both ones and zeros. A listed one counts only for the kind that it lists, and an empty one lists its ones.

@@ -82,7 +82,7 @@ To measure your own machine, build with `stet build bench/main.stet -o tmp/bench
 ## What's proved, and what's tested
 
 Proved, for every input and every layout:
-- **A vector holds exactly the bits that it was given,** whichever way it's built, and `size`, `ones` and `zeros` count them. `from_positions` and `from_words` fail in exactly the cases above.
+- **A vector holds exactly the bits that it was given,** whichever way it's built, and `size`, `ones` and `zeros` count them. `from_positions` and `from_words` fail in exactly the cases above. The failure names the first position that's outside, or how many words were given and needed.
 - **Every query gives the right answer for those bits.** `get` gives the bit, and a rank is a plain count of the bits before the position. A select lands on the bit that has n of its kind before it, and gives none exactly when there's no such bit. A search for a neighbor finds a one and skips none, and gives none only if there's none on that side.
 - The rank of the nth one or zero is n. Padding is never counted or found.
 - **No query reads more words, listed positions or entries of the directory than the table above says.** The count leaves out the vector's own record, one entry of a constant table of masks for each rank, and a select's two hints to the cache.
@@ -96,7 +96,6 @@ The claims are in rankbits.stet, and those on two calls are in proved.stet. They
 Only tested:
 - That the report has the right size for each item, and leaves out no list. It's compared with what a copy of a vector allocates. How it splits the total among its lines, its counts of stretches and its text are tested by examples.
 - That unevenly spread bits get closer samples, and when `from_words` frees its list. Whatever those choose, the answers and the limits are proved.
-- Which position or word count a failure reports.
 
 Speed is only measured. A poor guess would make a query slower, but can't make it wrong or take it past its limits.
 

@@ -110,6 +110,11 @@ pub fn BitVector.from_bits(bits: [Bool]) -> BitVector {
 // order.
 pub fn BitVector.from_positions(positions: [Int], size: Size) -> BitVector fails BuildError {
   claim fails == positions.any(position => position < 0 or position >= size)
+  claim if positions.find_where(position => position < 0 or position >= size) is some(index) {
+    first = positions[index]
+    fails :position_outside(first, size)
+  }
+
   claim if succeeds {
     result.size == size
       and every position in 0..size { result.bits[position] == positions.has(position) }
@@ -137,6 +142,12 @@ pub fn BitVector.from_words(
   copy_limit: Size = default_copy_limit,
 ) -> BitVector fails BuildError {
   claim fails == not (64 * old words.size - 64 < size <= 64 * old words.size)
+  claim if fails {
+    fails :wrong_word_count(given, enough)
+      and given == old words.size
+      and 64 * enough - 64 < size <= 64 * enough
+  }
+
   claim if succeeds {
     result.size == size and every position in 0..size {
       result.bits[position] == has_bit((old words)[position / 64], position % 64)

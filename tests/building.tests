@@ -25,6 +25,10 @@ test "a position outside the vector is refused" {
   expect BitVector.from_positions([2, position], 10) fails :position_outside(position, 10)
 }
 
+test "the first position that's outside is the one reported" {
+  expect BitVector.from_positions([2, 11, 12, -1], 10) fails :position_outside(11, 10)
+}
+
 test "too few words or too many are refused" {
   expect BitVector.from_words([0], 65) fails :wrong_word_count(1, 2)
   expect BitVector.from_words([0, 0], 64) fails :wrong_word_count(2, 1)
