@@ -303,6 +303,8 @@ pub inline fn BitVector.previous_one(self, position: Int) -> Int? {
 
 // Itemizes the vector's memory. Unlike a query, it visits every stretch.
 pub fn BitVector.space(self) -> Space {
+  claim space.accounts_for(result, @crowded, @stretches)
+
   // The directory takes at most a tenth of the bits' size, and the whole vector 114% of it.
   claim result.directory() <= @size / 8 / 10 + 128
   claim result.total() <= @size / 8 * 114 / 100 + 192

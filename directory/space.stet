@@ -44,10 +44,14 @@ pub spec fn are_small(crowded: Crowded, stretches: Stretches, size: Int) -> Bool
     and total_bytes(crowded, stretches) <= size / 8 * 114 / 100 + 192
 }
 
+// The report's lines add up to the sizes of the lists.
+pub spec fn accounts_for(report: Space, crowded: Crowded, stretches: Stretches) -> Bool {
+  report.directory() == directory_bytes(crowded, stretches)
+    and report.total() == total_bytes(crowded, stretches)
+}
+
 pub fn measure(crowded: Crowded, stretches: Stretches) -> Space {
-  // The report's lines add up to the sizes of the lists.
-  claim result.directory() == directory_bytes(crowded, stretches)
-  claim result.total() == total_bytes(crowded, stretches)
+  claim accounts_for(result, crowded, stretches)
 
   proof both_kinds_are_listed(stretches.all.all())
 
