@@ -41,3 +41,17 @@ test "a clump is found wherever it is, though it makes every guess wrong" {
 test "any offsets are found" (offsets: List<u16>) {
   expect_plain_answers(Set.of(offsets).keys().sorted())
 }
+
+type Scarce = List<u16> where it.size < 2048
+
+// A wrong mark would only make a search slower, so no answer shows it.
+test "a guess is exact at the start of each segment" (drawn: Scarce) {
+  offsets = Set.of(drawn).keys().sorted()
+  var open = OpenLists.empty()
+  _ = open.add([3, 65_535])
+  span = open.add(offsets)
+  lists = open.finish()
+  for start in 0..stretch_bits by segment_bits {
+    expect lists.guess(span, stretch_bits + start) == offsets.count(offset => offset < start)
+  }
+}
