@@ -64,7 +64,7 @@ A vector is cut into stretches of 65,536 bits, and each gets the layout that sui
 
 If any stretch is listed, a table leads each query to its stretch. It also has the nearest one on each side, so a search crosses a gap of any length in one step. Whenever a guess misses, the query halves the range that's left, at most 16 times.
 
-The directory never takes more than a tenth of the bits' size, plus 128 bytes. It doesn't include the listed positions, which take the place of words. All that the vector's lists hold never takes more than 114% of the bits' size, plus 192 bytes. The allocator may round a list up by a quarter.
+The directory never takes more than a tenth of the bits' size, plus 128 bytes. It doesn't include the listed positions, which take the place of words. The items in all of the vector's lists never take more than 114% of the bits' size, plus 192 bytes. The allocator may round a list up by a quarter.
 
 ## Speed
 
@@ -88,15 +88,15 @@ Proved, for every input and every layout:
 - **No query reads more words, listed positions or entries of the directory than the table above says.** The count leaves out the vector's own record, one entry of a constant table of masks for each rank, and a select's two hints to the cache.
 - Each stretch gets the layout that the density rule above gives it.
 - The space report's `directory()` and `total()` are within the limits above. Each is the length of the vector's lists times the size of their items.
-- Queries and building always end, and a query never panics. The compiler also checks that it never allocates.
+- Queries and building always end, and a query never panics. The compiler also checks that it never allocates, in this project's native builds.
 - No index, sum or conversion in the package can fail. Building never panics for a vector of up to 2^51 bits, which is 256 TiB. Running out of memory isn't covered.
 
 The claims are in rankbits.stet, and those on two calls are in proved.stet. They're about `bits`, a list of Bools that only proofs can read, so your own claims can use it too. The lemmas are in directory/proofs/.
 
 Only tested:
-- That the report has the right size for each item, and leaves out no list. It's compared with what a copy of a vector allocates. How it splits the total among its lines, its counts of stretches and its text are tested by examples.
+- That the report has the right size for each item, and leaves out no list. It's compared with what a copy of a vector allocates, and test/memory.stet compares it with the memory that vectors really hold. No claim covers spare capacity. How it splits the total among its lines, its counts of stretches and its text are tested by examples.
 - That unevenly spread bits get closer samples, and when `from_words` frees its list. Whatever those choose, the answers and the limits are proved.
 
-Speed is only measured. A poor guess would make a query slower, but can't make it wrong or take it past its limits.
+Speed is only measured, and the counts that a list's search guesses from are only tested. A poor guess would make a query slower, but can't make it wrong or take it past its limits.
 
 The tests also compare the answers with plain counts and lists: at every position of generated vectors and of each pair of layouts, around each rare bit of lopsided ones with tens of millions of bits, and at a sample of positions in vectors of 4.4 billion.
