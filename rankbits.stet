@@ -4,19 +4,22 @@
 pub module
 must only panic explicitly
 
-part directory/proofs/rankbits
+part directory/saving, directory/proofs/rankbits
 
+import crc
 import ./directory/builder {
   Built, Lead, are_parts, build_from_positions, build_from_words, too_large,
 }
 import ./directory/crowded { Crowded }
+import ./directory/form
+import ./directory/lists { Lists, Span }
 import ./directory/metered { entries_read, offsets_read, words_read }
 import ./directory/model {
   count_to, counts_compare, counts_grow, is_nth, marked, ones_to, total_of, unpacked,
 }
 import ./directory/space
 import ./directory/stretches { Stretches }
-import ./directory/words { pack, pad, word_bits }
+import ./directory/words { pack, pad, stretch_bits, word_bits }
 
 // The most words of crowded stretches that each kind of query reads, whatever the vector's size or
 // density. A search for a neighbor reads a few nearby words, and then takes a rank and a select.
@@ -162,6 +165,20 @@ pub fn BitVector.from_words(
   bits: ProofOnly<List<Bool>> = proof_only(unpacked(words, size))
   pad(edit words, size)
   freeze(build_from_words(words, size, :given(copy_limit), bits), size, bits)
+}
+
+// Returns the vector in the saved form that README.md gives. The same bits always give the same
+// bytes, however the vector was built.
+pub fn BitVector.save(self) -> List<u8> {
+  var bytes = List<u8>()
+  bytes.reserve_exact(@saved_size())
+  bytes.extend(form.letters)
+  bytes.push(form.version)
+  bytes.put_le64(u64(@size))
+  for index in 0..@size.ceil_div(stretch_bits) { @put_stretch(index, edit bytes) }
+
+  bytes.put_le32(crc.crc32(0, bytes))
+  bytes
 }
 
 fn freeze(take built: Built, size: Size, bits: ProofOnly<List<Bool>>) -> BitVector {

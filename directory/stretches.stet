@@ -66,7 +66,7 @@ pub inline fn Stretch.start(self) -> Size { Int(@packed >> 13) }
 // The length of its list.
 pub inline fn Stretch.count(self) -> u16 { u16((@packed >> 2) & 0x7ff) }
 
-inline fn Stretch.span(self) -> Span { Span { start: @start(), count: @count() } }
+pub inline fn Stretch.span(self) -> Span { Span { start: @start(), count: @count() } }
 
 // The nearest ones outside a stretch, so that a search crosses a gap of any length in one step.
 data Neighbors { previous: Int, next: Int }

@@ -3,7 +3,7 @@
 import random
 import rankbits { BitVector }
 import ./samples {
-  Density, Run, bits_of, expect_small_directory, positions_of, words_with_dirty_padding,
+  Density, Run, bits_of, expect_small_directory, positions_of, stretch_of, words_with_dirty_padding,
 }
 
 // Asks about every `step`-th position.
@@ -31,8 +31,6 @@ fn expect_plain_answers(vector: BitVector, bits: [Bool], step: Int = 1) {
   expect vector.select_one(ones) is none and vector.select_zero(zeros) is none
   expect_small_directory(vector)
 }
-
-fn stretch_of(density: Density) -> List<Run> { List.filled(2, Run { density, size: 32_768 }) }
 
 test "any layout can follow any other, and end the vector" {
   set_time_limit(120s)

@@ -16,6 +16,8 @@ pub table Density | chance: F64 {
 pub data Run { density: Density, size: u16 }
 pub type Runs = List<Run> where it.size <= 5
 
+pub fn stretch_of(density: Density) -> List<Run> { List.filled(2, Run { density, size: 32_768 }) }
+
 // Joins runs of random bits, each with its own density.
 pub fn bits_of(runs: [Run], seed: Int) -> List<Bool> {
   var rng = random.new(seed), bits = List<Bool>()
