@@ -8,7 +8,7 @@ part directory/saving, directory/proofs/rankbits
 
 import crc
 import ./directory/builder {
-  Built, Lead, are_parts, build_from_positions, build_from_words, too_large,
+  Built, Lead, are_parts, build_from_bytes, build_from_positions, build_from_words, too_large,
 }
 import ./directory/crowded { Crowded }
 import ./directory/form
@@ -49,6 +49,7 @@ pub const default_copy_limit = 32 << 20
 
 pub type Space = space.Space
 pub type SelectSpace = space.SelectSpace
+pub type LoadError = form.LoadError
 
 // Why a vector couldn't be built.
 pub type BuildError =
@@ -179,6 +180,15 @@ pub fn BitVector.save(self) -> List<u8> {
 
   bytes.put_le32(crc.crc32(0, bytes))
   bytes
+}
+
+// Reads one saved vector from the front of the bytes, and returns it with the number of bytes that
+// it used. It ignores what follows, and refuses anything that `save` wouldn't write. Its time and
+// memory go by the bytes that it reads, whatever size they name.
+pub fn BitVector.load(bytes: [u8]) -> (BitVector, Size) fails LoadError {
+  size = form.read_header(bytes)
+  (built, used) = build_from_bytes(bytes, size)
+  (freeze(built, size, proof_only(form.decoded(bytes))), used)
 }
 
 fn freeze(take built: Built, size: Size, bits: ProofOnly<List<Bool>>) -> BitVector {

@@ -1,12 +1,14 @@
 // Chooses each stretch's layout, and sorts a vector's bits into crowded words and lists.
-part positions, proofs/builder, proofs/positions
+part loading, positions, proofs/builder, proofs/positions
 
+import crc
 import ./crowded { Crowded }
+import ./form { LoadError }
 import ./lists { OpenLists, is_in_order }
 import ./model {
-  bit_at, count_to, counts_compare, counts_grow, is_dense, is_listing, is_nth, is_set, is_word,
-  marked, ones_below, ones_to, packs, set_bits_are_packed, start_alike, stretch_counts, stretch_of,
-  stretches_for, total_of, whole_word_counts, word_is_counted, words_for,
+  bit_at, count_to, counts_compare, counts_grow, has_offset, is_dense, is_listing, is_nth, is_set,
+  is_word, marked, ones_below, ones_to, packs, set_bits_are_packed, start_alike, stretch_counts,
+  stretch_of, stretches_for, total_of, whole_word_counts, word_is_counted, words_for,
 }
 import ./space { are_small }
 import ./stretches {

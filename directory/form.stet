@@ -1,5 +1,6 @@
 // The saved form of a vector: a header, each stretch's count of ones and its body, and a checksum.
 // A body is the stretch's listed offsets, or its words.
+import ./model { has_offset, stretches_for }
 
 pub const letters = "RKB"
 pub const version: u8 = 1
@@ -8,3 +9,104 @@ pub const version: u8 = 1
 pub const header_bytes = 12
 pub const count_bytes = 4
 pub const checksum_bytes = 4
+
+// Why a vector couldn't be loaded.
+pub type LoadError = not_a_saved_vector | unknown_version(version: u8) | cut_short | damaged
+
+LoadError is Shown {
+  fn text(self) -> Text {
+    match self {
+      :not_a_saved_vector => "the bytes are not a saved vector"
+      :unknown_version(found) => "the saved vector is of unknown version {found}"
+      :cut_short => "the saved vector is cut short"
+      :damaged => "the saved vector is damaged"
+    }
+  }
+}
+
+// Returns the size in bits that the header names.
+pub fn read_header(bytes: [u8]) -> Size fails LoadError {
+  if not letters.bytes.starts_with(bytes.first_items(letters.size)) { fail :not_a_saved_vector }
+  found = bytes.get(letters.size) else fail :cut_short
+  if found != version { fail :unknown_version(found) }
+  size = bytes.le64(letters.size + 1) else fail :cut_short
+  Size.of(size) else fail :damaged
+}
+
+// The rest is what the claims are about, and isn't compiled. It spells out its own numbers, so that
+// it shares no slip with the code.
+
+// A stretch of `size` bits lists its ones, or its zeros.
+pub spec fn lists(bit: Bool, ones: Int, size: Int) -> Bool {
+  size >= 16_384 and 0 <= (if bit { ones } else { size - ones }) * 32 < size
+}
+
+pub spec fn body_size(ones: Int, size: Int) -> Int {
+  if lists(true, ones, size) { return 2 * ones }
+  if lists(false, ones, size) { 2 * (size - ones) } else { 8 * ((size + 63) / 64) }
+}
+
+// The number of bits in one stretch of a vector of `size` bits.
+pub spec fn stretch_size(size: Int, index: Int) -> Int {
+  max(min(65_536, size - index * 65_536), 0)
+}
+
+pub spec fn named_size(bytes: [u8]) -> Int {
+  if bytes.size >= 12 { Int(bytes.load_le64(4)) } else { 0 }
+}
+
+pub spec fn count_at(bytes: [u8], at: Int) -> Int {
+  if 0 <= at <= bytes.size - 4 { Int(bytes.load_le32(at)) } else { 0 }
+}
+
+// Where a stretch starts in the bytes, going by the counts of those before it.
+pub spec fn place_of(bytes: [u8], size: Int, index: Int) -> Int {
+  decreases index
+  claim result >= 12 + 4 * max(index, 0)
+
+  if index <= 0 { return 12 }
+  at = place_of(bytes, size, index - 1)
+  at + 4 + body_size(count_at(bytes, at), stretch_size(size, index - 1))
+}
+
+pub spec fn offsets_of(body: [u8]) -> [u16] {
+  range_list(0, body.size / 2).map(n => body.load_le16(2 * n))
+}
+
+// The bits that a stretch stands for, if it isn't damaged.
+pub spec fn decoded_body(body: [u8], ones: Int, size: Int) -> [Bool] {
+  opaque
+
+  claim result.size == max(size, 0)
+
+  range_list(0, size).map(offset => decoded_bit(body, ones, size, offset))
+}
+
+spec fn decoded_bit(body: [u8], ones: Int, size: Int, offset: Int) -> Bool {
+  if lists(true, ones, size) { return has_offset(offsets_of(body), offset) }
+  if lists(false, ones, size) { return not has_offset(offsets_of(body), offset) }
+  0 <= offset / 64 < body.size / 8 and has_bit(body.load_le64(8 * (offset / 64)), offset % 64)
+}
+
+pub spec fn decoded_stretch(bytes: [u8], at: Int, size: Int) -> [Bool] {
+  ones = count_at(bytes, at)
+  end = at + 4 + body_size(ones, size)
+  decoded_body(if 0 <= at + 4 <= end <= bytes.size { bytes[at + 4..end] } else { [] }, ones, size)
+}
+
+// The bits of the first `count` stretches.
+pub spec fn decoded_to(bytes: [u8], size: Int, count: Int) -> [Bool] {
+  opaque
+
+  decreases count
+  claim result.size == max(min(count * 65_536, size), 0)
+
+  if count <= 0 { return [] }
+  decoded_to(bytes, size, count - 1)
+    + decoded_stretch(bytes, place_of(bytes, size, count - 1), stretch_size(size, count - 1))
+}
+
+// The bits that the bytes stand for, if they start with a saved vector.
+pub spec fn decoded(bytes: [u8]) -> [Bool] {
+  decoded_to(bytes, named_size(bytes), stretches_for(named_size(bytes)))
+}

@@ -128,3 +128,7 @@ pub spec fn marked(positions: [Int], size: Int) -> [Bool] {
 pub spec fn is_set(words: [u64], position: Int) -> Bool {
   0 <= position < 64 * words.size and has_bit(words[position / 64], position % 64)
 }
+
+pub spec fn has_offset(offsets: [u16], position: Int) -> Bool {
+  any offset in offsets { offset == position }
+}

@@ -39,6 +39,14 @@ test "any layout can follow any other, and end the vector" {
   expect_plain_answers(BitVector.from_words(words_with_dirty_padding(bits), bits.size), bits)
 }
 
+test "a loaded vector answers as its bits do, with any layout after any other" {
+  set_time_limit(120s)
+  tail = Run { density: each(Density.all), size: each(77, 20_001) }
+  bits = bits_of(stretch_of(each(Density.all)) + [tail], 5)
+  (loaded, _) = BitVector.load(BitVector.from_bits(bits).save())
+  expect_plain_answers(loaded, bits, 7)
+}
+
 test "crowded stretches are found after they've moved, whether or not the rest is freed" {
   between = each(1, 4)
   listed = stretch_of(each(Density.empty, Density.packed)).repeat(between)

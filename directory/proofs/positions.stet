@@ -1,9 +1,5 @@
 part of builder
 
-spec fn has_offset(offsets: [u16], position: Int) -> Bool {
-  any offset in offsets { offset == position }
-}
-
 // The bits have ones at just these offsets.
 spec fn mark(offsets: [u16], bits: [Bool]) -> Bool {
   opaque
