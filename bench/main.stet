@@ -1,4 +1,5 @@
-// Times building and each query, on vectors of several shapes. Its argument is the number of bits.
+// Times building, each query, saving and loading, on vectors of several shapes. Its argument is the
+// number of bits.
 import random
 import rankbits { BitVector }
 
@@ -44,6 +45,23 @@ inline fn time_query(limit: Int, edit rng: random.Rng, query: fn(Int) -> Int?) -
   "{(F64(best.micros()) * 1000.0 / F64(query_count)).to_fixed(1)} ns"
 }
 
+// Returns the best time of three calls, each of which gives the size of the saved form.
+inline fn time_call<E>(call: fn() -> Int fails E) -> Text {
+  var best = forever
+  for _ in 0..3 {
+    start = Clock.monotonic()
+    if call() == 0 { Log.line("an empty saved form") }
+    best = min(best, Clock.monotonic() - start)
+  }
+
+  "{(F64(best.micros()) / 1000.0).to_fixed(2)} ms"
+}
+
+fn time_load(vector: BitVector) -> Text {
+  saved = vector.save()
+  time_call(() => BitVector.load(saved).1)
+}
+
 fn print_row(cells: [Text]) {
   Console.print(cells.map(cell => cell.pad_start(12)).join(""))
 }
@@ -59,7 +77,9 @@ fn main() -> u8 {
 }
 
 fn print_timings(size: Size) {
-  print_row(["shape", "build", "space", "rank_ones", "select_one", "select_zero", "next_one"])
+  print_row([
+    "shape", "build", "space", "rank_ones", "select_one", "select_zero", "next_one", "save", "load",
+  ])
   var rng = random.new(1)
   for shape in Shape.all {
     words = words_of(shape, size, edit rng)
@@ -74,6 +94,8 @@ fn print_timings(size: Size) {
       time_query(vector.ones, edit rng, n => vector.select_one(n)),
       time_query(vector.zeros, edit rng, n => vector.select_zero(n)),
       time_query(size, edit rng, position => vector.next_one(position)),
+      time_call(() => vector.save().size),
+      time_load(vector),
     ])
   }
 }

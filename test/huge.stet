@@ -34,24 +34,37 @@ fn has_right_neighbors(vector: BitVector, period: Size, position: Int) -> Bool {
     and vector.next_one(position) == (if next < size { next } else { none })
 }
 
+fn is_right(vector: BitVector, rare_bit: Bool, period: Size) -> Bool {
+  for distance in 0..size by 4999 {
+    position = size - 1 - distance
+    for at in [position, position - position % period] {
+      if not is_right_at(vector, rare_bit, period, at) {
+        Log.line("wrong answer at {at}, with period {period}")
+        return false
+      }
+    }
+  }
+
+  space = vector.space()
+  Console.print("{space}")
+  if space.directory() > size / 8 / 10 {
+    Log.line("the directory is too large, with period {period}")
+    return false
+  }
+
+  true
+}
+
 fn main() -> u8 {
   // The first two list their rare bits, and the last keeps its words.
   for (rare_bit, period) in [(true, 1001), (false, 5003), (true, 31)] {
     vector = vector_with_rare(rare_bit, period)
-    for distance in 0..size by 4999 {
-      position = size - 1 - distance
-      for at in [position, position - position % period] {
-        if not is_right_at(vector, rare_bit, period, at) {
-          Log.line("wrong answer at {at}, with period {period}")
-          return 1
-        }
-      }
-    }
+    if not is_right(vector, rare_bit, period) { return 1 }
 
-    space = vector.space()
-    Console.print("{space}")
-    if space.directory() > size / 8 / 10 {
-      Log.line("the directory is too large, with period {period}")
+    saved = vector.save()
+    (loaded, used) = BitVector.load(saved)
+    if used != saved.size or not is_right(loaded, rare_bit, period) {
+      Log.line("the loaded vector is wrong, with period {period}")
       return 1
     }
   }

@@ -15,7 +15,14 @@ const bytes_per_case = 24_000_000
 // The allocator rounds a list's size up, by as much as a quarter. Doubling would add over 80%.
 const max_percent = 140
 
-type Source = bits | sorted_positions | unsorted_positions | pushed_words | truncated_words
+type Source =
+  | bits
+  | sorted_positions
+  | unsorted_positions
+  | pushed_words
+  | truncated_words
+  | saved_bytes
+
 type Shape = crowded | listed | mostly_crowded | mostly_empty
 
 fn words_of(shape: Shape) -> List<u64> {
@@ -53,6 +60,7 @@ fn Inputs.build(self, source: Source) -> BitVector {
       words.truncate(word_count)
       BitVector.from_words(words, size)
     }
+    :saved_bytes => BitVector.load(BitVector.from_words(@words, size).save()).0
   }
 }
 

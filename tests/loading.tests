@@ -49,6 +49,24 @@ test "a loaded vector has no words for listed stretches, even if the original ke
   expect loaded.space().padding == original.space().padding - 8192
 }
 
+test "four billion sparse bits are saved and loaded without their 500 MB of words" {
+  original = BitVector.from_positions(List.filled_by(10_000, n => n * 400_000), 4_000_000_000)
+  allocated = sim.bytes_allocated(() => {
+    saved = original.save()
+    (loaded, used) = BitVector.load(saved)
+    expect saved.size == 265_440 and used == 265_440
+    expect (loaded.size, loaded.ones, loaded.space()) == (original.size, 10_000, original.space())
+    for n in 0..10_000 { expect loaded.select_one(n) == n * 400_000 }
+  })
+
+  expect allocated < 20_000_000
+}
+
+test "loading allocates the crowded words only once" {
+  saved = BitVector.from_words(List.filled(17 * 1024 + 1, u64(0x5555)), 17 * 65_536 + 3).save()
+  expect sim.bytes_allocated(() => { _ = BitVector.load(saved) }) < saved.size * 110 / 100
+}
+
 test "every incomplete beginning is cut short" {
   for saved in [empty_form, crowded_form, listed_form] {
     for end in 0..saved.size { expect BitVector.load(saved[..end]) fails :cut_short }
