@@ -15,10 +15,11 @@ import ./directory/form
 import ./directory/lists { Lists, Span }
 import ./directory/metered { entries_read, offsets_read, words_read }
 import ./directory/model {
-  count_to, counts_compare, counts_grow, is_nth, marked, ones_to, total_of, unpacked,
+  count_to, counts_compare, counts_grow, is_listing, is_nth, is_word, marked, ones_to,
+  stretch_counts, stretch_has_bit, stretch_of, stretches_for, total_of, unpacked,
 }
 import ./directory/space
-import ./directory/stretches { Stretches }
+import ./directory/stretches { Stretches, entry_at, suits }
 import ./directory/words { pack, pad, stretch_bits, word_bits }
 
 // The most words of crowded stretches that each kind of query reads, whatever the vector's size or
@@ -171,14 +172,27 @@ pub fn BitVector.from_words(
 // Returns the vector in the saved form that README.md gives. The same bits always give the same
 // bytes, however the vector was built.
 pub fn BitVector.save(self) -> List<u8> {
+  claim form.starts_with_form(result, @bits) and result.size == form.form_size(result)
+  claim terminates
+  claim never panics
+
   var bytes = List<u8>()
   bytes.reserve_exact(@saved_size())
   bytes.extend(form.letters)
   bytes.push(form.version)
   bytes.put_le64(u64(@size))
-  for index in 0..@size.ceil_div(stretch_bits) { @put_stretch(index, edit bytes) }
+  for index in 0..@size.ceil_div(stretch_bits) {
+    invariant form.has_header(bytes, @size) and form.has_stretches(bytes, @bits, index)
+    invariant bytes.size == form.place_of(bytes, @size, index)
 
+    spec before = bytes
+    @put_stretch(index, edit bytes)
+    proof form.stretches_stay(before, bytes, @bits, index)
+  }
+
+  spec summed = bytes
   bytes.put_le32(crc.crc32(0, bytes))
+  proof form.stretches_stay(summed, bytes, @bits, stretches_for(@size))
   bytes
 }
 

@@ -39,10 +39,19 @@ pub spec fn Built.holds(self, bits: [Bool]) -> Bool {
 pub spec fn are_parts(lead: Lead, crowded: Crowded, stretches: Stretches, bits: [Bool]) -> Bool {
   lead.starts(bits, crowded.bits())
     and are_small(crowded, stretches, bits.size)
-    and (lead.size == bits.size
-      or (stretches.bits == bits
-        and stretches.kept == crowded.bits()
-        and stretches.has_neighbors()))
+    and if lead.size == bits.size {
+      is_all_crowded(bits)
+    } else {
+      stretches.bits == bits and stretches.kept == crowded.bits() and stretches.has_neighbors()
+    }
+}
+
+// The density rule lists none of these bits' stretches.
+pub spec fn is_all_crowded(bits: [Bool]) -> Bool {
+  opaque
+  every index in 0..stretches_for(bits.size) {
+    suits(:crowded, total_of(stretch_of(bits, index), true), stretch_of(bits, index).size)
+  }
 }
 
 // Where a list of words came from, which decides when it's worth copying the crowded ones out.
@@ -117,6 +126,7 @@ type Builder {
   claim @crowded_size == @done() or @crowded_size + 16_384 <= @done()
   claim is_dense(@kept) and (@crowded_size % stretch_bits == 0 or @done() == @size)
   claim @lead.starts(@bits, @kept) and (@crowded_size < @done() or @lead.size == @done())
+  claim @crowded_size < @done() or every stretch in @stretches { stretch.layout() is :crowded }
 
 // The number of bits in the stretches so far.
 spec fn Builder.done(self) -> Int { min(@stretches.size * stretch_bits, @size) }

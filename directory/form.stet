@@ -1,6 +1,9 @@
 // The saved form of a vector: a header, each stretch's count of ones and its body, and a checksum.
 // A body is the stretch's listed offsets, or its words.
-import ./model { has_offset, stretches_for }
+part proofs/form
+
+import crc
+import ./model { has_offset, is_listing, is_word, stretch_of, stretches_for, total_of }
 
 pub const letters = "RKB"
 pub const version: u8 = 1
@@ -71,6 +74,67 @@ pub spec fn place_of(bytes: [u8], size: Int, index: Int) -> Int {
 
 pub spec fn offsets_of(body: [u8]) -> [u16] {
   range_list(0, body.size / 2).map(n => body.load_le16(2 * n))
+}
+
+// Where the checksum is, going by the size and the counts.
+pub spec fn checksum_place(bytes: [u8]) -> Int {
+  place_of(bytes, named_size(bytes), stretches_for(named_size(bytes)))
+}
+
+pub spec fn form_size(bytes: [u8]) -> Int { checksum_place(bytes) + 4 }
+
+// The first `form_size(bytes)` bytes are the saved form of these bits.
+pub spec fn starts_with_form(bytes: [u8], bits: [Bool]) -> Bool {
+  end = checksum_place(bytes)
+  has_header(bytes, bits.size)
+    and has_stretches(bytes, bits, stretches_for(bits.size))
+    and end + 4 <= bytes.size
+    and bytes.load_le32(end) == crc.crc32_of(0, bytes[..end])
+}
+
+pub spec fn has_header(bytes: [u8], size: Int) -> Bool {
+  bytes.size >= 12 and not has_wrong_letter(bytes) and bytes[3] == 1 and named_size(bytes) == size
+}
+
+pub spec fn has_wrong_letter(bytes: [u8]) -> Bool {
+  (bytes.size > 0 and bytes[0] != 'R')
+    or (bytes.size > 1 and bytes[1] != 'K')
+    or (bytes.size > 2 and bytes[2] != 'B')
+}
+
+// The first `count` stretches of the bits are each in their place.
+pub spec fn has_stretches(bytes: [u8], bits: [Bool], count: Int) -> Bool {
+  decreases count
+  claim if result and count > 0 { place_of(bytes, bits.size, count) <= bytes.size }
+
+  if count <= 0 { return true }
+  count <= stretches_for(bits.size)
+    and has_stretches(bytes, bits, count - 1)
+    and has_stretch(bytes, place_of(bytes, bits.size, count - 1), stretch_of(bits, count - 1))
+}
+
+pub spec fn has_stretch(bytes: [u8], at: Int, own: [Bool]) -> Bool {
+  end = at + 4 + body_size(total_of(own, true), own.size)
+  0 <= at
+    and end <= bytes.size
+    and count_at(bytes, at) == total_of(own, true)
+    and is_body(bytes[at + 4..end], own)
+}
+
+pub spec fn is_body(body: [u8], own: [Bool]) -> Bool {
+  opaque
+
+  claim if result { body.size == body_size(total_of(own, true), own.size) }
+
+  ones = total_of(own, true)
+  if body.size != body_size(ones, own.size) { return false }
+  if lists(true, ones, own.size) { return is_listing(offsets_of(body), own, true) }
+  if lists(false, ones, own.size) { return is_listing(offsets_of(body), own, false) }
+  are_words(body, own)
+}
+
+pub spec fn are_words(body: [u8], own: [Bool]) -> Bool {
+  every index in 0..body.size / 8 { is_word(body.load_le64(8 * index), own, 64 * index) }
 }
 
 // The bits that a stretch stands for, if it isn't damaged.

@@ -32,12 +32,13 @@ spec fn Stretches.agrees_at(self, index: Int, offset: Int) -> Bool {
   }
 }
 
-proof fn entry_at(table: Stretches, index: Int) {
+pub proof fn entry_at(table: Stretches, index: Int) {
   require 0 <= index < table.all.all().size
 
   spec stretch = table.all.all()[index]
   spec own = stretch_of(table.bits, index)
   claim stretch.ones_before == ones_to(table.bits, index * stretch_bits)
+  claim suits(stretch.layout(), total_of(own, true), own.size)
   claim if stretch.layout() is :crowded {
     stretch.start() % stretch_bits == 0
       and stretch.start() < table.kept.size
