@@ -200,6 +200,24 @@ pub fn BitVector.save(self) -> List<u8> {
 // it used. It ignores what follows, and refuses anything that `save` wouldn't write. Its time and
 // memory go by the bytes that it reads, whatever size they name.
 pub fn BitVector.load(bytes: [u8]) -> (BitVector, Size) fails LoadError {
+  claim succeeds == form.starts_with_form(bytes, form.decoded(bytes))
+  claim if succeeds {
+    result.0.bits == form.decoded(bytes) and result.1 == form.form_size(bytes)
+  }
+
+  claim if form.has_wrong_letter(bytes) {
+    fails :not_a_saved_vector
+  } else if bytes.size > 3 and bytes[3] != 1 {
+    fails :unknown_version(named) and named == bytes[3]
+  } else if bytes.size < form.form_size(bytes) {
+    fails :cut_short or (fails :damaged and not form.has_possible_numbers(bytes))
+  } else {
+    succeeds or fails :damaged
+  }
+
+  claim terminates
+  claim never panics except [too_large]
+
   size = form.read_header(bytes)
   (built, used) = build_from_bytes(bytes, size)
   (freeze(built, size, proof_only(form.decoded(bytes))), used)

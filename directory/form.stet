@@ -3,7 +3,7 @@
 part proofs/form
 
 import crc
-import ./model { has_offset, is_listing, is_word, stretch_of, stretches_for, total_of }
+import ./model { bit_at, has_offset, is_listing, is_word, stretch_of, stretches_for, total_of }
 
 pub const letters = "RKB"
 pub const version: u8 = 1
@@ -29,6 +29,18 @@ LoadError is Shown {
 
 // Returns the size in bits that the header names.
 pub fn read_header(bytes: [u8]) -> Size fails LoadError {
+  claim if has_wrong_letter(bytes) {
+    fails :not_a_saved_vector
+  } else if bytes.size > 3 and bytes[3] != 1 {
+    fails :unknown_version(named) and named == bytes[3]
+  } else if bytes.size < 12 {
+    fails :cut_short
+  } else if named_size(bytes) > 1 << 56 {
+    fails :damaged
+  } else {
+    succeeds and has_header(bytes, result)
+  }
+
   if not letters.bytes.starts_with(bytes.first_items(letters.size)) { fail :not_a_saved_vector }
   found = bytes.get(letters.size) else fail :cut_short
   if found != version { fail :unknown_version(found) }
@@ -86,7 +98,8 @@ pub spec fn form_size(bytes: [u8]) -> Int { checksum_place(bytes) + 4 }
 // The first `form_size(bytes)` bytes are the saved form of these bits.
 pub spec fn starts_with_form(bytes: [u8], bits: [Bool]) -> Bool {
   end = checksum_place(bytes)
-  has_header(bytes, bits.size)
+  bits.size <= 1 << 56
+    and has_header(bytes, bits.size)
     and has_stretches(bytes, bits, stretches_for(bits.size))
     and end + 4 <= bytes.size
     and bytes.load_le32(end) == crc.crc32_of(0, bytes[..end])
@@ -100,6 +113,14 @@ pub spec fn has_wrong_letter(bytes: [u8]) -> Bool {
   (bytes.size > 0 and bytes[0] != 'R')
     or (bytes.size > 1 and bytes[1] != 'K')
     or (bytes.size > 2 and bytes[2] != 'B')
+}
+
+// A vector could have the size that the bytes name, and each count fits in its stretch.
+pub spec fn has_possible_numbers(bytes: [u8]) -> Bool {
+  size = named_size(bytes)
+  size <= 1 << 56 and every index in 0..stretches_for(size) {
+    count_at(bytes, place_of(bytes, size, index)) <= stretch_size(size, index)
+  }
 }
 
 // The first `count` stretches of the bits are each in their place.

@@ -4,6 +4,17 @@ part of builder
 // Builds from bytes whose header names this size, and also returns how many of them it used. It
 // allocates nothing until it has seen that they're all there, under a right checksum.
 pub fn build_from_bytes(bytes: [u8], size: Size) -> (Built, Size) fails LoadError {
+  proved require form.has_header(bytes, size)
+  spec bits = form.decoded(bytes)
+  claim succeeds == form.starts_with_form(bytes, bits)
+  claim if succeeds { result.0.holds(bits) and result.1 == form.form_size(bytes) }
+  claim if bytes.size < form.form_size(bytes) {
+    fails :cut_short or (fails :damaged and not form.has_possible_numbers(bytes))
+  } else {
+    succeeds or fails :damaged
+  }
+
+  proof form.saved_numbers_are_possible(bytes, bits)
   (end, crowded_size) = survey(bytes, size)
   checksum = bytes.le32(end) else fail :cut_short
   if checksum != crc.crc32(0, bytes[..end]) { fail :damaged }
@@ -11,7 +22,17 @@ pub fn build_from_bytes(bytes: [u8], size: Size) -> (Built, Size) fails LoadErro
   var loader = Loader { builder: Builder(size, proof_only(form.decoded(bytes))) }
   loader.words.reserve_exact(padded_word_count(crowded_size))
   var at = form.header_bytes
-  for _ in 0..size.ceil_div(stretch_bits) {
+  for index in 0..size.ceil_div(stretch_bits) {
+    invariant loader.builder.bits == bits and loader.builder.stretches.size == index
+    invariant loader.has_kept_words()
+    invariant at == form.place_of(bytes, size, index) and form.has_stretches(bytes, bits, index)
+
+    proof {
+      form.places_rise(bytes, size, index + 1, stretches_for(size))
+      form.stretch_is_decoded(bytes, size, stretches_for(size), index)
+      form.earlier_stretches_are_there(bytes, bits, index + 1, stretches_for(size))
+    }
+
     saved = read_stretch(bytes, at, loader.builder.next_size())
     loader.add(saved.layout, saved.ones, bytes[at + form.count_bytes..saved.end])
     at = saved.end
@@ -24,8 +45,18 @@ pub fn build_from_bytes(bytes: [u8], size: Size) -> (Built, Size) fails LoadErro
 // Steps from count to count. Returns where the stretches end, and how many bits are in crowded
 // ones.
 fn survey(bytes: [u8], size: Size) -> (Size, Size) fails LoadError {
+  proved require form.has_header(bytes, size)
+  claim if succeeds { result.0 == form.checksum_place(bytes) }
+  claim succeeds
+    or (fails :cut_short and bytes.size < form.checksum_place(bytes))
+    or (fails :damaged and not form.has_possible_numbers(bytes))
+
   var at = form.header_bytes, crowded_size = 0
   for index in 0..size.ceil_div(stretch_bits) {
+    invariant at == form.place_of(bytes, size, index) and at <= bytes.size
+    invariant 0 <= crowded_size <= min(index * stretch_bits, size)
+
+    proof form.places_rise(bytes, size, index + 1, stretches_for(size))
     own_size = min(stretch_bits, size - index * stretch_bits)
     saved = read_stretch(bytes, at, own_size)
     if saved.layout is :crowded { crowded_size += own_size }
@@ -39,6 +70,20 @@ fn survey(bytes: [u8], size: Size) -> (Size, Size) fails LoadError {
 data SavedStretch { ones: Size, layout: Layout, end: Size }
 
 fn read_stretch(bytes: [u8], at: Size, size: Size) -> SavedStretch fails LoadError {
+  proved require size <= stretch_bits
+  spec count = form.count_at(bytes, at)
+  spec body_end = at + 4 + form.body_size(count, size)
+  claim if count > size {
+    fails :damaged
+  } else if body_end > bytes.size {
+    fails :cut_short
+  } else {
+    succeeds
+      and result.ones == count
+      and suits(result.layout, count, size)
+      and result.end == body_end
+  }
+
   ones = Int(bytes.le32(at) else fail :cut_short)
   if ones > size { fail :damaged }
   layout = choose_layout(ones, size)
@@ -56,34 +101,99 @@ fn read_stretch(bytes: [u8], at: Size, size: Size) -> SavedStretch fails LoadErr
 // Builds a stretch at a time from its saved body, and keeps the crowded words.
 type Loader { builder: Builder, words: List<u64> = [], offsets: List<u16> = [] }
 
+spec fn Loader.has_kept_words(self) -> Bool {
+  packs(@words, @builder.kept) and @words.size == words_for(@builder.kept.size)
+}
+
+// The builder's next bits are the ones that this count and body stand for.
+spec fn Loader.is_at(self, layout: Layout, ones: Int, body: [u8]) -> Bool {
+  if @builder.is_done() { return false }
+  own = @builder.next_bits()
+  @has_kept_words()
+    and ones <= own.size
+    and suits(layout, ones, own.size)
+    and body.size == form.body_size(ones, own.size)
+    and own == form.decoded_body(body, ones, own.size)
+}
+
+// Saving the next bits would write this count and body.
+spec fn Loader.would_save(self, ones: Int, body: [u8]) -> Bool {
+  require not @builder.is_done()
+
+  ones == total_of(@builder.next_bits(), true) and form.is_body(body, @builder.next_bits())
+}
+
+spec fn Loader.follows(self, before: Loader) -> Bool {
+  @has_kept_words()
+    and @builder.bits == before.builder.bits
+    and @builder.stretches.size == before.builder.stretches.size + 1
+}
+
 fn Loader.add(edit self, layout: Layout, ones: Size, body: [u8]) fails LoadError {
+  proved require @is_at(layout, ones, body)
+  claim if (old self).would_save(ones, body) {
+    succeeds and @follows(old self)
+  } else {
+    fails :damaged
+  }
+
   if layout is :crowded { @add_crowded(ones, body) } else { @add_listed(layout, ones, body) }
 }
 
 fn Loader.add_crowded(edit self, ones: Size, body: [u8]) fails LoadError {
+  proved require @is_at(:crowded, ones, body)
+  claim if (old self).would_save(ones, body) {
+    succeeds and @follows(old self)
+  } else {
+    fails :damaged
+  }
+
   (size, start) = (@builder.next_size(), @words.size)
+  spec (own, kept) = (@builder.next_bits(), @builder.kept)
+  proof form.words_are_decoded(body, ones, size)
   if size % word_bits != 0 and body.load_le64(body.size - 8) >> (size % word_bits) != 0 {
     fail :damaged
   }
 
   @words.grow_by(padded_word_count(size), 0)
   read_words(body, edit @words[start..])
+  proof {
+    body_is_packed(body, @words[start..], own)
+    packs_join(@words, kept, @words[start..], own)
+  }
+
   if count_ones(@words[start..], proof_only(@builder.next_bits())) != ones { fail :damaged }
   @builder.add(:crowded, ones, [])
 }
 
 fn Loader.add_listed(edit self, layout: Layout, ones: Size, body: [u8]) fails LoadError {
+  proved require @is_at(layout, ones, body), layout is not :crowded
+  claim if (old self).would_save(ones, body) {
+    succeeds and @follows(old self)
+  } else {
+    fails :damaged
+  }
+
   read_offsets(body, edit @offsets)
+  proof offsets_are_decoded(body, ones, @builder.next_size(), layout is :ones_listed)
   if not is_rising(@offsets) { fail :damaged }
   if @offsets.last() is some(last) and last >= @builder.next_size() { fail :damaged }
   @builder.add(layout, ones, @offsets)
 }
 
 fn read_words(body: [u8], edit words: [u64]) {
+  proved require body.size / 8 <= words.size
+  claim every index in 0..words.size {
+    words[index]
+      == if index < body.size / 8 { body.load_le64(8 * index) } else { (old words)[index] }
+  }
+
   for index in 0..body.size / 8 { words[index] = body.load_le64(8 * index) }
 }
 
 fn read_offsets(body: [u8], edit offsets: List<u16>) {
+  claim offsets == form.offsets_of(body)
+
   offsets.clear()
   offsets.grow_to(body.size / 2, 0)
   for n in 0..body.size / 2 { offsets[n] = body.load_le16(2 * n) }

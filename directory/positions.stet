@@ -150,14 +150,14 @@ fn stretch_starts(positions: [Int], size: Size) -> List<Int> {
 
 // Adds the next stretch, given the offsets of its ones. They may repeat, and come in any order.
 fn Filler.add(edit self, offsets: [u16]) {
-  proved require not @builder.is_done(), mark(offsets, @builder.next_bits())
+  proved require not @builder.is_done(), mark(offsets, @builder.next_bits(), true)
   claim @builder.bits == old @builder.bits
   claim @builder.stretches.size == old @builder.stretches.size + 1
 
   spec own = @builder.next_bits()
   size = @builder.next_size()
   if is_rising(offsets) {
-    proof rising_offsets_are_listing(offsets, own)
+    proof rising_offsets_are_listing(offsets, own, true)
     if choose_layout(offsets.size, size) is :ones_listed {
       @builder.add(:ones_listed, offsets.size, offsets)
       return
@@ -175,7 +175,7 @@ fn Filler.add(edit self, offsets: [u16]) {
 }
 
 fn set_offsets(edit words: [u64], offsets: [u16], bits: ProofOnly<List<Bool>>) {
-  proved require mark(offsets, bits),
+  proved require mark(offsets, bits, true),
     words.size == words_for(bits.size),
     words.all(word => word == 0)
   claim packs(words, bits)
@@ -190,7 +190,7 @@ fn set_offsets(edit words: [u64], offsets: [u16], bits: ProofOnly<List<Bool>>) {
 }
 
 simd fn is_rising(offsets: [u16]) -> Bool {
-  claim if result { is_in_order(offsets) }
+  claim result == is_in_order(offsets)
 
   var falls: u16 = 0
   for index in 1..offsets.size { falls |= u16(Int(offsets[index - 1] >= offsets[index])) }

@@ -1,28 +1,28 @@
 part of builder
 
-// The bits have ones at just these offsets.
-spec fn mark(offsets: [u16], bits: [Bool]) -> Bool {
+// The bits have ones, or zeros, at just these offsets.
+spec fn mark(offsets: [u16], bits: [Bool], bit: Bool) -> Bool {
   opaque
-  (every offset in offsets { bit_at(bits, offset) })
-    and every position in 0..bits.size { has_offset(offsets, position) or not bits[position] }
+  (every offset in offsets { offset < bits.size and bits[offset] == bit })
+    and every position in 0..bits.size { has_offset(offsets, position) or bits[position] != bit }
 }
 
-proof fn offsets_are_listed_up_to(offsets: [u16], bits: [Bool], end: Int) {
-  require mark(offsets, bits), is_in_order(offsets), 0 <= end <= bits.size
+proof fn offsets_are_listed_up_to(offsets: [u16], bits: [Bool], bit: Bool, end: Int) {
+  require mark(offsets, bits, bit), is_in_order(offsets), 0 <= end <= bits.size
   decreases end
 
-  spec count = ones_to(bits, end)
+  spec count = count_to(bits, bit, end)
   claim count <= offsets.size and (count == offsets.size or offsets[count] >= end)
-  claim every n in 0..count { offsets[n] < end and is_nth(bits, true, n, offsets[n]) }
+  claim every n in 0..count { offsets[n] < end and is_nth(bits, bit, n, offsets[n]) }
 
-  if end > 0 { offsets_are_listed_up_to(offsets, bits, end - 1) }
+  if end > 0 { offsets_are_listed_up_to(offsets, bits, bit, end - 1) }
 }
 
-proof fn rising_offsets_are_listing(offsets: [u16], bits: [Bool]) {
-  require mark(offsets, bits), is_in_order(offsets)
-  claim is_listing(offsets, bits, true) and offsets.size == total_of(bits, true)
+proof fn rising_offsets_are_listing(offsets: [u16], bits: [Bool], bit: Bool) {
+  require mark(offsets, bits, bit), is_in_order(offsets)
+  claim is_listing(offsets, bits, bit) and offsets.size == total_of(bits, bit)
 
-  offsets_are_listed_up_to(offsets, bits, bits.size)
+  offsets_are_listed_up_to(offsets, bits, bit, bits.size)
 }
 
 spec fn are_offsets_of(offsets: [u16], positions: [Int], stretch: Int) -> Bool {
@@ -43,7 +43,7 @@ proof fn run_marks_stretch(positions: [Int], size: Int, stretch: Int, start: Int
   require every at in 0..offsets.size { offsets[at] == positions[start + at] - base }
   require every at in end..positions.size { positions[at] >= base + 65_536 }
 
-  claim mark(offsets, stretch_of(marked(positions, size), stretch))
+  claim mark(offsets, stretch_of(marked(positions, size), stretch), true)
 }
 
 // The offsets of those of the first `end` positions that are in this stretch.
@@ -80,6 +80,7 @@ proof fn offsets_mark_stretch(positions: [Int], size: Int, stretch: Int) {
   claim mark(
     offsets_in(positions, stretch, positions.size),
     stretch_of(marked(positions, size), stretch),
+    true,
   )
 
   offsets_are_of_stretch(positions, stretch, positions.size)
