@@ -1,4 +1,5 @@
 // The spec's rules that relate two calls. Each is proved of the real queries, for every vector.
+import ./directory/form
 import ./rankbits { BitVector }
 
 // Selecting the nth one lands on a one whose rank is n.
@@ -44,4 +45,40 @@ pub proof fn no_one_is_skipped(vector: BitVector, one: Int, start: Int) {
   claim if start >= one {
     vector.previous_one(start) is some(found) and one <= found <= start
   }
+}
+
+// Loading what was saved gives the same bits and uses just the saved bytes, whatever follows them.
+pub proof fn loading_undoes_saving(vector: BitVector, saved: [u8], bytes: [u8]) {
+  require vector.save() == saved, saved.is_prefix_of(bytes)
+  claim not (BitVector.load(bytes) fails _)
+  claim if BitVector.load(bytes) returns (loaded, used) {
+    loaded.bits == vector.bits and used == saved.size
+  }
+
+  form.form_stays(saved, bytes, vector.bits)
+  form.form_is_decoded(bytes, vector.bits)
+}
+
+// Loading accepts only bytes that saving would write for the vector that it gives.
+pub proof fn saving_undoes_loading(bytes: [u8], saved: [u8]) {
+  require BitVector.load(bytes) returns (vector, _) and vector.save() == saved
+  claim saved == bytes[..BitVector.load(bytes).1]
+
+  form.form_is_unique(saved, bytes, form.decoded(bytes))
+}
+
+pub proof fn same_bits_save_alike(a: BitVector, b: BitVector) {
+  require a.bits == b.bits
+  claim a.save() == b.save()
+
+  form.form_is_unique(a.save(), b.save(), a.bits)
+}
+
+// A file that was only partly written is never taken for a vector, or called damaged.
+pub proof fn every_beginning_is_cut_short(vector: BitVector, saved: [u8], end: Size) {
+  require vector.save() == saved, end < saved.size
+  claim not (BitVector.load(saved[..end]) returns _)
+  claim if BitVector.load(saved[..end]) fails reason { reason is :cut_short }
+
+  form.beginning_is_short(saved, vector.bits, end)
 }

@@ -216,7 +216,7 @@ pub fn BitVector.load(bytes: [u8]) -> (BitVector, Size) fails LoadError {
   }
 
   claim terminates
-  claim never panics except [too_large]
+  claim never panics
 
   size = form.read_header(bytes)
   (built, used) = build_from_bytes(bytes, size)

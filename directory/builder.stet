@@ -166,6 +166,7 @@ fn Builder.add_words(edit self, words: [u64]) -> Layout {
   bits: ProofOnly<List<Bool>> = proof_only(@next_bits())
   (size, ones) = (@next_size(), count_ones(words, bits))
   layout = choose_layout(ones, size)
+  if layout is :crowded and Start.of(@crowded_size) is none { too_large(@size) }
   listed = match layout {
     :crowded => 0
     :ones_listed => ones
@@ -187,7 +188,7 @@ fn Builder.add(edit self, layout: Layout, ones: Size, offsets: [u16]) {
     ones == total_of(@next_bits(), true),
     suits(layout, ones, @next_size())
   proved require if layout is :crowded {
-    offsets.size == 0
+    offsets.size == 0 and @crowded_size < 1 << 51
   } else {
     is_listing(offsets, @next_bits(), layout is :ones_listed)
   }
@@ -201,8 +202,7 @@ fn Builder.add(edit self, layout: Layout, ones: Size, offsets: [u16]) {
   (base, size) = (@stretches.size * stretch_bits, @next_size())
   span = @lists.add(offsets)
   start = if layout is :crowded { @crowded_size } else { span.start }
-  fitted = Start.of(start) else too_large(@size)
-  stretch = Stretch(@ones, layout, fitted, span.count)
+  stretch = Stretch(@ones, layout, start, span.count)
   @stretches.push(stretch)
   @ones += ones
   if layout is :crowded {
@@ -221,7 +221,7 @@ fn Builder.add(edit self, layout: Layout, ones: Size, offsets: [u16]) {
 pub fn too_large(size: Size) -> never {
   proved require size > 1 << 51
 
-  panic("a vector of {size} bits needs 256 TiB or more for its words or its lists")
+  panic("a vector of {size} bits needs 256 TiB or more for its words")
 }
 
 fn Builder.finish(take self, take words: List<u64>) -> Built {

@@ -1,9 +1,13 @@
 // The saved form of a vector: a header, each stretch's count of ones and its body, and a checksum.
 // A body is the stretch's listed offsets, or its words.
-part proofs/form
+part proofs/form, proofs/round_trip
 
 import crc
-import ./model { bit_at, has_offset, is_listing, is_word, stretch_of, stretches_for, total_of }
+import ./lists { listing_counts, listing_has }
+import ./model {
+  bit_at, has_offset, is_listing, is_word, counts_compare, count_to, is_nth, stretch_of,
+  stretches_for, total_of, word_has_bit,
+}
 
 pub const letters = "RKB"
 pub const version: u8 = 1
@@ -52,13 +56,13 @@ pub fn read_header(bytes: [u8]) -> Size fails LoadError {
 // it shares no slip with the code.
 
 // A stretch of `size` bits lists its ones, or its zeros.
-pub spec fn lists(bit: Bool, ones: Int, size: Int) -> Bool {
+pub spec fn is_listed(bit: Bool, ones: Int, size: Int) -> Bool {
   size >= 16_384 and 0 <= (if bit { ones } else { size - ones }) * 32 < size
 }
 
 pub spec fn body_size(ones: Int, size: Int) -> Int {
-  if lists(true, ones, size) { return 2 * ones }
-  if lists(false, ones, size) { 2 * (size - ones) } else { 8 * ((size + 63) / 64) }
+  if is_listed(true, ones, size) { return 2 * ones }
+  if is_listed(false, ones, size) { 2 * (size - ones) } else { 8 * ((size + 63) / 64) }
 }
 
 // The number of bits in one stretch of a vector of `size` bits.
@@ -149,8 +153,8 @@ pub spec fn is_body(body: [u8], own: [Bool]) -> Bool {
 
   ones = total_of(own, true)
   if body.size != body_size(ones, own.size) { return false }
-  if lists(true, ones, own.size) { return is_listing(offsets_of(body), own, true) }
-  if lists(false, ones, own.size) { return is_listing(offsets_of(body), own, false) }
+  if is_listed(true, ones, own.size) { return is_listing(offsets_of(body), own, true) }
+  if is_listed(false, ones, own.size) { return is_listing(offsets_of(body), own, false) }
   are_words(body, own)
 }
 
@@ -168,8 +172,8 @@ pub spec fn decoded_body(body: [u8], ones: Int, size: Int) -> [Bool] {
 }
 
 spec fn decoded_bit(body: [u8], ones: Int, size: Int, offset: Int) -> Bool {
-  if lists(true, ones, size) { return has_offset(offsets_of(body), offset) }
-  if lists(false, ones, size) { return not has_offset(offsets_of(body), offset) }
+  if is_listed(true, ones, size) { return has_offset(offsets_of(body), offset) }
+  if is_listed(false, ones, size) { return not has_offset(offsets_of(body), offset) }
   0 <= offset / 64 < body.size / 8 and has_bit(body.load_le64(8 * (offset / 64)), offset % 64)
 }
 

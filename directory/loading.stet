@@ -24,7 +24,7 @@ pub fn build_from_bytes(bytes: [u8], size: Size) -> (Built, Size) fails LoadErro
   var at = form.header_bytes
   for index in 0..size.ceil_div(stretch_bits) {
     invariant loader.builder.bits == bits and loader.builder.stretches.size == index
-    invariant loader.has_kept_words()
+    invariant loader.has_kept_words() and loader.builder.crowded_size <= 8 * at
     invariant at == form.place_of(bytes, size, index) and form.has_stretches(bytes, bits, index)
 
     proof {
@@ -110,6 +110,7 @@ spec fn Loader.is_at(self, layout: Layout, ones: Int, body: [u8]) -> Bool {
   if @builder.is_done() { return false }
   own = @builder.next_bits()
   @has_kept_words()
+    and @builder.crowded_size < 1 << 51
     and ones <= own.size
     and suits(layout, ones, own.size)
     and body.size == form.body_size(ones, own.size)

@@ -77,7 +77,7 @@ pub proof fn stretch_is_decoded(bytes: [u8], size: Int, count: Int, index: Int) 
 
 // Words are those of some bits exactly when their padding is zero.
 pub proof fn words_are_decoded(body: [u8], ones: Int, size: Int) {
-  require size > 0, not lists(true, ones, size), not lists(false, ones, size)
+  require size > 0, not is_listed(true, ones, size), not is_listed(false, ones, size)
   require body.size == body_size(ones, size)
 
   spec (own, last) = (decoded_body(body, ones, size), body.load_le64(body.size - 8))
@@ -95,7 +95,9 @@ pub proof fn words_are_decoded(body: [u8], ones: Int, size: Int) {
 }
 
 proof fn word_is_decoded(body: [u8], ones: Int, size: Int, index: Int) {
-  require not lists(true, ones, size), not lists(false, ones, size), 0 <= index < body.size / 8
+  require not is_listed(true, ones, size),
+    not is_listed(false, ones, size),
+    0 <= index < body.size / 8
   claim every offset in 0..64 {
     bit_at(decoded_body(body, ones, size), 64 * index + offset)
       == (64 * index + offset < size and has_bit(body.load_le64(8 * index), offset))

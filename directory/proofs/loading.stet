@@ -12,7 +12,7 @@ proof fn body_is_packed(body: [u8], words: [u64], own: [Bool]) {
 
 // Offsets are the list of some bits exactly when they rise, and end inside the stretch.
 proof fn offsets_are_decoded(body: [u8], ones: Int, size: Int, bit: Bool) {
-  require form.lists(bit, ones, size), body.size == form.body_size(ones, size)
+  require form.is_listed(bit, ones, size), body.size == form.body_size(ones, size)
 
   spec (offsets, own) = (form.offsets_of(body), form.decoded_body(body, ones, size))
   spec is_list = is_in_order(offsets) and (offsets.size == 0 or offsets[offsets.size - 1] < size)
