@@ -15,8 +15,8 @@ import ./directory/form
 import ./directory/lists { Lists, Span }
 import ./directory/metered { entries_read, offsets_read, words_read }
 import ./directory/model {
-  count_to, counts_compare, counts_grow, is_listing, is_nth, is_word, marked, ones_to,
-  stretch_counts, stretch_has_bit, stretch_of, stretches_for, total_of, unpacked,
+  count_to, counts_compare, counts_grow, is_nth, is_word, marked, ones_to, stretch_counts,
+  stretch_of, stretches_for, total_of, unpacked,
 }
 import ./directory/space
 import ./directory/stretches { Stretches, entry_at, suits }
@@ -182,6 +182,7 @@ pub fn BitVector.save(self) -> List<u8> {
   bytes.push(form.version)
   bytes.put_le64(u64(@size))
   for index in 0..@size.ceil_div(stretch_bits) {
+    // The bytes are the header and the stretches so far, and nothing more.
     invariant form.has_header(bytes, @size) and form.has_stretches(bytes, @bits, index)
     invariant bytes.size == form.place_of(bytes, @size, index)
 

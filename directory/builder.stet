@@ -4,7 +4,7 @@ part loading, positions, proofs/builder, proofs/loading, proofs/positions
 import crc
 import ./crowded { Crowded }
 import ./form { LoadError }
-import ./lists { OpenLists, is_in_order, listing_has, listing_is_in_order, offsets_spread }
+import ./lists { OpenLists, is_in_order, listing_is_in_order }
 import ./model {
   bit_at, count_to, counts_compare, counts_grow, has_offset, is_dense, is_listing, is_nth, is_set,
   is_word, marked, ones_below, ones_to, packs, set_bits_are_packed, start_alike, stretch_counts,

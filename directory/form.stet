@@ -5,8 +5,7 @@ part proofs/form, proofs/round_trip
 import crc
 import ./lists { listing_counts, listing_has }
 import ./model {
-  bit_at, has_offset, is_listing, is_word, counts_compare, count_to, is_nth, stretch_of,
-  stretches_for, total_of, word_has_bit,
+  bit_at, has_offset, is_listing, is_word, counts_compare, stretch_of, stretches_for, total_of,
 }
 
 pub const letters = "RKB"

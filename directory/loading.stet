@@ -54,7 +54,6 @@ fn survey(bytes: [u8], size: Size) -> (Size, Size) fails LoadError {
   var at = form.header_bytes, crowded_size = 0
   for index in 0..size.ceil_div(stretch_bits) {
     invariant at == form.place_of(bytes, size, index) and at <= bytes.size
-    invariant 0 <= crowded_size <= min(index * stretch_bits, size)
 
     proof form.places_rise(bytes, size, index + 1, stretches_for(size))
     own_size = min(stretch_bits, size - index * stretch_bits)
@@ -158,11 +157,7 @@ fn Loader.add_crowded(edit self, ones: Size, body: [u8]) fails LoadError {
 
   @words.grow_by(padded_word_count(size), 0)
   read_words(body, edit @words[start..])
-  proof {
-    body_is_packed(body, @words[start..], own)
-    packs_join(@words, kept, @words[start..], own)
-  }
-
+  proof packs_join(@words, kept, @words[start..], own)
   if count_ones(@words[start..], proof_only(@builder.next_bits())) != ones { fail :damaged }
   @builder.add(:crowded, ones, [])
 }

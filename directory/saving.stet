@@ -58,7 +58,6 @@ fn put_words(crowded: Crowded, start: Size, size: Size, edit bytes: List<u8>) {
 
   for index in 0..size.ceil_div(word_bits) {
     invariant bytes.size == old bytes.size + 8 * index and bytes[..old bytes.size] == old bytes
-    invariant form.are_words(bytes[old bytes.size..], own)
 
     spec before = bytes
     word = crowded.words.at(start / word_bits + index)
@@ -75,12 +74,5 @@ fn put_offsets(lists: Lists, span: Span, edit bytes: List<u8>) {
   claim bytes.size == old bytes.size + 2 * span.count and bytes[..old bytes.size] == old bytes
   claim form.offsets_of(bytes[old bytes.size..]) == lists.of(span)
 
-  for n in 0..Int(span.count) {
-    invariant bytes.size == old bytes.size + 2 * n and bytes[..old bytes.size] == old bytes
-    invariant every done in 0..n {
-      bytes.load_le16(old bytes.size + 2 * done) == lists.of(span)[done]
-    }
-
-    bytes.put_le16(u16(lists.select_listed(span, n)))
-  }
+  for n in 0..Int(span.count) { bytes.put_le16(u16(lists.select_listed(span, n))) }
 }

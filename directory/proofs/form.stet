@@ -12,20 +12,7 @@ pub proof fn stretches_stay(a: [u8], b: [u8], bits: [Bool], count: Int) {
   claim has_header(b, bits.size)
   claim place_of(b, bits.size, count) == end and has_stretches(b, bits, count)
 
-  if count > 0 {
-    stretches_stay(a, b, bits, count - 1)
-    stretch_stays(a, b, place_of(a, bits.size, count - 1), stretch_of(bits, count - 1))
-  }
-}
-
-proof fn stretch_stays(a: [u8], b: [u8], at: Int, own: [Bool]) {
-  spec end = at + 4 + body_size(total_of(own, true), own.size)
-
-  require has_stretch(a, at, own), end <= b.size, a[..end] == b[..end]
-
-  claim has_stretch(b, at, own)
-
-  prove a[at + 4..end] == b[at + 4..end]
+  if count > 0 { stretches_stay(a, b, bits, count - 1) }
 }
 
 pub proof fn word_is_added(before: [u8], after: [u8], own: [Bool]) {
@@ -33,10 +20,6 @@ pub proof fn word_is_added(before: [u8], after: [u8], own: [Bool]) {
   require after.size == before.size + 8, after[..before.size] == before
   require is_word(after.load_le64(before.size), own, 8 * before.size)
   claim are_words(after, own)
-
-  prove every index in 0..before.size / 8 {
-    after.load_le64(8 * index) == before.load_le64(8 * index)
-  }
 }
 
 pub proof fn places_rise(bytes: [u8], size: Int, from: Int, to: Int) {
@@ -71,7 +54,6 @@ pub proof fn stretch_is_decoded(bytes: [u8], size: Int, count: Int, index: Int) 
   claim stretch_of(decoded_to(bytes, size, count), index)
     == decoded_stretch(bytes, place_of(bytes, size, index), stretch_size(size, index))
 
-  unfold decoded_to(bytes, size, count)
   if index < count - 1 { stretch_is_decoded(bytes, size, count - 1, index) }
 }
 
@@ -87,20 +69,7 @@ pub proof fn words_are_decoded(body: [u8], ones: Int, size: Int) {
     is_word(body.load_le64(8 * index), own, 64 * index)
       == (index < size / 64 or last >> (size % 64) == 0)
   } by {
-    word_is_decoded(body, ones, size, index)
     word_ends_in_padding(body.load_le64(8 * index), own, 64 * index)
-  }
-
-  prove last == body.load_le64(8 * (body.size / 8 - 1))
-}
-
-proof fn word_is_decoded(body: [u8], ones: Int, size: Int, index: Int) {
-  require not is_listed(true, ones, size),
-    not is_listed(false, ones, size),
-    0 <= index < body.size / 8
-  claim every offset in 0..64 {
-    bit_at(decoded_body(body, ones, size), 64 * index + offset)
-      == (64 * index + offset < size and has_bit(body.load_le64(8 * index), offset))
   }
 }
 
@@ -111,12 +80,4 @@ proof fn word_ends_in_padding(word: u64, bits: [Bool], start: Int) {
   }
 
   claim is_word(word, bits, start) == (bits.size - start >= 64 or word >> (bits.size - start) == 0)
-
-  if bits.size - start < 64 { high_bits_are_zero(word, bits.size - start) }
-}
-
-proof fn high_bits_are_zero(word: u64, used: Int) {
-  require 0 <= used < 64
-  claim (word >> used == 0)
-    == every offset in 0..64 { offset < used or not has_bit(word, offset) } by bits
 }

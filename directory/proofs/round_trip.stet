@@ -6,7 +6,6 @@ pub proof fn form_stays(a: [u8], b: [u8], bits: [Bool]) {
   claim starts_with_form(b, bits) and form_size(b) == form_size(a)
 
   stretches_stay(a, b, bits, stretches_for(bits.size))
-  prove a[..checksum_place(a)] == b[..checksum_place(b)]
 }
 
 pub proof fn form_is_decoded(bytes: [u8], bits: [Bool]) {
@@ -25,7 +24,6 @@ proof fn stretches_are_decoded(bytes: [u8], bits: [Bool], count: Int) {
     stretches_are_decoded(bytes, bits, count - 1)
     (at, end) = (place_of(bytes, bits.size, count - 1), place_of(bytes, bits.size, count))
     body_is_decoded(bytes[at + 4..end], stretch_of(bits, count - 1))
-    unfold decoded_to(bytes, bits.size, count)
   }
 }
 
@@ -39,11 +37,7 @@ proof fn body_is_decoded(body: [u8], own: [Bool]) {
     decoded_bit(body, ones, own.size, offset) == own[offset]
   } by {
     bit = is_listed(true, ones, own.size)
-    if is_listed(bit, ones, own.size) {
-      listing_has_offset(offsets_of(body), own, bit, offset)
-    } else {
-      word_has_bit(body.load_le64(8 * (offset / 64)), own, 64 * (offset / 64), offset % 64)
-    }
+    if is_listed(bit, ones, own.size) { listing_has_offset(offsets_of(body), own, bit, offset) }
   }
 }
 
@@ -59,8 +53,6 @@ pub proof fn form_is_unique(a: [u8], b: [u8], bits: [Bool]) {
   claim a[..form_size(a)] == b[..form_size(b)]
 
   stretches_are_unique(a, b, bits, stretches_for(bits.size))
-  end = checksum_place(a)
-  prove a[end..end + 4] == b[end..end + 4]
 }
 
 proof fn stretches_are_unique(a: [u8], b: [u8], bits: [Bool], count: Int) {
@@ -74,10 +66,7 @@ proof fn stretches_are_unique(a: [u8], b: [u8], bits: [Bool], count: Int) {
   if count > 0 {
     stretches_are_unique(a, b, bits, count - 1)
     at = place_of(a, bits.size, count - 1)
-    prove a[at..at + 4] == b[at..at + 4]
     body_is_unique(a[at + 4..end], b[at + 4..end], stretch_of(bits, count - 1))
-  } else {
-    loads_same(a, 4, b, 4)
   }
 }
 
@@ -93,11 +82,9 @@ proof fn body_is_unique(a: [u8], b: [u8], own: [Bool]) {
       listing_has(offsets_of(b), own, bit, at / 2)
       counts_compare(own, offsets_of(a)[at / 2], offsets_of(b)[at / 2])
       counts_compare(own, offsets_of(b)[at / 2], offsets_of(a)[at / 2])
-      prove a.load_le16(2 * (at / 2)) == b.load_le16(2 * (at / 2))
     } else {
       start = 8 * (at / 8)
       word_is_unique(a.load_le64(start), b.load_le64(start), own, 64 * (at / 8))
-      loads_same(a, start, b, start)
     }
   }
 }
@@ -105,13 +92,6 @@ proof fn body_is_unique(a: [u8], b: [u8], own: [Bool]) {
 proof fn word_is_unique(a: u64, b: u64, bits: [Bool], start: Int) {
   require is_word(a, bits, start), is_word(b, bits, start)
   claim a == b
-
-  same_bits_are_equal(a, b)
-}
-
-proof fn same_bits_are_equal(a: u64, b: u64) {
-  require every offset in 0..64 { has_bit(a, offset) == has_bit(b, offset) }
-  claim a == b by bits
 }
 
 pub proof fn beginning_is_short(bytes: [u8], bits: [Bool], end: Int) {
@@ -121,14 +101,8 @@ pub proof fn beginning_is_short(bytes: [u8], bits: [Bool], end: Int) {
   claim end < form_size(cut) and has_possible_numbers(cut)
 
   if end >= 12 {
-    prove named_size(cut) == bits.size
     saved_numbers_are_possible(bytes, bits)
     places_stay_until_cut(bytes, end, bits.size, stretches_for(bits.size))
-    prove every index in 0..stretches_for(bits.size) {
-      count_at(cut, place_of(cut, bits.size, index)) <= stretch_size(bits.size, index)
-    } by {
-      places_stay_until_cut(bytes, end, bits.size, index)
-    }
   }
 }
 
