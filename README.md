@@ -34,6 +34,8 @@ Positions and n count from 0. A query takes any Int, and outside the vector ther
 | `select_one(n)`, `select_zero(n)` | The position of the nth, or none |
 | `next_one(position)`, `previous_one(position)` | The nearest one at or after, or at or before, or none |
 | `space()` | The bytes of each part, with `directory()` and `total()`, and how many stretches got each layout. It prints as a table. |
+| `save()` | The vector as bytes, in the saved form (below) |
+| `BitVector.load(bytes)` | The vector that's saved at the front of the bytes, and how many bytes it used. It fails with a `LoadError`. |
 
 No query reads more than this, whatever the vector's size, density or layouts.
 
@@ -49,6 +51,62 @@ Each number is a constant. A select's are `select_scan_limit`, `select_list_limi
 Even a vector with no ones takes about `size / 600` bytes. Check a size that comes from outside before you build with it.
 
 `from_words` copies out the words that it needs and frees your list, if they take at most `copy_limit` bytes. That's 32 MiB unless you pass it. Past the limit it may keep the list, so that the bits are never in memory twice. The list's spare capacity then stays too, and **neither `space()` nor the limits on space count it.** So raise the limit for a large list that you've truncated, or pass 0 to build faster from one that has no spare capacity.
+
+## Saving and loading
+
+The package handles bytes, and you handle any files. Loading ignores what follows a vector, so several can share a file:
+
+```stet
+import io
+import local/rankbits { BitVector }
+
+fn main() {
+  levels = [BitVector.from_positions([2, 3, 11], 12), BitVector.from_positions([700], 100_000)]
+  io.save("index.rkb", levels.flat_map(level => level.save()))
+
+  bytes = io.read("index.rkb")
+  (first, used) = BitVector.load(bytes)
+  (second, _) = BitVector.load(bytes[used..])
+  Console.print("{first.rank_ones(11)} {second.size}")  // 2 100000
+}
+```
+
+A loaded vector answers as the original did, with the same layouts. It keeps no words for listed stretches, and doesn't hold on to the bytes.
+
+**The saved form.** Numbers are unsigned, lowest byte first. The directory isn't saved, and the same bits always save as the same bytes.
+
+| Bytes | What they hold |
+|-|-|
+| 3 | The letters `RKB` |
+| 1 | The version, which is 1 |
+| 8 | The size in bits |
+| 4 and a body, for each stretch in order | Its number of ones, and then its bits |
+| 4 | The CRC-32, as in gzip, of all the bytes above |
+
+A stretch has 65,536 bits, except that the last may have fewer. An empty vector has no stretches. For a stretch of n bits:
+
+| If | Its body is |
+|-|-|
+| n ≥ 16,384 and 32 × ones < n | The positions of its ones, from the stretch's start, strictly rising, in 2 bytes each |
+| n ≥ 16,384 and 32 × zeros < n | The positions of its zeros, in the same way |
+| Neither | Just enough 8-byte words, lowest bit first, with any padding zero |
+
+So 12 bits with ones at 2, 3 and 11 save as:
+
+```
+52 4b 42 01  0c 00 00 00 00 00 00 00  03 00 00 00  0c 08 00 00 00 00 00 00  66 3d f7 eb
+```
+
+**Why loading fails.** You can match on a `LoadError`, or print it. The first two reasons come first, and bytes that are both cut short and damaged may get either reason.
+
+| Reason | When |
+|-|-|
+| `:not_a_saved_vector` | One of the first three bytes is wrong. |
+| `:unknown_version(version)` | The letters are right, and the version isn't 1. |
+| `:cut_short` | The bytes end before the form does, even if there are none. |
+| `:damaged` | Anything else that saving wouldn't write, even under a right checksum. |
+
+Loading takes time and memory in proportion to the bytes that it reads, whatever size they name, and allocates nothing until it has found a whole form with a right checksum. An empty stretch saves in 4 bytes and needs about 100 of directory, so a large, nearly empty vector takes about 27 times its saved size to load.
 
 ## How it works
 
@@ -77,6 +135,15 @@ These are for random queries on random bits, on one core of a recent Xeon server
 | A billion | 1 in 100 | 18% | 55 ms | 22 ns | 15 ns | 30 ns |
 | A billion | 1 in 10,000 | 2% | 35 ms | 5 ns | 8 ns | 6 ns |
 
+Saving and loading go a word or a listed position at a time. These times are in memory, with no file. They come from a slower machine than those above, so its time to build is beside them.
+
+| Bits | Set | Saved size | Build from words | Save | Load |
+|-|-|-|-|-|-|
+| A million | half | 125 KB | under 1 ms | 0.04 ms | 0.05 ms |
+| A billion | half | 125 MB | 47 ms | 62 ms | 82 ms |
+| A billion | 1 in 100 | 20 MB | 63 ms | 9 ms | 20 ms |
+| A billion | 1 in 10,000 | 260 KB | 44 ms | 0.7 ms | 1.6 ms |
+
 To measure your own machine, build with `stet build bench/main.stet -o tmp/bench`, and run `tmp/bench 1000000000`. bench/load.stet times the whole work of a compact index, with a wavelet matrix.
 
 ## What's proved, and what's tested
@@ -84,19 +151,24 @@ To measure your own machine, build with `stet build bench/main.stet -o tmp/bench
 Proved, for every input and every layout:
 - **A vector holds exactly the bits that it was given,** whichever way it's built, and `size`, `ones` and `zeros` count them. `from_positions` and `from_words` fail in exactly the cases above. The failure names the first position that's outside, or how many words were given and needed.
 - **Every query gives the right answer for those bits.** `get` gives the bit, and a rank is a plain count of the bits before the position. A select lands on the bit that has n of its kind before it, and gives none exactly when there's no such bit. A search for a neighbor finds a one and skips none, and gives none only if there's none on that side.
+- **Saving writes exactly the form above,** so the same bits always save as the same bytes.
+- **Loading what was saved gives exactly its bits, and uses exactly the saved bytes,** whatever follows them.
+- **Loading accepts only bytes that saving would write for the vector that it gives.** Otherwise it fails for the reason in the table above, and every incomplete beginning of a saved vector is cut short.
+- All that this list says of a vector's answers, layouts and limits holds for a loaded one too.
 - The rank of the nth one or zero is n. Padding is never counted or found.
 - **No query reads more words, listed positions or entries of the directory than the table above says.** The count leaves out the vector's own record, one entry of a constant table of masks for each rank, and a select's two hints to the cache.
 - Each stretch gets the layout that the density rule above gives it.
 - The space report's `directory()` and `total()` are within the limits above. Each is the length of the vector's lists times the size of their items.
-- Queries and building always end, and a query never panics. The compiler also checks that it never allocates, in this project's native builds.
+- Queries, building, saving and loading always end. Queries and saving never panic, and **nor does loading, on any bytes.** The compiler also checks that a query never allocates, in this project's native builds.
 - No index, sum or conversion in the package can fail. Building never panics for a vector of up to 2^51 bits, which is 256 TiB. Running out of memory isn't covered.
 
-The claims are in rankbits.stet, and those on two calls are in proved.stet. They're about `bits`, a list of Bools that only proofs can read, so your own claims can use it too. The lemmas are in directory/proofs/.
+The claims are in rankbits.stet, and those on two calls are in proved.stet. They're about `bits`, a list of Bools that only proofs can read, so your own claims can use it too. The saved form is stated in directory/form.stet, and the lemmas are in directory/proofs/.
 
 Only tested:
 - That the report has the right size for each item, and leaves out no list. It's compared with what a copy of a vector allocates, and test/memory.stet compares it with the memory that vectors really hold. No claim covers spare capacity. How it splits the total among its lines, its counts of stretches and its text are tested by examples.
+- The memory that saving and loading take, and that a loaded vector keeps no words for listed stretches.
 - That unevenly spread bits get closer samples, and when `from_words` frees its list. Whatever those choose, the answers and the limits are proved.
 
-Speed is only measured, and the counts that a list's search guesses from are only tested. A poor guess would make a query slower, but can't make it wrong or take it past its limits.
+Speed is only measured, including how the time to save or load grows with the bytes. The counts that a list's search guesses from are only tested. A poor guess would make a query slower, but can't make it wrong or take it past its limits.
 
-The tests also compare the answers with plain counts and lists: at every position of generated vectors and of each pair of layouts, around each rare bit of lopsided ones with tens of millions of bits, and at a sample of positions in vectors of 4.4 billion.
+The tests also compare the answers with plain counts and lists: at every position of generated vectors and of each pair of layouts, around each rare bit of lopsided ones with tens of millions of bits, and at a sample of positions in vectors of 4.4 billion, both built and loaded. Saved bytes are compared with fixed examples and with a slow writer.
