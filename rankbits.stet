@@ -8,14 +8,15 @@ part directory/saving, directory/proofs/rankbits
 
 import crc
 import ./directory/builder {
-  Built, Lead, are_parts, build_from_bytes, build_from_positions, build_from_words, too_large,
+  Built, Lead, Original, are_parts, build_from_bytes, build_from_positions, build_from_words,
+  build_resized, too_large,
 }
 import ./directory/crowded { Crowded }
 import ./directory/form
 import ./directory/lists { Lists, Span }
 import ./directory/metered { entries_read, offsets_read, words_read }
 import ./directory/model {
-  count_to, counts_compare, counts_grow, is_nth, is_word, marked, ones_to, stretch_counts,
+  at_size, count_to, counts_compare, counts_grow, is_nth, is_word, marked, ones_to, stretch_counts,
   stretch_of, stretches_for, total_of, unpacked,
 }
 import ./directory/space
@@ -167,6 +168,26 @@ pub fn BitVector.from_words(
   bits: ProofOnly<List<Bool>> = proof_only(unpacked(words, size))
   pad(edit words, size)
   freeze(build_from_words(words, size, :given(copy_limit), bits), size, bits)
+}
+
+// Returns a new vector of `size` bits. It has this one's bits as far as they go, and then zeros.
+pub fn BitVector.resized(self, size: Size) -> BitVector {
+  claim result.size == size
+  claim every position in 0..min(@size, size) { result.bits[position] == @bits[position] }
+  claim every position in @size..size { not result.bits[position] }
+  claim terminates
+  claim never panics except [too_large]
+
+  original = Original {
+    size: @size,
+    ones: @ones,
+    lead: @lead,
+    crowded: @crowded,
+    stretches: @stretches,
+    bits: @bits,
+  }
+
+  freeze(build_resized(original, size), size, proof_only(at_size(@bits, size)))
 }
 
 // Returns the vector in the saved form that README.md gives. The same bits always give the same

@@ -1,20 +1,21 @@
 // Chooses each stretch's layout, and sorts a vector's bits into crowded words and lists.
-part loading, positions, proofs/builder, proofs/loading, proofs/positions
+part loading, positions, resizing, proofs/builder, proofs/loading, proofs/positions
 
 import crc
 import ./crowded { Crowded }
 import ./form { LoadError }
-import ./lists { OpenLists, is_in_order, listing_is_in_order }
+import ./lists { Lists, OpenLists, is_in_order, listing_is_in_order }
 import ./model {
-  bit_at, count_to, counts_compare, counts_grow, has_offset, is_dense, is_listing, is_nth, is_set,
-  is_word, marked, ones_below, ones_to, packs, set_bits_are_packed, start_alike, stretch_counts,
-  stretch_of, stretches_for, total_of, whole_word_counts, word_is_counted, words_for,
+  at_size, bit_at, count_to, counts_compare, counts_grow, has_offset, is_dense, is_listing, is_nth,
+  is_set, is_word, marked, ones_below, ones_to, packs, set_bits_are_packed, start_alike,
+  stretch_counts, stretch_of, stretches_for, total_of, whole_word_counts, word_is_counted,
+  words_for,
 }
 import ./space { are_small }
 import ./stretches {
   Layout, Start, Stretch, Stretches, choose_layout, lead_to, listed_count, suits,
 }
-import ./words { padded_word_count, set_bit, stretch_bits, stretch_words, word_bits }
+import ./words { pad, padded_word_count, set_bit, stretch_bits, stretch_words, word_bits }
 
 // The part of a vector before its first listed stretch, which is often all of it. A query there
 // goes straight to the crowded words.

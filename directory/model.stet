@@ -124,6 +124,11 @@ pub spec fn marked(positions: [Int], size: Int) -> [Bool] {
   range_list(0, size).map(position => positions.has(position))
 }
 
+// The first `size` of these bits, and then zeros if there are too few.
+pub spec fn at_size(bits: [Bool], size: Int) -> [Bool] {
+  range_list(0, size).map(position => bit_at(bits, position))
+}
+
 // The bit at a position of some words.
 pub spec fn is_set(words: [u64], position: Int) -> Bool {
   0 <= position < 64 * words.size and has_bit(words[position / 64], position % 64)

@@ -167,7 +167,17 @@ fn Filler.add(edit self, offsets: [u16]) {
   @scratch.clear()
   @scratch.grow_to(padded_word_count(size), 0)
   set_offsets(edit @scratch, offsets, proof_only(own))
-  spec kept = @builder.kept
+  @add_scratch()
+}
+
+// Adds the next stretch, whose words are in `scratch`.
+fn Filler.add_scratch(edit self) {
+  proved require not @builder.is_done(), packs(@scratch, @builder.next_bits())
+  proved require @scratch.size == words_for(@builder.next_size())
+  claim @builder.bits == old @builder.bits
+  claim @builder.stretches.size == old @builder.stretches.size + 1
+
+  spec (own, kept) = (@builder.next_bits(), @builder.kept)
   if @builder.add_words(@scratch) is :crowded {
     @words.extend(@scratch)
     proof packs_join(@words, kept, @scratch, own)

@@ -47,6 +47,16 @@ test "a loaded vector answers as its bits do, with any layout after any other" {
   expect_plain_answers(loaded, bits, 7)
 }
 
+test "a resized vector answers as its bits do, and so does the original" {
+  set_time_limit(120s)
+  tail = Run { density: each(Density.all), size: 20_001 }
+  bits = bits_of(stretch_of(each(Density.all)) + [tail], 6)
+  original = BitVector.from_bits(bits)
+  expect_plain_answers(original.resized(83_000), bits[..83_000], 61)
+  expect_plain_answers(original.resized(bits.size + 50_000), bits + List.filled(50_000, false), 61)
+  expect_plain_answers(original, bits, 61)
+}
+
 test "crowded stretches are found after they've moved, whether or not the rest is freed" {
   between = each(1, 4)
   listed = stretch_of(each(Density.empty, Density.packed)).repeat(between)

@@ -1,0 +1,162 @@
+// Builds from the words and lists of another vector, which may be longer or shorter.
+part of builder
+
+// The parts of the vector that's being copied.
+pub data Original {
+  size: Size,
+  ones: Size,
+  lead: Lead,
+  crowded: read Crowded,
+  stretches: read Stretches,
+  bits: ProofOnly<List<Bool>>,
+}
+
+pub spec fn Original.is_whole(self) -> Bool {
+  @size == @bits.size
+    and @ones == total_of(@bits, true)
+    and are_parts(@lead, @crowded, @stretches, @bits)
+}
+
+// Builds from the original's first `size` bits, and zeros if it has fewer.
+pub fn build_resized(original: Original, size: Size) -> Built {
+  proved require original.is_whole()
+  spec bits = at_size(original.bits, size)
+  claim result.holds(bits)
+
+  var filler = Filler { builder: Builder(size, proof_only(bits)) }
+  filler.words.reserve_exact(original.crowded_words_at(size))
+  for index in 0..size.ceil_div(stretch_bits) {
+    invariant filler.builder.bits == bits and filler.builder.stretches.size == index
+
+    if index * stretch_bits < original.size { filler.add_from(original) } else { filler.add([]) }
+  }
+
+  Filler { builder, words, .. } = take filler
+  builder.finish(words)
+}
+
+// The number of words that a copy of this size keeps, so that they're only allocated once. Past the
+// original's end, only a short last stretch has any.
+fn Original.crowded_words_at(self, size: Size) -> Int {
+  proved require @is_whole()
+
+  rest = size % stretch_bits
+  var words = if @is_crowded(size - rest, rest) { padded_word_count(rest) } else { 0 }
+  for index in 0..min(size / stretch_bits, @size.ceil_div(stretch_bits)) {
+    if @is_crowded(index * stretch_bits, stretch_bits) { words += stretch_words }
+  }
+
+  words
+}
+
+// Whether the `size` bits from `base` on would make a crowded stretch.
+fn Original.is_crowded(self, base: Size, size: Size) -> Bool {
+  proved require @is_whole(), size <= stretch_bits
+
+  choose_layout(@rank(base + size) - @rank(base), size) is :crowded
+}
+
+fn Original.rank(self, position: Int) -> Int {
+  proved require @is_whole(), 0 <= position
+  claim result == ones_to(@bits, position)
+
+  if position >= @size { return @ones }
+  if @has_table() { @stretches.rank(@crowded, position) } else { @crowded.rank(position) }
+}
+
+// A vector that's all crowded has no table of stretches.
+fn Original.has_table(self) -> Bool { @lead.size != @size }
+
+// Adds the next stretch, which starts inside the original. A list is only turned into words if its
+// stretch is cut or extended, since that may change its layout.
+fn Filler.add_from(edit self, original: Original) {
+  proved require original.is_whole(), @builder.bits == at_size(original.bits, @builder.size)
+  proved require not @builder.is_done(), @builder.stretches.size < stretches_for(original.size)
+  claim @builder.bits == old @builder.bits
+  claim @builder.stretches.size == old @builder.stretches.size + 1
+
+  (index, size) = (@builder.stretches.size, @builder.next_size())
+  old_size = min(stretch_bits, original.size - index * stretch_bits)
+  own: ProofOnly<List<Bool>> = proof_only(stretch_of(original.bits, index))
+  if original.has_table() {
+    stretch = original.stretches.all.at(index)
+    if stretch.layout() is :crowded {
+      copy_words(original.crowded, stretch.start(), edit @scratch, own)
+    } else if size != old_size {
+      unpack_list(original.stretches.lists, stretch, edit @scratch, own)
+    } else {
+      @builder.copy_list(original.stretches.lists, stretch)
+      return
+    }
+  } else {
+    copy_words(original.crowded, index * stretch_bits, edit @scratch, own)
+  }
+
+  resize_words(edit @scratch, old_size, size, own)
+  @add_scratch()
+}
+
+// The entry leads to a list of these bits' ones or zeros.
+spec fn is_list_of(lists: Lists, stretch: Stretch, bits: [Bool]) -> Bool {
+  stretch.layout() is not :crowded
+    and suits(stretch.layout(), total_of(bits, true), bits.size)
+    and stretch.start() + stretch.count() < lists.all().size
+    and is_listing(lists.of(stretch.span()), bits, stretch.layout() is :ones_listed)
+}
+
+// Adds the next stretch, given another vector's list of the same bits.
+fn Builder.copy_list(edit self, lists: Lists, stretch: Stretch) {
+  proved require not @is_done(), is_list_of(lists, stretch, @next_bits())
+  claim @follows(old self, stretch.layout())
+
+  (span, count) = (stretch.span(), Int(stretch.count()))
+  var offsets = @scratch.take()
+  offsets.grow_to(count, 0)
+  for n in 0..count { offsets[n] = u16(lists.select_listed(span, n)) }
+
+  ones = if stretch.layout() is :ones_listed { count } else { @next_size() - count }
+  @add(stretch.layout(), ones, offsets[..count])
+  @scratch = offsets
+}
+
+// Replaces the words with those of the stretch that's at `start` in the crowded ones.
+fn copy_words(crowded: Crowded, start: Size, edit words: List<u64>, bits: ProofOnly<List<Bool>>) {
+  proved require start % stretch_bits == 0, start < crowded.size
+  proved require bits == stretch_of(crowded.bits(), start / stretch_bits)
+  claim start_with(words, bits)
+
+  count = min(stretch_bits, crowded.size - start).ceil_div(word_bits)
+  words.grow_to(count, 0)
+  for index in 0..count { words[index] = crowded.words.at(start / word_bits + index) }
+}
+
+// Replaces the words with those that a listed stretch stands for.
+fn unpack_list(lists: Lists, stretch: Stretch, edit words: List<u64>, bits: ProofOnly<List<Bool>>) {
+  proved require is_list_of(lists, stretch, bits), bits.size <= stretch_bits
+  claim start_with(words, bits)
+
+  words.clear()
+  words.grow_to(stretch_words, 0)
+  for n in 0..Int(stretch.count()) { set_bit(edit words, lists.select_listed(stretch.span(), n)) }
+
+  if stretch.layout() is :zeros_listed {
+    for edit word in words { word = ~word }
+  }
+}
+
+// Turns words that start with `old_size` bits into the padded words of `size` bits.
+fn resize_words(edit words: List<u64>, old_size: Size, size: Size, bits: ProofOnly<List<Bool>>) {
+  proved require start_with(words, bits), old_size == bits.size
+  claim packs(words, at_size(bits, size)) and words.size == words_for(size)
+
+  kept = min(old_size, size)
+  words.truncate(kept.ceil_div(word_bits))
+  pad(edit words, kept)
+  words.grow_to(padded_word_count(size), 0)
+}
+
+// The words start with these bits, and may have anything after them.
+spec fn start_with(words: [u64], bits: [Bool]) -> Bool {
+  bits.size <= 64 * words.size
+    and every position in 0..bits.size { is_set(words, position) == bits[position] }
+}
