@@ -1,5 +1,5 @@
-// Times building, each query, saving and loading, on vectors of several shapes. Its argument is the
-// number of bits.
+// Times building, each query, saving, loading and resizing, on vectors of several shapes. Its
+// argument is the number of bits.
 import random
 import rankbits { BitVector }
 
@@ -45,12 +45,12 @@ inline fn time_query(limit: Int, edit rng: random.Rng, query: fn(Int) -> Int?) -
   "{(F64(best.micros()) * 1000.0 / F64(query_count)).to_fixed(1)} ns"
 }
 
-// Returns the best time of three calls, each of which gives the size of the saved form.
+// Returns the best time of three calls, each of which gives the size of what it made or read.
 inline fn time_call<E>(call: fn() -> Int fails E) -> Text {
   var best = forever
   for _ in 0..3 {
     start = Clock.monotonic()
-    if call() == 0 { Log.line("an empty saved form") }
+    if call() == 0 { Log.line("an empty result") }
     best = min(best, Clock.monotonic() - start)
   }
 
@@ -79,6 +79,7 @@ fn main() -> u8 {
 fn print_timings(size: Size) {
   print_row([
     "shape", "build", "space", "rank_ones", "select_one", "select_zero", "next_one", "save", "load",
+    "resize",
   ])
   var rng = random.new(1)
   for shape in Shape.all {
@@ -96,6 +97,7 @@ fn print_timings(size: Size) {
       time_query(size, edit rng, position => vector.next_one(position)),
       time_call(() => vector.save().size),
       time_load(vector),
+      time_call(() => vector.resized(size + 1000).size),
     ])
   }
 }

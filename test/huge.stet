@@ -55,6 +55,15 @@ fn is_right(vector: BitVector, rare_bit: Bool, period: Size) -> Bool {
   true
 }
 
+// Doubles the vector's size, and then cuts the copy back.
+fn resizes_right(vector: BitVector, rare_bit: Bool, period: Size) -> Bool {
+  longer = vector.resized(2 * size)
+  longer.ones == vector.ones
+    and longer.select_zero(vector.zeros) == size
+    and longer.select_zero(longer.zeros - 1) == 2 * size - 1
+    and is_right(longer.resized(size), rare_bit, period)
+}
+
 fn main() -> u8 {
   // The first two list their rare bits, and the last keeps its words.
   for (rare_bit, period) in [(true, 1001), (false, 5003), (true, 31)] {
@@ -65,6 +74,11 @@ fn main() -> u8 {
     (loaded, used) = BitVector.load(saved)
     if used != saved.size or not is_right(loaded, rare_bit, period) {
       Log.line("the loaded vector is wrong, with period {period}")
+      return 1
+    }
+
+    if not resizes_right(loaded, rare_bit, period) {
+      Log.line("the resized vector is wrong, with period {period}")
       return 1
     }
   }

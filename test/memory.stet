@@ -22,6 +22,7 @@ type Source =
   | pushed_words
   | truncated_words
   | saved_bytes
+  | longer_vector
 
 type Shape = crowded | listed | mostly_crowded | mostly_empty
 
@@ -61,6 +62,7 @@ fn Inputs.build(self, source: Source) -> BitVector {
       BitVector.from_words(words, size)
     }
     :saved_bytes => BitVector.load(BitVector.from_words(@words, size).save()).0
+    :longer_vector => BitVector.from_words(@words.repeat(2), 2 * size).resized(size)
   }
 }
 
