@@ -1,10 +1,10 @@
 // Chooses each stretch's layout, and sorts a vector's bits into crowded words and lists.
-part loading, positions, resizing, proofs/builder, proofs/loading, proofs/positions
+part loading, positions, resizing, proofs/builder, proofs/loading, proofs/positions, proofs/resizing
 
 import crc
 import ./crowded { Crowded }
 import ./form { LoadError }
-import ./lists { Lists, OpenLists, is_in_order, listing_is_in_order }
+import ./lists { Lists, OpenLists, is_in_order, listing_counts, listing_is_in_order }
 import ./model {
   at_size, bit_at, count_to, counts_compare, counts_grow, has_offset, is_dense, is_listing, is_nth,
   is_set, is_word, marked, ones_below, ones_to, packs, set_bits_are_packed, start_alike,
@@ -13,7 +13,7 @@ import ./model {
 }
 import ./space { are_small }
 import ./stretches {
-  Layout, Start, Stretch, Stretches, choose_layout, lead_to, listed_count, suits,
+  Layout, Start, Stretch, Stretches, choose_layout, entry_at, lead_to, listed_count, suits,
 }
 import ./words { pad, padded_word_count, set_bit, stretch_bits, stretch_words, word_bits }
 

@@ -78,6 +78,11 @@ fn Filler.add_from(edit self, original: Original) {
   (index, size) = (@builder.stretches.size, @builder.next_size())
   old_size = min(stretch_bits, original.size - index * stretch_bits)
   own: ProofOnly<List<Bool>> = proof_only(stretch_of(original.bits, index))
+  proof {
+    stretch_is_found(original, index)
+    stretch_is_resized(original.bits, @builder.size, index)
+  }
+
   if original.has_table() {
     stretch = original.stretches.all.at(index)
     if stretch.layout() is :crowded {
@@ -119,10 +124,16 @@ fn Builder.copy_list(edit self, lists: Lists, stretch: Stretch) {
   @scratch = offsets
 }
 
-// Replaces the words with those of the stretch that's at `start` in the crowded ones.
+// These bits are the stretch that's at `start` in the crowded words.
+spec fn is_kept_at(crowded: Crowded, start: Int, bits: [Bool]) -> Bool {
+  start % stretch_bits == 0
+    and 0 <= start < crowded.bits().size
+    and bits == stretch_of(crowded.bits(), start / stretch_bits)
+}
+
+// Writes a crowded stretch's words to the start of a list.
 fn copy_words(crowded: Crowded, start: Size, edit words: List<u64>, bits: ProofOnly<List<Bool>>) {
-  proved require start % stretch_bits == 0, start < crowded.size
-  proved require bits == stretch_of(crowded.bits(), start / stretch_bits)
+  proved require is_kept_at(crowded, start, bits)
   claim start_with(words, bits)
 
   count = min(stretch_bits, crowded.size - start).ceil_div(word_bits)
@@ -130,18 +141,33 @@ fn copy_words(crowded: Crowded, start: Size, edit words: List<u64>, bits: ProofO
   for index in 0..count { words[index] = crowded.words.at(start / word_bits + index) }
 }
 
-// Replaces the words with those that a listed stretch stands for.
+// Writes the words that a listed stretch stands for to the start of a list.
 fn unpack_list(lists: Lists, stretch: Stretch, edit words: List<u64>, bits: ProofOnly<List<Bool>>) {
   proved require is_list_of(lists, stretch, bits), bits.size <= stretch_bits
   claim start_with(words, bits)
 
   words.clear()
   words.grow_to(stretch_words, 0)
-  for n in 0..Int(stretch.count()) { set_bit(edit words, lists.select_listed(stretch.span(), n)) }
+  spec offsets = lists.of(stretch.span())
+  for n in 0..Int(stretch.count()) {
+    invariant words.size == stretch_words
+    invariant every other in 0..stretch_bits {
+      is_set(words, other) == has_offset(offsets[..n], other)
+    }
 
-  if stretch.layout() is :zeros_listed {
-    for edit word in words { word = ~word }
+    set_bit(edit words, lists.select_listed(stretch.span(), n))
   }
+
+  proof listing_marks(offsets, bits, stretch.layout() is :ones_listed)
+  if stretch.layout() is :zeros_listed { invert(edit words) }
+}
+
+fn invert(edit words: [u64]) {
+  claim every position in 0..64 * words.size {
+    is_set(words, position) != is_set(old words, position)
+  }
+
+  for index in 0..words.size { words[index] = ~words[index] }
 }
 
 // Turns words that start with `old_size` bits into the padded words of `size` bits.
