@@ -82,3 +82,42 @@ pub proof fn every_beginning_is_cut_short(vector: BitVector, saved: [u8], end: S
 
   form.beginning_is_short(saved, vector.bits, end)
 }
+
+// Resizing invents no one, and loses only those that were past the new end.
+pub proof fn resizing_keeps_the_ones(vector: BitVector, size: Size) {
+  require vector.resized(size) returns _
+  claim vector.resized(size).ones == vector.rank_ones(size)
+
+  (after, kept) = (vector.resized(size).bits, min(vector.size, size))
+  prove after[..kept] == vector.bits[..kept]
+  prove after[kept..].count(bit => bit) == 0
+  prove after == after[..kept] + after[kept..]
+  unfold vector.count_before(true, size)
+}
+
+// Resizing never renumbers a zero that's still inside the vector.
+pub proof fn resizing_keeps_the_nth_zero(vector: BitVector, size: Size, n: Int, found: Int) {
+  require vector.resized(size) returns _, vector.select_zero(n) == found, found < size
+  claim vector.resized(size).select_zero(n) == found
+
+  after = vector.resized(size)
+  prove after.bits[..found] == vector.bits[..found]
+  unfold vector.count_before(false, found)
+  unfold after.count_before(false, found)
+  select_undoes_rank_zero(after, found)
+}
+
+proof fn select_undoes_rank_zero(vector: BitVector, position: Int) {
+  require vector.holds(false, position)
+  claim vector.select_zero(vector.rank_zeros(position)) == position
+
+  zero_is_counted(vector, position, vector.size)
+  if vector.select_zero(vector.rank_zeros(position)) is some(found) and found != position {
+    zero_is_counted(vector, min(found, position), max(found, position))
+  }
+}
+
+proof fn zero_is_counted(vector: BitVector, position: Int, end: Int) {
+  require vector.holds(false, position), position < end <= vector.size
+  claim vector.count_before(false, position) < vector.count_before(false, end)
+}
