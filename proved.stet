@@ -91,8 +91,6 @@ pub proof fn resizing_keeps_the_ones(vector: BitVector, size: Size) {
   (after, kept) = (vector.resized(size).bits, min(vector.size, size))
   prove after[..kept] == vector.bits[..kept]
   prove after[kept..].count(bit => bit) == 0
-  prove after == after[..kept] + after[kept..]
-  unfold vector.count_before(true, size)
 }
 
 // Resizing never renumbers a zero that's still inside the vector.
@@ -102,8 +100,6 @@ pub proof fn resizing_keeps_the_nth_zero(vector: BitVector, size: Size, n: Int, 
 
   after = vector.resized(size)
   prove after.bits[..found] == vector.bits[..found]
-  unfold vector.count_before(false, found)
-  unfold after.count_before(false, found)
   select_undoes_rank_zero(after, found)
 }
 
@@ -112,9 +108,6 @@ proof fn select_undoes_rank_zero(vector: BitVector, position: Int) {
   claim vector.select_zero(vector.rank_zeros(position)) == position
 
   zero_is_counted(vector, position, vector.size)
-  if vector.select_zero(vector.rank_zeros(position)) is some(found) and found != position {
-    zero_is_counted(vector, min(found, position), max(found, position))
-  }
 }
 
 proof fn zero_is_counted(vector: BitVector, position: Int, end: Int) {

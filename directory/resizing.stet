@@ -150,7 +150,6 @@ fn unpack_list(lists: Lists, stretch: Stretch, edit words: List<u64>, bits: Proo
   words.grow_to(stretch_words, 0)
   spec offsets = lists.of(stretch.span())
   for n in 0..Int(stretch.count()) {
-    invariant words.size == stretch_words
     invariant every other in 0..stretch_bits {
       is_set(words, other) == has_offset(offsets[..n], other)
     }

@@ -19,6 +19,7 @@ proof fn stretch_is_found(original: Original, index: Int) {
     is_list_of(original.stretches.lists, all[index], own)
   }
 
+  // With a table, this is what its entry promises.
   if original.has_table() { entry_at(original.stretches, index) }
 }
 
