@@ -28,6 +28,7 @@ Positions and n count from 0. A query takes any Int, and outside the vector ther
 | `BitVector.from_bits(bools)` | A vector with those bits |
 | `BitVector.from_positions(positions, size)` | A vector with ones there, in any order and with repeats. It fails if one is outside `0..size`. |
 | `BitVector.from_words(words, size)` | A vector that takes over a `List<u64>`, lowest bit first, and ignores the rest of the last word. It fails unless there are just enough words. It also takes a `copy_limit` (below). |
+| `resized(size)` | A new vector of that size, with the same bits as far as they go, and then zeros. The original is unchanged. It takes about 73 ms for a billion bits with half set. |
 | `size`, `ones`, `zeros` | How many bits, ones and zeros it has |
 | `get(position)` | The bit, or none outside the vector |
 | `rank_ones(position)`, `rank_zeros(position)` | How many come before the position |
@@ -48,7 +49,7 @@ No query reads more than this, whatever the vector's size, density or layouts.
 
 Each number is a constant. A select's are `select_scan_limit`, `select_list_limit` and `select_directory_limit`, and the others begin with `get_`, `rank_` and `neighbor_`.
 
-Even a vector with no ones takes about `size / 600` bytes. Check a size that comes from outside before you build with it.
+Even a vector with no ones takes about `size / 600` bytes. Check a size that comes from outside before you build or resize with it.
 
 `from_words` copies out the words that it needs and frees your list, if they take at most `copy_limit` bytes. That's 32 MiB unless you pass it. Past the limit it may keep the list, so that the bits are never in memory twice. The list's spare capacity then stays too, and **neither `space()` nor the limits on space count it.** So raise the limit for a large list that you've truncated, or pass 0 to build faster from one that has no spare capacity.
 
@@ -135,14 +136,14 @@ These are for random queries on random bits, on one core of a recent Xeon server
 | A billion | 1 in 100 | 18% | 55 ms | 22 ns | 15 ns | 30 ns |
 | A billion | 1 in 10,000 | 2% | 35 ms | 5 ns | 8 ns | 6 ns |
 
-Saving and loading go a word or a listed position at a time. These times are in memory, with no file. They come from a slower machine than those above, so its time to build is beside them.
+Saving, loading and resizing go a word or a listed position at a time. Resizing makes a whole copy, however little the size changes, and here adds 1,000 bits. These times are in memory, with no file. They come from a slower machine than those above, so its time to build is beside them.
 
-| Bits | Set | Saved size | Build from words | Save | Load |
-|-|-|-|-|-|-|
-| A million | half | 125 KB | under 1 ms | 0.04 ms | 0.05 ms |
-| A billion | half | 125 MB | 47 ms | 62 ms | 82 ms |
-| A billion | 1 in 100 | 20 MB | 63 ms | 9 ms | 20 ms |
-| A billion | 1 in 10,000 | 260 KB | 44 ms | 0.7 ms | 1.6 ms |
+| Bits | Set | Saved size | Build from words | Save | Load | Resize |
+|-|-|-|-|-|-|-|
+| A million | half | 125 KB | under 1 ms | 0.04 ms | 0.05 ms | 0.03 ms |
+| A billion | half | 125 MB | 47 ms | 62 ms | 82 ms | 73 ms |
+| A billion | 1 in 100 | 20 MB | 63 ms | 9 ms | 20 ms | 20 ms |
+| A billion | 1 in 10,000 | 260 KB | 44 ms | 0.7 ms | 1.6 ms | 1.4 ms |
 
 To measure your own machine, build with `stet build bench/main.stet -o tmp/bench`, and run `tmp/bench 1000000000`. bench/load.stet times the whole work of a compact index, with a wavelet matrix.
 
@@ -154,21 +155,22 @@ Proved, for every input and every layout:
 - **Saving writes exactly the form above,** so the same bits always save as the same bytes.
 - **Loading what was saved gives exactly its bits, and uses exactly the saved bytes,** whatever follows them.
 - **Loading accepts only bytes that saving would write for the vector that it gives.** Otherwise it fails for the reason in the table above, and every incomplete beginning of a saved vector is cut short.
-- All that this list says of a vector's answers, layouts and limits holds for a loaded one too.
+- **A resized vector has exactly the size that you asked for, with the original's bits up to the smaller size, and only zeros after them.** It has as many ones as the original has before that size, and each zero that's kept is selected by the same n as before. The compiler checks that resizing only reads the original.
+- All that this list says of a vector's answers, layouts and limits holds for a loaded or resized one too.
 - The rank of the nth one or zero is n. Padding is never counted or found.
 - **No query reads more words, listed positions or entries of the directory than the table above says.** The count leaves out the vector's own record, one entry of a constant table of masks for each rank, and a select's two hints to the cache.
 - Each stretch gets the layout that the density rule above gives it.
 - The space report's `directory()` and `total()` are within the limits above. Each is the length of the vector's lists times the size of their items.
-- Queries, building, saving and loading always end. Queries and saving never panic, and **nor does loading, on any bytes.** The compiler also checks that a query never allocates, in this project's native builds.
-- No index, sum or conversion in the package can fail. Building never panics for a vector of up to 2^51 bits, which is 256 TiB. Running out of memory isn't covered.
+- Queries, building, resizing, saving and loading always end. Queries and saving never panic, and **nor does loading, on any bytes.** The compiler also checks that a query never allocates, in this project's native builds.
+- No index, sum or conversion in the package can fail. Building and resizing never panic in making a vector of up to 2^51 bits, which is 256 TiB. Running out of memory isn't covered.
 
 The claims are in rankbits.stet, and those on two calls are in proved.stet. They're about `bits`, a list of Bools that only proofs can read, so your own claims can use it too. The saved form is stated in directory/form.stet, and the lemmas are in directory/proofs/.
 
 Only tested:
 - That the report has the right size for each item, and leaves out no list. It's compared with what a copy of a vector allocates, and test/memory.stet compares it with the memory that vectors really hold. No claim covers spare capacity. How it splits the total among its lines, its counts of stretches and its text are tested by examples.
-- The memory that saving and loading take, and that a loaded vector keeps no words for listed stretches.
+- The memory that saving, loading and resizing take, and that a loaded or resized vector keeps no words for listed stretches.
 - That unevenly spread bits get closer samples, and when `from_words` frees its list. Whatever those choose, the answers and the limits are proved.
 
-Speed is only measured, including how the time to save or load grows with the bytes. The counts that a list's search guesses from are only tested. A poor guess would make a query slower, but can't make it wrong or take it past its limits.
+Speed is only measured, including how the time to save or load grows with the bytes, and that resizing takes no step for each bit. The counts that a list's search guesses from are only tested. A poor guess would make a query slower, but can't make it wrong or take it past its limits.
 
-The tests also compare the answers with plain counts and lists: at every position of generated vectors and of each pair of layouts, around each rare bit of lopsided ones with tens of millions of bits, and at a sample of positions in vectors of 4.4 billion, both built and loaded. Saved bytes are compared with fixed examples and with a slow writer.
+The tests also compare the answers with plain counts and lists: at every position of generated vectors and of each pair of layouts, around each rare bit of lopsided ones with tens of millions of bits, and at a sample of positions in vectors of 4.4 billion, whether built, loaded or resized. Saved bytes are compared with fixed examples and with a slow writer, and resized vectors with those built from the same bits.
