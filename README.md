@@ -51,7 +51,7 @@ Each number is a constant. A select's are `select_scan_limit`, `select_list_limi
 
 Even a vector with no ones takes about `size / 600` bytes. Check a size that comes from outside before you build or resize with it.
 
-`from_words` copies out the words that it needs and frees your list, if they take at most `copy_limit` bytes. That's 32 MiB unless you pass it. Past the limit it may keep the list, so that the bits are never in memory twice. The list's spare capacity then stays too, and **neither `space()` nor the limits on space count it.** So raise the limit for a large list that you've truncated, or pass 0 to build faster from one that has no spare capacity.
+`from_words` copies out the words that it needs and frees your list, if they take at most `copy_limit` bytes. That's 32 MiB unless you pass it. Past the limit it usually keeps the list, so as not to hold the bits twice. If it does, the list's spare capacity stays too, and **neither `space()` nor the limits on space count it.** So raise the limit for a large list that you've truncated, or pass 0 to build faster from one that has no spare capacity. Whatever the limit, it still copies if the words that it needs are at most a quarter of the list, or if the listed positions take over 1/32 of it. **That second case can nearly double the peak of memory.**
 
 ## Saving and loading
 
@@ -98,7 +98,7 @@ So 12 bits with ones at 2, 3 and 11 save as:
 52 4b 42 01  0c 00 00 00 00 00 00 00  03 00 00 00  0c 08 00 00 00 00 00 00  66 3d f7 eb
 ```
 
-**Why loading fails.** You can match on a `LoadError`, or print it. The first two reasons come first, and bytes that are both cut short and damaged may get either reason.
+**Why loading fails.** You can match on a `LoadError`, or print it. The first two reasons come first, and bytes that are both cut short and damaged may get either reason. Damage to the size or to a count can make a whole file look cut short.
 
 | Reason | When |
 |-|-|
@@ -149,25 +149,26 @@ To measure your own machine, build with `stet build bench/main.stet -o tmp/bench
 
 ## What's proved, and what's tested
 
-Proved, for every input and every layout:
-- **A vector holds exactly the bits that it was given,** whichever way it's built, and `size`, `ones` and `zeros` count them. `from_positions` and `from_words` fail in exactly the cases above. The failure names the first position that's outside, or how many words were given and needed.
-- **Every query gives the right answer for those bits.** `get` gives the bit, and a rank is a plain count of the bits before the position. A select lands on the bit that has n of its kind before it, and gives none exactly when there's no such bit. A search for a neighbor finds a one and skips none, and gives none only if there's none on that side.
-- **Saving writes exactly the form above,** so the same bits always save as the same bytes.
+Proved, for every input, and for every vector, whether it was built, loaded or resized:
+- **A vector holds exactly the bits that it was given,** and `size`, `ones` and `zeros` count them. `from_positions` and `from_words` fail in exactly the cases that the table of calls gives. The failure names the first position that's outside, or how many words were given and needed.
+- **Every query gives the right answer for those bits.** `get` gives the bit, and a rank is a plain count of the bits before the position. A select lands on the bit that has n of its kind before it, and gives none exactly when there's no such bit. A search for a neighbor finds the nearest one, and gives none only if there's no one on that side.
+- The rank of the nth one or zero is n. Padding in the last word is never counted or found.
+- **Saving writes exactly the saved form,** so the same bits always save as the same bytes.
 - **Loading what was saved gives exactly its bits, and uses exactly the saved bytes,** whatever follows them.
-- **Loading accepts only bytes that saving would write for the vector that it gives.** Otherwise it fails for the reason in the table above, and every incomplete beginning of a saved vector is cut short.
+- **Loading accepts only bytes that saving would write for the vector that it gives.** It refuses all others, with a reason from "Why loading fails". Any incomplete beginning of a saved vector is reported as cut short.
 - **A resized vector has exactly the size that you asked for, with the original's bits up to the smaller size, and only zeros after them.** It has as many ones as the original has before that size, and each zero that's kept is selected by the same n as before. The compiler checks that resizing only reads the original.
-- All that this list says of a vector's answers, layouts and limits holds for a loaded or resized one too.
-- The rank of the nth one or zero is n. Padding is never counted or found.
-- **No query reads more words, listed positions or entries of the directory than the table above says.** The count leaves out the vector's own record, one entry of a constant table of masks for each rank, and a select's two hints to the cache.
-- Each stretch gets the layout that the density rule above gives it.
-- The space report's `directory()` and `total()` are within the limits above. Each is the length of the vector's lists times the size of their items.
-- Queries, building, resizing, saving and loading always end. Queries and saving never panic, and **nor does loading, on any bytes.** The compiler also checks that a query never allocates, in this project's native builds.
-- No index, sum or conversion in the package can fail. Building and resizing never panic in making a vector of up to 2^51 bits, which is 256 TiB. Running out of memory isn't covered.
+- **No query reads more words, listed positions or entries of the directory than the limits under "Calls".** The count leaves out the vector's own fields, one entry of a constant table for each rank, and a select's two hints to the cache.
+- A stretch is listed exactly when it has at least 16,384 bits, and fewer than one in 32 of them are ones, or fewer than one in 32 are zeros.
+- The space report's `directory()` is at most a tenth of `size / 8`, plus 128 bytes. Its `total()` is at most 114% of `size / 8`, plus 192 bytes.
+- Queries, building, resizing, saving and loading always end. Queries and saving never panic, and **nor does loading, on any bytes.** Nor do building and resizing, for a vector of up to 2^51 bits, which is 256 TiB.
+- No index, sum or conversion in the package can fail. The compiler also checks that a query never allocates, in this project's native builds.
+
+**No proof covers the memory that's really used.** Any call that makes a vector or its bytes can run out of memory and end the program, and that includes loading a valid file. The limits on space count only the items in the vector's lists, and not their spare capacity or the peak while it's made.
 
 The claims are in rankbits.stet, and those on two calls are in proved.stet. They're about `bits`, a list of Bools that only proofs can read, so your own claims can use it too. The saved form is stated in directory/form.stet, and the lemmas are in directory/proofs/.
 
 Only tested:
-- That the report has the right size for each item, and leaves out no list. It's compared with what a copy of a vector allocates, and test/memory.stet compares it with the memory that vectors really hold. No claim covers spare capacity. How it splits the total among its lines, its counts of stretches and its text are tested by examples.
+- That the report has the right size for each item, and leaves out no list. It's compared with what a copy of a vector allocates, and test/memory.stet compares it with the memory that vectors really hold. How it splits the total among its lines, its counts of stretches and its text are tested by examples.
 - The memory that saving, loading and resizing take, and that a loaded or resized vector keeps no words for listed stretches.
 - That unevenly spread bits get closer samples, and when `from_words` frees its list. Whatever those choose, the answers and the limits are proved.
 
