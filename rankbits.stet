@@ -221,7 +221,7 @@ pub fn BitVector.save(self) -> List<u8> {
 // Reads one saved vector from the front of the bytes, and returns it with the number of bytes that
 // it used. It ignores what follows, and refuses anything that `save` wouldn't write. Its time and
 // memory go by the bytes that it reads, whatever size they name.
-pub fn BitVector.load(bytes: [u8]) -> (BitVector, Size) fails LoadError {
+pub fn BitVector.load(bytes: [u8], max_size: Size = 1 << 56) -> (BitVector, Size) fails LoadError {
   claim succeeds == form.starts_with_form(bytes, form.decoded(bytes))
   claim if succeeds {
     result.0.bits == form.decoded(bytes) and result.1 == form.form_size(bytes)

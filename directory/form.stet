@@ -17,7 +17,12 @@ pub const count_bytes = 4
 pub const checksum_bytes = 4
 
 // Why a vector couldn't be loaded.
-pub type LoadError = not_a_saved_vector | unknown_version(version: u8) | cut_short | damaged
+pub type LoadError =
+  | not_a_saved_vector
+  | unknown_version(version: u8)
+  | cut_short
+  | damaged
+  | too_large(size: Size)
 
 LoadError is Shown {
   fn text(self) -> Text {
@@ -26,6 +31,7 @@ LoadError is Shown {
       :unknown_version(found) => "the saved vector is of unknown version {found}"
       :cut_short => "the saved vector is cut short"
       :damaged => "the saved vector is damaged"
+      :too_large(size) => "the saved vector is too large, with {size.with_noun("bit", "bits")}"
     }
   }
 }

@@ -104,6 +104,45 @@ test "a wrong version is reported next" {
   expect BitVector.load(bytes[..each(4..=28)]) fails :unknown_version(found) and found == version
 }
 
+test "a vector loads if it has at most the largest size" {
+  (vector, used) = BitVector.load(crowded_form, max_size: 12)
+  expect (vector.size, used) == (12, 28)
+  expect BitVector.load(crowded_form, max_size: 11) fails :too_large(12)
+  expect BitVector.load(empty_form, max_size: 0).1 == 16
+}
+
+test "a fault in the header is reported before too large" {
+  expect BitVector.load(crowded_form[..11], max_size: 11) fails :cut_short
+  expect BitVector.load(changed(crowded_form, 0, "r"), max_size: 0) fails :not_a_saved_vector
+  expect BitVector.load(changed(crowded_form, 3, [2]), max_size: 0) fails :unknown_version(2)
+
+  past_any_size = changed(crowded_form, 11, [2])
+  expect BitVector.load(past_any_size, max_size: 100) fails :damaged
+  expect BitVector.load(past_any_size) fails :damaged
+}
+
+test "too large is reported before any other damage or shortness" {
+  expect BitVector.load(crowded_form[..12], max_size: 11) fails :too_large(12)
+  expect BitVector.load(changed(crowded_form, 27, [0]), max_size: 11) fails :too_large(12)
+
+  longer = changed(crowded_form, 5, [1])
+  expect BitVector.load(longer, max_size: 100) fails :too_large(268)
+  expect BitVector.load(longer, max_size: 268) fails :cut_short
+  expect BitVector.load(longer) fails :cut_short
+}
+
+test "a whole vector that's too large is refused with nothing allocated" {
+  size = 163_840_000_000
+  counts = List.filled(size / 65_536 * 4, u8(0))
+  saved = with_checksum(concat([empty_form[..4], u64(size).le_bytes(), counts]))
+  expect saved.size == 10_000_016
+  expect sim.bytes_allocated(() => {
+    _ = BitVector.load(saved, max_size: 1_000_000_000) catch _ {}
+  }) == 0
+
+  expect BitVector.load(saved, max_size: 1_000_000_000) fails :too_large(163_840_000_000)
+}
+
 test "the checksum catches a one that has moved, and its own damage" {
   expect BitVector.load(changed(crowded_form, each(16, 24, 25, 26, 27), [0x0a])) fails :damaged
 }
@@ -149,3 +188,4 @@ expect "{LoadError.not_a_saved_vector}" == "the bytes are not a saved vector"
 expect "{LoadError.unknown_version(2)}" == "the saved vector is of unknown version 2"
 expect "{LoadError.cut_short}" == "the saved vector is cut short"
 expect "{LoadError.damaged}" == "the saved vector is damaged"
+expect "{LoadError.too_large(268)}" == "the saved vector is too large, with 268 bits"
