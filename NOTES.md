@@ -18,6 +18,7 @@ None.
 12. Loading doesn't panic on any bytes, and takes time and memory in proportion to those that it reads, whatever size they name.
 13. A resized vector has exactly the size that I asked for, with my bits up to the smaller of the two sizes, and only zeros after them.
 14. After resizing, the original answers as it did before.
+15. Loading never gives a vector larger than the largest size that I gave, and within that size gives exactly what it would without one.
 
 ## Other rules
 - "The nth one" counts from 0, since rank counts the ones *before* a position.
@@ -32,4 +33,4 @@ None.
 - A loaded vector has the original's layouts. It keeps no words for listed stretches, even if the original did, and doesn't hold on to the bytes.
 - A resized vector has the layouts that building from its bits would give, so the stretch that was cut or extended may change its layout. It shares no memory with the original, and keeps no words for listed stretches, even at the same size.
 - Saving, loading and resizing don't take a step for each bit, or need the memory of a sparse vector's full words.
-- Loading reports wrong letters, and then a wrong version, before anything else, however few bytes there are. Every incomplete beginning of a saved vector is cut short. Bytes that are both cut short and damaged may get either reason.
+- Loading reports wrong letters, and then a wrong version, before anything else, however few bytes there are. An incomplete header is then cut short, and a size over 2^56 is damaged. Too large comes next, and takes no allocation and nothing past the header. Otherwise every incomplete beginning of a saved vector is cut short. Bytes that are both cut short and damaged may get either reason.

@@ -83,6 +83,18 @@ pub proof fn every_beginning_is_cut_short(vector: BitVector, saved: [u8], end: S
   form.beginning_is_short(saved, vector.bits, end)
 }
 
+// A largest size changes nothing for bytes that name no more, not even the reason for a failure.
+pub proof fn largest_size_only_refuses_more(bytes: [u8], max_size: Size) {
+  require form.named_size(bytes) <= max_size
+  claim if BitVector.load(bytes) returns free {
+    BitVector.load(bytes, max_size) returns limited and identical(limited, free)
+  }
+
+  claim if BitVector.load(bytes) fails free {
+    BitVector.load(bytes, max_size) fails limited and limited == free
+  }
+}
+
 // Resizing invents no one, and loses only those that were past the new end.
 pub proof fn resizing_keeps_the_ones(vector: BitVector, size: Size) {
   require vector.resized(size) returns _

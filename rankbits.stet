@@ -222,7 +222,9 @@ pub fn BitVector.save(self) -> List<u8> {
 // it used. It ignores what follows, and refuses anything that `save` wouldn't write. Its time and
 // memory go by the bytes that it reads, whatever size they name.
 pub fn BitVector.load(bytes: [u8], max_size: Size = 1 << 56) -> (BitVector, Size) fails LoadError {
-  claim succeeds == form.starts_with_form(bytes, form.decoded(bytes))
+  spec size_named = form.named_size(bytes)
+  claim succeeds == (form.starts_with_form(bytes, form.decoded(bytes)) and size_named <= max_size)
+  claim if succeeds { result.0.size <= max_size }
   claim if succeeds {
     result.0.bits == form.decoded(bytes) and result.1 == form.form_size(bytes)
   }
@@ -231,6 +233,8 @@ pub fn BitVector.load(bytes: [u8], max_size: Size = 1 << 56) -> (BitVector, Size
     fails :not_a_saved_vector
   } else if bytes.size > 3 and bytes[3] != 1 {
     fails :unknown_version(named) and named == bytes[3]
+  } else if bytes.size >= 12 and max_size < size_named <= 1 << 56 {
+    fails :too_large(named) and named == size_named
   } else if bytes.size < form.form_size(bytes) {
     fails :cut_short or (fails :damaged and not form.has_possible_numbers(bytes))
   } else {
