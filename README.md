@@ -36,7 +36,7 @@ Positions and n count from 0. A query takes any Int, and outside the vector ther
 | `next_one(position)`, `previous_one(position)` | The nearest one at or after, or at or before, or none |
 | `space()` | The bytes of each part, with `directory()` and `total()`, and how many stretches got each layout. It prints as a table. |
 | `save()` | The vector as bytes, in the saved form (below) |
-| `BitVector.load(bytes)` | The vector that's saved at the front of the bytes, and how many bytes it used. It fails with a `LoadError`. |
+| `BitVector.load(bytes)` | The vector that's saved at the front of the bytes, and how many bytes it used. It fails with a `LoadError`. It also takes a `max_size` in bits (below). |
 
 No query reads more than this, whatever the vector's size, density or layouts.
 
@@ -98,16 +98,19 @@ So 12 bits with ones at 2, 3 and 11 save as:
 52 4b 42 01  0c 00 00 00 00 00 00 00  03 00 00 00  0c 08 00 00 00 00 00 00  66 3d f7 eb
 ```
 
-**Why loading fails.** You can match on a `LoadError`, or print it. The first two reasons come first, and bytes that are both cut short and damaged may get either reason. Damage to the size or to a count can make a whole file look cut short.
+**Why loading fails.** You can match on a `LoadError`, or print it. The header's faults come first: a wrong letter, a wrong version, an incomplete header, and then a size over 2^56, which is damage. Too large comes next. After that, bytes that are both cut short and damaged may get either reason. Damage to the size or to a count can make a whole file look cut short.
 
 | Reason | When |
 |-|-|
 | `:not_a_saved_vector` | One of the first three bytes is wrong. |
 | `:unknown_version(version)` | The letters are right, and the version isn't 1. |
+| `:too_large(size)` | The header names this size, which is over your `max_size`. |
 | `:cut_short` | The bytes end before the form does, even if there are none. |
 | `:damaged` | Anything else that saving wouldn't write, even under a right checksum. |
 
 Loading takes time and memory in proportion to the bytes that it reads, whatever size they name, and allocates nothing until it has found a whole form with a right checksum. An empty stretch saves in 4 bytes and needs about 100 of directory, so a large, nearly empty vector takes about 27 times its saved size to load.
+
+**So give a largest size for bytes that come from outside,** as in `BitVector.load(bytes, max_size: 1_000_000_000)`. If the header names more bits, loading reads no further and allocates nothing. Without one, there's no limit.
 
 ## How it works
 
@@ -156,6 +159,7 @@ Proved, for every input, and for every vector, whether it was built, loaded or r
 - **Saving writes exactly the saved form,** so the same bits always save as the same bytes.
 - **Loading what was saved gives exactly its bits, and uses exactly the saved bytes,** whatever follows them.
 - **Loading accepts only bytes that saving would write for the vector that it gives.** It refuses all others, with a reason from "Why loading fails". Any incomplete beginning of a saved vector is reported as cut short.
+- **Loading never gives a vector larger than your `max_size`.** For bytes that name no more, it gives exactly what it would without one. The two points above are about those bytes.
 - **A resized vector has exactly the size that you asked for, with the original's bits up to the smaller size, and only zeros after them.** It has as many ones as the original has before that size, and each zero that's kept is selected by the same n as before. The compiler checks that resizing only reads the original.
 - **No query reads more words, listed positions or entries of the directory than the limits under "Calls".** The count leaves out the vector's own fields, one entry of a constant table for each rank, and a select's two hints to the cache.
 - A stretch is listed exactly when it has at least 16,384 bits, and fewer than one in 32 of them are ones, or fewer than one in 32 are zeros.
@@ -169,7 +173,7 @@ The claims are in rankbits.stet, and those on two calls are in proved.stet. They
 
 Only tested:
 - That the report has the right size for each item, and leaves out no list. It's compared with what a copy of a vector allocates, and test/memory.stet compares it with the memory that vectors really hold. How it splits the total among its lines, its counts of stretches and its text are tested by examples.
-- The memory that saving, loading and resizing take, and that a loaded or resized vector keeps no words for listed stretches.
+- The memory that saving, loading and resizing take, including that a vector that's too large takes none, and that a loaded or resized vector keeps no words for listed stretches.
 - That unevenly spread bits get closer samples, and when `from_words` frees its list. Whatever those choose, the answers and the limits are proved.
 
 Speed is only measured, including how the time to save or load grows with the bytes, and that resizing takes no step for each bit. The counts that a list's search guesses from are only tested. A poor guess would make a query slower, but can't make it wrong or take it past its limits.

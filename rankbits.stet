@@ -220,7 +220,8 @@ pub fn BitVector.save(self) -> List<u8> {
 
 // Reads one saved vector from the front of the bytes, and returns it with the number of bytes that
 // it used. It ignores what follows, and refuses anything that `save` wouldn't write. Its time and
-// memory go by the bytes that it reads, whatever size they name.
+// memory go by the bytes that it reads, whatever size they name. If that's over `max_size` bits, it
+// reads only the header, and allocates nothing.
 pub fn BitVector.load(bytes: [u8], max_size: Size = 1 << 56) -> (BitVector, Size) fails LoadError {
   spec size_named = form.named_size(bytes)
   claim succeeds == (form.starts_with_form(bytes, form.decoded(bytes)) and size_named <= max_size)
@@ -245,6 +246,7 @@ pub fn BitVector.load(bytes: [u8], max_size: Size = 1 << 56) -> (BitVector, Size
   claim never panics
 
   size = form.read_header(bytes)
+  if size > max_size { fail :too_large(size) }
   (built, used) = build_from_bytes(bytes, size)
   (freeze(built, size, proof_only(form.decoded(bytes))), used)
 }
