@@ -1,4 +1,4 @@
-import rankbits { BitVector, SelectSpace }
+import rankbits { BitVector, SelectSpace, default_copy_limit }
 import sim
 import ./samples { Runs, bits_of, expect_small_directory }
 
@@ -108,4 +108,15 @@ test "lumpy stretches with a few long lists among them come close to both limits
   expect_small_directory(one_in_16)
   expect one_in_32.space().directory() > bytes * 9 / 100
   expect one_in_16.space().total() > bytes * 111 / 100
+}
+
+test "a billion bits from words don't keep the words of their full and empty stretches" {
+  set_time_limit(120s)
+  fills: [u64; 3] = [u64.max_value(), 0, 0x5555_5555_5555_5555]
+  words = List.filled_by(15_360 * 1024, index => fills[index / 1024 % 3])
+  size = words.size * 64
+  vector = BitVector.from_words(words, size, copy_limit: each(default_copy_limit, 0))
+  expect vector.ones == 503_316_480
+  expect BitVector.load(vector.save()).0.space().total() == 46_325_888
+  expect vector.space().total() <= 61_767_850
 }
