@@ -19,6 +19,7 @@ None.
 13. A resized vector has exactly the size that I asked for, with my bits up to the smaller of the two sizes, and only zeros after them.
 14. After resizing, the original answers as it did before.
 15. Loading never gives a vector larger than the largest size that I gave, and within that size gives exactly what it would without one.
+16. A vector built from words never reports over a third more than the same bits when loaded.
 
 ## Other rules
 - "The nth one" counts from 0, since rank counts the ones *before* a position.

@@ -396,5 +396,8 @@ pub fn BitVector.space(self) -> Space {
   claim result.directory() <= @size / 8 / 10 + 128
   claim result.total() <= @size / 8 * 114 / 100 + 192
 
+  // What holds nothing is at most a quarter of it, and so adds at most a third to the rest.
+  claim result.padding <= result.total() / 4 + 56
+
   space.measure(@crowded, @stretches)
 }

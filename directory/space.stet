@@ -1,5 +1,6 @@
 // The report on where a vector's memory goes.
 import ./crowded { Crowded }
+import ./model { words_for }
 import ./stretches { Stretch, Stretches, listed_count, listing }
 import ./words { stretch_bits, word_bits }
 
@@ -38,16 +39,28 @@ spec fn total_bytes(crowded: Crowded, stretches: Stretches) -> Int {
   crowded.words.count() * 8 + stretches.lists.all().size * 2 + directory_bytes(crowded, stretches)
 }
 
+// The bytes of the words that are left over from listed stretches. A loaded vector has none.
+spec fn spare_bytes(crowded: Crowded) -> Int {
+  (crowded.words.count() - words_for(crowded.size)) * 8
+}
+
+// The vector takes at most a third more than it would without them.
+pub spec fn has_few_spare_words(crowded: Crowded, stretches: Stretches) -> Bool {
+  3 * spare_bytes(crowded) <= total_bytes(crowded, stretches) - spare_bytes(crowded)
+}
+
 // The limits on space, for a vector of `size` bits.
 pub spec fn are_small(crowded: Crowded, stretches: Stretches, size: Int) -> Bool {
   directory_bytes(crowded, stretches) <= size / 8 / 10 + 128
     and total_bytes(crowded, stretches) <= size / 8 * 114 / 100 + 192
+    and has_few_spare_words(crowded, stretches)
 }
 
 // The report's lines add up to the sizes of the lists.
 pub spec fn accounts_for(report: Space, crowded: Crowded, stretches: Stretches) -> Bool {
   report.directory() == directory_bytes(crowded, stretches)
     and report.total() == total_bytes(crowded, stretches)
+    and report.padding <= spare_bytes(crowded) + 56
 }
 
 pub fn measure(crowded: Crowded, stretches: Stretches) -> Space {

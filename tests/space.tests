@@ -1,6 +1,8 @@
 import rankbits { BitVector, SelectSpace, default_copy_limit }
 import sim
-import ./samples { Runs, bits_of, expect_small_directory }
+import ./samples {
+  Density, Runs, bits_of, expect_small_directory, stretch_of, words_with_dirty_padding,
+}
 
 fn evenly_spaced(count: Size, spacing: Size) -> BitVector {
   BitVector.from_positions(List.filled_by(count, n => n * spacing), count * spacing)
@@ -119,4 +121,27 @@ test "a billion bits from words don't keep the words of their full and empty str
   expect vector.ones == 503_316_480
   expect BitVector.load(vector.save()).0.space().total() == 46_325_888
   expect vector.space().total() <= 61_767_850
+}
+
+fn expect_close_to_loaded(take words: List<u64>, size: Size, copy_limit: Size) {
+  built = BitVector.from_words(words, size, copy_limit)
+  expect built.space().total() * 3 <= BitVector.load(built.save()).0.space().total() * 4
+}
+
+type Densities = List<Density> where it.size <= 8
+
+test "any words report at most a third more than when loaded" (
+  densities: Densities,
+  tail: Runs,
+  copy_limit: u16,
+) {
+  set_time_limit(120s)
+  bits = bits_of(densities.flat_map(stretch_of) + tail, 5)
+  expect_close_to_loaded(words_with_dirty_padding(bits), bits.size, copy_limit)
+}
+
+test "so do those with any share of listed stretches" {
+  (listed, fill) = (each(0..=64), each(0, u64.max_value()))
+  words = List.filled_by(64 * 1024, index => if index < listed * 1024 { fill } else { 0x5555 })
+  expect_close_to_loaded(words, words.size * 64, 0)
 }
