@@ -51,7 +51,7 @@ Each number is a constant. A select's are `select_scan_limit`, `select_list_limi
 
 Even a vector with no ones takes about `size / 600` bytes. Check a size that comes from outside before you build or resize with it.
 
-`from_words` copies out the words that it needs and frees your list, if they take at most `copy_limit` bytes. That's 32 MiB unless you pass it. Past the limit it usually keeps the list, so as not to hold the bits twice. If it does, the list's spare capacity stays too, and **neither `space()` nor the limits on space count it.** So raise the limit for a large list that you've truncated, or pass 0 to build faster from one that has no spare capacity. Whatever the limit, it still copies if the words that it needs are at most a quarter of the list, or if the listed positions take over 1/32 of it. **That second case can nearly double the peak of memory.**
+`from_words` copies out the words that it needs and frees your list, if they take at most `copy_limit` bytes. That's 32 MiB unless you pass it. Past the limit it keeps the list where it can, so as not to hold the bits twice, and it always does if no stretch is listed. The list's spare capacity then stays too, and **neither `space()` nor the limits on space count it.** So raise the limit for a large list that you've truncated, or pass 0 to build faster from one that has no spare capacity. Whatever the limit, the vector never reports over a third more than the same bits would when loaded. So it still copies if the words of listed stretches would add more than that, or if the listed positions take over 1/32 of the list. **Those copies can nearly double the peak of memory.**
 
 ## Saving and loading
 
@@ -163,7 +163,7 @@ Proved, for every input, and for every vector, whether it was built, loaded or r
 - **A resized vector has exactly the size that you asked for, with the original's bits up to the smaller size, and only zeros after them.** It has as many ones as the original has before that size, and each zero that's kept is selected by the same n as before. The compiler checks that resizing only reads the original.
 - **No query reads more words, listed positions or entries of the directory than the limits under "Calls".** The count leaves out the vector's own fields, one entry of a constant table for each rank, and a select's two hints to the cache.
 - A stretch is listed exactly when it has at least 16,384 bits, and fewer than one in 32 of them are ones, or fewer than one in 32 are zeros.
-- The space report's `directory()` is at most a tenth of `size / 8`, plus 128 bytes. Its `total()` is at most 114% of `size / 8`, plus 192 bytes.
+- The space report's `directory()` is at most a tenth of `size / 8`, plus 128 bytes. Its `total()` is at most 114% of `size / 8`, plus 192 bytes. Words that are left over from listed stretches add at most a third to the rest of that total.
 - Queries, building, resizing, saving and loading always end. Queries and saving never panic, and **nor does loading, on any bytes.** Nor do building and resizing, for a vector of up to 2^51 bits, which is 256 TiB.
 - No index, sum or conversion in the package can fail. The compiler also checks that a query never allocates, in this project's native builds.
 
@@ -174,6 +174,7 @@ The claims are in rankbits.stet, and those on two calls are in proved.stet. They
 Only tested:
 - That the report has the right size for each item, and leaves out no list. It's compared with what a copy of a vector allocates, and test/memory.stet compares it with the memory that vectors really hold. How it splits the total among its lines, its counts of stretches and its text are tested by examples.
 - The memory that saving, loading and resizing take, including that a vector that's too large takes none, and that a loaded or resized vector keeps no words for listed stretches.
+- That the rest of a vector from words takes as much space as the same bits do when loaded, and so that the whole takes at most a third more.
 - That unevenly spread bits get closer samples, and when `from_words` frees its list. Whatever those choose, the answers and the limits are proved.
 
 Speed is only measured, including how the time to save or load grows with the bytes, and that resizing takes no step for each bit. The counts that a list's search guesses from are only tested. A poor guess would make a query slower, but can't make it wrong or take it past its limits.

@@ -142,6 +142,7 @@ pub fn BitVector.from_positions(positions: [Int], size: Size) -> BitVector fails
 //
 // If the words that it keeps take at most `copy_limit` bytes, it copies them out and frees the
 // list. Otherwise it may keep the list, spare capacity and all, so as not to hold the bits twice.
+// But it never reports over a third more space than the same bits would when loaded.
 pub fn BitVector.from_words(
   take words: List<u64>,
   size: Size,

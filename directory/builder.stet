@@ -11,7 +11,7 @@ import ./model {
   stretch_counts, stretch_of, stretches_for, total_of, whole_word_counts, word_is_counted,
   words_for,
 }
-import ./space { are_small }
+import ./space { are_small, measure }
 import ./stretches {
   Layout, Start, Stretch, Stretches, choose_layout, entry_at, lead_to, listed_count, suits,
 }
@@ -63,7 +63,7 @@ pub type Origin =
   | given(copy_limit: Size)
 
 // Builds from padded words, and moves the crowded ones to the front of that same list. Freeing the
-// rest takes a copy, which adds to the peak of memory.
+// rest takes a copy, which adds to the peak of memory. If too many are left, `finish` makes that.
 pub fn build_from_words(
   take words: List<u64>,
   size: Size,
@@ -96,7 +96,7 @@ pub fn build_from_words(
   are_lists_large = builder.lists.offsets.size * 16 > size / 32
   should_copy = match origin {
     :packed => kept < words.size
-    :given(copy_limit) => kept * 8 <= copy_limit or kept <= words.size / 4 or are_lists_large
+    :given(copy_limit) => kept * 8 <= copy_limit or are_lists_large
   }
 
   if should_copy {
@@ -233,7 +233,7 @@ fn Builder.finish(take self, take words: List<u64>) -> Built {
     or (words.size == words_for(@size) and @lists.offsets.size * 512 <= @size)
   claim result.holds(@bits)
 
-  crowded = Crowded(words, @crowded_size, @size, @kept)
+  var crowded = Crowded(words, @crowded_size, @size, @kept)
   if @crowded_size == @size {
     return Built { ones: @ones, lead: @lead, crowded, stretches: Stretches.empty() }
   }
@@ -241,6 +241,13 @@ fn Builder.finish(take self, take words: List<u64>) -> Built {
   @stretches.shrink_to_fit()
   Builder { size, ones, lead, stretches: all, lists, bits, .. } = take self
   stretches = Stretches(all, lists.finish(), crowded, size, ones, bits)
+
+  // Spare words may add a third to the rest of the vector, and so be a quarter of its total.
+  spare_bytes = crowded.spare_words() * 8
+  if spare_bytes > 0 and spare_bytes > measure(crowded, stretches).total() / 4 {
+    crowded.free_spare_words()
+  }
+
   Built { ones, lead, crowded, stretches }
 }
 

@@ -54,6 +54,16 @@ pub fn Crowded.new(
   Crowded { size, ones, words, counts, one_samples, zero_samples }
 }
 
+// The number of words that are left over from listed stretches.
+pub fn Crowded.spare_words(self) -> Int { @words.count() - padded_word_count(@size) }
+
+pub fn Crowded.free_spare_words(edit self) {
+  claim @spare_words() == 0 and @bits() == (old self).bits()
+  claim @directory_bytes() == (old self).directory_bytes()
+
+  @words.shrink(padded_word_count(@size))
+}
+
 pub spec fn Crowded.directory_bytes(self) -> Int {
   @counts.superblock_bytes() + @counts.block_bytes() + @one_samples.bytes() + @zero_samples.bytes()
 }

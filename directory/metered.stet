@@ -22,6 +22,15 @@ pub inline fn Words.at(self, index: Int) -> u64 {
   @items[index]
 }
 
+// Frees all but the first `count` words, by copying those.
+pub fn Words.shrink(edit self, count: Size) {
+  proved require words_for(@bits.size) <= count <= @items.size
+  claim @bits == old @bits and @items.size == count
+
+  @items.truncate(count)
+  @items.shrink_to_fit()
+}
+
 // This is only a hint to the cache, and reads nothing.
 pub inline fn Words.prefetch(self, index: Int) { @items.prefetch(index) }
 

@@ -60,7 +60,7 @@ test "a resized vector answers as its bits do, and so does the original" {
 test "crowded stretches are found after they've moved, whether or not the rest is freed" {
   between = each(1, 4)
   listed = stretch_of(each(Density.empty, Density.packed)).repeat(between)
-  runs = listed + stretch_of(:half) + listed + [Run { density: :half, size: 77 }]
+  runs = listed + stretch_of(:half).repeat(6) + listed + [Run { density: :half, size: 77 }]
   bits = bits_of(runs, 2)
   vector = BitVector.from_words(words_with_dirty_padding(bits), bits.size, copy_limit: 0)
   expect (vector.space().padding < 100) == (between == 4)
@@ -69,19 +69,19 @@ test "crowded stretches are found after they've moved, whether or not the rest i
 }
 
 test "the words of listed stretches are freed if their lists are large" {
-  bits = bits_of(stretch_of(:thin) + stretch_of(:half), 2)
+  bits = bits_of(stretch_of(:thin) + stretch_of(:half).repeat(3), 2)
   vector = BitVector.from_words(words_with_dirty_padding(bits), bits.size, copy_limit: 0)
   expect vector.space().padding < 100
 }
 
 test "the list is freed if its crowded words are within the limit on copying" {
-  bits = bits_of(stretch_of(:empty) + stretch_of(:half), 2)
+  bits = bits_of(stretch_of(:empty) + stretch_of(:half).repeat(3), 2)
   words = words_with_dirty_padding(bits)
   freed = BitVector.from_bits(bits).space()
   expect BitVector.from_words(words, bits.size).space() == freed
-  expect BitVector.from_words(words, bits.size, copy_limit: 8192).space() == freed
+  expect BitVector.from_words(words, bits.size, copy_limit: 3 * 8192).space() == freed
 
-  kept = BitVector.from_words(words, bits.size, copy_limit: 8191).space()
+  kept = BitVector.from_words(words, bits.size, copy_limit: 3 * 8192 - 1).space()
   expect kept.padding == freed.padding + 8192
 }
 

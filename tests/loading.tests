@@ -42,7 +42,7 @@ test "the saved size follows the density rule, on both sides of each change of l
 }
 
 test "a loaded vector has no words for listed stretches, even if the original kept them" {
-  bits = bits_of(stretch_of(:empty) + stretch_of(:half), 2)
+  bits = bits_of(stretch_of(:empty) + stretch_of(:half).repeat(3), 2)
   original = BitVector.from_words(words_with_dirty_padding(bits), bits.size, copy_limit: 0)
   (loaded, _) = BitVector.load(original.save())
   expect loaded.space() == BitVector.from_bits(bits).space()

@@ -107,7 +107,7 @@ test "a resized vector can be resized, and dropped ones don't come back" (
 }
 
 test "a resized vector has no words for listed stretches, even if the original kept them" {
-  bits = bits_of(stretch_of(:full) + stretch_of(:half), 2)
+  bits = bits_of(stretch_of(:full) + stretch_of(:half).repeat(3), 2)
   original = BitVector.from_words(words_with_dirty_padding(bits), bits.size, copy_limit: 0)
   expect original.space().padding > 8192
 

@@ -145,3 +145,11 @@ test "so do those with any share of listed stretches" {
   words = List.filled_by(64 * 1024, index => if index < listed * 1024 { fill } else { 0x5555 })
   expect_close_to_loaded(words, words.size * 64, 0)
 }
+
+test "past the copy limit, a list is only copied if it would add over a third" {
+  listed = each(0, 17, 18)
+  var words =
+    List.filled_by(64 * 1024, index => if index < listed * 1024 { u64(0) } else { 0x5555 })
+  allocated = sim.bytes_allocated(() => { _ = BitVector.from_words(words.take(), 64 * 65_536, 0) })
+  expect (allocated < 64 * 8192 / 10) == (listed < 18)
+}
