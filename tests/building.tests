@@ -1,4 +1,5 @@
 import rankbits { BitVector, BuildError }
+import sim
 import ./samples { Runs, bits_of, positions_of, words_with_dirty_padding }
 
 test "each way of building gives back the same bits" (runs: Runs, seed: Int) {
@@ -18,6 +19,50 @@ test "each way of building gives back the same bits" (runs: Runs, seed: Int) {
 test "positions may repeat and come in any order" {
   vector = BitVector.from_positions([3, 0, 3], 4)
   expect List.filled_by(4, position => vector.get(position)) == [true, false, false, true]
+}
+
+// Evenly spaced ones over some stretches, with each position given a few times.
+data Region { spacing: Spacing, stretches: u8, repeats: Int where 1 <= it <= 3 }
+type Regions = List<Region> where it.size <= 4
+
+table Spacing  | step: Size {
+  full         | 1
+  dense        | 8
+  just_crowded | 32
+  just_listed  | 33
+  scarce       | 1000
+  some_empty   | 200_000
+}
+
+fn rising_positions(regions: [Region]) -> List<Int> {
+  var positions = List<Int>(), start = 0
+  for region in regions {
+    end = start + min(Int(region.stretches) * 65_536, 500_000 * region.spacing.step)
+    for position in start..end by region.spacing.step {
+      positions.grow_by(region.repeats, position)
+    }
+
+    start = end
+  }
+
+  positions
+}
+
+// This adds up all that's allocated, which no peak can pass. The vectors are small, so it allows
+// 1 MB in place of the 16 MB.
+test "sorted positions take at most a third more than their vector, however they're spread" (
+  regions: Regions,
+  after_last: u16,
+) {
+  set_time_limit(120s)
+  positions = rising_positions(regions)
+  size = (positions.last() else -1) + 1 + Int(after_last)
+  var total = 0
+  allocated = sim.bytes_allocated(() => {
+    total = BitVector.from_positions(positions, size).space().total()
+  })
+
+  expect allocated <= total * 4 / 3 + 1_000_000
 }
 
 test "a position outside the vector is refused" {
