@@ -51,6 +51,8 @@ Each number is a constant. A select's are `select_scan_limit`, `select_list_limi
 
 Even a vector with no ones takes about `size / 600` bytes. Check a size that comes from outside before you build or resize with it.
 
+If its positions are in order, with or without repeats, `from_positions` peaks at no more than a third over the vector's `total()`, plus 16 MB, beyond your input.
+
 `from_words` copies out the words that it needs and frees your list, if they take at most `copy_limit` bytes. That's 32 MiB unless you pass it. Past the limit it keeps the list where it can, so as not to hold the bits twice, and it always does if no stretch is listed. The list's spare capacity then stays too, and **neither `space()` nor the limits on space count it.** So raise the limit for a large list that you've truncated, or pass 0 to build faster from one that has no spare capacity. Whatever the limit, the vector never reports over a third more than the same bits would when loaded. So it still copies if the words of listed stretches would add more than that, or if the listed positions take over 1/32 of the list. **Those copies can nearly double the peak of memory.**
 
 ## Saving and loading
@@ -173,6 +175,7 @@ The claims are in rankbits.stet, and those on two calls are in proved.stet. They
 
 Only tested:
 - That the report has the right size for each item, and leaves out no list. It's compared with what a copy of a vector allocates, and test/memory.stet compares it with the memory that vectors really hold. How it splits the total among its lines, its counts of stretches and its text are tested by examples.
+- The peak of memory for positions in order, which test/peak.stet measures.
 - The memory that saving, loading and resizing take, including that a vector that's too large takes none, and that a loaded or resized vector keeps no words for listed stretches.
 - That the rest of a vector from words takes as much space as the same bits do when loaded, and so that the whole takes at most a third more.
 - That unevenly spread bits get closer samples, and when `from_words` frees its list. Whatever those choose, the answers and the limits are proved.

@@ -8,8 +8,8 @@ part directory/saving, directory/proofs/rankbits
 
 import crc
 import ./directory/builder {
-  Built, Lead, Original, are_parts, build_from_bytes, build_from_positions, build_from_words,
-  build_resized, too_large,
+  Built, Lead, Original, Survey, are_parts, build_from_bytes, build_from_positions,
+  build_from_words, build_resized, too_large,
 }
 import ./directory/crowded { Crowded }
 import ./directory/form
@@ -129,11 +129,13 @@ pub fn BitVector.from_positions(positions: [Int], size: Size) -> BitVector fails
   claim terminates
   claim never panics except [too_large]
 
-  if positions.first_where(position => not 0 <= position < size) is some(position) {
-    fail :position_outside(position, size)
+  survey = Survey(positions, size)
+  if positions[survey.in_order..].first_where(position => not 0 <= position < size)
+      is some(outside) {
+    fail :position_outside(outside, size)
   }
 
-  freeze(build_from_positions(positions, size), size, proof_only(marked(positions, size)))
+  freeze(build_from_positions(positions, size, survey), size, proof_only(marked(positions, size)))
 }
 
 // Builds a vector from `size` packed bits, where position 0 is the lowest bit of the first word.

@@ -107,13 +107,29 @@ pub fn build_from_words(
   builder.finish(words)
 }
 
+// The crowded words and listed offsets that some stretches keep. A list that's reserved for these
+// is never copied, as one would be that grew and was then shrunk.
+pub data Room { words: Size = 0, offsets: Size = 0 }
+
+// Adds a stretch of `size` bits.
+fn Room.add(edit self, ones: Size, size: Size) {
+  proved require ones <= size <= stretch_bits, @words + @offsets <= 1 << 55
+  claim @words + @offsets <= old (@words + @offsets) + 2048
+
+  match choose_layout(ones, size) {
+    :crowded => @words += padded_word_count(size)
+    :ones_listed => @offsets += ones
+    :zeros_listed => @offsets += size - ones
+  }
+}
+
 type Builder {
   size: Size,
   ones: Size = 0,
   lead: Lead = Lead { size: 0, ones: 0, zeros: 0 },
   crowded_size: Size = 0,
   stretches: List<Stretch> = [],
-  lists: OpenLists = OpenLists.empty(),
+  lists: OpenLists,
   scratch: List<u16> = [],
   // The bits of the whole vector, and those of its crowded stretches so far.
   bits: ProofOnly<List<Bool>>,
@@ -149,11 +165,11 @@ spec fn Builder.follows(self, before: Builder, layout: Layout) -> Bool {
     and @kept == if layout is :crowded { before.kept + before.next_bits() } else { before.kept }
 }
 
-fn Builder.new(size: Size, bits: ProofOnly<List<Bool>>) -> Builder {
+fn Builder.new(size: Size, bits: ProofOnly<List<Bool>>, listed: Size = 0) -> Builder {
   proved require size == bits.size
   claim result.bits == bits and result.stretches.size == 0 and result.kept.size == 0
 
-  Builder { size, bits }
+  Builder { size, bits, lists: OpenLists(listed) }
 }
 
 // The number of bits in the stretch that's added next.

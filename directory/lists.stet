@@ -59,9 +59,20 @@ pub spec fn listed_below(offsets: [u16], end: Int) -> Int {
 }
 
 // Lists that are still being added to.
-pub type OpenLists { pub readonly offsets: List<u16> = [], pub readonly marks: List<u16> = [] }
+pub type OpenLists {
+  pub readonly offsets: List<u16> = [],
+  pub readonly marks: List<u16> = [],
+  reserved: Size,
+}
 
-pub fn OpenLists.empty() -> OpenLists { OpenLists {} }
+// If the lists come to just the number of offsets that's `reserved`, they're only allocated once.
+pub fn OpenLists.new(reserved: Size) -> OpenLists {
+  claim result.offsets.size == 0 and result.marks.size == 0
+
+  var lists = OpenLists { reserved }
+  if reserved > 0 { lists.offsets.reserve_exact(reserved + window) }
+  lists
+}
 
 // Adds the next stretch, given its offsets in order. A stretch that keeps its words has none.
 pub fn OpenLists.add(edit self, offsets: [u16]) -> Span {
@@ -90,7 +101,9 @@ pub fn OpenLists.finish(take self) -> Lists {
   @marks.push(u16.wrap(@offsets.size))
   @marks.shrink_to_fit()
   @offsets.grow_by(window, 0)
-  @offsets.shrink_to_fit()
+
+  // Shrinking copies a list, even if it has nothing to spare.
+  if @offsets.size != @reserved + window { @offsets.shrink_to_fit() }
   Lists { offsets: Offsets(take @offsets), marks: Entries(take @marks) }
 }
 

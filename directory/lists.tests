@@ -2,7 +2,7 @@ import random
 
 // Checks a list that has another on each side, against a walk over its stretch.
 fn expect_plain_answers(offsets: [u16]) {
-  var open = OpenLists.empty()
+  var open = OpenLists(0)
   _ = open.add([3, 65_535])
   span = open.add(offsets)
   _ = open.add([0, 1, 40_000])
@@ -47,7 +47,7 @@ type Scarce = List<u16> where it.size < 2048
 // A wrong mark would only make a search slower, so no answer shows it.
 test "a guess is exact at the start of each segment" (drawn: Scarce) {
   offsets = Set.of(drawn).keys().sorted()
-  var open = OpenLists.empty()
+  var open = OpenLists(0)
   _ = open.add([3, 65_535])
   span = open.add(offsets)
   lists = open.finish()

@@ -5,23 +5,81 @@ pub spec fn are_inside(positions: [Int], size: Int) -> Bool {
   every position in positions { 0 <= position < size }
 }
 
-// Builds from positions that are all inside the vector. Unless there are many, it goes a stretch at
-// a time, and so never holds the words of a listed one.
-pub fn build_from_positions(positions: [Int], size: Size) -> Built {
-  proved require are_inside(positions, size)
+spec fn are_in_order(positions: [Int]) -> Bool {
+  every at in 1..positions.size { positions[at - 1] <= positions[at] }
+}
+
+// The positions before this index are just those below `limit`.
+spec fn splits_at(positions: [Int], index: Int, limit: Int) -> Bool {
+  0 <= index <= positions.size
+    and (every at in 0..index { positions[at] < limit })
+    and every at in index..positions.size { positions[at] >= limit }
+}
+
+// A stretch with more positions than this is crowded, unless they repeat. So they go straight into
+// words, which also take the same room however many there are.
+const long_run = 2048
+
+// How many of the first positions are in order and inside the vector, and the room that a vector of
+// just those takes. One pass finds all that, since a long list's time goes on reading it.
+pub data Survey { in_order: Size, room: Room }
+
+pub spec fn Survey.is_of(self, positions: [Int], size: Int) -> Bool {
+  @in_order <= positions.size
+    and (every at in 0..@in_order { 0 <= positions[at] < size })
+    and every at in 1..@in_order { positions[at - 1] <= positions[at] }
+}
+
+pub fn Survey.new(positions: [Int], size: Size) -> Survey {
+  claim result.is_of(positions, size)
+
+  var room = Room {}, at = 0, limit = 0
+  while at < positions.size and limit <= positions[at] < size {
+    invariant limit == size or (0 <= limit < size and limit % stretch_bits == 0)
+    invariant room.words + room.offsets <= 2048 * stretches_for(limit)
+
+    var last = positions[at], ones = 1
+    base = last - last % stretch_bits
+    limit = min(base + stretch_bits, size)
+    at += 1
+    while at < positions.size and last <= positions[at] < limit {
+      invariant base <= last < limit and 1 <= ones <= last - base + 1
+
+      ones += Int(positions[at] > last)
+      last = positions[at]
+      at += 1
+    }
+
+    room.add(ones, limit - base)
+  }
+
+  // Of the stretches with no ones, only a short last one takes any room.
+  if limit < size { room.add(0, size % stretch_bits) }
+  Survey { in_order: at, room }
+}
+
+// Builds from positions that are all inside the vector. Unless there are many and they're out of
+// order, it goes a stretch at a time, and so never holds the words of a listed one.
+pub fn build_from_positions(positions: [Int], size: Size, survey: Survey) -> Built {
+  proved require are_inside(positions, size), survey.is_of(positions, size)
   claim result.holds(marked(positions, size))
 
-  // Past this density, the offsets would take more room than all of the words.
   bits: ProofOnly<List<Bool>> = proof_only(marked(positions, size))
+  if survey.in_order == positions.size {
+    var filler = Filler(size, bits, survey.room)
+    filler.add_sorted(positions)
+    return filler.finish()
+  }
+
+  // Past this density, the offsets would take more room than all of the words.
   if positions.size * 16 >= size {
     return build_from_words(words_at(positions, size), size, :packed, bits)
   }
 
-  var filler = Filler { builder: Builder(size, bits) }
-  if positions.is_sorted() { filler.add_sorted(positions) } else { filler.add_unsorted(positions) }
+  var filler = Filler(size, bits, Room {})
+  filler.add_unsorted(positions)
   filler.words.shrink_to_fit()
-  Filler { builder, words, .. } = take filler
-  builder.finish(words)
+  filler.finish()
 }
 
 // Returns padded words with ones at these positions.
@@ -40,6 +98,23 @@ fn words_at(positions: [Int], size: Size) -> List<u64> {
 type Filler { builder: Builder, words: List<u64> = [], scratch: List<u64> = [] }
   claim packs(@words, @builder.kept) and @words.size == words_for(@builder.kept.size)
 
+fn Filler.new(size: Size, bits: ProofOnly<List<Bool>>, room: Room) -> Filler {
+  proved require size == bits.size
+  claim result.builder.bits == bits and result.builder.stretches.size == 0
+
+  var filler = Filler { builder: Builder(size, bits, room.offsets) }
+  filler.words.reserve_exact(room.words)
+  filler
+}
+
+fn Filler.finish(take self) -> Built {
+  proved require @builder.is_done()
+  claim result.holds(@builder.bits)
+
+  Filler { builder, words, .. } = take self
+  builder.finish(words)
+}
+
 spec fn Filler.can_take(self, positions: [Int]) -> Bool {
   @builder.stretches.size == 0
     and are_inside(positions, @builder.size)
@@ -47,16 +122,20 @@ spec fn Filler.can_take(self, positions: [Int]) -> Bool {
 }
 
 fn Filler.add_sorted(edit self, positions: [Int]) {
-  proved require @can_take(positions),
-    every i in 1..positions.size { positions[i - 1] <= positions[i] }
+  proved require @can_take(positions), are_in_order(positions)
   claim @builder.is_done() and @builder.bits == old @builder.bits
 
   var offsets = List<u16>(), start = 0
   for stretch in 0..@builder.size.ceil_div(stretch_bits) {
     invariant @builder.stretches.size == stretch and @builder.bits == old @builder.bits
-    invariant every at in start..positions.size { positions[at] >= stretch * stretch_bits }
+    invariant splits_at(positions, start, stretch * stretch_bits)
 
     base = stretch * stretch_bits
+    if positions.get(start + long_run) is some(position) and position - base < stretch_bits {
+      start = @add_long_run(positions, start)
+      continue
+    }
+
     var end = start
     while end < positions.size and positions[end] - base < stretch_bits {
       invariant every at in 0..end { positions[at] < base + stretch_bits }
@@ -75,6 +154,47 @@ fn Filler.add_sorted(edit self, positions: [Int]) {
     @add(offsets)
     start = end
   }
+}
+
+// Adds the next stretch, whose positions begin at `start`, and returns where they end.
+fn Filler.add_long_run(edit self, positions: [Int], start: Size) -> Size {
+  proved require not @builder.is_done(), @builder.bits == marked(positions, @builder.size)
+  proved require are_inside(positions, @builder.size), are_in_order(positions)
+  proved require splits_at(positions, start, @builder.stretches.size * stretch_bits)
+  claim @builder.bits == old @builder.bits
+  claim @builder.stretches.size == old @builder.stretches.size + 1
+  claim splits_at(positions, result, @builder.stretches.size * stretch_bits)
+
+  base = @builder.stretches.size * stretch_bits
+  @scratch.clear()
+  @scratch.grow_to(padded_word_count(@builder.next_size()), 0)
+  end = set_run(edit @scratch, positions, start, base)
+  proof run_is_packed(@scratch, positions, @builder.size, @builder.stretches.size)
+  @add_scratch()
+  end
+}
+
+// Sets the bits of the positions in the stretch at `base`, and returns where those end.
+fn set_run(edit words: [u64], positions: [Int], start: Size, base: Size) -> Size {
+  proved require are_in_order(positions), splits_at(positions, start, base)
+  proved require words.size <= stretch_words, words.all(word => word == 0)
+  proved require words.size == stretch_words or are_inside(positions, base + 64 * words.size)
+  claim splits_at(positions, result, base + stretch_bits)
+  claim every offset in 0..64 * words.size { is_set(words, offset) == positions.has(base + offset) }
+
+  var end = start
+  while end < positions.size and positions[end] - base < stretch_bits {
+    invariant start <= end <= positions.size
+    invariant every at in 0..end { positions[at] < base + stretch_bits }
+    invariant every offset in 0..64 * words.size {
+      is_set(words, offset) == positions[..end].has(base + offset)
+    }
+
+    set_bit(edit words, positions[end] - base)
+    end += 1
+  }
+
+  end
 }
 
 fn Filler.add_unsorted(edit self, positions: [Int]) {

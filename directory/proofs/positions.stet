@@ -46,6 +46,21 @@ proof fn run_marks_stretch(positions: [Int], size: Int, stretch: Int, start: Int
   claim mark(offsets, stretch_of(marked(positions, size), stretch), true)
 }
 
+proof fn run_is_packed(words: [u64], positions: [Int], size: Int, stretch: Int) {
+  require 0 <= stretch < stretches_for(size)
+
+  spec own = stretch_of(marked(positions, size), stretch)
+
+  require are_inside(positions, size), words.size == words_for(own.size)
+  require every offset in 0..64 * words.size {
+    is_set(words, offset) == positions.has(stretch * 65_536 + offset)
+  }
+
+  claim packs(words, own)
+
+  set_bits_are_packed(words, own)
+}
+
 // The offsets of those of the first `end` positions that are in this stretch.
 spec fn offsets_in(positions: [Int], stretch: Int, end: Int) -> [u16] {
   require end <= positions.size
