@@ -15,12 +15,12 @@ pub fn build_from_bytes(bytes: [u8], size: Size) -> (Built, Size) fails LoadErro
   }
 
   proof form.saved_numbers_are_possible(bytes, bits)
-  (end, crowded_size) = survey(bytes, size)
+  (end, room) = survey(bytes, size)
   checksum = bytes.le32(end) else fail :cut_short
   if checksum != crc.crc32(0, bytes[..end]) { fail :damaged }
 
-  var loader = Loader { builder: Builder(size, proof_only(form.decoded(bytes))) }
-  loader.words.reserve_exact(padded_word_count(crowded_size))
+  var loader = Loader { builder: Builder(size, proof_only(form.decoded(bytes)), room.offsets) }
+  loader.words.reserve_exact(room.words)
   var at = form.header_bytes
   for index in 0..size.ceil_div(stretch_bits) {
     invariant loader.builder.bits == bits and loader.builder.stretches.size == index
@@ -42,27 +42,27 @@ pub fn build_from_bytes(bytes: [u8], size: Size) -> (Built, Size) fails LoadErro
   (builder.finish(words), end + form.checksum_bytes)
 }
 
-// Steps from count to count. Returns where the stretches end, and how many bits are in crowded
-// ones.
-fn survey(bytes: [u8], size: Size) -> (Size, Size) fails LoadError {
+// Steps from count to count. Returns where the stretches end, and the room that they take.
+fn survey(bytes: [u8], size: Size) -> (Size, Room) fails LoadError {
   proved require form.has_header(bytes, size)
   claim if succeeds { result.0 == form.checksum_place(bytes) }
   claim succeeds
     or (fails :cut_short and bytes.size < form.checksum_place(bytes))
     or (fails :damaged and not form.has_possible_numbers(bytes))
 
-  var at = form.header_bytes, crowded_size = 0
+  var at = form.header_bytes, room = Room {}
   for index in 0..size.ceil_div(stretch_bits) {
     invariant at == form.place_of(bytes, size, index) and at <= bytes.size
+    invariant room.words + room.offsets <= 2048 * index
 
     proof form.places_rise(bytes, size, index + 1, stretches_for(size))
     own_size = min(stretch_bits, size - index * stretch_bits)
     saved = read_stretch(bytes, at, own_size)
-    if saved.layout is :crowded { crowded_size += own_size }
+    room.add(saved.ones, own_size)
     at = saved.end
   }
 
-  (at, crowded_size)
+  (at, room)
 }
 
 // What a stretch's count says: its layout, and where its body ends.

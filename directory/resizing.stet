@@ -23,37 +23,40 @@ pub fn build_resized(original: Original, size: Size) -> Built {
   spec bits = at_size(original.bits, size)
   claim result.holds(bits)
 
-  var filler = Filler { builder: Builder(size, proof_only(bits)) }
-  filler.words.reserve_exact(original.crowded_words_at(size))
+  var filler = Filler(size, proof_only(bits), original.room_at(size))
   for index in 0..size.ceil_div(stretch_bits) {
     invariant filler.builder.bits == bits and filler.builder.stretches.size == index
 
     if index * stretch_bits < original.size { filler.add_from(original) } else { filler.add([]) }
   }
 
-  Filler { builder, words, .. } = take filler
-  builder.finish(words)
+  filler.finish()
 }
 
-// The number of words that a copy of this size keeps, so that they're only allocated once. Past the
-// original's end, only a short last stretch has any.
-fn Original.crowded_words_at(self, size: Size) -> Int {
+// The room that a copy of this size takes. Past the original's end, only a short last stretch takes
+// any.
+fn Original.room_at(self, size: Size) -> Room {
   proved require @is_whole()
 
   rest = size % stretch_bits
-  var words = if @is_crowded(size - rest, rest) { padded_word_count(rest) } else { 0 }
+  var room = Room {}
+  room.add(@ones_in(size - rest, rest), rest)
   for index in 0..min(size / stretch_bits, @size.ceil_div(stretch_bits)) {
-    if @is_crowded(index * stretch_bits, stretch_bits) { words += stretch_words }
+    invariant room.words + room.offsets <= 2048 * (index + 1)
+
+    room.add(@ones_in(index * stretch_bits, stretch_bits), stretch_bits)
   }
 
-  words
+  room
 }
 
-// Whether the `size` bits from `base` on would make a crowded stretch.
-fn Original.is_crowded(self, base: Size, size: Size) -> Bool {
-  proved require @is_whole(), size <= stretch_bits
+// Counts the ones among the `size` bits from `base` on.
+fn Original.ones_in(self, base: Size, size: Size) -> Size {
+  proved require @is_whole()
+  claim result <= size
 
-  choose_layout(@rank(base + size) - @rank(base), size) is :crowded
+  proof counts_grow(@bits, base, base + size)
+  @rank(base + size) - @rank(base)
 }
 
 fn Original.rank(self, position: Int) -> Int {

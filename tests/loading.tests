@@ -67,6 +67,12 @@ test "loading allocates the crowded words only once" {
   expect sim.bytes_allocated(() => { _ = BitVector.load(saved) }) < saved.size * 110 / 100
 }
 
+test "loading allocates the listed positions only once" {
+  vector = BitVector.from_positions(List.filled_by(100_000, n => n * 40), 4_000_000)
+  saved = vector.save()
+  expect sim.bytes_allocated(() => { _ = BitVector.load(saved) }) < vector.space().total() * 4 / 3
+}
+
 test "every incomplete beginning is cut short" {
   for saved in [empty_form, crowded_form, listed_form] {
     for end in 0..saved.size { expect BitVector.load(saved[..end]) fails :cut_short }

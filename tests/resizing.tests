@@ -121,3 +121,10 @@ test "resizing allocates only the crowded words that it keeps, and only once" {
   kept = original.resized(size).space().total()
   expect sim.bytes_allocated(() => { _ = original.resized(size) }) < kept * 110 / 100
 }
+
+test "resizing allocates the listed positions only once" {
+  original = BitVector.from_positions(List.filled_by(100_000, n => n * 40), 4_000_000)
+  size = each(3_000_000, 4_000_000, 5_000_000) + each(0, 30_000)
+  kept = original.resized(size).space().total()
+  expect sim.bytes_allocated(() => { _ = original.resized(size) }) < kept * 4 / 3
+}
