@@ -30,6 +30,7 @@ None.
 - Past `copy_limit`, the peak of memory matters more than what's held afterward, but less than rule 16 and the limits on space.
 - `from_words` builds in the list that it's given. It copies the crowded words out, and frees the list, only if they take at most `copy_limit` bytes, or if rule 16 calls for it, or if some stretches are listed and their positions take over 1/32 of it. Otherwise it keeps the list's spare capacity, and the listed stretches' words, which the space report counts as padding.
 - For positions in order, with or without repeats, the peak of memory beyond the input is at most a third more than the reported total, plus 16 MB.
+- Unsorted or repeated positions take at most twice as long as sorting them, dropping the repeats and then building.
 - The space report counts the items in the vector's lists. It leaves out that spare capacity, the vector's own record and the allocator's overhead.
 - In the space report, a crowded stretch counts as sampled for both ones and zeros. A listed one counts only for the kind that it lists, and an empty one lists its ones.
 - A loaded vector has the original's layouts. It keeps no words for listed stretches, even if the original did, and doesn't hold on to the bytes.

@@ -40,6 +40,40 @@ fn is_huge_shuffle_right() -> Bool {
     and is_fast_enough("ten million shuffled", positions, size)
 }
 
+// Sorting by hand is quickest where there's little to do, so most of these are nearly in order.
+type Order = shuffled | falling | one_stray | two_runs | doubled | doubled_with_stray
+
+fn arranged(rising: [Int], order: Order, edit rng: random.Rng) -> List<Int> {
+  doubled = List.filled_by(2 * rising.size, n => rising[n / 2])
+  match order {
+    :shuffled => {
+      var positions = copy rising
+      rng.shuffle(edit positions)
+      positions
+    }
+    :falling => rising.reversed()
+    :one_stray => rising + [0]
+    :two_runs =>
+      rising.filter(position => position % 2 == 0) + rising.filter(position => position % 2 == 1)
+    :doubled => doubled
+    :doubled_with_stray => doubled + [0]
+  }
+}
+
 fn main() -> u8 {
-  if is_huge_shuffle_right() { 0 } else { 1 }
+  var status: u8 = if is_huge_shuffle_right() { 0 } else { 1 }, rng = random.new(2)
+
+  // These go from under one position in a stretch to crowded ones.
+  for spacing in [100_000, 20_000, 5000, 1000, 300, 200, 100, 40, 20, 8] {
+    count = min(1_000_000, 10_000_000_000 / spacing)
+    rising = List.filled_by(count, n => n * spacing + rng.below(spacing))
+    for order in Order.all {
+      positions = arranged(rising, order, edit rng)
+      if not is_fast_enough("one in {spacing}, {order.name},", positions, count * spacing) {
+        status = 1
+      }
+    }
+  }
+
+  status
 }
