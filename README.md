@@ -51,7 +51,7 @@ Each number is a constant. A select's are `select_scan_limit`, `select_list_limi
 
 Even a vector with no ones takes about `size / 600` bytes. Check a size that comes from outside before you build or resize with it.
 
-If its positions are in order, with or without repeats, `from_positions` peaks at no more than a third over the vector's `total()`, plus 16 MB, beyond your input.
+If its positions are in order, with or without repeats, `from_positions` peaks at no more than a third over the vector's `total()`, plus 16 MB, beyond your input. If they're out of order or repeated, it takes at most twice as long as sorting them, dropping the repeats and then building, and usually about as long or less.
 
 `from_words` copies out the words that it needs and frees your list, if they take at most `copy_limit` bytes. That's 32 MiB unless you pass it. Past the limit it keeps the list where it can, so as not to hold the bits twice, and it always does if no stretch is listed. The list's spare capacity then stays too, and **neither `space()` nor the limits on space count it.** So raise the limit for a large list that you've truncated, or pass 0 to build faster from one that has no spare capacity. Whatever the limit, the vector never reports over a third more than the same bits would when loaded. So it still copies if the words of listed stretches would add more than that, or if the listed positions take over 1/32 of the list. **Those copies can nearly double the peak of memory.**
 
@@ -180,6 +180,6 @@ Only tested:
 - That the rest of a vector from words takes as much space as the same bits do when loaded, and so that the whole takes at most a third more.
 - That unevenly spread bits get closer samples, and when `from_words` frees its list. Whatever those choose, the answers and the limits are proved.
 
-Speed is only measured, including how the time to save or load grows with the bytes, and that resizing takes no step for each bit. The counts that a list's search guesses from are only tested. A poor guess would make a query slower, but can't make it wrong or take it past its limits.
+Speed is only measured. test/unsorted.stet times unsorted and repeated positions against sorting them first. Nor is anything proved about how the time to save or load grows with the bytes, or that resizing takes no step for each bit. The counts that a list's search guesses from are only tested. A poor guess would make a query slower, but can't make it wrong or take it past its limits.
 
 The tests also compare the answers with plain counts and lists: at every position of generated vectors and of each pair of layouts, around each rare bit of lopsided ones with tens of millions of bits, and at a sample of positions in vectors of 4.4 billion, whether built, loaded or resized. Saved bytes are compared with fixed examples and with a slow writer, and resized vectors with those built from the same bits.

@@ -95,7 +95,12 @@ fn words_at(positions: [Int], size: Size) -> List<u64> {
 }
 
 // Builds a stretch at a time from the offsets of its ones, and keeps the crowded words.
-type Filler { builder: Builder, words: List<u64> = [], scratch: List<u64> = [] }
+type Filler {
+  builder: Builder,
+  words: List<u64> = [],
+  scratch: List<u64> = [],
+  sorted: List<u16> = [],
+}
   claim packs(@words, @builder.kept) and @words.size == words_for(@builder.kept.size)
 
 fn Filler.new(size: Size, bits: ProofOnly<List<Bool>>, room: Room) -> Filler {
@@ -274,19 +279,57 @@ fn Filler.add(edit self, offsets: [u16]) {
   claim @builder.bits == old @builder.bits
   claim @builder.stretches.size == old @builder.stretches.size + 1
 
-  spec own = @builder.next_bits()
-  size = @builder.next_size()
   if is_rising(offsets) {
-    proof rising_offsets_are_listing(offsets, own, true)
-    if choose_layout(offsets.size, size) is :ones_listed {
-      @builder.add(:ones_listed, offsets.size, offsets)
-      return
-    }
+    @add_rising(offsets)
+  } else if is_quick_to_sort(offsets) {
+    var sorted = @sorted.take()
+    sorted.clear()
+    sorted.extend(offsets)
+    sorted.sort()
+    sorted.dedup()
+    @add_rising(sorted)
+    @sorted = sorted
+  } else {
+    @add_through_words(offsets)
   }
+}
+
+// Going through a stretch's words takes about as long as sorting this many offsets.
+const few_offsets = 384
+
+// More can be sorted in one pass if they never fall, or always do.
+simd fn is_quick_to_sort(offsets: [u16]) -> Bool {
+  if offsets.size <= few_offsets { return true }
+  if offsets.size > long_run { return false }
+
+  var falls: u16 = 0
+  for index in 1..offsets.size { falls += u16(Int(offsets[index - 1] > offsets[index])) }
+
+  falls == 0 or falls == offsets.size - 1
+}
+
+fn Filler.add_rising(edit self, offsets: [u16]) {
+  proved require not @builder.is_done(), mark(offsets, @builder.next_bits(), true)
+  proved require is_in_order(offsets)
+  claim @builder.bits == old @builder.bits
+  claim @builder.stretches.size == old @builder.stretches.size + 1
+
+  proof rising_offsets_are_listing(offsets, @builder.next_bits(), true)
+  if choose_layout(offsets.size, @builder.next_size()) is :ones_listed {
+    @builder.add(:ones_listed, offsets.size, offsets)
+  } else {
+    @add_through_words(offsets)
+  }
+}
+
+fn Filler.add_through_words(edit self, offsets: [u16]) {
+  proved require not @builder.is_done(), mark(offsets, @builder.next_bits(), true)
+  claim @builder.bits == old @builder.bits
+  claim @builder.stretches.size == old @builder.stretches.size + 1
 
   @scratch.clear()
-  @scratch.grow_to(padded_word_count(size), 0)
-  set_offsets(edit @scratch, offsets, proof_only(own))
+  @scratch.grow_to(padded_word_count(@builder.next_size()), 0)
+  set_offsets(edit @scratch, offsets, proof_only(@builder.next_bits()))
   @add_scratch()
 }
 

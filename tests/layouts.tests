@@ -94,6 +94,7 @@ test "few positions give the same vector as its bits do, in any order and with r
   match each(Order.all) {
     :rising => {}
     :doubled => positions = positions.flat_map(position => List.filled(2, position))
+    :falling => positions.reverse()
     :shuffled => rng.shuffle(edit positions)
   }
 
@@ -103,7 +104,7 @@ test "few positions give the same vector as its bits do, in any order and with r
   expect_plain_answers(vector, bits, 61)
 }
 
-type Order = rising | doubled | shuffled
+type Order = rising | doubled | falling | shuffled
 
 test "a position may be given more times than a stretch has bits" {
   vector = BitVector.from_positions(List.filled(70_000, 9), 2_000_000)
