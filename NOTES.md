@@ -33,6 +33,7 @@ None.
 - Unsorted or repeated positions take at most twice as long as sorting them, dropping the repeats and then building.
 - The space report counts the items in the vector's lists. It leaves out that spare capacity, the vector's own record and the allocator's overhead.
 - In the space report, a crowded stretch counts as sampled for both ones and zeros. A listed one counts only for the kind that it lists, and an empty one lists its ones.
+- A project that adds the package can call the queries, saving and loading under `must not panic`, and can prove that the bytes used are at most the bytes given.
 - A loaded vector has the original's layouts. It keeps no words for listed stretches, even if the original did, and doesn't hold on to the bytes.
 - A resized vector has the layouts that building from its bits would give, so the stretch that was cut or extended may change its layout. It shares no memory with the original, and keeps no words for listed stretches, even at the same size.
 - Saving, loading and resizing don't take a step for each bit, or need the memory of a sparse vector's full words.

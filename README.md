@@ -114,6 +114,12 @@ Loading takes time and memory in proportion to the bytes that it reads, whatever
 
 **So give a largest size for bytes that come from outside,** as in `BitVector.load(bytes, max_size: 1_000_000_000)`. If the header names more bits, loading reads no further and allocates nothing. Without one, there's no limit.
 
+## In your own proofs
+
+In a project that adds the package, code under `must not panic` can call every query, `space`, `save` and `load`. Loading claims that the bytes used are at most the bytes given, so `bytes[used..]` above is accepted under that line, and under `must only panic explicitly`. The first proof of such a project takes a minute or two.
+
+**Building and resizing are refused under `must not panic`,** since they do panic if the words would take 256 TiB. Call them from a file that says `must only panic explicitly`, and pass the vector to the stricter one.
+
 ## How it works
 
 A vector is cut into stretches of 65,536 bits, and each gets the layout that suits its density.
@@ -175,6 +181,7 @@ The claims are in rankbits.stet, and those on two calls are in proved.stet. They
 
 Only tested:
 - That the report has the right size for each item, and leaves out no list. It's compared with what a copy of a vector allocates, and test/memory.stet compares it with the memory that vectors really hold. How it splits the total among its lines, its counts of stretches and its text are tested by examples.
+- That another project's proofs accept these calls, as "In your own proofs" says. slow/importer.sh tries that, and has to be run by hand.
 - The peak of memory for positions in order, which test/peak.stet measures.
 - The memory that saving, loading and resizing take, including that a vector that's too large takes none, and that a loaded or resized vector keeps no words for listed stretches.
 - That the rest of a vector from words takes as much space as the same bits do when loaded, and so that the whole takes at most a third more.

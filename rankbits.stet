@@ -1,5 +1,9 @@
 // A frozen bit vector that counts the ones before any position (rank), and finds the nth one or
 // zero (select). Positions and n both count from 0.
+//
+// Anywhere in this package, a `proved require` should call none of the package's code, even through
+// a spec function. An importer's prover doesn't show that such code returns, and then refuses every
+// call under `must not panic`. Only slow/importer.sh notices, so run that after changing one.
 
 pub module
 must only panic explicitly
@@ -228,7 +232,7 @@ pub fn BitVector.save(self) -> List<u8> {
 pub fn BitVector.load(bytes: [u8], max_size: Size = 1 << 56) -> (BitVector, Size) fails LoadError {
   spec size_named = form.named_size(bytes)
   claim succeeds == (form.starts_with_form(bytes, form.decoded(bytes)) and size_named <= max_size)
-  claim if succeeds { result.0.size <= max_size }
+  claim if succeeds { result.0.size <= max_size and result.1 <= bytes.size }
   claim if succeeds {
     result.0.bits == form.decoded(bytes) and result.1 == form.form_size(bytes)
   }

@@ -177,7 +177,9 @@ fn Builder.next_size(self) -> Int { min(stretch_bits, @size - @stretches.size * 
 
 // Adds the next stretch. If it's crowded, the caller has to keep its words.
 fn Builder.add_words(edit self, words: [u64]) -> Layout {
-  proved require not @is_done(), packs(words, @next_bits()), words.size == words_for(@next_size())
+  proved require not @is_done(),
+    packs(words, @next_bits()),
+    words.size == words_for(@next_bits().size)
   claim @follows(old self, result)
 
   bits: ProofOnly<List<Bool>> = proof_only(@next_bits())
@@ -203,7 +205,7 @@ fn Builder.add_words(edit self, words: [u64]) -> Layout {
 fn Builder.add(edit self, layout: Layout, ones: Size, offsets: [u16]) {
   proved require not @is_done(),
     ones == total_of(@next_bits(), true),
-    suits(layout, ones, @next_size())
+    suits(layout, ones, @next_bits().size)
   proved require if layout is :crowded {
     offsets.size == 0 and @crowded_size < 1 << 51
   } else {

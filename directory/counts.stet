@@ -1,8 +1,8 @@
 // The two layers of counts, which answer rank and lead a select to its block.
 import ./metered { Entries, Words, entry_window, entries_read, offsets_read, words_read }
 import ./model {
-  count_to, counts_compare, counts_grow, is_block_of, ones_to, packs, total_of, whole_word_counts,
-  words_for,
+  blocks_for, count_to, counts_compare, counts_grow, is_block_of, ones_to, packs, total_of,
+  whole_word_counts, words_for,
 }
 import ./scan { half_block_bits, rank_from_boundary }
 import ./words { block_bits, block_words, stretch_bits }
@@ -69,11 +69,12 @@ pub fn Counts.new(words: [u64], bits: ProofOnly<List<Bool>>) -> Counts {
 }
 
 pub inline fn Counts.block_count(self) -> Int {
-  claim result == (@bits.size + 255) / 256
+  claim result == blocks_for(@bits.size)
 
   @blocks.count() - lead - window_blocks
 }
 
+pub spec fn Counts.bytes(self) -> Int { @superblocks.all().size * 8 + @blocks.all().size * 2 }
 pub fn Counts.superblock_bytes(self) -> Int { @superblocks.count() * 8 }
 pub fn Counts.block_bytes(self) -> Int { @blocks.count() * 2 }
 
@@ -86,7 +87,7 @@ pub inline fn Counts.ones_before_stretch(self, stretch: Size) -> Int {
 }
 
 pub inline fn Counts.ones_before(self, boundary: Size) -> Int {
-  proved require boundary <= @block_count()
+  proved require boundary <= blocks_for(@bits.size)
   claim result == ones_to(@bits, boundary * block_bits)
   claim never panics
 
@@ -110,14 +111,16 @@ pub inline fn Counts.rank(self, words: Words, position: Size) -> Int {
 // block of the sample before. It's only for building.
 pub inline fn Counts.walk_to(self, bit: Bool, n: Size, start: Size) -> Size {
   proved require count_to(@bits, bit, start * block_bits) <= n < total_of(@bits, bit)
-  proved require start < @block_count(), n - count_to(@bits, bit, start * block_bits) < 32_768
+  proved require start < blocks_for(@bits.size),
+    n - count_to(@bits, bit, start * block_bits) < 32_768
   claim is_block_of(@bits, bit, n, result)
   claim never panics
 
   var block = start
   loop {
-    invariant start <= block < @block_count() and count_to(@bits, bit, block * block_bits) <= n
-    decreases @block_count() - block
+    invariant start <= block < blocks_for(@bits.size)
+      and count_to(@bits, bit, block * block_bits) <= n
+    decreases blocks_for(@bits.size) - block
 
     proof {
       counts_grow(@bits, start * block_bits, block * block_bits)
@@ -137,7 +140,7 @@ pub inline fn Counts.walk_to(self, bit: Bool, n: Size, start: Size) -> Size {
 
 // Returns the block that has the nth one or zero, if that's within three blocks of `center`.
 pub inline fn Counts.block_near(self, bit: Bool, n: Size, center: Size) -> Int? {
-  proved require n < total_of(@bits, bit), center < @block_count()
+  proved require n < total_of(@bits, bit), center < blocks_for(@bits.size)
 
   // This leaves room for the rest of the window, so each distance fits in an i16.
   proved require (n - count_to(@bits, bit, center * block_bits)).abs() < 32_768 - 1024

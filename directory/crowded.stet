@@ -39,7 +39,7 @@ pub fn Crowded.new(
 ) -> Crowded {
   require packed.size >= padded_word_count(size)
   proved require packs(packed, bits), is_dense(bits), size == bits.size
-  claim result.bits() == bits and result.words.count() == packed.size
+  claim result.bits() == bits and result.words.all().size == packed.size
   claim result.directory_bytes()
     <= size / 128 + size / 8192 + 34 + 16 * max(vector_size / 8192, size / 16_384 + 2)
   claim never panics
@@ -65,7 +65,7 @@ pub fn Crowded.free_spare_words(edit self) {
 }
 
 pub spec fn Crowded.directory_bytes(self) -> Int {
-  @counts.superblock_bytes() + @counts.block_bytes() + @one_samples.bytes() + @zero_samples.bytes()
+  @counts.bytes() + (@one_samples.count() + @zero_samples.count()) * 8
 }
 
 pub fn Crowded.sample_bytes(self, bit: Bool) -> Int {

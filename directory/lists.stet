@@ -28,6 +28,7 @@ pub type Lists {
 pub fn Lists.empty() -> Lists { Lists { offsets: Offsets([]), marks: Entries([]) } }
 
 pub spec fn Lists.all(self) -> [u16] { @offsets.all() }
+pub spec fn Lists.mark_count(self) -> Int { @marks.all().size }
 
 pub spec fn Lists.of(self, span: Span) -> [u16] {
   require span.start + span.count <= @all().size
@@ -41,7 +42,7 @@ pub spec fn Lists.can_search(self, span: Span, position: Int) -> Bool {
     and span.count < 2048
     and is_in_order(@of(span))
     and 0 <= position
-    and (position / stretch_bits + 1) * stretch_segments < @marks.count()
+    and (position / stretch_bits + 1) * stretch_segments < @mark_count()
 }
 
 pub spec fn is_in_order(offsets: [u16]) -> Bool {
@@ -96,7 +97,7 @@ pub fn OpenLists.add(edit self, offsets: [u16]) -> Span {
 
 pub fn OpenLists.finish(take self) -> Lists {
   claim result.all().size == @offsets.size + window and result.all()[..@offsets.size] == @offsets
-  claim result.mark_bytes() == (@marks.size + 1) * 2
+  claim result.mark_count() == @marks.size + 1
 
   @marks.push(u16.wrap(@offsets.size))
   @marks.shrink_to_fit()
@@ -281,7 +282,7 @@ inline fn Lists.halve(self, span: Span, is_past: fn(u16, u16) -> Bool) -> Int {
 // Estimates how many listed bits come before a position, as if its segment's were evenly spread.
 inline fn Lists.guess(self, span: Span, position: Int) -> Int {
   require position >= 0
-  proved require position / segment_bits + 1 < @marks.count()
+  proved require position / segment_bits + 1 < @mark_count()
   claim 0 <= result <= 2 * stretch_bits
   claim never panics
 

@@ -8,11 +8,12 @@ pub type Words { items: List<u64>, pub readonly bits: ProofOnly<List<Bool>> }
 
 pub inline fn Words.new(take items: List<u64>, bits: ProofOnly<List<Bool>>) -> Words {
   proved require packs(items, bits)
-  claim result.bits == bits and result.count() == items.size
+  claim result.bits == bits and result.all().size == items.size
 
   Words { items, bits }
 }
 
+pub spec fn Words.all(self) -> [u64] { @items }
 pub inline fn Words.count(self) -> Size { @items.size }
 
 pub inline fn Words.at(self, index: Int) -> u64 {
@@ -45,7 +46,7 @@ pub spec fn Offsets.all(self) -> [u16] { @items }
 pub inline fn Offsets.count(self) -> Size { @items.size }
 
 pub inline fn Offsets.at(self, index: Int) -> u16 {
-  proved require 0 <= index < @count()
+  proved require 0 <= index < @items.size
 
   @items[index]
 }
@@ -58,7 +59,7 @@ pub inline fn Offsets.probe(self, index: Int) -> u16 {
 }
 
 pub inline fn Offsets.window(self, first: Int) -> [u16] {
-  proved require 0 <= first <= @count() - offset_window
+  proved require 0 <= first <= @items.size - offset_window
 
   @items[first..first + offset_window]
 }
@@ -74,7 +75,7 @@ pub spec fn Entries.all(self) -> [T] { @items }
 pub inline fn Entries.count(self) -> Size { @items.size }
 
 pub inline fn Entries.at(self, index: Int) -> T {
-  proved require 0 <= index < @count()
+  proved require 0 <= index < @items.size
 
   @items[index]
 }
@@ -87,7 +88,7 @@ pub inline fn Entries.probe(self, index: Int) -> T {
 }
 
 pub inline fn Entries.window(self, first: Int) -> [T] {
-  proved require 0 <= first <= @count() - entry_window
+  proved require 0 <= first <= @items.size - entry_window
 
   @items[first..first + entry_window]
 }

@@ -57,6 +57,9 @@ pub spec fn is_word(word: u64, bits: [Bool], start: Int) -> Bool {
   every offset in 0..64 { has_bit(word, offset) == bit_at(bits, start + offset) }
 }
 
+// The number of blocks of 256 bits, counting a shorter one at the end.
+pub spec fn blocks_for(size: Int) -> Int { (size + 255) / 256 }
+
 // The number of words in whole blocks of 256 bits.
 pub spec fn words_for(size: Int) -> Int { (size + 255) / 256 * 4 }
 

@@ -69,7 +69,7 @@ pub fn Pieces.new(before: [Size]) -> Pieces {
   proved require 0 < before.size <= 1 << 41, before[0] == 0
   proved require every index in 1..before.size { 0 <= before[index] - before[index - 1] <= 65_536 }
   claim result.before == before
-  claim result.piece_bytes() + result.sample_bytes() <= 32 * (before.size - 1) + 24
+  claim result.bytes() <= 32 * (before.size - 1) + 24
   claim never panics
 
   stretch_count = before.size - 1
@@ -124,6 +124,7 @@ fn sample_pieces(pieces: [Piece], shift: Shift) -> List<Size> {
   samples
 }
 
+pub spec fn Pieces.bytes(self) -> Int { @pieces.all().size * 16 + @samples.all().size * 8 }
 pub fn Pieces.piece_bytes(self) -> Int { @pieces.count() * 16 }
 pub fn Pieces.sample_bytes(self) -> Int { @samples.count() * 8 }
 

@@ -336,7 +336,7 @@ fn Filler.add_through_words(edit self, offsets: [u16]) {
 // Adds the next stretch, whose words are in `scratch`.
 fn Filler.add_scratch(edit self) {
   proved require not @builder.is_done(), packs(@scratch, @builder.next_bits())
-  proved require @scratch.size == words_for(@builder.next_size())
+  proved require @scratch.size == words_for(@builder.next_bits().size)
   claim @builder.bits == old @builder.bits
   claim @builder.stretches.size == old @builder.stretches.size + 1
 

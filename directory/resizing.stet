@@ -106,10 +106,12 @@ fn Filler.add_from(edit self, original: Original) {
 
 // The entry leads to a list of these bits' ones or zeros.
 spec fn is_list_of(lists: Lists, stretch: Stretch, bits: [Bool]) -> Bool {
-  stretch.layout() is not :crowded
-    and suits(stretch.layout(), total_of(bits, true), bits.size)
-    and stretch.start() + stretch.count() < lists.all().size
-    and is_listing(lists.of(stretch.span()), bits, stretch.layout() is :ones_listed)
+  (layout, start) = (stretch.packed_layout(), stretch.packed_start())
+  end = start + stretch.packed_count()
+  layout is not :crowded
+    and suits(layout, total_of(bits, true), bits.size)
+    and end < lists.all().size
+    and is_listing(lists.all()[start..end], bits, layout is :ones_listed)
 }
 
 // Adds the next stretch, given another vector's list of the same bits.

@@ -36,12 +36,14 @@ spec fn directory_bytes(crowded: Crowded, stretches: Stretches) -> Int {
 }
 
 spec fn total_bytes(crowded: Crowded, stretches: Stretches) -> Int {
-  crowded.words.count() * 8 + stretches.lists.all().size * 2 + directory_bytes(crowded, stretches)
+  crowded.words.all().size * 8
+    + stretches.lists.all().size * 2
+    + directory_bytes(crowded, stretches)
 }
 
 // The bytes of the words that are left over from listed stretches. A loaded vector has none.
 spec fn spare_bytes(crowded: Crowded) -> Int {
-  (crowded.words.count() - words_for(crowded.size)) * 8
+  (crowded.words.all().size - words_for(crowded.size)) * 8
 }
 
 // The vector takes at most a third more than it would without them.

@@ -68,6 +68,15 @@ pub inline fn Stretch.count(self) -> u16 { u16((@packed >> 2) & 0x7ff) }
 
 pub inline fn Stretch.span(self) -> Span { Span { start: @start(), count: @count() } }
 
+// The same three, for a `proved require` and the spec functions that it uses, which can't call
+// code. See the top of rankbits.stet.
+pub spec fn Stretch.packed_layout(self) -> Layout {
+  if @packed & 1 != 0 { :ones_listed } else if @packed & 2 != 0 { :zeros_listed } else { :crowded }
+}
+
+pub spec fn Stretch.packed_start(self) -> Int { Int(@packed >> 13) }
+pub spec fn Stretch.packed_count(self) -> Int { Int((@packed >> 2) & 0x7ff) }
+
 // The nearest ones outside a stretch, so that a search crosses a gap of any length in one step.
 data Neighbors { previous: Int, next: Int }
 
@@ -104,15 +113,15 @@ pub spec fn Stretch.leads_to(self, bits: [Bool], index: Int, offsets: [u16], kep
   require 0 <= index < stretches_for(bits.size)
 
   own = stretch_of(bits, index)
-  (start, end) = (@start(), @start() + @count())
+  (start, end) = (@packed_start(), @packed_start() + @packed_count())
   @ones_before == ones_to(bits, index * stretch_bits)
-    and suits(@layout(), total_of(own, true), own.size)
-    and if @layout() is :crowded {
+    and suits(@packed_layout(), total_of(own, true), own.size)
+    and if @packed_layout() is :crowded {
       start % stretch_bits == 0
         and start < kept.size
         and stretch_of(kept, start / stretch_bits) == own
     } else {
-      end <= offsets.size and is_listing(offsets[start..end], own, @layout() is :ones_listed)
+      end <= offsets.size and is_listing(offsets[start..end], own, @packed_layout() is :ones_listed)
     }
 }
 
@@ -124,14 +133,14 @@ pub spec fn lead_to(all: [Stretch], bits: [Bool], offsets: [u16], kept: [Bool]) 
 }
 
 pub spec fn are_entries(all: [Stretch], bits: [Bool], lists: Lists, kept: [Bool]) -> Bool {
-  lists.mark_bytes() == (all.size * 16 + 1) * 2
+  lists.mark_count() == all.size * 16 + 1
     and lists.all().size >= 16
     and lead_to(all, bits, lists.all()[..lists.all().size - 16], kept)
 }
 
 // The number of offsets in these stretches' lists.
 pub spec fn listed_count(all: [Stretch]) -> Int {
-  all.sum(stretch => if stretch.layout() is :crowded { 0 } else { Int(stretch.count()) })
+  all.sum(stretch => if stretch.packed_layout() is :crowded { 0 } else { stretch.packed_count() })
 }
 
 // The list has the number of ones, or of zeros, before each stretch, and then their total.
@@ -152,8 +161,10 @@ spec fn are_neighbors(neighbors: [Neighbors], bits: [Bool]) -> Bool {
 }
 
 spec fn Neighbors.surround(self, bits: [Bool], index: Int) -> Bool {
-  is_previous_one(bits, index * stretch_bits - 1, somewhere(@previous))
-    and is_next_one(bits, min((index + 1) * stretch_bits, bits.size), somewhere(@next))
+  previous: Int? = if @previous == nowhere { none } else { @previous }
+  next: Int? = if @next == nowhere { none } else { @next }
+  is_previous_one(bits, index * stretch_bits - 1, previous)
+    and is_next_one(bits, min((index + 1) * stretch_bits, bits.size), next)
 }
 
 pub fn Stretches.empty() -> Stretches {
@@ -246,10 +257,10 @@ fn Stretches.find_neighbors(self, crowded: Crowded, ones_before: [Size]) -> List
 }
 
 pub spec fn Stretches.directory_bytes(self) -> Int {
-  @table_bytes()
-    + @lists.mark_bytes()
-    + (@one_pieces.piece_bytes() + @one_pieces.sample_bytes())
-    + (@zero_pieces.piece_bytes() + @zero_pieces.sample_bytes())
+  (@all.all().size + @neighbors.all().size) * 16
+    + @lists.mark_count() * 2
+    + @one_pieces.bytes()
+    + @zero_pieces.bytes()
 }
 
 pub fn Stretches.table_bytes(self) -> Int { (@all.count() + @neighbors.count()) * 16 }
@@ -359,7 +370,7 @@ pub inline fn Stretches.previous_one(self, crowded: Crowded, position: Size) -> 
 
 simd fn Stretches.next_unlisted_one(self, crowded: Crowded, position: Size) -> Int? {
   proved require @kept == crowded.bits(), position < @bits.size, @has_neighbors()
-  proved require @all.all()[position / stretch_bits].layout() is not :ones_listed
+  proved require @all.all()[position / stretch_bits].packed_layout() is not :ones_listed
   claim is_next_one(@bits, position, result)
   claim never panics
   claim words_read() <= 11, offsets_read() <= 82, entries_read() <= 60
@@ -384,7 +395,7 @@ simd fn Stretches.next_unlisted_one(self, crowded: Crowded, position: Size) -> I
 
 simd fn Stretches.previous_unlisted_one(self, crowded: Crowded, position: Size) -> Int? {
   proved require @kept == crowded.bits(), position < @bits.size, @has_neighbors()
-  proved require @all.all()[position / stretch_bits].layout() is not :ones_listed
+  proved require @all.all()[position / stretch_bits].packed_layout() is not :ones_listed
   claim is_previous_one(@bits, position, result)
   claim never panics
   claim words_read() <= 11, offsets_read() <= 82, entries_read() <= 60

@@ -1,9 +1,9 @@
 #!/bin/sh
 # Adds the package to a new project, which has to prove and release code that relies on its calls
 # never panicking. A proof in this project can't show that, since an importer's proofs go by other
-# rules.
+# rules. It takes about a minute and a half the first time.
 set -eu
-package=$PWD
+package=$(cd "$(dirname "$0")/.." && pwd)
 project=$(mktemp -d)
 trap 'rm -rf "$project"' EXIT
 cd "$project"
@@ -22,6 +22,7 @@ pub fn select_one(vector: BitVector, n: Int) -> Int? { vector.select_one(n) }
 pub fn select_zero(vector: BitVector, n: Int) -> Int? { vector.select_zero(n) }
 pub fn next_one(vector: BitVector, position: Int) -> Int? { vector.next_one(position) }
 pub fn previous_one(vector: BitVector, position: Int) -> Int? { vector.previous_one(position) }
+pub fn total(vector: BitVector) -> Int { vector.space().total() }
 pub fn save(vector: BitVector) -> List<u8> { vector.save() }
 pub fn load(bytes: [u8]) -> (BitVector, Size) { BitVector.load(bytes) }
 
@@ -44,6 +45,8 @@ END
 
 # Any call that the program reaches can upset the proofs of the others, so this makes them all.
 cat > src/main.stet <<'END'
+must only panic explicitly
+
 import local/rankbits { BitVector }
 import ./shared_file
 import ./strict
@@ -67,10 +70,10 @@ fn main() {
     strict.previous_one(vector, 4) else -1,
   ]
 
-  Console.print("{strict.get(vector, 3) == true} {answers} {vector.space().bits}")
+  Console.print("{strict.get(vector, 3) == true} {answers} {strict.total(vector)}")
 }
 END
 
 stet prove
 stet release
-test "$(out/main)" = "true [2, 9, 11, 4, 11, 3] 8"
+test "$(out/main)" = "true [2, 9, 11, 4, 11, 3] 96"
