@@ -43,8 +43,6 @@ pub fn Survey.new(positions: [Int], size: Size) -> Survey {
     limit = min(base + stretch_bits, size)
     at += 1
     while at < positions.size and last <= positions[at] < limit {
-      invariant base <= last < limit and 1 <= ones <= last - base + 1
-
       ones += Int(positions[at] > last)
       last = positions[at]
       at += 1
@@ -133,6 +131,8 @@ fn Filler.add_sorted(edit self, positions: [Int]) {
   var offsets = List<u16>(), start = 0
   for stretch in 0..@builder.size.ceil_div(stretch_bits) {
     invariant @builder.stretches.size == stretch and @builder.bits == old @builder.bits
+
+    // The positions before `start` are those of the stretches so far.
     invariant splits_at(positions, start, stretch * stretch_bits)
 
     base = stretch * stretch_bits
@@ -189,8 +189,7 @@ fn set_run(edit words: [u64], positions: [Int], start: Size, base: Size) -> Size
 
   var end = start
   while end < positions.size and positions[end] - base < stretch_bits {
-    invariant start <= end <= positions.size
-    invariant every at in 0..end { positions[at] < base + stretch_bits }
+    // The words have just the positions so far.
     invariant every offset in 0..64 * words.size {
       is_set(words, offset) == positions[..end].has(base + offset)
     }

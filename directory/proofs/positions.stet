@@ -57,8 +57,6 @@ proof fn run_is_packed(words: [u64], positions: [Int], size: Int, stretch: Int) 
   }
 
   claim packs(words, own)
-
-  set_bits_are_packed(words, own)
 }
 
 // The offsets of those of the first `end` positions that are in this stretch.
