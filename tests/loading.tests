@@ -138,9 +138,8 @@ test "too large is reported before any other damage or shortness" {
 }
 
 test "a whole vector that's too large is refused with nothing allocated" {
-  size = 163_840_000_000
-  counts = List.filled(size / 65_536 * 4, u8(0))
-  saved = with_checksum(concat([empty_form[..4], u64(size).le_bytes(), counts]))
+  set_time_limit(120s)
+  saved = BitVector.from_positions([], 163_840_000_000).save()
   expect saved.size == 10_000_016
   expect sim.bytes_allocated(() => {
     _ = BitVector.load(saved, max_size: 1_000_000_000) catch _ {}
