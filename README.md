@@ -116,7 +116,7 @@ Loading takes time and memory in proportion to the bytes that it reads, whatever
 
 ## In your own proofs
 
-In a project that adds the package, code under `must not panic` can call every query, `space`, `save` and `load`. Loading claims that the bytes used are at most the bytes given, so `bytes[used..]` above is accepted under that line, and under `must only panic explicitly`. The first proof of such a project takes a minute or two.
+In a project that adds the package, code under `must not panic` can call every query, `space`, `save` and `load`. Loading claims that the bytes used are at most the bytes given, so `bytes[used..]` above is accepted under that line, and under `must only panic explicitly`. The first proof of such a project takes a minute or two. The prover doesn't accept `claim terminates` on your own function that loads, though it does on one that queries.
 
 **Building and resizing are refused under `must not panic`,** since they do panic if the words would take 256 TiB. Call them from a file that says `must only panic explicitly`, and pass the vector to the stricter one.
 
@@ -153,7 +153,7 @@ Saving, loading and resizing go a word or a listed position at a time. Resizing 
 |-|-|-|-|-|-|-|
 | A million | half | 125 KB | under 1 ms | 0.04 ms | 0.05 ms | 0.03 ms |
 | A billion | half | 125 MB | 47 ms | 62 ms | 82 ms | 73 ms |
-| A billion | 1 in 100 | 20 MB | 63 ms | 9 ms | 20 ms | 20 ms |
+| A billion | 1 in 100 | 20 MB | 63 ms | 9 ms | 11 ms | 12 ms |
 | A billion | 1 in 10,000 | 260 KB | 44 ms | 0.7 ms | 1.6 ms | 1.4 ms |
 
 To measure your own machine, build with `stet build bench/main.stet -o tmp/bench`, and run `tmp/bench 1000000000`. bench/load.stet times the whole work of a compact index, with a wavelet matrix.
@@ -167,7 +167,7 @@ Proved, for every input, and for every vector, whether it was built, loaded or r
 - **Saving writes exactly the saved form,** so the same bits always save as the same bytes.
 - **Loading what was saved gives exactly its bits, and uses exactly the saved bytes,** whatever follows them.
 - **Loading accepts only bytes that saving would write for the vector that it gives.** It refuses all others, with a reason from "Why loading fails". Any incomplete beginning of a saved vector is reported as cut short.
-- **Loading never gives a vector larger than your `max_size`.** For bytes that name no more, it gives exactly what it would without one. The two points above are about those bytes.
+- **Loading never gives a vector larger than your `max_size`.** For bytes that name no more, it gives exactly what it would without one. The two points above are for bytes within that size.
 - **A resized vector has exactly the size that you asked for, with the original's bits up to the smaller size, and only zeros after them.** It has as many ones as the original has before that size, and each zero that's kept is selected by the same n as before. The compiler checks that resizing only reads the original.
 - **No query reads more words, listed positions or entries of the directory than the limits under "Calls".** The count leaves out the vector's own fields, one entry of a constant table for each rank, and a select's two hints to the cache.
 - A stretch is listed exactly when it has at least 16,384 bits, and fewer than one in 32 of them are ones, or fewer than one in 32 are zeros.
