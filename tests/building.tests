@@ -21,6 +21,23 @@ test "positions may repeat and come in any order" {
   expect List.filled_by(4, position => vector.get(position)) == [true, false, false, true]
 }
 
+test "a stretch is listed if it has few ones, however often they're repeated" {
+  vector = BitVector.from_positions(List.filled_by(3 * 1024, n => n / 3 * 64), 65_536)
+  expect (vector.ones, vector.space().ones.listed_stretches) == (1024, 1)
+  expect vector.select_one(1023) == 65_472 and vector.save().size == 2068
+}
+
+test "positions that nearly fill a stretch give a list of its zeros" {
+  positions = List.filled_by(65_536, n => Int(n)).filter(position => position is not 100 | 65_535)
+  vector = BitVector.from_positions(positions, 65_536)
+  expect (vector.space().zeros.listed_stretches, vector.save().size) == (1, 24)
+  expect vector.select_zero(1) == 65_535
+  expect vector.next_one(100) == 101 and vector.next_one(65_535) is none
+
+  shorter = vector.resized(65_535)
+  expect (shorter.zeros, shorter.save().size) == (1, 22)
+}
+
 // Evenly spaced ones over some stretches, with each position given a few times.
 data Region { spacing: Spacing, stretches: u8, repeats: Int where 1 <= it <= 3 }
 type Regions = List<Region> where it.size <= 4
@@ -72,6 +89,12 @@ test "a position outside the vector is refused" {
 
 test "the first position that's outside is the one reported" {
   expect BitVector.from_positions([2, 11, 12, -1], 10) fails :position_outside(11, 10)
+  expect BitVector.from_positions([11, 2, 12, -1], 12) fails :position_outside(12, 12)
+}
+
+test "an empty vector has room for no position" {
+  expect BitVector.from_positions([0], 0) fails :position_outside(0, 0)
+  expect BitVector.from_positions([], 0).size == 0
 }
 
 test "too few words or too many are refused" {

@@ -117,6 +117,21 @@ test "a vector loads if it has at most the largest size" {
   expect BitVector.load(empty_form, max_size: 0).1 == 16
 }
 
+test "the largest size applies to each vector of a shared file" {
+  levels = [BitVector.from_positions([2, 3, 11], 12), BitVector.from_positions([700], 100_000)]
+  bytes = levels.flat_map(level => level.save())
+  expect bytes.size == 54
+  expect BitVector.load(bytes, max_size: 99_999).1 == 28
+  expect BitVector.load(bytes[28..], max_size: 99_999) fails :too_large(100_000)
+  expect BitVector.load(bytes[28..], max_size: 100_000).1 == 26
+}
+
+test "a header may name the greatest size that a vector can have" {
+  header = from_hex("52 4b 42 01 00 00 00 00 00 00 00 01")
+  expect BitVector.load(header, max_size: (1 << 56) - 1) fails :too_large(72_057_594_037_927_936)
+  expect BitVector.load(header, max_size: 1 << 56) fails :cut_short
+}
+
 test "a fault in the header is reported before too large" {
   expect BitVector.load(crowded_form[..11], max_size: 11) fails :cut_short
   expect BitVector.load(changed(crowded_form, 0, "r"), max_size: 0) fails :not_a_saved_vector

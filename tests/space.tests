@@ -25,6 +25,13 @@ test "the report has a line for each list" {
     """
 }
 
+test "a vector with no crowded stretch still has samples, which lead a select to its list" {
+  space = BitVector.from_positions([5, 70_000], 131_072).space()
+  expect (space.bits, space.total()) == (0, 356)
+  expect (space.ones.samples, space.ones.sampled_stretches) == (24, 0)
+  expect (space.ones.positions, space.ones.listed_stretches) == (4, 2)
+}
+
 test "ones are listed once they're scarcer than one bit in 32, and their words are dropped" {
   crowded = evenly_spaced(4096, 32).space()
   expect crowded.bits == 16_384
