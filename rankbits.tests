@@ -3,7 +3,7 @@
 // same answer.
 import ./directory/crowded { with_words }
 import ./directory/words { stretch_bits }
-import ./tests/samples { Run, Runs, bits_of }
+import ./tests/helpers { Run, Runs, bits_of }
 
 // The claims use these limits, and README.md states them.
 expect (get_scan_limit, rank_scan_limit, select_scan_limit, neighbor_scan_limit) == (1, 4, 8, 12)

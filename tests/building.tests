@@ -1,6 +1,6 @@
 import rankbits { BitVector, BuildError }
 import sim
-import ./samples { Runs, bits_of, positions_of, words_with_dirty_padding }
+import ./helpers { Runs, bits_of, positions_of, words_with_dirty_padding }
 
 test "each way of building gives back the same bits" (runs: Runs, seed: Int) {
   bits = bits_of(runs, seed)

@@ -2,7 +2,7 @@
 // README.md.
 import codec
 import crc
-import ./samples { positions_of }
+import ./helpers { positions_of }
 
 pub fn from_hex(text: Str) -> List<u8> {
   codec.from_hex(text.replace(" ", "")) else panic("a test has bad hex")

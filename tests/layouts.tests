@@ -2,8 +2,9 @@
 // plain walk over the bits.
 import random
 import rankbits { BitVector }
-import ./samples {
-  Density, Run, bits_of, expect_small_directory, positions_of, stretch_of, words_with_dirty_padding,
+import ./helpers {
+  Density, Run, bits_of, built_in_place, expect_within_space_limits, listed_before_crowded,
+  positions_of, whole_stretch, words_with_dirty_padding,
 }
 
 // Asks about every `step`-th position.
@@ -29,20 +30,20 @@ fn expect_plain_answers(vector: BitVector, bits: [Bool], step: Int = 1) {
   expect vector.next_one(-1) == next and vector.previous_one(bits.size) == previous
   expect vector.next_one(bits.size) is none and vector.previous_one(-1) is none
   expect vector.select_one(ones) is none and vector.select_zero(zeros) is none
-  expect_small_directory(vector)
+  expect_within_space_limits(vector)
 }
 
 test "any layout can follow any other, and end the vector" {
   set_time_limit(120s)
   tail = Run { density: each(Density.all), size: 20_001 }
-  bits = bits_of(stretch_of(each(Density.all)) + [tail], 1)
+  bits = bits_of(whole_stretch(each(Density.all)) + [tail], 1)
   expect_plain_answers(BitVector.from_words(words_with_dirty_padding(bits), bits.size), bits)
 }
 
 test "a loaded vector answers as its bits do, with any layout after any other" {
   set_time_limit(120s)
   tail = Run { density: each(Density.all), size: each(77, 20_001) }
-  bits = bits_of(stretch_of(each(Density.all)) + [tail], 5)
+  bits = bits_of(whole_stretch(each(Density.all)) + [tail], 5)
   (loaded, _) = BitVector.load(BitVector.from_bits(bits).save())
   expect_plain_answers(loaded, bits, 7)
 }
@@ -50,7 +51,7 @@ test "a loaded vector answers as its bits do, with any layout after any other" {
 test "a resized vector answers as its bits do, and so does the original" {
   set_time_limit(120s)
   tail = Run { density: each(Density.all), size: 20_001 }
-  bits = bits_of(stretch_of(each(Density.all)) + [tail], 6)
+  bits = bits_of(whole_stretch(each(Density.all)) + [tail], 6)
   original = BitVector.from_bits(bits)
   expect_plain_answers(original.resized(83_000), bits[..83_000], 61)
   expect_plain_answers(original.resized(bits.size + 50_000), bits + List.filled(50_000, false), 61)
@@ -59,23 +60,23 @@ test "a resized vector answers as its bits do, and so does the original" {
 
 test "crowded stretches are found after they've moved, whether or not the rest is freed" {
   between = each(1, 4)
-  listed = stretch_of(each(Density.empty, Density.packed)).repeat(between)
-  runs = listed + stretch_of(:half).repeat(6) + listed + [Run { density: :half, size: 77 }]
+  listed = whole_stretch(each(Density.empty, Density.packed)).repeat(between)
+  runs = listed + whole_stretch(:half).repeat(6) + listed + [Run { density: :half, size: 77 }]
   bits = bits_of(runs, 2)
-  vector = BitVector.from_words(words_with_dirty_padding(bits), bits.size, copy_limit: 0)
+  vector = built_in_place(bits)
   expect (vector.space().padding < 100) == (between == 4)
   expect BitVector.from_bits(bits).space().padding < 100
   expect_plain_answers(vector, bits)
 }
 
 test "the words of listed stretches are freed if their lists are large" {
-  bits = bits_of(stretch_of(:thin) + stretch_of(:half).repeat(3), 2)
-  vector = BitVector.from_words(words_with_dirty_padding(bits), bits.size, copy_limit: 0)
+  bits = listed_before_crowded(:thin)
+  vector = built_in_place(bits)
   expect vector.space().padding < 100
 }
 
 test "the list is freed if its crowded words are within the limit on copying" {
-  bits = bits_of(stretch_of(:empty) + stretch_of(:half).repeat(3), 2)
+  bits = listed_before_crowded(:empty)
   words = words_with_dirty_padding(bits)
   freed = BitVector.from_bits(bits).space()
   expect BitVector.from_words(words, bits.size).space() == freed
@@ -86,9 +87,9 @@ test "the list is freed if its crowded words are within the limit on copying" {
 }
 
 test "few positions give the same vector as its bits do, in any order and with repeats" {
-  stretches = [Density.scarce, Density.packed, Density.thin, Density.half].flat_map(stretch_of)
+  stretches = [Density.scarce, Density.packed, Density.thin, Density.half].flat_map(whole_stretch)
   tail = Run { density: :thin, size: each(0, 5000, 20_000) }
-  bits = bits_of(stretches + stretch_of(:empty).repeat(50) + [tail], 3)
+  bits = bits_of(stretches + whole_stretch(:empty).repeat(50) + [tail], 3)
 
   var positions = positions_of(bits, true), rng = random.new(4)
   match each(Order.all) {

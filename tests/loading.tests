@@ -1,7 +1,7 @@
 import rankbits { BitVector, LoadError }
 import sim
 import ./forms { crowded_form, empty_form, from_hex, listed_form, with_checksum }
-import ./samples { Runs, bits_of, stretch_of, words_with_dirty_padding }
+import ./helpers { Runs, bits_of, built_in_place, listed_before_crowded }
 
 test "a loaded vector answers from its lists" {
   (vector, used) = BitVector.load(listed_form)
@@ -42,8 +42,8 @@ test "the saved size follows the density rule, on both sides of each change of l
 }
 
 test "a loaded vector has no words for listed stretches, even if the original kept them" {
-  bits = bits_of(stretch_of(:empty) + stretch_of(:half).repeat(3), 2)
-  original = BitVector.from_words(words_with_dirty_padding(bits), bits.size, copy_limit: 0)
+  bits = listed_before_crowded(:empty)
+  original = built_in_place(bits)
   (loaded, _) = BitVector.load(original.save())
   expect loaded.space() == BitVector.from_bits(bits).space()
   expect loaded.space().padding == original.space().padding - 8192

@@ -2,7 +2,7 @@
 // them. They have many stretches that are listed or empty, and samples that are far apart. They're
 // too long to check at every position, so they're checked at each rare bit and on both sides of it.
 import rankbits { BitVector }
-import ./samples { expect_small_directory }
+import ./helpers { expect_within_space_limits }
 
 // A gap, and then `count` rare bits that are `spacing` apart.
 data Clump { gap: Size, count: Size, spacing: Size }
@@ -53,8 +53,8 @@ fn expect_plain_answers(clumps: [Clump], tail: Size) {
   expect vector.select_one(rare.size) is none and inverse.select_zero(rare.size) is none
   expect vector.select_zero(size - rare.size) is none
   expect inverse.select_one(size - rare.size) is none
-  expect_small_directory(vector)
-  expect_small_directory(inverse)
+  expect_within_space_limits(vector)
+  expect_within_space_limits(inverse)
 }
 
 test "two clumps with a gap of about 2^24 bits between them" {

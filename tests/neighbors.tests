@@ -1,5 +1,5 @@
 import rankbits { BitVector }
-import ./samples { Runs, bits_of, words_with_dirty_padding }
+import ./helpers { Runs, bits_of, words_with_dirty_padding }
 
 test "neighbors agree with a walk in each direction" (runs: Runs, seed: Int) {
   bits = bits_of(runs, seed)

@@ -1,5 +1,5 @@
 import rankbits { BitVector }
-import ./samples { Run, Runs, bits_of, words_with_dirty_padding }
+import ./helpers { Run, Runs, bits_of, words_with_dirty_padding }
 
 // Compares the rank of every position with a count that's kept one bit at a time.
 fn expect_plain_ranks(bits: [Bool]) {

@@ -1,6 +1,8 @@
 import rankbits { BitVector }
 import sim
-import ./samples { Density, Run, Runs, bits_of, stretch_of, words_with_dirty_padding }
+import ./helpers {
+  Density, Run, Runs, bits_of, built_in_place, listed_before_crowded, whole_stretch,
+}
 
 test "a longer copy ends in zeros" {
   original = BitVector.from_positions([2, 3, 11], 12)
@@ -66,7 +68,7 @@ fn expect_as_if_built(vector: BitVector, bits: [Bool]) {
 
 test "any layout can be cut or extended, at the edges of a word, a block and a stretch" {
   set_time_limit(120s)
-  front = each(List<Run>(), stretch_of(:half), stretch_of(:packed))
+  front = each(List<Run>(), whole_stretch(:half), whole_stretch(:packed))
   last = Run { density: each(Density.all), size: each(77, 16_383, 20_001, 65_535) }
   bits = bits_of(front + [last], 1)
   (original, base) = (BitVector.from_bits(bits), bits.size - last.size)
@@ -107,8 +109,8 @@ test "a resized vector can be resized, and dropped ones don't come back" (
 }
 
 test "a resized vector has no words for listed stretches, even if the original kept them" {
-  bits = bits_of(stretch_of(:full) + stretch_of(:half).repeat(3), 2)
-  original = BitVector.from_words(words_with_dirty_padding(bits), bits.size, copy_limit: 0)
+  bits = listed_before_crowded(:full)
+  original = built_in_place(bits)
   expect original.space().padding > 8192
 
   size = bits.size + each(-1, 0, 1)

@@ -1,7 +1,9 @@
 import rankbits { BitVector }
 import sim
 import ./forms { crowded_form, empty_form, listed_form, plain_form }
-import ./samples { Density, Run, Runs, bits_of, positions_of, stretch_of, words_with_dirty_padding }
+import ./helpers {
+  Density, Run, Runs, bits_of, positions_of, whole_stretch, words_with_dirty_padding,
+}
 
 expect BitVector.from_bits([]).save() == empty_form
 
@@ -30,11 +32,11 @@ test "each way of building saves what the slow writer does" (runs: Runs, seed: I
 
 test "any layout is saved after any other" {
   tail = Run { density: each(Density.all), size: each(0, 77, 20_001) }
-  expect_plain_form(bits_of(stretch_of(each(Density.all)) + [tail], 1))
+  expect_plain_form(bits_of(whole_stretch(each(Density.all)) + [tail], 1))
 }
 
 test "saving allocates only the bytes that it returns" {
-  vector = BitVector.from_bits(bits_of(Density.all.flat_map(stretch_of), 2))
+  vector = BitVector.from_bits(bits_of(Density.all.flat_map(whole_stretch), 2))
   var size = 0
   allocated = sim.bytes_allocated(() => { size = vector.save().size })
   expect allocated == size

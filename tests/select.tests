@@ -1,5 +1,5 @@
 import rankbits { BitVector }
-import ./samples { Runs, bits_of, positions_of, words_with_dirty_padding }
+import ./helpers { Runs, bits_of, positions_of, words_with_dirty_padding }
 
 // Selects every one and every zero, and takes the rank of each.
 fn expect_plain_selects(bits: [Bool]) {

@@ -1,7 +1,7 @@
 import rankbits { BitVector, SelectSpace, default_copy_limit }
 import sim
-import ./samples {
-  Density, Runs, bits_of, expect_small_directory, stretch_of, words_with_dirty_padding,
+import ./helpers {
+  Density, Runs, bits_of, expect_within_space_limits, whole_stretch, words_with_dirty_padding,
 }
 
 fn evenly_spaced(count: Size, spacing: Size) -> BitVector {
@@ -68,12 +68,12 @@ test "zeros are listed too where they're scarce" {
 }
 
 test "the directory is small for any mix of densities" (runs: Runs, seed: Int) {
-  expect_small_directory(BitVector.from_bits(bits_of(runs, seed)))
+  expect_within_space_limits(BitVector.from_bits(bits_of(runs, seed)))
 }
 
 // A layout costs the most just after the density at which it's first chosen.
 test "the directory is small on both sides of each change of layout" {
-  expect_small_directory(evenly_spaced(10_000, (1 << each(1..=11)) + each(-1, 0, 1)))
+  expect_within_space_limits(evenly_spaced(10_000, (1 << each(1..=11)) + each(-1, 0, 1)))
 }
 
 test "the report accounts for all that a copy of the vector allocates" {
@@ -113,8 +113,8 @@ fn lumpy_with_lists(stretches_per_list: Size) -> BitVector {
 test "lumpy stretches with a few long lists among them come close to both limits" {
   bytes = 64 * 8192
   (one_in_32, one_in_16) = (lumpy_with_lists(32), lumpy_with_lists(16))
-  expect_small_directory(one_in_32)
-  expect_small_directory(one_in_16)
+  expect_within_space_limits(one_in_32)
+  expect_within_space_limits(one_in_16)
   expect one_in_32.space().directory() > bytes * 9 / 100
   expect one_in_16.space().total() > bytes * 111 / 100
 }
@@ -143,11 +143,11 @@ test "any words report at most a third more than when loaded" (
   copy_limit: u16,
 ) {
   set_time_limit(120s)
-  bits = bits_of(densities.flat_map(stretch_of) + tail, 5)
+  bits = bits_of(densities.flat_map(whole_stretch) + tail, 5)
   expect_close_to_loaded(words_with_dirty_padding(bits), bits.size, copy_limit)
 }
 
-test "so do those with any share of listed stretches" {
+test "words with any share of listed stretches report at most a third more than when loaded" {
   (listed, fill) = (each(0..=64), each(0, u64.max_value()))
   words = List.filled_by(64 * 1024, index => if index < listed * 1024 { fill } else { 0x5555 })
   expect_close_to_loaded(words, words.size * 64, 0)

@@ -1,4 +1,4 @@
-// Bits for the tests to build vectors from, and a check that they share.
+// Bits and vectors for the tests to share, and a check of the limits on space.
 import random
 import rankbits { BitVector }
 
@@ -16,7 +16,10 @@ pub table Density | chance: F64 {
 pub data Run { density: Density, size: u16 }
 pub type Runs = List<Run> where it.size <= 5
 
-pub fn stretch_of(density: Density) -> List<Run> { List.filled(2, Run { density, size: 32_768 }) }
+// The runs that fill one stretch. It takes two, since a run is at most 65,535 bits long.
+pub fn whole_stretch(density: Density) -> List<Run> {
+  List.filled(2, Run { density, size: 32_768 })
+}
 
 // Joins runs of random bits, each with its own density.
 pub fn bits_of(runs: [Run], seed: Int) -> List<Bool> {
@@ -45,8 +48,20 @@ pub fn words_with_dirty_padding(bits: [Bool]) -> List<u64> {
   words
 }
 
+// A listed stretch of this density, and then the fewest crowded ones that let `from_words` keep its
+// words. Those are freed if they'd add over a third to the rest, as they would to two stretches.
+pub fn listed_before_crowded(density: Density) -> List<Bool> {
+  bits_of(whole_stretch(density) + whole_stretch(:half).repeat(3), 2)
+}
+
+// Builds from words with no allowance for copying, so that the vector keeps the words of its listed
+// stretches unless the limits on space forbid it.
+pub fn built_in_place(bits: [Bool]) -> BitVector {
+  BitVector.from_words(words_with_dirty_padding(bits), bits.size, copy_limit: 0)
+}
+
 // The limits that the README states. The directory gets a tenth of the bits, plus 128 bytes.
-pub fn expect_small_directory(vector: BitVector) {
+pub fn expect_within_space_limits(vector: BitVector) {
   expect vector.space().directory() <= vector.size / 8 / 10 + 128
 
   // Lists only add to the words where they're small, so the whole is under 114% of the bits.
