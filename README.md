@@ -156,7 +156,7 @@ Saving, loading and resizing go a word or a listed position at a time. Resizing 
 | A billion | 1 in 100 | 20 MB | 63 ms | 9 ms | 11 ms | 12 ms |
 | A billion | 1 in 10,000 | 260 KB | 44 ms | 0.7 ms | 1.6 ms | 1.4 ms |
 
-To measure your own machine, build with `stet build bench/main.stet -o tmp/bench`, and run `tmp/bench 1000000000`. bench/load.stet times the whole work of a compact index, with a wavelet matrix.
+To measure your own machine, build with `stet build bench/main.stet -o tmp/bench`, and run `tmp/bench 1000000000`. bench/index.stet times the whole work of a compact index, with a wavelet matrix.
 
 ## What's proved, and what's tested
 

@@ -13,7 +13,7 @@ part directory/saving, directory/proofs/rankbits
 import crc
 import ./directory/builder {
   Built, Lead, Original, Survey, are_parts, build_from_bytes, build_from_positions,
-  build_from_words, build_resized, too_large,
+  build_from_words, build_resized, panic_past_256_tib,
 }
 import ./directory/crowded { Crowded }
 import ./directory/form
@@ -110,7 +110,7 @@ pub spec fn BitVector.has_no_one(self, from: Int, to: Int) -> Bool {
 pub fn BitVector.from_bits(bits: [Bool]) -> BitVector {
   claim result.bits == bits
   claim terminates
-  claim never panics except [too_large]
+  claim never panics except [panic_past_256_tib]
 
   built = build_from_words(pack(bits), bits.size, :packed, proof_only(bits))
   freeze(built, bits.size, proof_only(bits))
@@ -131,7 +131,7 @@ pub fn BitVector.from_positions(positions: [Int], size: Size) -> BitVector fails
   }
 
   claim terminates
-  claim never panics except [too_large]
+  claim never panics except [panic_past_256_tib]
 
   survey = Survey(positions, size)
   if positions[survey.in_order..].first_where(position => not 0 <= position < size)
@@ -168,7 +168,7 @@ pub fn BitVector.from_words(
   }
 
   claim terminates
-  claim never panics except [too_large]
+  claim never panics except [panic_past_256_tib]
 
   needed = size.ceil_div(word_bits)
   if words.size != needed { fail :wrong_word_count(words.size, needed) }
@@ -183,7 +183,7 @@ pub fn BitVector.resized(self, size: Size) -> BitVector {
   claim every position in 0..min(@size, size) { result.bits[position] == @bits[position] }
   claim every position in @size..size { not result.bits[position] }
   claim terminates
-  claim never panics except [too_large]
+  claim never panics except [panic_past_256_tib]
 
   original = Original {
     size: @size,

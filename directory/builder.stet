@@ -185,7 +185,7 @@ fn Builder.add_words(edit self, words: [u64]) -> Layout {
   bits: ProofOnly<List<Bool>> = proof_only(@next_bits())
   (size, ones) = (@next_size(), count_ones(words, bits))
   layout = choose_layout(ones, size)
-  if layout is :crowded and Start.of(@crowded_size) is none { too_large(@size) }
+  if layout is :crowded and Start.of(@crowded_size) is none { panic_past_256_tib(@size) }
   listed = match layout {
     :crowded => 0
     :ones_listed => ones
@@ -237,7 +237,7 @@ fn Builder.add(edit self, layout: Layout, ones: Size, offsets: [u16]) {
 }
 
 // This is the only way that building can panic.
-pub fn too_large(size: Size) -> never {
+pub fn panic_past_256_tib(size: Size) -> never {
   proved require size > 1 << 51
 
   panic("a vector of {size} bits needs 256 TiB or more for its words")

@@ -14,21 +14,21 @@ const superblock_blocks = stretch_bits / block_bits
 const window_blocks = entry_window
 
 // How many of a window's boundaries come before the block that it's centered on.
-const lead = window_blocks / 2 - 1
+const margin = window_blocks / 2 - 1
 
 // Boundary b is where block b starts, and the last one is where the last block ends.
 pub type Counts {
   // The number of ones before every 256th boundary.
   superblocks: Entries<Size>,
-  // The low 16 bits of the number of ones before each boundary, from boundary `-lead` on. The first
-  // and last counts are repeated, so that a window can be centered on any block.
+  // The low 16 bits of the number of ones before each boundary, from boundary `-margin` on. The
+  // first and last counts are repeated, so that a window can be centered on any block.
   blocks: Entries<u16>,
   pub readonly bits: ProofOnly<List<Bool>>,
 }
-  claim @blocks.all().size == lead + words_for(@bits.size) / block_words + window_blocks
+  claim @blocks.all().size == margin + words_for(@bits.size) / block_words + window_blocks
   claim @superblocks.all().size == words_for(@bits.size) / block_words / superblock_blocks + 1
   claim every index, count in @blocks.all() {
-    count == ones_to(@bits, (index - lead) * block_bits) % 65_536
+    count == ones_to(@bits, (index - margin) * block_bits) % 65_536
   }
   claim every index, count in @superblocks.all() { count == ones_to(@bits, index * stretch_bits) }
 
@@ -40,12 +40,12 @@ pub fn Counts.new(words: [u64], bits: ProofOnly<List<Bool>>) -> Counts {
 
   block_count = words.size / block_words
   var superblocks = List<Size>.filled(block_count / superblock_blocks + 1, 0)
-  var blocks = List.filled(lead + block_count + window_blocks, u16(0))
+  var blocks = List.filled(margin + block_count + window_blocks, u16(0))
   var ones = 0
   for boundary in 1..block_count + 1 {
     invariant ones == ones_to(bits, (boundary - 1) * block_bits)
-    invariant every index in 0..lead + boundary {
-      blocks[index] == ones_to(bits, (index - lead) * block_bits) % 65_536
+    invariant every index in 0..margin + boundary {
+      blocks[index] == ones_to(bits, (index - margin) * block_bits) % 65_536
     }
 
     invariant every index in 0..(boundary - 1) / superblock_blocks + 1 {
@@ -60,18 +60,18 @@ pub fn Counts.new(words: [u64], bits: ProofOnly<List<Bool>>) -> Counts {
       ones += block[index].count_ones()
     }
 
-    blocks[lead + boundary] = u16.wrap(ones)
+    blocks[margin + boundary] = u16.wrap(ones)
     if boundary % superblock_blocks == 0 { superblocks[boundary / superblock_blocks] = ones }
   }
 
-  blocks[lead + block_count..].fill(u16.wrap(ones))
+  blocks[margin + block_count..].fill(u16.wrap(ones))
   Counts { superblocks: Entries(superblocks), blocks: Entries(blocks), bits }
 }
 
 pub inline fn Counts.block_count(self) -> Int {
   claim result == blocks_for(@bits.size)
 
-  @blocks.count() - lead - window_blocks
+  @blocks.count() - margin - window_blocks
 }
 
 pub spec fn Counts.bytes(self) -> Int { @superblocks.all().size * 8 + @blocks.all().size * 2 }
@@ -92,7 +92,7 @@ pub inline fn Counts.ones_before(self, boundary: Size) -> Int {
   claim never panics
 
   base = @superblocks.at(boundary / superblock_blocks)
-  base + Int(@blocks.at(lead + boundary) -% u16.wrap(base))
+  base + Int(@blocks.at(margin + boundary) -% u16.wrap(base))
 }
 
 // Counts the ones before a position. It starts from the nearer boundary, forward or backward, so it
@@ -155,20 +155,25 @@ pub inline fn Counts.block_near(self, bit: Bool, n: Size, center: Size) -> Int? 
   spec var reached = 0
   for k in 0..window_blocks {
     invariant 0 <= reached <= k and beyond == (1 << k) - (1 << reached)
-    invariant reached == 0 or count_to(@bits, bit, (center - lead + reached - 1) * block_bits) <= n
-    invariant reached == k or count_to(@bits, bit, (center - lead + reached) * block_bits) > n
+    invariant reached == 0
+      or count_to(@bits, bit, (center - margin + reached - 1) * block_bits) <= n
+    invariant reached == k or count_to(@bits, bit, (center - margin + reached) * block_bits) > n
 
-    spec before = count_to(@bits, bit, (center - lead + k) * block_bits)
+    spec before = count_to(@bits, bit, (center - margin + k) * block_bits)
     proof {
-      counts_compare(@bits, center * block_bits, (center - lead + k) * block_bits)
-      counts_grow(@bits, (center - lead + reached) * block_bits, (center - lead + k) * block_bits)
+      counts_compare(@bits, center * block_bits, (center - margin + k) * block_bits)
+      counts_grow(
+        @bits,
+        (center - margin + reached) * block_bits,
+        (center - margin + k) * block_bits,
+      )
     }
 
-    prove window[k] == ones_to(@bits, (center - lead + k) * block_bits) % 65_536
+    prove window[k] == ones_to(@bits, (center - margin + k) * block_bits) % 65_536
     left = if bit {
       u16.wrap(n) -% window[k]
     } else {
-      from_center -% u16.wrap((k - lead) * block_bits) +% window[k]
+      from_center -% u16.wrap((k - margin) * block_bits) +% window[k]
     }
 
     prove (i16.wrap(left) < 0) == (n < before)
@@ -178,8 +183,8 @@ pub inline fn Counts.block_near(self, bit: Bool, n: Size, center: Size) -> Int? 
 
   after = beyond.count_ones()
   prove after == window_blocks - reached
-  proof counts_compare(@bits, @bits.size, (center - lead + reached - 1) * block_bits)
-  if 0 < after < window_blocks { center - lead + window_blocks - 1 - after } else { none }
+  proof counts_compare(@bits, @bits.size, (center - margin + reached - 1) * block_bits)
+  if 0 < after < window_blocks { center - margin + window_blocks - 1 - after } else { none }
 }
 
 // Returns n minus the number of ones, or of zeros, before a boundary. It only reads the lower
@@ -192,7 +197,7 @@ pub inline fn Counts.distance(self, bit: Bool, boundary: Int, n: Size) -> Int {
   claim if -32_768 <= exact < 32_768 { result == exact }
   claim never panics
 
-  ones = @blocks.at(lead + boundary)
+  ones = @blocks.at(margin + boundary)
   before = if bit { ones } else { u16.wrap(boundary) *% block_bits -% ones }
   Int(i16.wrap(u16.wrap(n) -% before))
 }
@@ -206,6 +211,6 @@ pub inline fn Counts.rank_in_block(self, bit: Bool, block: Int, n: Size) -> u8 {
 
   proof counts_grow(@bits, block * block_bits, block * block_bits + block_bits)
 
-  ones = u8.wrap(@blocks.at(lead + block))
+  ones = u8.wrap(@blocks.at(margin + block))
   if bit { u8.wrap(n) -% ones } else { u8.wrap(n) +% ones }
 }

@@ -14,7 +14,7 @@ import ./model {
   is_dense, is_nth, sample_count, split_at_sample, total_of,
 }
 import ./scan { select_in_block }
-import ./words { block_bits }
+import ./words { block_bits, block_shift, word_shift }
 
 // With samples at most 2^14 bits apart, a distance between two of them fits in an i16.
 const max_shift = 14
@@ -182,10 +182,10 @@ pub inline fn Samples.select(self, words: Words, counts: Counts, bit: Bool, n: S
   claim never panics
 
   guess = @guess(n)
-  words.prefetch((guess - prefetch_reach) >> 6)
-  words.prefetch((guess + prefetch_reach) >> 6)
-  proof counts_grow(@bits, (guess >> 8) * block_bits, guess)
-  block = counts.block_near(bit, n, guess >> 8) else return @search(words, counts, bit, n)
+  words.prefetch((guess - prefetch_reach) >> word_shift)
+  words.prefetch((guess + prefetch_reach) >> word_shift)
+  proof counts_grow(@bits, (guess >> block_shift) * block_bits, guess)
+  block = counts.block_near(bit, n, guess >> block_shift) else return @search(words, counts, bit, n)
   position_in(words, counts, bit, n, block)
 }
 

@@ -6,6 +6,11 @@ pub const word_bits = 64
 pub const block_words = 4
 pub const block_bits = block_words * word_bits
 
+// Shifting a position by these gives its word or its block. Unlike a division, that rounds down
+// even before the start, and so takes no test of the sign.
+pub const word_shift = word_bits.trailing_zeros()
+pub const block_shift = block_bits.trailing_zeros()
+
 // Each stretch gets its own layout. An offset within one fits in a u16.
 pub const stretch_bits = 65_536
 pub const stretch_words = stretch_bits / word_bits

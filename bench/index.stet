@@ -1,5 +1,6 @@
-// Times the work of a compact index, as TICKET.md describes it. Each line ends with a checksum of
-// its answers, so that two builds can be compared. Name some parts as arguments to run only those.
+// Times the whole work of a compact index: walks through a wavelet matrix, and then each query on
+// large vectors of several densities. Each line ends with a checksum of its answers, so that two
+// builds can be compared. Name some parts as arguments to run only those.
 import random
 import rankbits { BitVector }
 
