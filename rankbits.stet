@@ -4,6 +4,9 @@
 // Anywhere in this package, a `proved require` should call none of the package's code, even through
 // a spec function. An importer's prover doesn't show that such code returns, and then refuses every
 // call under `must not panic`. Only slow/importer.sh notices, so run that after changing one.
+//
+// So some spec functions repeat code on purpose, and their names begin with `spec_`. Any other
+// method of a type in directory/ that gives a number is code, unless it's in directory/proofs/.
 
 pub module
 must only panic explicitly

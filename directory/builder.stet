@@ -135,18 +135,21 @@ type Builder {
   bits: ProofOnly<List<Bool>>,
   kept: ProofOnly<List<Bool>> = proof_only([]),
 }
-  claim @size == @bits.size and @ones == ones_to(@bits, @done())
+  claim @size == @bits.size and @ones == ones_to(@bits, @spec_bits_done())
   claim @stretches.size <= stretches_for(@size) and @lists.marks.size == 16 * @stretches.size
   claim lead_to(@stretches, @bits, @lists.offsets, @kept)
-  claim @crowded_size == @kept.size and @crowded_size + 32 * @lists.offsets.size <= @done()
+  claim @crowded_size == @kept.size
+    and @crowded_size + 32 * @lists.offsets.size <= @spec_bits_done()
   claim listed_count(@stretches) == @lists.offsets.size
-  claim @crowded_size == @done() or @crowded_size + 16_384 <= @done()
-  claim is_dense(@kept) and (@crowded_size % stretch_bits == 0 or @done() == @size)
-  claim @lead.starts(@bits, @kept) and (@crowded_size < @done() or @lead.size == @done())
-  claim @crowded_size < @done() or every stretch in @stretches { stretch.layout() is :crowded }
+  claim @crowded_size == @spec_bits_done() or @crowded_size + 16_384 <= @spec_bits_done()
+  claim is_dense(@kept) and (@crowded_size % stretch_bits == 0 or @spec_bits_done() == @size)
+  claim @lead.starts(@bits, @kept)
+    and (@crowded_size < @spec_bits_done() or @lead.size == @spec_bits_done())
+  claim @crowded_size < @spec_bits_done()
+    or every stretch in @stretches { stretch.layout() is :crowded }
 
 // The number of bits in the stretches so far.
-spec fn Builder.done(self) -> Int { min(@stretches.size * stretch_bits, @size) }
+spec fn Builder.spec_bits_done(self) -> Int { min(@stretches.size * stretch_bits, @size) }
 
 spec fn Builder.is_done(self) -> Bool { @stretches.size == stretches_for(@bits.size) }
 

@@ -74,9 +74,11 @@ pub inline fn Counts.block_count(self) -> Int {
   @blocks.count() - margin - window_blocks
 }
 
-pub spec fn Counts.bytes(self) -> Int { @superblocks.all().size * 8 + @blocks.all().size * 2 }
 pub fn Counts.superblock_bytes(self) -> Int { @superblocks.count() * 8 }
 pub fn Counts.block_bytes(self) -> Int { @blocks.count() * 2 }
+
+// The sum of those two, for a `proved require`, which can't call code.
+pub spec fn Counts.spec_bytes(self) -> Int { @superblocks.all().size * 8 + @blocks.all().size * 2 }
 
 pub inline fn Counts.ones_before_stretch(self, stretch: Size) -> Int {
   proved require stretch * stretch_bits <= @bits.size

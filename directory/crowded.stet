@@ -40,7 +40,7 @@ pub fn Crowded.new(
   require packed.size >= padded_word_count(size)
   proved require packs(packed, bits), is_dense(bits), size == bits.size
   claim result.bits() == bits and result.words.all().size == packed.size
-  claim result.directory_bytes()
+  claim result.spec_directory_bytes()
     <= size / 128 + size / 8192 + 34 + 16 * max(vector_size / 8192, size / 16_384 + 2)
   claim never panics
 
@@ -59,13 +59,13 @@ pub fn Crowded.spare_words(self) -> Int { @words.count() - padded_word_count(@si
 
 pub fn Crowded.free_spare_words(edit self) {
   claim @spare_words() == 0 and @bits() == (old self).bits()
-  claim @directory_bytes() == (old self).directory_bytes()
+  claim @spec_directory_bytes() == (old self).spec_directory_bytes()
 
   @words.shrink(padded_word_count(@size))
 }
 
-pub spec fn Crowded.directory_bytes(self) -> Int {
-  @counts.bytes() + (@one_samples.count() + @zero_samples.count()) * 8
+pub spec fn Crowded.spec_directory_bytes(self) -> Int {
+  @counts.spec_bytes() + @one_samples.spec_bytes() + @zero_samples.spec_bytes()
 }
 
 pub fn Crowded.sample_bytes(self, bit: Bool) -> Int {

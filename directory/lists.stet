@@ -28,7 +28,6 @@ pub type Lists {
 pub fn Lists.empty() -> Lists { Lists { offsets: Offsets([]), marks: Entries([]) } }
 
 pub spec fn Lists.all(self) -> [u16] { @offsets.all() }
-pub spec fn Lists.mark_count(self) -> Int { @marks.all().size }
 
 pub spec fn Lists.of(self, span: Span) -> [u16] {
   require span.start + span.count <= @all().size
@@ -42,7 +41,7 @@ pub spec fn Lists.can_search(self, span: Span, position: Int) -> Bool {
     and span.count < 2048
     and is_in_order(@of(span))
     and 0 <= position
-    and (position / stretch_bits + 1) * stretch_segments < @mark_count()
+    and (position / stretch_bits + 1) * stretch_segments < @spec_mark_count()
 }
 
 pub spec fn is_in_order(offsets: [u16]) -> Bool {
@@ -97,7 +96,7 @@ pub fn OpenLists.add(edit self, offsets: [u16]) -> Span {
 
 pub fn OpenLists.finish(take self) -> Lists {
   claim result.all().size == @offsets.size + window and result.all()[..@offsets.size] == @offsets
-  claim result.mark_count() == @marks.size + 1
+  claim result.spec_mark_count() == @marks.size + 1
 
   @marks.push(u16.wrap(@offsets.size))
   @marks.shrink_to_fit()
@@ -109,6 +108,9 @@ pub fn OpenLists.finish(take self) -> Lists {
 }
 
 pub fn Lists.mark_bytes(self) -> Int { @marks.count() * 2 }
+
+// The same count, for a `proved require`, which can't call code.
+pub spec fn Lists.spec_mark_count(self) -> Int { @marks.all().size }
 
 pub fn Lists.padding_bytes(self) -> Int {
   if @offsets.count() == 0 { 0 } else { window * 2 }
@@ -282,7 +284,7 @@ inline fn Lists.halve(self, span: Span, is_past: fn(u16, u16) -> Bool) -> Int {
 // Estimates how many listed bits come before a position, as if its segment's were evenly spread.
 inline fn Lists.guess(self, span: Span, position: Int) -> Int {
   require position >= 0
-  proved require position / segment_bits + 1 < @mark_count()
+  proved require position / segment_bits + 1 < @spec_mark_count()
   claim 0 <= result <= 2 * stretch_bits
   claim never panics
 

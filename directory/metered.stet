@@ -1,5 +1,7 @@
 // The lists that a vector keeps. Their items are private to this module, so a query can only read
 // them by the calls below, and a claim that counts those calls covers all that it reads.
+//
+// Each list's `count` is code, so a `proved require` says `all().size` in its place.
 import ./model { is_word, packs, words_for }
 
 // The bits of crowded stretches.

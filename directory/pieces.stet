@@ -24,10 +24,10 @@ pub type Pieces {
   // The number of bits before each stretch, and then their total.
   pub readonly before: ProofOnly<List<Size>> = proof_only([0]),
 }
-  claim @total() == 0 or are_pieces(@pieces.all(), @before, @before.size - 1)
-  claim @total() == 0 or are_piece_samples(@samples.all(), @shift, @pieces.all())
+  claim @spec_total() == 0 or are_pieces(@pieces.all(), @before, @before.size - 1)
+  claim @spec_total() == 0 or are_piece_samples(@samples.all(), @shift, @pieces.all())
 
-pub spec fn Pieces.total(self) -> Int { @before.last() else 0 }
+pub spec fn Pieces.spec_total(self) -> Int { @before.last() else 0 }
 
 // These are the pieces among the stretches before `end`, and then an extra one.
 spec fn are_pieces(pieces: [Piece], before: [Size], end: Int) -> Bool {
@@ -69,7 +69,7 @@ pub fn Pieces.new(before: [Size]) -> Pieces {
   proved require 0 < before.size <= 1 << 41, before[0] == 0
   proved require every index in 1..before.size { 0 <= before[index] - before[index - 1] <= 65_536 }
   claim result.before == before
-  claim result.bytes() <= 32 * (before.size - 1) + 24
+  claim result.spec_bytes() <= 32 * (before.size - 1) + 24
   claim never panics
 
   stretch_count = before.size - 1
@@ -124,13 +124,15 @@ fn sample_pieces(pieces: [Piece], shift: Shift) -> List<Size> {
   samples
 }
 
-pub spec fn Pieces.bytes(self) -> Int { @pieces.all().size * 16 + @samples.all().size * 8 }
 pub fn Pieces.piece_bytes(self) -> Int { @pieces.count() * 16 }
 pub fn Pieces.sample_bytes(self) -> Int { @samples.count() * 8 }
 
+// The sum of those two, for a `proved require`, which can't call code.
+pub spec fn Pieces.spec_bytes(self) -> Int { @pieces.all().size * 16 + @samples.all().size * 8 }
+
 // Returns the piece that has the nth bit.
 pub inline fn Pieces.find(self, n: Size) -> Piece {
-  proved require n < @total()
+  proved require n < @spec_total()
   claim result.stretch + 1 < @before.size and result.before == @before[result.stretch]
   claim result.before <= n < @before[result.stretch + 1]
   claim never panics

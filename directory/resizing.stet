@@ -106,8 +106,8 @@ fn Filler.add_from(edit self, original: Original) {
 
 // The entry leads to a list of these bits' ones or zeros.
 spec fn is_list_of(lists: Lists, stretch: Stretch, bits: [Bool]) -> Bool {
-  (layout, start) = (stretch.packed_layout(), stretch.packed_start())
-  end = start + stretch.packed_count()
+  (layout, start) = (stretch.spec_layout(), stretch.spec_start())
+  end = start + stretch.spec_count()
   layout is not :crowded
     and suits(layout, total_of(bits, true), bits.size)
     and end < lists.all().size

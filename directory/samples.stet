@@ -153,8 +153,10 @@ pub spec fn Samples.are_of(self, words: Words, counts: Counts, bit: Bool) -> Boo
   @bits == words.bits and @bits == counts.bits and @bit == bit
 }
 
-pub spec fn Samples.count(self) -> Int { @positions.all().size }
 pub fn Samples.bytes(self) -> Int { @positions.count() * 8 }
+
+// The same, for a `proved require`, which can't call code.
+pub spec fn Samples.spec_bytes(self) -> Int { @positions.all().size * 8 }
 
 inline fn Samples.guess(self, n: Size) -> Int {
   proved require n < total_of(@bits, @bit)

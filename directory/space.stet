@@ -31,38 +31,40 @@ pub data SelectSpace {
   positions: Size,
 }
 
-spec fn directory_bytes(crowded: Crowded, stretches: Stretches) -> Int {
-  crowded.directory_bytes() + stretches.directory_bytes()
+// What the report's `directory()` and `total()` come to, worked out from the lists themselves. A
+// `proved require` can call these, and `accounts_for` checks the report against them.
+spec fn spec_directory_bytes(crowded: Crowded, stretches: Stretches) -> Int {
+  crowded.spec_directory_bytes() + stretches.spec_directory_bytes()
 }
 
-spec fn total_bytes(crowded: Crowded, stretches: Stretches) -> Int {
+spec fn spec_total_bytes(crowded: Crowded, stretches: Stretches) -> Int {
   crowded.words.all().size * 8
     + stretches.lists.all().size * 2
-    + directory_bytes(crowded, stretches)
+    + spec_directory_bytes(crowded, stretches)
 }
 
 // The bytes of the words that are left over from listed stretches. A loaded vector has none.
-spec fn spare_bytes(crowded: Crowded) -> Int {
+spec fn spec_spare_bytes(crowded: Crowded) -> Int {
   (crowded.words.all().size - words_for(crowded.size)) * 8
 }
 
 // The vector takes at most a third more than it would without them.
 pub spec fn has_few_spare_words(crowded: Crowded, stretches: Stretches) -> Bool {
-  3 * spare_bytes(crowded) <= total_bytes(crowded, stretches) - spare_bytes(crowded)
+  3 * spec_spare_bytes(crowded) <= spec_total_bytes(crowded, stretches) - spec_spare_bytes(crowded)
 }
 
 // The limits on space, for a vector of `size` bits.
 pub spec fn are_small(crowded: Crowded, stretches: Stretches, size: Int) -> Bool {
-  directory_bytes(crowded, stretches) <= size / 8 / 10 + 128
-    and total_bytes(crowded, stretches) <= size / 8 * 114 / 100 + 192
+  spec_directory_bytes(crowded, stretches) <= size / 8 / 10 + 128
+    and spec_total_bytes(crowded, stretches) <= size / 8 * 114 / 100 + 192
     and has_few_spare_words(crowded, stretches)
 }
 
 // The report's lines add up to the sizes of the lists.
 pub spec fn accounts_for(report: Space, crowded: Crowded, stretches: Stretches) -> Bool {
-  report.directory() == directory_bytes(crowded, stretches)
-    and report.total() == total_bytes(crowded, stretches)
-    and report.padding <= spare_bytes(crowded) + 56
+  report.directory() == spec_directory_bytes(crowded, stretches)
+    and report.total() == spec_total_bytes(crowded, stretches)
+    and report.padding <= spec_spare_bytes(crowded) + 56
 }
 
 pub fn measure(crowded: Crowded, stretches: Stretches) -> Space {

@@ -68,14 +68,13 @@ pub inline fn Stretch.count(self) -> u16 { u16((@packed >> 2) & 0x7ff) }
 
 pub inline fn Stretch.span(self) -> Span { Span { start: @start(), count: @count() } }
 
-// The same three, for a `proved require` and the spec functions that it uses, which can't call
-// code. See the top of rankbits.stet.
-pub spec fn Stretch.packed_layout(self) -> Layout {
+// The layout, start and count again, for a `proved require`, which can't call code.
+pub spec fn Stretch.spec_layout(self) -> Layout {
   if @packed & 1 != 0 { :ones_listed } else if @packed & 2 != 0 { :zeros_listed } else { :crowded }
 }
 
-pub spec fn Stretch.packed_start(self) -> Int { Int(@packed >> 13) }
-pub spec fn Stretch.packed_count(self) -> Int { Int((@packed >> 2) & 0x7ff) }
+pub spec fn Stretch.spec_start(self) -> Int { Int(@packed >> 13) }
+pub spec fn Stretch.spec_count(self) -> Int { Int((@packed >> 2) & 0x7ff) }
 
 // The nearest ones outside a stretch, so that a search crosses a gap of any length in one step.
 data Neighbors { previous: Int, next: Int }
@@ -84,6 +83,11 @@ data Neighbors { previous: Int, next: Int }
 const nowhere = -1
 
 inline fn somewhere(position: Int) -> Int? {
+  if position == nowhere { none } else { position }
+}
+
+// The same, for a `proved require`, which can't call code.
+spec fn spec_somewhere(position: Int) -> Int? {
   if position == nowhere { none } else { position }
 }
 
@@ -113,15 +117,15 @@ pub spec fn Stretch.leads_to(self, bits: [Bool], index: Int, offsets: [u16], kep
   require 0 <= index < stretches_for(bits.size)
 
   own = stretch_of(bits, index)
-  (start, end) = (@packed_start(), @packed_start() + @packed_count())
+  (start, end) = (@spec_start(), @spec_start() + @spec_count())
   @ones_before == ones_to(bits, index * stretch_bits)
-    and suits(@packed_layout(), total_of(own, true), own.size)
-    and if @packed_layout() is :crowded {
+    and suits(@spec_layout(), total_of(own, true), own.size)
+    and if @spec_layout() is :crowded {
       start % stretch_bits == 0
         and start < kept.size
         and stretch_of(kept, start / stretch_bits) == own
     } else {
-      end <= offsets.size and is_listing(offsets[start..end], own, @packed_layout() is :ones_listed)
+      end <= offsets.size and is_listing(offsets[start..end], own, @spec_layout() is :ones_listed)
     }
 }
 
@@ -133,14 +137,14 @@ pub spec fn lead_to(all: [Stretch], bits: [Bool], offsets: [u16], kept: [Bool]) 
 }
 
 pub spec fn are_entries(all: [Stretch], bits: [Bool], lists: Lists, kept: [Bool]) -> Bool {
-  lists.mark_count() == all.size * 16 + 1
+  lists.spec_mark_count() == all.size * 16 + 1
     and lists.all().size >= 16
     and lead_to(all, bits, lists.all()[..lists.all().size - 16], kept)
 }
 
 // The number of offsets in these stretches' lists.
 pub spec fn listed_count(all: [Stretch]) -> Int {
-  all.sum(stretch => if stretch.packed_layout() is :crowded { 0 } else { stretch.packed_count() })
+  all.sum(stretch => if stretch.spec_layout() is :crowded { 0 } else { stretch.spec_count() })
 }
 
 // The list has the number of ones, or of zeros, before each stretch, and then their total.
@@ -161,14 +165,14 @@ spec fn are_neighbors(neighbors: [Neighbors], bits: [Bool]) -> Bool {
 }
 
 spec fn Neighbors.surround(self, bits: [Bool], index: Int) -> Bool {
-  previous: Int? = if @previous == nowhere { none } else { @previous }
-  next: Int? = if @next == nowhere { none } else { @next }
-  is_previous_one(bits, index * stretch_bits - 1, previous)
-    and is_next_one(bits, min((index + 1) * stretch_bits, bits.size), next)
+  is_previous_one(bits, index * stretch_bits - 1, spec_somewhere(@previous))
+    and is_next_one(bits, min((index + 1) * stretch_bits, bits.size), spec_somewhere(@next))
 }
 
 pub fn Stretches.empty() -> Stretches {
-  claim result.bits.size == 0 and result.directory_bytes() == 0 and result.lists.all().size == 0
+  claim result.bits.size == 0
+    and result.spec_directory_bytes() == 0
+    and result.lists.all().size == 0
 
   Stretches {}
 }
@@ -184,7 +188,7 @@ pub fn Stretches.new(
   proved require size == bits.size, ones == total_of(bits, true), all.size == stretches_for(size)
   proved require are_entries(all, bits, lists, crowded.bits()),
     listed_count(all) + 16 == lists.all().size
-  claim result.directory_bytes() <= 128 * all.size + 50 and result.lists.all() == lists.all()
+  claim result.spec_directory_bytes() <= 128 * all.size + 50 and result.lists.all() == lists.all()
   claim result.bits == bits and result.kept == crowded.bits() and result.has_neighbors()
   claim never panics
 
@@ -256,11 +260,11 @@ fn Stretches.find_neighbors(self, crowded: Crowded, ones_before: [Size]) -> List
   neighbors
 }
 
-pub spec fn Stretches.directory_bytes(self) -> Int {
+pub spec fn Stretches.spec_directory_bytes(self) -> Int {
   (@all.all().size + @neighbors.all().size) * 16
-    + @lists.mark_count() * 2
-    + @one_pieces.bytes()
-    + @zero_pieces.bytes()
+    + @lists.spec_mark_count() * 2
+    + @one_pieces.spec_bytes()
+    + @zero_pieces.spec_bytes()
 }
 
 pub fn Stretches.table_bytes(self) -> Int { (@all.count() + @neighbors.count()) * 16 }
@@ -370,7 +374,7 @@ pub inline fn Stretches.previous_one(self, crowded: Crowded, position: Size) -> 
 
 simd fn Stretches.next_unlisted_one(self, crowded: Crowded, position: Size) -> Int? {
   proved require @kept == crowded.bits(), position < @bits.size, @has_neighbors()
-  proved require @all.all()[position / stretch_bits].packed_layout() is not :ones_listed
+  proved require @all.all()[position / stretch_bits].spec_layout() is not :ones_listed
   claim is_next_one(@bits, position, result)
   claim never panics
   claim words_read() <= 11, offsets_read() <= 82, entries_read() <= 60
@@ -395,7 +399,7 @@ simd fn Stretches.next_unlisted_one(self, crowded: Crowded, position: Size) -> I
 
 simd fn Stretches.previous_unlisted_one(self, crowded: Crowded, position: Size) -> Int? {
   proved require @kept == crowded.bits(), position < @bits.size, @has_neighbors()
-  proved require @all.all()[position / stretch_bits].packed_layout() is not :ones_listed
+  proved require @all.all()[position / stretch_bits].spec_layout() is not :ones_listed
   claim is_previous_one(@bits, position, result)
   claim never panics
   claim words_read() <= 11, offsets_read() <= 82, entries_read() <= 60

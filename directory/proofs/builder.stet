@@ -52,7 +52,9 @@ proof fn crowded_stretch_is_added(builder: Builder, stretch: Stretch) {
   claim lead_to(all + [stretch], bits, listed, kept + own)
   claim is_dense(kept + own)
   claim start_alike(bits, kept + own, builder.lead.size)
-  claim if kept.size == builder.done() { start_alike(bits, kept + own, kept.size + own.size) }
+  claim if kept.size == builder.spec_bits_done() {
+    start_alike(bits, kept + own, kept.size + own.size)
+  }
 
   entries_stay(builder, [], own)
 }

@@ -23,15 +23,15 @@ proof fn pieces_spread(pieces: [Piece], before: [Size], first: Int, last: Int) {
 }
 
 proof fn samples_surround(table: Pieces, n: Size) {
-  require n < table.total()
+  require n < table.spec_total()
 
   spec (pieces, samples, index) = (table.pieces.all(), table.samples.all(), n >> table.shift)
   claim 0 <= index and index + 1 < samples.size
   claim samples[index] < pieces.size - 1 and pieces[samples[index]].before <= n
   claim samples[index + 1] < pieces.size - 1 and n < pieces[samples[index + 1] + 1].before
   claim pieces[samples[index + 1]].before <= n + 32_768
-  claim pieces[pieces.size - 1].before == table.total()
+  claim pieces[pieces.size - 1].before == table.spec_total()
 
   shift = table.shift
-  split_at_sample(n, table.total(), shift)
+  split_at_sample(n, table.spec_total(), shift)
 }

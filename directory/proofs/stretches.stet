@@ -116,7 +116,7 @@ spec fn Stretches.pieces(self, bit: Bool) -> Pieces {
 }
 
 proof fn pieces_count(table: Stretches, bit: Bool) {
-  claim table.pieces(bit).total() == total_of(table.bits, bit)
+  claim table.pieces(bit).spec_total() == total_of(table.bits, bit)
   claim table.pieces(bit).before.size == table.all.all().size + 1
 }
 
