@@ -15,8 +15,8 @@ part directory/saving, directory/proofs/rankbits
 
 import crc
 import ./directory/builder {
-  Built, Lead, Original, Survey, are_parts, build_from_bytes, build_from_positions,
-  build_from_words, build_resized, panic_past_256_tib,
+  Room, Survey, build_from_bytes, build_from_positions, build_from_words, build_resized,
+  panic_past_256_tib,
 }
 import ./directory/crowded { Crowded }
 import ./directory/form
@@ -26,8 +26,9 @@ import ./directory/model {
   at_size, count_to, counts_compare, counts_grow, is_nth, is_word, marked, ones_to, stretch_counts,
   stretch_of, stretches_for, total_of, unpacked,
 }
+import ./directory/parts { Parts }
 import ./directory/space
-import ./directory/stretches { Stretches, entry_at, suits }
+import ./directory/stretches { entry_at, suits }
 import ./directory/words { pack, pad, stretch_bits, word_bits }
 
 // The most words of crowded stretches that each kind of query reads, whatever the vector's size or
@@ -84,14 +85,12 @@ pub type BitVector {
   pub readonly ones: Size,
   // How many of them are zeros.
   pub readonly zeros: Size,
-  lead: Lead,
-  crowded: Crowded,
-  stretches: Stretches,
+  parts: Parts,
   // The bits that it was given, which the claims are about. They aren't stored.
   pub readonly bits: ProofOnly<List<Bool>>,
-} where ones + zeros == size, lead.size <= crowded.size, lead.ones <= ones, lead.zeros <= zeros
+} where ones + zeros == size, parts.lead.ones <= ones, parts.lead.zeros <= zeros
   claim @size == @bits.size and @ones == @bits.count(bit => bit)
-  claim are_parts(@lead, @crowded, @stretches, @bits)
+  claim @parts.are_finished(@bits)
 
 // How many of the bits before a position are ones, or zeros.
 pub spec fn BitVector.count_before(self, bit: Bool, position: Int) -> Int {
@@ -115,8 +114,7 @@ pub fn BitVector.from_bits(bits: [Bool]) -> BitVector {
   claim terminates
   claim never panics except [panic_past_256_tib]
 
-  built = build_from_words(pack(bits), bits.size, :packed, proof_only(bits))
-  freeze(built, bits.size, proof_only(bits))
+  freeze(build_from_words(pack(bits), bits.size, :packed, proof_only(bits)), bits.size)
 }
 
 // Builds a vector of `size` bits with ones at these positions, which may repeat and come in any
@@ -142,7 +140,7 @@ pub fn BitVector.from_positions(positions: [Int], size: Size) -> BitVector fails
     fail :position_outside(outside, size)
   }
 
-  freeze(build_from_positions(positions, size, survey), size, proof_only(marked(positions, size)))
+  freeze(build_from_positions(positions, size, survey), size)
 }
 
 // Builds a vector from `size` packed bits, where position 0 is the lowest bit of the first word.
@@ -177,7 +175,7 @@ pub fn BitVector.from_words(
   if words.size != needed { fail :wrong_word_count(words.size, needed) }
   bits: ProofOnly<List<Bool>> = proof_only(unpacked(words, size))
   pad(edit words, size)
-  freeze(build_from_words(words, size, :given(copy_limit), bits), size, bits)
+  freeze(build_from_words(words, size, :given(copy_limit), bits), size)
 }
 
 // Returns a new vector of `size` bits. It has this one's bits as far as they go, and then zeros.
@@ -188,16 +186,35 @@ pub fn BitVector.resized(self, size: Size) -> BitVector {
   claim terminates
   claim never panics except [panic_past_256_tib]
 
-  original = Original {
-    size: @size,
-    ones: @ones,
-    lead: @lead,
-    crowded: @crowded,
-    stretches: @stretches,
-    bits: @bits,
+  freeze(build_resized(@parts, @size, size, @room_at(size)), size)
+}
+
+// The room that a copy of this size takes. Past this vector's end, only a short last stretch takes
+// any.
+fn BitVector.room_at(self, size: Size) -> Room {
+  rest = size % stretch_bits
+  var room = Room {}
+  room.add(@ones_in(size - rest, rest), rest)
+  for index in 0..min(size / stretch_bits, @size.ceil_div(stretch_bits)) {
+    invariant room.words + room.offsets <= 2048 * (index + 1)
+
+    room.add(@ones_in(index * stretch_bits, stretch_bits), stretch_bits)
   }
 
-  freeze(build_resized(original, size), size, proof_only(at_size(@bits, size)))
+  room
+}
+
+// Counts the ones among the `size` bits from `base` on.
+fn BitVector.ones_in(self, base: Size, size: Size) -> Size {
+  claim result == ones_to(@bits, base + size) - ones_to(@bits, base) and result <= size
+
+  proof {
+    ranked_at(self, base)
+    ranked_at(self, base + size)
+    counts_grow(@bits, base, base + size)
+  }
+
+  @rank_ones(base + size) - @rank_ones(base)
 }
 
 // Returns the vector in the saved form that README.md gives. The same bits always give the same
@@ -257,16 +274,16 @@ pub fn BitVector.load(bytes: [u8], max_size: Size = 1 << 56) -> (BitVector, Size
 
   size = form.read_header(bytes)
   if size > max_size { fail :too_large(size) }
-  (built, used) = build_from_bytes(bytes, size)
-  (freeze(built, size, proof_only(form.decoded(bytes))), used)
+  (parts, used) = build_from_bytes(bytes, size)
+  (freeze(parts, size), used)
 }
 
-fn freeze(take built: Built, size: Size, bits: ProofOnly<List<Bool>>) -> BitVector {
-  proved require built.holds(bits), size == bits.size
-  claim result.bits == bits
+fn freeze(take parts: Parts, size: Size) -> BitVector {
+  proved require parts.are_finished(parts.bits), size == parts.bits.size
+  claim result.bits == old parts.bits
 
-  Built { ones, lead, crowded, stretches } = take built
-  BitVector { size, ones, zeros: size - ones, lead, crowded, stretches, bits }
+  (ones, bits) = (parts.ones(), parts.bits)
+  BitVector { size, ones, zeros: size - ones, parts, bits }
 }
 
 // Returns the bit at a position, or none if that's outside the vector.
@@ -280,8 +297,8 @@ pub inline fn BitVector.get(self, position: Int) -> Bool? {
   claim never panics
 
   proof counted_at(self, position)
-  if 0 <= position < @lead.size { return @crowded.get(position) }
-  if 0 <= position < @size { @stretches.get(@crowded, position) } else { none }
+  if 0 <= position < @parts.lead.size { return @parts.crowded.get(position) }
+  if 0 <= position < @size { @parts.stretches.get(@parts.crowded, position) } else { none }
 }
 
 // Counts the ones before a position, which may be outside the vector. It doesn't count the bit at
@@ -296,9 +313,9 @@ pub inline fn BitVector.rank_ones(self, position: Int) -> Int {
   claim never panics
 
   proof counted_at(self, position)
-  if 0 <= position < @lead.size { return @crowded.rank(position) }
+  if 0 <= position < @parts.lead.size { return @parts.crowded.rank(position) }
   if position < 0 { return 0 }
-  if position < @size { @stretches.rank(@crowded, position) } else { @ones }
+  if position < @size { @parts.stretches.rank(@parts.crowded, position) } else { @ones }
 }
 
 // Counts the zeros before a position. There are none outside the vector.
@@ -312,9 +329,9 @@ pub inline fn BitVector.rank_zeros(self, position: Int) -> Int {
   claim never panics
 
   proof counted_at(self, position)
-  if 0 <= position < @lead.size { return position - @crowded.rank(position) }
+  if 0 <= position < @parts.lead.size { return position - @parts.crowded.rank(position) }
   if position < 0 { return 0 }
-  if position < @size { position - @stretches.rank(@crowded, position) } else { @zeros }
+  if position < @size { position - @parts.stretches.rank(@parts.crowded, position) } else { @zeros }
 }
 
 // Returns the position of the one that has n ones before it, or none if there's no such one.
@@ -329,8 +346,8 @@ pub inline fn BitVector.select_one(self, n: Int) -> Int? {
   claim never panics
 
   proof selects_are_right(self, true, n)
-  if 0 <= n < @lead.ones { return @crowded.select(true, n) }
-  if 0 <= n < @ones { @stretches.select(@crowded, true, n) } else { none }
+  if 0 <= n < @parts.lead.ones { return @parts.crowded.select(true, n) }
+  if 0 <= n < @ones { @parts.stretches.select(@parts.crowded, true, n) } else { none }
 }
 
 // Returns the position of the zero that has n zeros before it, or none if there's no such zero.
@@ -345,8 +362,8 @@ pub inline fn BitVector.select_zero(self, n: Int) -> Int? {
   claim never panics
 
   proof selects_are_right(self, false, n)
-  if 0 <= n < @lead.zeros { return @crowded.select(false, n) }
-  if 0 <= n < @zeros { @stretches.select(@crowded, false, n) } else { none }
+  if 0 <= n < @parts.lead.zeros { return @parts.crowded.select(false, n) }
+  if 0 <= n < @zeros { @parts.stretches.select(@parts.crowded, false, n) } else { none }
 }
 
 // Returns the first one at or after a position, which may be outside the vector.
@@ -364,12 +381,12 @@ pub inline fn BitVector.next_one(self, position: Int) -> Int? {
   claim never panics
 
   proof searches_ahead_are_right(self, position)
-  if 0 <= position < @lead.size {
-    if @crowded.next_in_word(position) is some(found) { return found }
-    if @lead.size == @size { return @crowded.next_one(position, @size) }
+  if 0 <= position < @parts.lead.size {
+    if @parts.crowded.next_in_word(position) is some(found) { return found }
+    if not @parts.has_table() { return @parts.crowded.next_one(position, @size) }
   }
 
-  if 0 <= position < @size { return @stretches.next_one(@crowded, position) }
+  if 0 <= position < @size { return @parts.stretches.next_one(@parts.crowded, position) }
   if position < 0 { @select_one(0) } else { none }
 }
 
@@ -389,18 +406,21 @@ pub inline fn BitVector.previous_one(self, position: Int) -> Int? {
   claim never panics
 
   proof searches_back_are_right(self, position)
-  if 0 <= position < @lead.size {
-    if @crowded.previous_in_word(position) is some(found) { return found }
-    return @crowded.previous_one(0, position)
+  if 0 <= position < @parts.lead.size {
+    if @parts.crowded.previous_in_word(position) is some(found) { return found }
+    return @parts.crowded.previous_one(0, position)
   }
 
-  if 0 <= position < @size { return @stretches.previous_one(@crowded, position) }
+  if 0 <= position < @size {
+    return @parts.stretches.previous_one(@parts.crowded, position)
+  }
+
   if position < 0 { none } else { @select_one(@ones - 1) }
 }
 
 // Itemizes the vector's memory. Unlike a query, it visits every stretch.
 pub fn BitVector.space(self) -> Space {
-  claim space.accounts_for(result, @crowded, @stretches)
+  claim space.accounts_for(result, @parts.crowded, @parts.stretches)
 
   // The directory takes at most a tenth of the bits' size, and the whole vector 114% of it.
   claim result.directory() <= @size / 8 / 10 + 128
@@ -409,5 +429,5 @@ pub fn BitVector.space(self) -> Space {
   // What holds nothing is at most a quarter of it, and so adds at most a third to the rest.
   claim result.padding <= result.total() / 4 + 56
 
-  space.measure(@crowded, @stretches)
+  space.measure(@parts.crowded, @parts.stretches)
 }

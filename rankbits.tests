@@ -16,22 +16,29 @@ data Spared { position: Int, words: Int }
 
 // Returns where a position is in the crowded words, or none if its stretch is listed.
 fn BitVector.word_position(self, position: Int) -> Int? {
-  if position / stretch_bits >= @stretches.all.count() { return position }
-  stretch = @stretches.all.at(position / stretch_bits)
+  if position / stretch_bits >= @parts.stretches.all.count() { return position }
+  stretch = @parts.stretches.all.at(position / stretch_bits)
   if stretch.layout() is :crowded { stretch.start() + position % stretch_bits } else { none }
 }
 
 fn damaged(vector: BitVector, spared: [Spared]) -> BitVector {
-  var words = List.filled_by(vector.crowded.words.count(), index => ~vector.crowded.words.at(index))
+  var words = List.filled_by(
+    vector.parts.crowded.words.count(),
+    index => ~vector.parts.crowded.words.at(index),
+  )
   for group in spared {
     position = vector.word_position(group.position) else continue
     first = position / 64 / group.words * group.words
     for index in first..min(first + group.words, words.size) {
-      words[index] = vector.crowded.words.at(index)
+      words[index] = vector.parts.crowded.words.at(index)
     }
   }
 
-  BitVector { ..vector, crowded: with_words(vector.crowded, words) }
+  crowded = with_words(vector.parts.crowded, words)
+  BitVector {
+    ..vector,
+    parts: Parts(vector.parts.lead, crowded, vector.parts.stretches, vector.bits),
+  }
 }
 
 fn expect_within_limits(vector: BitVector) {

@@ -11,49 +11,12 @@ import ./model {
   stretch_counts, stretch_of, stretches_for, total_of, whole_word_counts, word_is_counted,
   words_for,
 }
-import ./space { are_small, measure }
+import ./parts { Lead, Parts }
+import ./space { measure }
 import ./stretches {
   Layout, Start, Stretch, Stretches, choose_layout, entry_at, lead_to, listed_count, suits,
 }
 import ./words { pad, padded_word_count, set_bit, stretch_bits, stretch_words, word_bits }
-
-// The part of a vector before its first listed stretch, which is often all of it. A query there
-// goes straight to the crowded words.
-pub data Lead { size: Size, ones: Size, zeros: Size }
-
-// The lead is at the start of both the vector's bits and the crowded ones.
-pub spec fn Lead.starts(self, bits: [Bool], kept: [Bool]) -> Bool {
-  @size <= kept.size <= bits.size
-    and (@size == bits.size or @size % stretch_bits == 0)
-    and start_alike(bits, kept, @size)
-    and @ones == ones_to(bits, @size)
-    and @zeros == @size - @ones
-}
-
-pub data Built { ones: Size, lead: Lead, crowded: Crowded, stretches: Stretches }
-
-pub spec fn Built.holds(self, bits: [Bool]) -> Bool {
-  @ones == total_of(bits, true) and are_parts(@lead, @crowded, @stretches, bits)
-}
-
-// The parts hold these bits. The table is only there if the lead isn't the whole vector.
-pub spec fn are_parts(lead: Lead, crowded: Crowded, stretches: Stretches, bits: [Bool]) -> Bool {
-  lead.starts(bits, crowded.bits())
-    and are_small(crowded, stretches, bits.size)
-    and if lead.size == bits.size {
-      is_all_crowded(bits)
-    } else {
-      stretches.bits == bits and stretches.kept == crowded.bits() and stretches.has_neighbors()
-    }
-}
-
-// The density rule lists none of these bits' stretches.
-pub spec fn is_all_crowded(bits: [Bool]) -> Bool {
-  opaque
-  every index in 0..stretches_for(bits.size) {
-    suits(:crowded, total_of(stretch_of(bits, index), true), stretch_of(bits, index).size)
-  }
-}
 
 // Where a list of words came from, which decides when it's worth copying the crowded ones out.
 pub type Origin =
@@ -69,10 +32,10 @@ pub fn build_from_words(
   size: Size,
   origin: Origin,
   bits: ProofOnly<List<Bool>>,
-) -> Built {
+) -> Parts {
   require words.size == padded_word_count(size)
   proved require packs(words, bits), size == bits.size
-  claim result.holds(bits)
+  claim result.are_finished(bits)
 
   spec given = words
   var builder = Builder(size, bits)
@@ -112,7 +75,7 @@ pub fn build_from_words(
 pub data Room { words: Size = 0, offsets: Size = 0 }
 
 // Adds a stretch of `size` bits.
-fn Room.add(edit self, ones: Size, size: Size) {
+pub fn Room.add(edit self, ones: Size, size: Size) {
   proved require ones <= size <= stretch_bits, @words + @offsets <= 1 << 55
   claim @words + @offsets <= old (@words + @offsets) + 2048
 
@@ -246,18 +209,16 @@ pub fn panic_past_256_tib(size: Size) -> never {
   panic("a vector of {size} bits needs 256 TiB or more for its words")
 }
 
-fn Builder.finish(take self, take words: List<u64>) -> Built {
+fn Builder.finish(take self, take words: List<u64>) -> Parts {
   proved require @is_done(), packs(words, @kept)
 
   // The words of listed stretches are only left behind the crowded ones if the lists are small.
   proved require words.size == words_for(@crowded_size)
     or (words.size == words_for(@size) and @lists.offsets.size * 512 <= @size)
-  claim result.holds(@bits)
+  claim result.are_finished(@bits)
 
   var crowded = Crowded(words, @crowded_size, @size, @kept)
-  if @crowded_size == @size {
-    return Built { ones: @ones, lead: @lead, crowded, stretches: Stretches.empty() }
-  }
+  if @crowded_size == @size { return Parts(@lead, crowded, Stretches.empty(), @bits) }
 
   @stretches.shrink_to_fit()
   Builder { size, ones, lead, stretches: all, lists, bits, .. } = take self
@@ -269,7 +230,7 @@ fn Builder.finish(take self, take words: List<u64>) -> Built {
     crowded.free_spare_words()
   }
 
-  Built { ones, lead, crowded, stretches }
+  Parts(lead, crowded, stretches, bits)
 }
 
 simd fn count_ones(words: [u64], bits: ProofOnly<List<Bool>>) -> Int {

@@ -3,11 +3,14 @@ part of builder
 
 // Builds from bytes whose header names this size, and also returns how many of them it used. It
 // allocates nothing until it has seen that they're all there, under a right checksum.
-pub fn build_from_bytes(bytes: [u8], size: Size) -> (Built, Size) fails LoadError {
+pub fn build_from_bytes(bytes: [u8], size: Size) -> (Parts, Size) fails LoadError {
   proved require form.has_header(bytes, size)
   spec bits = form.decoded(bytes)
   claim succeeds == form.starts_with_form(bytes, bits)
-  claim if succeeds { result.0.holds(bits) and result.1 == form.form_size(bytes) }
+  claim if succeeds {
+    result.0.are_finished(bits) and result.1 == form.form_size(bytes)
+  }
+
   claim if bytes.size < form.form_size(bytes) {
     fails :cut_short or (fails :damaged and not form.has_possible_numbers(bytes))
   } else {

@@ -58,9 +58,9 @@ pub fn Survey.new(positions: [Int], size: Size) -> Survey {
 
 // Builds from positions that are all inside the vector. Unless there are many and they're out of
 // order, it goes a stretch at a time, and so never holds the words of a listed one.
-pub fn build_from_positions(positions: [Int], size: Size, survey: Survey) -> Built {
+pub fn build_from_positions(positions: [Int], size: Size, survey: Survey) -> Parts {
   proved require are_inside(positions, size), survey.is_of(positions, size)
-  claim result.holds(marked(positions, size))
+  claim result.are_finished(marked(positions, size))
 
   bits: ProofOnly<List<Bool>> = proof_only(marked(positions, size))
   if survey.in_order == positions.size {
@@ -110,9 +110,9 @@ fn Filler.new(size: Size, bits: ProofOnly<List<Bool>>, room: Room) -> Filler {
   filler
 }
 
-fn Filler.finish(take self) -> Built {
+fn Filler.finish(take self) -> Parts {
   proved require @builder.is_done()
-  claim result.holds(@builder.bits)
+  claim result.are_finished(@builder.bits)
 
   Filler { builder, words, .. } = take self
   builder.finish(words)

@@ -1,85 +1,33 @@
 // Builds from the words and lists of another vector, which may be longer or shorter.
 part of builder
 
-// The parts of the vector that's being copied.
-pub data Original {
-  size: Size,
-  ones: Size,
-  lead: Lead,
-  crowded: read Crowded,
-  stretches: read Stretches,
-  bits: ProofOnly<List<Bool>>,
-}
-
-pub spec fn Original.is_whole(self) -> Bool {
-  @size == @bits.size
-    and @ones == total_of(@bits, true)
-    and are_parts(@lead, @crowded, @stretches, @bits)
-}
-
-// Builds from the original's first `size` bits, and zeros if it has fewer.
-pub fn build_resized(original: Original, size: Size) -> Built {
-  proved require original.is_whole()
+// Builds from the first `size` of the original's bits, and zeros if it has fewer.
+pub fn build_resized(original: Parts, original_size: Size, size: Size, room: Room) -> Parts {
+  proved require original_size == original.bits.size
   spec bits = at_size(original.bits, size)
-  claim result.holds(bits)
+  claim result.are_finished(bits)
 
-  var filler = Filler(size, proof_only(bits), original.room_at(size))
+  var filler = Filler(size, proof_only(bits), room)
   for index in 0..size.ceil_div(stretch_bits) {
     invariant filler.builder.bits == bits and filler.builder.stretches.size == index
 
-    if index * stretch_bits < original.size { filler.add_from(original) } else { filler.add([]) }
+    old_size = min(stretch_bits, original_size - index * stretch_bits)
+    if old_size > 0 { filler.add_from(original, old_size) } else { filler.add([]) }
   }
 
   filler.finish()
 }
 
-// The room that a copy of this size takes. Past the original's end, only a short last stretch takes
-// any.
-fn Original.room_at(self, size: Size) -> Room {
-  proved require @is_whole()
-
-  rest = size % stretch_bits
-  var room = Room {}
-  room.add(@ones_in(size - rest, rest), rest)
-  for index in 0..min(size / stretch_bits, @size.ceil_div(stretch_bits)) {
-    invariant room.words + room.offsets <= 2048 * (index + 1)
-
-    room.add(@ones_in(index * stretch_bits, stretch_bits), stretch_bits)
-  }
-
-  room
-}
-
-// Counts the ones among the `size` bits from `base` on.
-fn Original.ones_in(self, base: Size, size: Size) -> Size {
-  proved require @is_whole()
-  claim result <= size
-
-  proof counts_grow(@bits, base, base + size)
-  @rank(base + size) - @rank(base)
-}
-
-fn Original.rank(self, position: Int) -> Int {
-  proved require @is_whole(), 0 <= position
-  claim result == ones_to(@bits, position)
-
-  if position >= @size { return @ones }
-  if @has_table() { @stretches.rank(@crowded, position) } else { @crowded.rank(position) }
-}
-
-// A vector that's all crowded has no table of stretches.
-fn Original.has_table(self) -> Bool { @lead.size != @size }
-
-// Adds the next stretch, which starts inside the original. A list is only turned into words if its
-// stretch is cut or extended, since that may change its layout.
-fn Filler.add_from(edit self, original: Original) {
-  proved require original.is_whole(), @builder.bits == at_size(original.bits, @builder.size)
-  proved require not @builder.is_done(), @builder.stretches.size < stretches_for(original.size)
+// Adds the next stretch, which has `old_size` bits in the original. A list is only turned into
+// words if its stretch is cut or extended, since that may change its layout.
+fn Filler.add_from(edit self, original: Parts, old_size: Size) {
+  proved require @builder.bits == at_size(original.bits, @builder.size)
+  proved require not @builder.is_done(), @builder.stretches.size < stretches_for(original.bits.size)
+  proved require old_size == stretch_of(original.bits, @builder.stretches.size).size
   claim @builder.bits == old @builder.bits
   claim @builder.stretches.size == old @builder.stretches.size + 1
 
   (index, size) = (@builder.stretches.size, @builder.next_size())
-  old_size = min(stretch_bits, original.size - index * stretch_bits)
   own: ProofOnly<List<Bool>> = proof_only(stretch_of(original.bits, index))
   proof {
     stretch_is_found(original, index)

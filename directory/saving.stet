@@ -15,13 +15,8 @@ fn BitVector.put_stretch(self, index: Size, edit bytes: List<u8>) {
 
   base = index * stretch_bits
   size = min(stretch_bits, @size - base)
-  proof {
-    counted_at(self, base)
-    counted_at(self, base + size)
-    stretch_counts(@bits, index, size)
-  }
-
-  bytes.put_le32(u32(@rank_ones(base + size) - @rank_ones(base)))
+  proof stretch_counts(@bits, index, size)
+  bytes.put_le32(u32(@ones_in(base, size)))
   @put_body(index, size, edit bytes)
 }
 
@@ -30,19 +25,18 @@ fn BitVector.put_body(self, index: Size, size: Size, edit bytes: List<u8>) {
   claim old bytes.size <= bytes.size and bytes[..old bytes.size] == old bytes
   claim form.is_body(bytes[old bytes.size..], stretch_of(@bits, index))
 
-  // A vector that's all crowded has no table of stretches.
-  if @lead.size == @size {
+  if not @parts.has_table() {
     proof all_are_kept(self, index)
-    put_words(@crowded, index * stretch_bits, size, edit bytes)
+    put_words(@parts.crowded, index * stretch_bits, size, edit bytes)
     return
   }
 
-  proof entry_at(@stretches, index)
-  stretch = @stretches.all.at(index)
+  proof entry_at(@parts.stretches, index)
+  stretch = @parts.stretches.all.at(index)
   if stretch.layout() is :crowded {
-    put_words(@crowded, stretch.start(), size, edit bytes)
+    put_words(@parts.crowded, stretch.start(), size, edit bytes)
   } else {
-    put_offsets(@stretches.lists, stretch.span(), edit bytes)
+    put_offsets(@parts.stretches.lists, stretch.span(), edit bytes)
   }
 }
 

@@ -93,7 +93,7 @@ spec fn spec_somewhere(position: Int) -> Int? {
 
 // A vector whose stretches are all crowded leaves this empty, and needs only its words.
 pub type Stretches {
-  ones: Size = 0,
+  pub readonly ones: Size = 0,
   pub readonly all: Entries<Stretch> = Entries([]),
   neighbors: Entries<Neighbors> = Entries([]),
   pub readonly lists: Lists = Lists.empty(),

@@ -2,23 +2,26 @@
 part of rankbits
 
 proof fn counted_at(vector: BitVector, position: Int) {
-  spec (bits, kept) = (vector.bits, vector.crowded.bits())
+  spec (bits, kept) = (vector.bits, vector.parts.crowded.bits())
   spec end = min(max(position, 0), bits.size)
   claim vector.ones == total_of(bits, true)
   claim vector.count_before(true, position) == count_to(bits, true, end)
   claim vector.count_before(false, position) == count_to(bits, false, end)
-  claim if 0 <= position <= vector.lead.size { ones_to(bits, position) == ones_to(kept, position) }
-  claim if 0 <= position < vector.lead.size { bits[position] == kept[position] }
+  claim if 0 <= position <= vector.parts.lead.size {
+    ones_to(bits, position) == ones_to(kept, position)
+  }
+
+  claim if 0 <= position < vector.parts.lead.size { bits[position] == kept[position] }
 }
 
 // A bit that's found in the lead of the crowded words is the same bit of the vector.
 proof fn found_in_lead(vector: BitVector, bit: Bool, n: Int, found: Int) {
-  require is_nth(vector.crowded.bits(), bit, n, found)
-  require found < vector.lead.size or n < count_to(vector.bits, bit, vector.lead.size)
+  require is_nth(vector.parts.crowded.bits(), bit, n, found)
+  require found < vector.parts.lead.size or n < count_to(vector.bits, bit, vector.parts.lead.size)
   claim is_nth(vector.bits, bit, n, found)
 
-  counted_at(vector, vector.lead.size)
-  counts_compare(vector.crowded.bits(), vector.lead.size, found)
+  counted_at(vector, vector.parts.lead.size)
+  counts_compare(vector.parts.crowded.bits(), vector.parts.lead.size, found)
 }
 
 spec fn BitVector.is_selected(self, bit: Bool, n: Int, found: Int) -> Bool {
@@ -26,8 +29,8 @@ spec fn BitVector.is_selected(self, bit: Bool, n: Int, found: Int) -> Bool {
 }
 
 proof fn selects_are_right(vector: BitVector, bit: Bool, n: Int) {
-  spec (bits, kept) = (vector.bits, vector.crowded.bits())
-  spec in_lead = count_to(bits, bit, vector.lead.size)
+  spec (bits, kept) = (vector.bits, vector.parts.crowded.bits())
+  spec in_lead = count_to(bits, bit, vector.parts.lead.size)
   claim vector.ones == total_of(bits, true) and in_lead <= total_of(kept, bit)
   claim every found in 0..bits.size {
     if is_nth(bits, bit, n, found) or (n < in_lead and is_nth(kept, bit, n, found)) {
@@ -38,7 +41,7 @@ proof fn selects_are_right(vector: BitVector, bit: Bool, n: Int) {
     counted_at(vector, found)
   }
 
-  counts_grow(kept, vector.lead.size, kept.size)
+  counts_grow(kept, vector.parts.lead.size, kept.size)
 }
 
 // There's no one between two positions of the same rank.
@@ -54,7 +57,7 @@ proof fn ranked_at(vector: BitVector, position: Int) {
 }
 
 proof fn searches_ahead_are_right(vector: BitVector, position: Int) {
-  spec (bits, kept, lead) = (vector.bits, vector.crowded.bits(), vector.lead.size)
+  spec (bits, kept, lead) = (vector.bits, vector.parts.crowded.bits(), vector.parts.lead.size)
   spec rank = ones_to(bits, position)
   claim vector.ones == total_of(bits, true) and ones_to(bits, lead) == ones_to(kept, lead)
   claim if 0 <= position < lead { ones_to(kept, position) == rank }
@@ -75,7 +78,7 @@ proof fn searches_ahead_are_right(vector: BitVector, position: Int) {
 }
 
 proof fn searches_back_are_right(vector: BitVector, position: Int) {
-  spec (bits, kept, lead) = (vector.bits, vector.crowded.bits(), vector.lead.size)
+  spec (bits, kept, lead) = (vector.bits, vector.parts.crowded.bits(), vector.parts.lead.size)
   spec rank = ones_to(bits, position + 1)
   claim vector.ones == total_of(bits, true)
   claim if 0 <= position < lead { ones_to(kept, position + 1) == rank }
@@ -97,10 +100,10 @@ proof fn searches_back_are_right(vector: BitVector, position: Int) {
 }
 
 proof fn all_are_kept(vector: BitVector, index: Int) {
-  require vector.lead.size == vector.size, 0 <= index < stretches_for(vector.size)
+  require vector.parts.lead.size == vector.size, 0 <= index < stretches_for(vector.size)
 
   spec own = stretch_of(vector.bits, index)
-  claim vector.crowded.bits() == vector.bits
+  claim vector.parts.crowded.bits() == vector.bits
   claim suits(:crowded, total_of(own, true), own.size)
 }
 

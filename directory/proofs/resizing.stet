@@ -1,8 +1,8 @@
 part of builder
 
 // Where the original keeps one of its stretches.
-proof fn stretch_is_found(original: Original, index: Int) {
-  require original.is_whole(), 0 <= index < stretches_for(original.size)
+proof fn stretch_is_found(original: Parts, index: Int) {
+  require 0 <= index < stretches_for(original.bits.size)
 
   spec (all, own) = (original.stretches.all.all(), stretch_of(original.bits, index))
   claim if original.has_table() {
