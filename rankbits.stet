@@ -28,7 +28,6 @@ import ./directory/model {
 }
 import ./directory/parts { Parts }
 import ./directory/space
-import ./directory/stretches { entry_at, suits }
 import ./directory/words { pack, pad, stretch_bits, word_bits }
 
 // The most words of crowded stretches that each kind of query reads, whatever the vector's size or

@@ -4,17 +4,17 @@ part loading, positions, resizing, proofs/builder, proofs/loading, proofs/positi
 import crc
 import ./crowded { Crowded }
 import ./form { LoadError }
-import ./lists { Lists, OpenLists, is_in_order, listing_counts, listing_is_in_order }
+import ./lists { Lists, OpenLists, Span, is_in_order, listing_counts, listing_is_in_order }
 import ./model {
   at_size, bit_at, count_to, counts_compare, counts_grow, has_offset, is_dense, is_listing, is_nth,
   is_set, is_word, marked, ones_below, ones_to, packs, set_bits_are_packed, start_alike,
   stretch_counts, stretch_of, stretches_for, total_of, whole_word_counts, word_is_counted,
   words_for,
 }
-import ./parts { Lead, Parts }
+import ./parts { Lead, Parts, is_kept_at, is_listed_at }
 import ./space { measure }
 import ./stretches {
-  Layout, Start, Stretch, Stretches, choose_layout, entry_at, lead_to, listed_count, suits,
+  Layout, Start, Stretch, Stretches, choose_layout, lead_to, listed_count, listing, suits,
 }
 import ./words { pad, padded_word_count, set_bit, stretch_bits, stretch_words, word_bits }
 

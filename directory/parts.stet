@@ -1,4 +1,6 @@
 // What a vector stores. Every way of building gives these parts, and a BitVector keeps them.
+part proofs/parts
+
 import ./crowded { Crowded }
 import ./lists { Lists, Span }
 import ./model { is_listing, ones_to, start_alike, stretch_of, stretches_for, total_of }
@@ -72,4 +74,42 @@ pub fn Parts.ones(self) -> Size {
   claim result == total_of(@bits, true)
 
   if @has_table() { @stretches.ones } else { @lead.ones }
+}
+
+// Where one stretch is kept: from a position in the crowded words, or as a list of its ones or
+// zeros.
+pub type Place = crowded(start: Size) | listed(bit: Bool, span: Span)
+
+pub inline fn Parts.place_of(self, index: Size) -> Place {
+  proved require index < stretches_for(@bits.size)
+  spec own = stretch_of(@bits, index)
+  claim match result {
+    :crowded(start) =>
+      is_kept_at(@crowded, start, own) and suits(:crowded, total_of(own, true), own.size)
+    :listed(bit, span) => is_listed_at(@stretches.lists, span, bit, own)
+  }
+
+  if not @has_table() {
+    proof all_are_kept(self, index)
+    return :crowded(index * stretch_bits)
+  }
+
+  proof entry_at(@stretches, index)
+  stretch = @stretches.all.at(index)
+  if stretch.layout() is :crowded { return :crowded(stretch.start()) }
+  :listed(stretch.layout() is :ones_listed, stretch.span())
+}
+
+// These bits are the stretch that's at `start` in the crowded words.
+pub spec fn is_kept_at(crowded: Crowded, start: Int, bits: [Bool]) -> Bool {
+  start % stretch_bits == 0
+    and 0 <= start < crowded.bits().size
+    and bits == stretch_of(crowded.bits(), start / stretch_bits)
+}
+
+// These bits' ones, or zeros, are scarce enough to be listed, and their list is at `span`.
+pub spec fn is_listed_at(lists: Lists, span: Span, bit: Bool, bits: [Bool]) -> Bool {
+  suits(if bit { :ones_listed } else { :zeros_listed }, total_of(bits, true), bits.size)
+    and span.start + span.count < lists.all().size
+    and is_listing(lists.of(span), bits, bit)
 }

@@ -29,59 +29,33 @@ fn Filler.add_from(edit self, original: Parts, old_size: Size) {
 
   (index, size) = (@builder.stretches.size, @builder.next_size())
   own: ProofOnly<List<Bool>> = proof_only(stretch_of(original.bits, index))
-  proof {
-    stretch_is_found(original, index)
-    stretch_is_resized(original.bits, @builder.size, index)
-  }
-
-  if original.has_table() {
-    stretch = original.stretches.all.at(index)
-    if stretch.layout() is :crowded {
-      copy_words(original.crowded, stretch.start(), edit @scratch, own)
-    } else if size != old_size {
-      unpack_list(original.stretches.lists, stretch, edit @scratch, own)
-    } else {
-      @builder.copy_list(original.stretches.lists, stretch)
+  proof stretch_is_resized(original.bits, @builder.size, index)
+  match original.place_of(index) {
+    :crowded(start) => copy_words(original.crowded, start, edit @scratch, own)
+    :listed(bit, span) if size != old_size =>
+      unpack_list(original.stretches.lists, span, bit, edit @scratch, own)
+    :listed(bit, span) => {
+      @builder.copy_list(original.stretches.lists, span, bit)
       return
     }
-  } else {
-    copy_words(original.crowded, index * stretch_bits, edit @scratch, own)
   }
 
   resize_words(edit @scratch, old_size, size, own)
   @add_scratch()
 }
 
-// The entry leads to a list of these bits' ones or zeros.
-spec fn is_list_of(lists: Lists, stretch: Stretch, bits: [Bool]) -> Bool {
-  (layout, start) = (stretch.spec_layout(), stretch.spec_start())
-  end = start + stretch.spec_count()
-  layout is not :crowded
-    and suits(layout, total_of(bits, true), bits.size)
-    and end < lists.all().size
-    and is_listing(lists.all()[start..end], bits, layout is :ones_listed)
-}
-
 // Adds the next stretch, given another vector's list of the same bits.
-fn Builder.copy_list(edit self, lists: Lists, stretch: Stretch) {
-  proved require not @is_done(), is_list_of(lists, stretch, @next_bits())
-  claim @follows(old self, stretch.layout())
+fn Builder.copy_list(edit self, lists: Lists, span: Span, bit: Bool) {
+  proved require not @is_done(), is_listed_at(lists, span, bit, @next_bits())
+  claim @follows(old self, listing(bit))
 
-  (span, count) = (stretch.span(), Int(stretch.count()))
+  count = Int(span.count)
   var offsets = @scratch.take()
   offsets.grow_to(count, 0)
   for n in 0..count { offsets[n] = u16(lists.select_listed(span, n)) }
 
-  ones = if stretch.layout() is :ones_listed { count } else { @next_size() - count }
-  @add(stretch.layout(), ones, offsets[..count])
+  @add(listing(bit), if bit { count } else { @next_size() - count }, offsets[..count])
   @scratch = offsets
-}
-
-// These bits are the stretch that's at `start` in the crowded words.
-spec fn is_kept_at(crowded: Crowded, start: Int, bits: [Bool]) -> Bool {
-  start % stretch_bits == 0
-    and 0 <= start < crowded.bits().size
-    and bits == stretch_of(crowded.bits(), start / stretch_bits)
 }
 
 // Writes a crowded stretch's words to the start of a list.
@@ -95,23 +69,29 @@ fn copy_words(crowded: Crowded, start: Size, edit words: List<u64>, bits: ProofO
 }
 
 // Writes the words that a listed stretch stands for to the start of a list.
-fn unpack_list(lists: Lists, stretch: Stretch, edit words: List<u64>, bits: ProofOnly<List<Bool>>) {
-  proved require is_list_of(lists, stretch, bits), bits.size <= stretch_bits
+fn unpack_list(
+  lists: Lists,
+  span: Span,
+  bit: Bool,
+  edit words: List<u64>,
+  bits: ProofOnly<List<Bool>>,
+) {
+  proved require is_listed_at(lists, span, bit, bits), bits.size <= stretch_bits
   claim start_with(words, bits)
 
   words.clear()
   words.grow_to(stretch_words, 0)
-  spec offsets = lists.of(stretch.span())
-  for n in 0..Int(stretch.count()) {
+  spec offsets = lists.of(span)
+  for n in 0..Int(span.count) {
     invariant every other in 0..stretch_bits {
       is_set(words, other) == has_offset(offsets[..n], other)
     }
 
-    set_bit(edit words, lists.select_listed(stretch.span(), n))
+    set_bit(edit words, lists.select_listed(span, n))
   }
 
-  proof listing_marks(offsets, bits, stretch.layout() is :ones_listed)
-  if stretch.layout() is :zeros_listed { invert(edit words) }
+  proof listing_marks(offsets, bits, bit)
+  if not bit { invert(edit words) }
 }
 
 fn invert(edit words: [u64]) {

@@ -25,18 +25,9 @@ fn BitVector.put_body(self, index: Size, size: Size, edit bytes: List<u8>) {
   claim old bytes.size <= bytes.size and bytes[..old bytes.size] == old bytes
   claim form.is_body(bytes[old bytes.size..], stretch_of(@bits, index))
 
-  if not @parts.has_table() {
-    proof all_are_kept(self, index)
-    put_words(@parts.crowded, index * stretch_bits, size, edit bytes)
-    return
-  }
-
-  proof entry_at(@parts.stretches, index)
-  stretch = @parts.stretches.all.at(index)
-  if stretch.layout() is :crowded {
-    put_words(@parts.crowded, stretch.start(), size, edit bytes)
-  } else {
-    put_offsets(@parts.stretches.lists, stretch.span(), edit bytes)
+  match @parts.place_of(index) {
+    :crowded(start) => put_words(@parts.crowded, start, size, edit bytes)
+    :listed(_, span) => put_offsets(@parts.stretches.lists, span, edit bytes)
   }
 }
 

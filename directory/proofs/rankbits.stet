@@ -99,14 +99,6 @@ proof fn searches_back_are_right(vector: BitVector, position: Int) {
   ranked_at(vector, position + 1)
 }
 
-proof fn all_are_kept(vector: BitVector, index: Int) {
-  require vector.parts.lead.size == vector.size, 0 <= index < stretches_for(vector.size)
-
-  spec own = stretch_of(vector.bits, index)
-  claim vector.parts.crowded.bits() == vector.bits
-  claim suits(:crowded, total_of(own, true), own.size)
-}
-
 proof fn word_is_in_stretch(word: u64, bits: [Bool], stretch: Int, index: Int) {
   require 0 <= stretch < stretches_for(bits.size), 0 <= index < 1024
   require is_word(word, bits, stretch * 65_536 + 64 * index)
