@@ -1,5 +1,6 @@
 // Chooses each stretch's layout, and sorts a vector's bits into crowded words and lists.
-part loading, positions, resizing, proofs/builder, proofs/loading, proofs/positions, proofs/resizing
+part filler, loading, positions, resizing, sorted, survey, unsorted
+part proofs/builder, proofs/filler, proofs/loading, proofs/resizing, proofs/sorted, proofs/unsorted
 
 import crc
 import ./crowded { Crowded }
@@ -93,7 +94,8 @@ type Builder {
   crowded_size: Size = 0,
   stretches: List<Stretch> = [],
   lists: OpenLists,
-  scratch: List<u16> = [],
+  // This is reused for each listed stretch's offsets, and means nothing once it's added.
+  offset_buffer: List<u16> = [],
   // The bits of the whole vector, and those of its crowded stretches so far.
   bits: ProofOnly<List<Bool>>,
   kept: ProofOnly<List<Bool>> = proof_only([]),
@@ -158,13 +160,13 @@ fn Builder.add_words(edit self, words: [u64]) -> Layout {
     :zeros_listed => size - ones
   }
 
-  var offsets = @scratch.take()
+  var offsets = @offset_buffer.take()
   if listed > 0 {
     list_offsets(words, layout is :ones_listed, listed, edit offsets, bits)
   }
 
   @add(layout, ones, offsets[..listed])
-  @scratch = offsets
+  @offset_buffer = offsets
   layout
 }
 

@@ -18,7 +18,7 @@ pub fn build_from_bytes(bytes: [u8], size: Size) -> (Parts, Size) fails LoadErro
   }
 
   proof form.saved_numbers_are_possible(bytes, bits)
-  (end, room) = survey(bytes, size)
+  (end, room) = skim(bytes, size)
   checksum = bytes.le32(end) else fail :cut_short
   if checksum != crc.crc32(0, bytes[..end]) { fail :damaged }
 
@@ -46,7 +46,7 @@ pub fn build_from_bytes(bytes: [u8], size: Size) -> (Parts, Size) fails LoadErro
 }
 
 // Steps from count to count. Returns where the stretches end, and the room that they take.
-fn survey(bytes: [u8], size: Size) -> (Size, Room) fails LoadError {
+fn skim(bytes: [u8], size: Size) -> (Size, Room) fails LoadError {
   proved require form.has_header(bytes, size)
   claim if succeeds { result.0 == form.checksum_place(bytes) }
   claim succeeds

@@ -12,7 +12,7 @@ pub fn build_resized(original: Parts, original_size: Size, size: Size, room: Roo
     invariant filler.builder.bits == bits and filler.builder.stretches.size == index
 
     old_size = min(stretch_bits, original_size - index * stretch_bits)
-    if old_size > 0 { filler.add_from(original, old_size) } else { filler.add([]) }
+    if old_size > 0 { filler.add_from(original, old_size) } else { filler.add_offsets([]) }
   }
 
   filler.finish()
@@ -24,24 +24,23 @@ fn Filler.add_from(edit self, original: Parts, old_size: Size) {
   proved require @builder.bits == at_size(original.bits, @builder.size)
   proved require not @builder.is_done(), @builder.stretches.size < stretches_for(original.bits.size)
   proved require old_size == stretch_of(original.bits, @builder.stretches.size).size
-  claim @builder.bits == old @builder.bits
-  claim @builder.stretches.size == old @builder.stretches.size + 1
+  claim @follows(old self)
 
   (index, size) = (@builder.stretches.size, @builder.next_size())
   own: ProofOnly<List<Bool>> = proof_only(stretch_of(original.bits, index))
   proof stretch_is_resized(original.bits, @builder.size, index)
   match original.place_of(index) {
-    :crowded(start) => copy_words(original.crowded, start, edit @scratch, own)
+    :crowded(start) => copy_words(original.crowded, start, edit @word_buffer, own)
     :listed(bit, span) if size != old_size =>
-      unpack_list(original.stretches.lists, span, bit, edit @scratch, own)
+      unpack_list(original.stretches.lists, span, bit, edit @word_buffer, own)
     :listed(bit, span) => {
       @builder.copy_list(original.stretches.lists, span, bit)
       return
     }
   }
 
-  resize_words(edit @scratch, old_size, size, own)
-  @add_scratch()
+  resize_words(edit @word_buffer, old_size, size, own)
+  @add_word_buffer()
 }
 
 // Adds the next stretch, given another vector's list of the same bits.
@@ -50,12 +49,12 @@ fn Builder.copy_list(edit self, lists: Lists, span: Span, bit: Bool) {
   claim @follows(old self, listing(bit))
 
   count = Int(span.count)
-  var offsets = @scratch.take()
+  var offsets = @offset_buffer.take()
   offsets.grow_to(count, 0)
   for n in 0..count { offsets[n] = u16(lists.select_listed(span, n)) }
 
   @add(listing(bit), if bit { count } else { @next_size() - count }, offsets[..count])
-  @scratch = offsets
+  @offset_buffer = offsets
 }
 
 // Writes a crowded stretch's words to the start of a list.

@@ -1,62 +1,10 @@
 part of builder
 
-// The bits have ones, or zeros, at just these offsets.
-spec fn mark(offsets: [u16], bits: [Bool], bit: Bool) -> Bool {
-  opaque
-  (every offset in offsets { offset < bits.size and bits[offset] == bit })
-    and every position in 0..bits.size { has_offset(offsets, position) or bits[position] != bit }
-}
-
-proof fn offsets_are_listed_up_to(offsets: [u16], bits: [Bool], bit: Bool, end: Int) {
-  require mark(offsets, bits, bit), is_in_order(offsets), 0 <= end <= bits.size
-  decreases end
-
-  spec count = count_to(bits, bit, end)
-  claim count <= offsets.size and (count == offsets.size or offsets[count] >= end)
-  claim every n in 0..count { offsets[n] < end and is_nth(bits, bit, n, offsets[n]) }
-
-  if end > 0 { offsets_are_listed_up_to(offsets, bits, bit, end - 1) }
-}
-
-proof fn rising_offsets_are_listing(offsets: [u16], bits: [Bool], bit: Bool) {
-  require mark(offsets, bits, bit), is_in_order(offsets)
-  claim is_listing(offsets, bits, bit) and offsets.size == total_of(bits, bit)
-
-  offsets_are_listed_up_to(offsets, bits, bit, bits.size)
-}
-
 spec fn are_offsets_of(offsets: [u16], positions: [Int], stretch: Int) -> Bool {
   base = stretch * 65_536
   (every offset in offsets { positions.has(base + offset) }) and every position in positions {
     has_offset(offsets, position - base) or not base <= position < base + 65_536
   }
-}
-
-proof fn run_marks_stretch(positions: [Int], size: Int, stretch: Int, start: Int, offsets: [u16]) {
-  require are_inside(positions, size), 0 <= stretch < stretches_for(size)
-
-  spec base = stretch * 65_536
-  spec end = start + offsets.size
-
-  require 0 <= start, end <= positions.size
-  require every at in 0..start { positions[at] < base }
-  require every at in 0..offsets.size { offsets[at] == positions[start + at] - base }
-  require every at in end..positions.size { positions[at] >= base + 65_536 }
-
-  claim mark(offsets, stretch_of(marked(positions, size), stretch), true)
-}
-
-proof fn run_is_packed(words: [u64], positions: [Int], size: Int, stretch: Int) {
-  require 0 <= stretch < stretches_for(size)
-
-  spec own = stretch_of(marked(positions, size), stretch)
-
-  require are_inside(positions, size), words.size == words_for(own.size)
-  require every offset in 0..64 * words.size {
-    is_set(words, offset) == positions.has(stretch * 65_536 + offset)
-  }
-
-  claim packs(words, own)
 }
 
 // The offsets of those of the first `end` positions that are in this stretch.
