@@ -22,12 +22,11 @@ pub fn build_from_bytes(bytes: [u8], size: Size) -> (Parts, Size) fails LoadErro
   checksum = bytes.le32(end) else fail :cut_short
   if checksum != crc.crc32(0, bytes[..end]) { fail :damaged }
 
-  var loader = Loader { builder: Builder(size, proof_only(form.decoded(bytes)), room.offsets) }
-  loader.words.reserve_exact(room.words)
+  var filler = Filler(size, proof_only(form.decoded(bytes)), room)
   var at = form.header_bytes
   for index in 0..size.ceil_div(stretch_bits) {
-    invariant loader.builder.bits == bits and loader.builder.stretches.size == index
-    invariant loader.has_kept_words() and loader.builder.crowded_size <= 8 * at
+    invariant filler.builder.bits == bits and filler.builder.stretches.size == index
+    invariant filler.builder.crowded_size <= 8 * at
     invariant at == form.place_of(bytes, size, index) and form.has_stretches(bytes, bits, index)
 
     proof {
@@ -36,13 +35,12 @@ pub fn build_from_bytes(bytes: [u8], size: Size) -> (Parts, Size) fails LoadErro
       form.earlier_stretches_are_there(bytes, bits, index + 1, stretches_for(size))
     }
 
-    saved = read_stretch(bytes, at, loader.builder.next_size())
-    loader.add(saved.layout, saved.ones, bytes[at + form.count_bytes..saved.end])
+    saved = read_stretch(bytes, at, filler.builder.next_size())
+    filler.add_saved(saved.layout, saved.ones, bytes[at + form.count_bytes..saved.end])
     at = saved.end
   }
 
-  Loader { builder, words, .. } = take loader
-  (builder.finish(words), end + form.checksum_bytes)
+  (filler.finish(), end + form.checksum_bytes)
 }
 
 // Steps from count to count. Returns where the stretches end, and the room that they take.
@@ -100,19 +98,11 @@ fn read_stretch(bytes: [u8], at: Size, size: Size) -> SavedStretch fails LoadErr
   SavedStretch { ones, layout, end }
 }
 
-// Builds a stretch at a time from its saved body, and keeps the crowded words.
-type Loader { builder: Builder, words: List<u64> = [], offsets: List<u16> = [] }
-
-spec fn Loader.has_kept_words(self) -> Bool {
-  packs(@words, @builder.kept) and @words.size == words_for(@builder.kept.size)
-}
-
 // The builder's next bits are the ones that this count and body stand for.
-spec fn Loader.is_at(self, layout: Layout, ones: Int, body: [u8]) -> Bool {
+spec fn Filler.is_at_saved(self, layout: Layout, ones: Int, body: [u8]) -> Bool {
   if @builder.is_done() { return false }
   own = @builder.next_bits()
-  @has_kept_words()
-    and @builder.crowded_size < 1 << 51
+  @builder.crowded_size < 1 << 51
     and ones <= own.size
     and suits(layout, ones, own.size)
     and body.size == form.body_size(ones, own.size)
@@ -120,64 +110,68 @@ spec fn Loader.is_at(self, layout: Layout, ones: Int, body: [u8]) -> Bool {
 }
 
 // Saving the next bits would write this count and body.
-spec fn Loader.would_save(self, ones: Int, body: [u8]) -> Bool {
+spec fn Filler.would_save(self, ones: Int, body: [u8]) -> Bool {
   require not @builder.is_done()
 
   ones == total_of(@builder.next_bits(), true) and form.is_body(body, @builder.next_bits())
 }
 
-spec fn Loader.follows(self, before: Loader) -> Bool {
-  @has_kept_words()
-    and @builder.bits == before.builder.bits
-    and @builder.stretches.size == before.builder.stretches.size + 1
-}
-
-fn Loader.add(edit self, layout: Layout, ones: Size, body: [u8]) fails LoadError {
-  proved require @is_at(layout, ones, body)
+// Adds the next stretch from its saved body, unless that's damaged.
+fn Filler.add_saved(edit self, layout: Layout, ones: Size, body: [u8]) fails LoadError {
+  proved require @is_at_saved(layout, ones, body)
   claim if (old self).would_save(ones, body) {
     succeeds and @follows(old self)
   } else {
     fails :damaged
   }
 
-  if layout is :crowded { @add_crowded(ones, body) } else { @add_listed(layout, ones, body) }
+  if layout is :crowded {
+    @add_saved_words(ones, body)
+  } else {
+    @add_saved_offsets(layout, ones, body)
+  }
 }
 
-fn Loader.add_crowded(edit self, ones: Size, body: [u8]) fails LoadError {
-  proved require @is_at(:crowded, ones, body)
+fn Filler.add_saved_words(edit self, ones: Size, body: [u8]) fails LoadError {
+  proved require @is_at_saved(:crowded, ones, body)
   claim if (old self).would_save(ones, body) {
     succeeds and @follows(old self)
   } else {
     fails :damaged
   }
 
-  (size, start) = (@builder.next_size(), @words.size)
+  (size, start) = (@builder.next_size(), @crowded_words.size)
   spec (own, kept) = (@builder.next_bits(), @builder.kept)
   proof form.words_are_decoded(body, ones, size)
   if size % word_bits != 0 and body.load_le64(body.size - 8) >> (size % word_bits) != 0 {
     fail :damaged
   }
 
-  @words.grow_by(padded_word_count(size), 0)
-  read_words(body, edit @words[start..])
-  proof packs_join(@words, kept, @words[start..], own)
-  if count_ones(@words[start..], proof_only(@builder.next_bits())) != ones { fail :damaged }
+  // The words are read straight into place, which saves copying them through `word_buffer`.
+  @crowded_words.grow_by(padded_word_count(size), 0)
+  read_words(body, edit @crowded_words[start..])
+  proof packs_join(@crowded_words, kept, @crowded_words[start..], own)
+  if count_ones(@crowded_words[start..], proof_only(@builder.next_bits())) != ones {
+    @crowded_words.truncate(start)
+    fail :damaged
+  }
+
   @builder.add(:crowded, ones, [])
 }
 
-fn Loader.add_listed(edit self, layout: Layout, ones: Size, body: [u8]) fails LoadError {
-  proved require @is_at(layout, ones, body), layout is not :crowded
+fn Filler.add_saved_offsets(edit self, layout: Layout, ones: Size, body: [u8]) fails LoadError {
+  proved require @is_at_saved(layout, ones, body), layout is not :crowded
   claim if (old self).would_save(ones, body) {
     succeeds and @follows(old self)
   } else {
     fails :damaged
   }
 
-  read_offsets(body, edit @offsets)
+  read_offsets(body, edit @offset_buffer)
   proof offsets_are_decoded(body, ones, @builder.next_size(), layout is :ones_listed)
-  if not is_rising(@offsets) { fail :damaged }
-  if @offsets.last() is some(last) and last >= @builder.next_size() { fail :damaged }
-  @builder.add(layout, ones, @offsets)
+  if not is_rising(@offset_buffer) { fail :damaged }
+  if @offset_buffer.last() is some(last) and last >= @builder.next_size() { fail :damaged }
+  @builder.add(layout, ones, @offset_buffer)
 }
 
 fn read_words(body: [u8], edit words: [u64]) {
