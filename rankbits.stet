@@ -16,7 +16,7 @@ part directory/saving, directory/proofs/rankbits
 import crc
 import ./directory/builder {
   Room, Survey, build_from_bytes, build_from_positions, build_from_words, build_resized,
-  panic_past_256_tib,
+  max_stretch_room, panic_past_256_tib,
 }
 import ./directory/crowded { Crowded }
 import ./directory/form
@@ -195,7 +195,7 @@ fn BitVector.room_at(self, size: Size) -> Room {
   var room = Room {}
   room.add(@ones_in(size - rest, rest), rest)
   for index in 0..min(size / stretch_bits, @size.ceil_div(stretch_bits)) {
-    invariant room.words + room.offsets <= 2048 * (index + 1)
+    invariant room.words + room.offsets <= max_stretch_room * (index + 1)
 
     room.add(@ones_in(index * stretch_bits, stretch_bits), stretch_bits)
   }

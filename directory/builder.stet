@@ -15,9 +15,12 @@ import ./model {
 import ./parts { Lead, Parts, is_kept_at, is_listed_at }
 import ./space { measure }
 import ./stretches {
-  Layout, Start, Stretch, Stretches, choose_layout, lead_to, listed_count, listing, suits,
+  Contents, Layout, Start, Stretch, Stretches, choose_layout, contents_of, lead_to, listed_count,
+  listing, suits,
 }
-import ./words { pad, padded_word_count, set_bit, stretch_bits, stretch_words, word_bits }
+import ./words {
+  list_limit, offset_bits, pad, padded_word_count, set_bit, stretch_bits, stretch_words, word_bits,
+}
 
 // Where a list of words came from, which decides when it's worth copying the crowded ones out.
 pub type Origin =
@@ -75,16 +78,18 @@ pub fn build_from_words(
 // is never copied, as one would be that grew and was then shrunk.
 pub data Room { words: Size = 0, offsets: Size = 0 }
 
+// No stretch adds more than this to a Room's words and offsets together. The loops that add up a
+// Room keep to it, which shows that their sums can't overflow.
+pub const max_stretch_room = max(stretch_words, list_limit)
+
 // Adds a stretch of `size` bits.
 pub fn Room.add(edit self, ones: Size, size: Size) {
   proved require ones <= size <= stretch_bits, @words + @offsets <= 1 << 55
-  claim @words + @offsets <= old (@words + @offsets) + 2048
+  claim @words + @offsets <= old (@words + @offsets) + max_stretch_room
 
-  match choose_layout(ones, size) {
-    :crowded => @words += padded_word_count(size)
-    :ones_listed => @offsets += ones
-    :zeros_listed => @offsets += size - ones
-  }
+  contents = contents_of(ones, size)
+  @words += padded_word_count(contents.crowded_bits)
+  @offsets += contents.offsets
 }
 
 type Builder {
@@ -152,13 +157,8 @@ fn Builder.add_words(edit self, words: [u64]) -> Layout {
 
   bits: ProofOnly<List<Bool>> = proof_only(@next_bits())
   (size, ones) = (@next_size(), count_ones(words, bits))
-  layout = choose_layout(ones, size)
+  Contents { layout, offsets: listed, .. } = contents_of(ones, size)
   if layout is :crowded and Start.of(@crowded_size) is none { panic_past_256_tib(@size) }
-  listed = match layout {
-    :crowded => 0
-    :ones_listed => ones
-    :zeros_listed => size - ones
-  }
 
   var offsets = @offset_buffer.take()
   if listed > 0 {

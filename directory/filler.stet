@@ -3,7 +3,7 @@ part of builder
 
 // A stretch with more positions than this is crowded, unless they repeat. So they go straight into
 // words, which also take the same room however many there are.
-const long_run = 2048
+const long_run = list_limit
 
 // A builder, with the words of its crowded stretches so far.
 type Filler {

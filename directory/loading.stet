@@ -54,7 +54,7 @@ fn skim(bytes: [u8], size: Size) -> (Size, Room) fails LoadError {
   var at = form.header_bytes, room = Room {}
   for index in 0..size.ceil_div(stretch_bits) {
     invariant at == form.place_of(bytes, size, index) and at <= bytes.size
-    invariant room.words + room.offsets <= 2048 * index
+    invariant room.words + room.offsets <= max_stretch_room * index
 
     proof form.places_rise(bytes, size, index + 1, stretches_for(size))
     own_size = min(stretch_bits, size - index * stretch_bits)
@@ -86,13 +86,8 @@ fn read_stretch(bytes: [u8], at: Size, size: Size) -> SavedStretch fails LoadErr
 
   ones = Int(bytes.le32(at) else fail :cut_short)
   if ones > size { fail :damaged }
-  layout = choose_layout(ones, size)
-  body_bytes = match layout {
-    :crowded => size.ceil_div(word_bits) * 8
-    :ones_listed => ones * 2
-    :zeros_listed => (size - ones) * 2
-  }
-
+  Contents { layout, crowded_bits, offsets } = contents_of(ones, size)
+  body_bytes = crowded_bits.ceil_div(word_bits) * 8 + offsets * 2
   end = at + form.count_bytes + body_bytes
   if end > bytes.size { fail :cut_short }
   SavedStretch { ones, layout, end }

@@ -19,7 +19,7 @@ pub fn build_from_positions(positions: [Int], size: Size, survey: Survey) -> Par
   }
 
   // Past this density, the offsets would take more room than all of the words.
-  if positions.size * 16 >= size {
+  if positions.size * offset_bits >= size {
     return build_from_words(words_at(positions, size), size, :packed, bits)
   }
 

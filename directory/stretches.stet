@@ -10,10 +10,7 @@ import ./model {
   ones_to, stretch_counts, stretch_has_bit, stretch_of, stretches_for, total_of,
 }
 import ./pieces { Pieces }
-import ./words { stretch_bits }
-
-// A list takes 16 bits for each entry, so below this density it's under half the size of the words.
-const scarce_spacing = 32
+import ./words { list_limit, scarce_spacing, stretch_bits }
 
 // The end of a vector is only listed if it's this long, since less wouldn't pay for the table.
 const min_listed_bits = 16_384
@@ -42,6 +39,20 @@ pub fn choose_layout(ones: Size, size: Size) -> Layout {
   if (size - ones) * scarce_spacing < size { :zeros_listed } else { :crowded }
 }
 
+// What a stretch keeps: either its bits, in the crowded words, or some offsets.
+pub data Contents { layout: Layout, crowded_bits: Size = 0, offsets: Size = 0 }
+
+pub inline fn contents_of(ones: Size, size: Size) -> Contents {
+  require ones <= size <= stretch_bits
+
+  layout = choose_layout(ones, size)
+  match layout {
+    :crowded => Contents { layout, crowded_bits: size }
+    :ones_listed => Contents { layout, offsets: ones }
+    :zeros_listed => Contents { layout, offsets: size - ones }
+  }
+}
+
 // What fits beside a layout and a count.
 pub type Start = Int where 0 <= it < 1 << 51
 
@@ -49,7 +60,7 @@ pub type Start = Int where 0 <= it < 1 << 51
 pub type Stretch { pub readonly ones_before: Size, packed: u64 }
 
 pub fn Stretch.new(ones_before: Size, layout: Layout, start: Start, count: u16) -> Stretch {
-  require count < stretch_bits / scarce_spacing
+  require count < list_limit
   claim result.ones_before == ones_before and result.layout() == layout
   claim result.start() == start and result.count() == count
 

@@ -17,7 +17,7 @@ pub fn Survey.new(positions: [Int], size: Size) -> Survey {
   var room = Room {}, at = 0, limit = 0
   while at < positions.size and limit <= positions[at] < size {
     invariant limit == size or (0 <= limit < size and limit % stretch_bits == 0)
-    invariant room.words + room.offsets <= 2048 * stretches_for(limit)
+    invariant room.words + room.offsets <= max_stretch_room * stretches_for(limit)
 
     var last = positions[at], ones = 1
     base = last - last % stretch_bits

@@ -15,6 +15,14 @@ pub const block_shift = block_bits.trailing_zeros()
 pub const stretch_bits = 65_536
 pub const stretch_words = stretch_bits / word_bits
 
+// A list takes this many bits for each offset. So where bits are scarcer than one in
+// `scarce_spacing`, their list is under half the size of the words.
+pub const offset_bits = 16
+pub const scarce_spacing = 32
+
+// At that spacing a stretch has this many bits of one kind, so every list is shorter.
+pub const list_limit = stretch_bits / scarce_spacing
+
 // A position within a word.
 pub type WordOffset = Int where 0 <= it < word_bits
 
