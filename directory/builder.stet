@@ -1,11 +1,12 @@
 // Chooses each stretch's layout, and sorts a vector's bits into crowded words and lists.
-part filler, loading, positions, resizing, sorted, survey, unsorted
+part filler, in_place, loading, positions, resizing, sorted, survey, unsorted
 part proofs/builder, proofs/filler, proofs/loading, proofs/resizing, proofs/sorted, proofs/unsorted
 
 import crc
 import ./crowded { Crowded }
 import ./form { LoadError }
 import ./lists { Lists, OpenLists, Span, is_in_order, listing_counts, listing_is_in_order }
+import ./metered { offset_window }
 import ./model {
   at_size, bit_at, count_to, counts_compare, counts_grow, has_offset, is_dense, is_listing, is_nth,
   is_set, is_word, marked, ones_below, ones_to, packs, set_bits_are_packed, start_alike,
@@ -13,65 +14,13 @@ import ./model {
   words_for,
 }
 import ./parts { Lead, Parts, is_kept_at, is_listed_at }
-import ./space { measure }
+import ./space { has_small_directory, measure }
 import ./stretches {
   Contents, Layout, Start, Stretch, Stretches, choose_layout, contents_of, lead_to, listed_count,
   listing, suits,
 }
 import ./words {
   list_limit, offset_bits, pad, padded_word_count, set_bit, stretch_bits, stretch_words, word_bits,
-}
-
-// Where a list of words came from, which decides when it's worth copying the crowded ones out.
-pub type Origin =
-  // It was made from an input that's much larger, and has no spare capacity.
-  | packed
-  // It's the caller's, and there's no way to ask a list how much spare capacity it has.
-  | given(copy_limit: Size)
-
-// Builds from padded words, and moves the crowded ones to the front of that same list. Freeing the
-// rest takes a copy, which adds to the peak of memory. If too many are left, `finish` makes that.
-pub fn build_from_words(
-  take words: List<u64>,
-  size: Size,
-  origin: Origin,
-  bits: ProofOnly<List<Bool>>,
-) -> Parts {
-  require words.size == padded_word_count(size)
-  proved require packs(words, bits), size == bits.size
-  claim result.are_finished(bits)
-
-  spec given = words
-  var builder = Builder(size, bits)
-  for index in 0..size.ceil_div(stretch_bits) {
-    invariant builder.bits == bits and builder.stretches.size == index and words.size == given.size
-    invariant packs(words, builder.kept)
-    invariant every at in index * stretch_words..words.size { words[at] == given[at] }
-
-    spec kept_before = builder.kept
-    (from, to) = (index * stretch_words, builder.crowded_size / word_bits)
-    count = min(stretch_words, words.size - from)
-    proof stretch_is_packed(given, bits, index, given[from..from + count])
-    layout = builder.add_words(words[from..from + count])
-    if layout is :crowded and to < from { words.copy_items(from, to, count) }
-    proof if layout is :crowded {
-      packs_join(words, kept_before, given[from..from + count], stretch_of(bits, index))
-    }
-  }
-
-  kept = padded_word_count(builder.crowded_size)
-  are_lists_large = builder.lists.offsets.size * 16 > size / 32
-  should_copy = match origin {
-    :packed => kept < words.size
-    :given(copy_limit) => kept * 8 <= copy_limit or are_lists_large
-  }
-
-  if should_copy {
-    words.truncate(kept)
-    words.shrink_to_fit()
-  }
-
-  builder.finish(words)
 }
 
 // The crowded words and listed offsets that some stretches keep. A list that's reserved for these
@@ -211,27 +160,21 @@ pub fn panic_past_256_tib(size: Size) -> never {
   panic("a vector of {size} bits needs 256 TiB or more for its words")
 }
 
+// The list starts with the crowded words. If it has spare ones after them, it's for the caller to
+// keep those within the limits on space.
 fn Builder.finish(take self, take words: List<u64>) -> Parts {
   proved require @is_done(), packs(words, @kept)
+  claim result.bits == @bits and has_small_directory(result.crowded, result.stretches, @size)
+  claim result.crowded.size == @crowded_size and result.crowded.words.all().size == words.size
+  claim result.stretches.lists.all().size <= @lists.offsets.size + offset_window
+  claim if words.size == words_for(@crowded_size) { result.are_finished(@bits) }
 
-  // The words of listed stretches are only left behind the crowded ones if the lists are small.
-  proved require words.size == words_for(@crowded_size)
-    or (words.size == words_for(@size) and @lists.offsets.size * 512 <= @size)
-  claim result.are_finished(@bits)
-
-  var crowded = Crowded(words, @crowded_size, @size, @kept)
+  crowded = Crowded(words, @crowded_size, @size, @kept)
   if @crowded_size == @size { return Parts(@lead, crowded, Stretches.empty(), @bits) }
 
   @stretches.shrink_to_fit()
   Builder { size, ones, lead, stretches: all, lists, bits, .. } = take self
   stretches = Stretches(all, lists.finish(), crowded, size, ones, bits)
-
-  // Spare words may add a third to the rest of the vector, and so be a quarter of its total.
-  spare_bytes = crowded.spare_words() * 8
-  if spare_bytes > 0 and spare_bytes > measure(crowded, stretches).total() / 4 {
-    crowded.free_spare_words()
-  }
-
   Parts(lead, crowded, stretches, bits)
 }
 

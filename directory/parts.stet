@@ -76,6 +76,8 @@ pub fn Parts.ones(self) -> Size {
   if @has_table() { @stretches.ones } else { @lead.ones }
 }
 
+pub fn Parts.free_spare_words(edit self) { @crowded.free_spare_words() }
+
 // Where one stretch is kept: from a position in the crowded words, or as a list of its ones or
 // zeros.
 pub type Place = crowded(start: Size) | listed(bit: Bool, span: Span)

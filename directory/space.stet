@@ -53,9 +53,13 @@ pub spec fn has_few_spare_words(crowded: Crowded, stretches: Stretches) -> Bool 
   3 * spec_spare_bytes(crowded) <= spec_total_bytes(crowded, stretches) - spec_spare_bytes(crowded)
 }
 
+pub spec fn has_small_directory(crowded: Crowded, stretches: Stretches, size: Int) -> Bool {
+  spec_directory_bytes(crowded, stretches) <= size / 8 / 10 + 128
+}
+
 // The limits on space, for a vector of `size` bits.
 pub spec fn are_small(crowded: Crowded, stretches: Stretches, size: Int) -> Bool {
-  spec_directory_bytes(crowded, stretches) <= size / 8 / 10 + 128
+  has_small_directory(crowded, stretches, size)
     and spec_total_bytes(crowded, stretches) <= size / 8 * 114 / 100 + 192
     and has_few_spare_words(crowded, stretches)
 }
