@@ -120,6 +120,9 @@ fn Filler.add_saved(edit self, layout: Layout, ones: Size, body: [u8]) fails Loa
     fails :damaged
   }
 
+  // The words that are kept come from the bytes, so there are never too many for a `Start`.
+  claim @builder.crowded_size <= old @builder.crowded_size + 8 * body.size
+
   if layout is :crowded {
     @add_saved_words(ones, body)
   } else {
