@@ -20,7 +20,8 @@ import ./stretches {
   listing, suits,
 }
 import ./words {
-  list_limit, offset_bits, pad, padded_word_count, set_bit, stretch_bits, stretch_words, word_bits,
+  offset_bits, pad, padded_word_count, set_bit, stretch_bits, stretch_words, too_many_to_list,
+  word_bits,
 }
 
 // The crowded words and listed offsets that some stretches keep. A list that's reserved for these
@@ -29,7 +30,7 @@ pub data Room { words: Size = 0, offsets: Size = 0 }
 
 // No stretch adds more than this to a Room's words and offsets together. The loops that add up a
 // Room keep to it, which shows that their sums can't overflow.
-pub const max_stretch_room = max(stretch_words, list_limit)
+pub const max_stretch_room = max(stretch_words, too_many_to_list)
 
 // Adds a stretch of `size` bits.
 pub fn Room.add(edit self, ones: Size, size: Size) {

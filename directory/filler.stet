@@ -3,7 +3,7 @@ part of builder
 
 // A stretch with more positions than this is crowded, unless they repeat. So they go straight into
 // words, which also take the same room however many there are.
-const long_run = list_limit
+const long_run = too_many_to_list
 
 // A builder, with the words of its crowded stretches so far.
 type Filler {

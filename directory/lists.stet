@@ -6,7 +6,7 @@ part proofs/lists
 import ./halving { last_reached }
 import ./metered { Entries, Offsets, offset_window, entries_read, offsets_read, words_read }
 import ./model { count_to, counts_compare, is_listing, is_nth, total_of }
-import ./words { list_limit, stretch_bits }
+import ./words { stretch_bits, too_many_to_list }
 
 // There's a count for each segment, from which a search guesses where to look in a list.
 const segment_bits = 4096
@@ -38,7 +38,7 @@ pub spec fn Lists.of(self, span: Span) -> [u16] {
 // There's a list here that's in order, and there are marks for the stretch of this position.
 pub spec fn Lists.can_search(self, span: Span, position: Int) -> Bool {
   span.start + span.count + window <= @all().size
-    and span.count < list_limit
+    and span.count < too_many_to_list
     and is_in_order(@of(span))
     and 0 <= position
     and (position / stretch_bits + 1) * stretch_segments < @spec_mark_count()
@@ -76,7 +76,7 @@ pub fn OpenLists.new(reserved: Size) -> OpenLists {
 
 // Adds the next stretch, given its offsets in order. A stretch that keeps its words has none.
 pub fn OpenLists.add(edit self, offsets: [u16]) -> Span {
-  proved require offsets.size < list_limit
+  proved require offsets.size < too_many_to_list
   claim @offsets == old @offsets + offsets and @marks.size == old @marks.size + stretch_segments
   claim result.start == old @offsets.size and result.count == offsets.size
 
@@ -271,7 +271,7 @@ inline fn Lists.search(self, span: Span, near: Int, is_past: fn(u16, u16) -> Boo
 inline fn Lists.halve(self, span: Span, is_past: fn(u16, u16) -> Bool) -> Int {
   require span.start + span.count <= @offsets.count()
 
-  proved require span.count < list_limit
+  proved require span.count < too_many_to_list
   claim 0 <= result <= span.count
   claim result == 0 or not is_past(u16(result - 1), @of(span)[result - 1])
   claim result == span.count or is_past(u16(result), @of(span)[result])
@@ -296,7 +296,7 @@ inline fn Lists.guess(self, span: Span, position: Int) -> Int {
 
 // Returns a bit for each offset in the window from the index `first`.
 inline fn Lists.compare(self, span: Span, first: Size, is_past: fn(u16, u16) -> Bool) -> u32 {
-  proved require first < list_limit, span.start + first + window <= @all().size
+  proved require first < too_many_to_list, span.start + first + window <= @all().size
   claim every k in 0..window {
     has_bit32(result, k) == is_past(u16(first + k), @all()[span.start + first + k])
   }

@@ -80,9 +80,9 @@ pub fn Parts.free_spare_words(edit self) { @crowded.free_spare_words() }
 
 // Where one stretch is kept: from a position in the crowded words, or as a list of its ones or
 // zeros.
-pub type Place = crowded(start: Size) | listed(bit: Bool, span: Span)
+pub type Location = crowded(start: Size) | listed(bit: Bool, span: Span)
 
-pub inline fn Parts.place_of(self, index: Size) -> Place {
+pub inline fn Parts.location_of(self, index: Size) -> Location {
   proved require index < stretches_for(@bits.size)
   spec own = stretch_of(@bits, index)
   claim match result {

@@ -29,7 +29,7 @@ fn Filler.add_from(edit self, original: Parts, old_size: Size) {
   (index, size) = (@builder.stretches.size, @builder.next_size())
   own: ProofOnly<List<Bool>> = proof_only(stretch_of(original.bits, index))
   proof stretch_is_resized(original.bits, @builder.size, index)
-  match original.place_of(index) {
+  match original.location_of(index) {
     :crowded(start) => copy_words(original.crowded, start, edit @word_buffer, own)
     :listed(bit, span) if size != old_size =>
       unpack_list(original.stretches.lists, span, bit, edit @word_buffer, own)

@@ -25,7 +25,7 @@ fn BitVector.put_body(self, index: Size, size: Size, edit bytes: List<u8>) {
   claim old bytes.size <= bytes.size and bytes[..old bytes.size] == old bytes
   claim form.is_body(bytes[old bytes.size..], stretch_of(@bits, index))
 
-  match @parts.place_of(index) {
+  match @parts.location_of(index) {
     :crowded(start) => put_words(@parts.crowded, start, size, edit bytes)
     :listed(_, span) => put_offsets(@parts.stretches.lists, span, edit bytes)
   }

@@ -10,7 +10,7 @@ import ./model {
   ones_to, stretch_counts, stretch_has_bit, stretch_of, stretches_for, total_of,
 }
 import ./pieces { Pieces }
-import ./words { list_limit, scarce_spacing, stretch_bits }
+import ./words { scarce_spacing, stretch_bits, too_many_to_list }
 
 // The end of a vector is only listed if it's this long, since less wouldn't pay for the table.
 const min_listed_bits = 16_384
@@ -60,7 +60,7 @@ pub type Start = Int where 0 <= it < 1 << 51
 pub type Stretch { pub readonly ones_before: Size, packed: u64 }
 
 pub fn Stretch.new(ones_before: Size, layout: Layout, start: Start, count: u16) -> Stretch {
-  require count < list_limit
+  require count < too_many_to_list
   claim result.ones_before == ones_before and result.layout() == layout
   claim result.start() == start and result.count() == count
 

@@ -21,7 +21,7 @@ pub const offset_bits = 16
 pub const scarce_spacing = 32
 
 // At that spacing a stretch has this many bits of one kind, so every list is shorter.
-pub const list_limit = stretch_bits / scarce_spacing
+pub const too_many_to_list = stretch_bits / scarce_spacing
 
 // A position within a word.
 pub type WordOffset = Int where 0 <= it < word_bits
