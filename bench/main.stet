@@ -7,7 +7,19 @@ const query_count = 1_000_000
 
 // In `clumps`, a few full words come between long gaps. In `lumpy`, the density jumps every few
 // thousand bits, as it does in the index of a text. In `patchy`, half of the regions are scarce.
-type Shape = half | twentieth | thin | scarce | packed | clumps | lumpy | patchy
+// The last two are just under one bit in 32, where lists are longest: in `long_lists` the ones are
+// scattered, and in `long_runs` each stretch has them all together.
+type Shape =
+  | half
+  | twentieth
+  | thin
+  | scarce
+  | packed
+  | clumps
+  | lumpy
+  | patchy
+  | long_lists
+  | long_runs
 
 fn words_of(shape: Shape, size: Size, edit rng: random.Rng) -> List<u64> {
   List.filled_by(size.ceil_div(64), index => match shape {
@@ -19,6 +31,8 @@ fn words_of(shape: Shape, size: Size, edit rng: random.Rng) -> List<u64> {
     :clumps => if index % 100_000 < 64 { u64.max_value() } else { 0 }
     :lumpy => if coin(index / 50) { rng.next() | rng.next() } else { one_of_64(edit rng) }
     :patchy => if coin(index / 3000) { rng.next() } else { one_of_64(edit rng) }
+    :long_lists => if index % 32 > 0 { one_of_64(edit rng) | one_of_64(edit rng) } else { 0 }
+    :long_runs => if index % 1024 < 31 { u64.max_value() } else { 0 }
   })
 }
 
