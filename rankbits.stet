@@ -278,10 +278,11 @@ pub fn BitVector.load(bytes: [u8], max_size: Size = 1 << 56) -> (BitVector, Size
 }
 
 fn freeze(take parts: Parts, size: Size) -> BitVector {
-  proved require parts.are_finished(parts.bits), size == parts.bits.size
-  claim result.bits == old parts.bits
+  proved require parts.are_finished(parts.bits()), size == parts.bits().size
+  claim result.bits == (old parts).bits()
 
-  (ones, bits) = (parts.ones(), parts.bits)
+  ones = parts.ones()
+  bits: ProofOnly<List<Bool>> = proof_only(parts.bits())
   BitVector { size, ones, zeros: size - ones, parts, bits }
 }
 

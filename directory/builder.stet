@@ -165,7 +165,7 @@ pub fn panic_past_256_tib(size: Size) -> never {
 // keep those within the limits on space.
 fn Builder.finish(take self, take words: List<u64>) -> Parts {
   proved require @is_done(), packs(words, @kept)
-  claim result.bits == @bits and has_small_directory(result.crowded, result.stretches, @size)
+  claim result.bits() == @bits and has_small_directory(result.crowded, result.stretches, @size)
   claim result.crowded.size == @crowded_size and result.crowded.words.all().size == words.size
   claim result.stretches.lists.all().size <= @lists.offsets.size + offset_window
   claim if words.size == words_for(@crowded_size) { result.are_finished(@bits) }

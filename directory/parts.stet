@@ -25,9 +25,13 @@ pub type Parts {
   pub readonly lead: Lead,
   pub readonly crowded: Crowded,
   pub readonly stretches: Stretches,
-  pub readonly bits: ProofOnly<List<Bool>>,
 } where lead.size <= crowded.size
-  claim are_parts(@lead, @crowded, @stretches, @bits)
+  claim are_parts(@lead, @crowded, @stretches, @bits())
+
+// The vector's bits. A field for them, though only proofs would read it, makes each vector larger.
+pub spec fn Parts.bits(self) -> [Bool] {
+  if @stretches.bits.size == 0 { @crowded.bits() } else { @stretches.bits }
+}
 
 // The parts hold these bits. The table is only there if the lead isn't the whole vector.
 pub spec fn are_parts(lead: Lead, crowded: Crowded, stretches: Stretches, bits: [Bool]) -> Bool {
@@ -49,7 +53,7 @@ spec fn is_all_crowded(bits: [Bool]) -> Bool {
 
 // These are the parts of those bits, and they keep to the limits on space.
 pub spec fn Parts.are_finished(self, bits: [Bool]) -> Bool {
-  @bits == bits and are_small(@crowded, @stretches, bits.size)
+  @bits() == bits and are_small(@crowded, @stretches, bits.size)
 }
 
 pub inline fn Parts.new(
@@ -59,19 +63,20 @@ pub inline fn Parts.new(
   bits: ProofOnly<List<Bool>>,
 ) -> Parts {
   proved require are_parts(lead, crowded, stretches, bits)
+  claim result.bits() == bits
 
-  Parts { lead, crowded, stretches, bits }
+  Parts { lead, crowded, stretches }
 }
 
 // A vector that's all crowded has no table of stretches, and its lead is the whole of it.
 pub inline fn Parts.has_table(self) -> Bool {
-  claim result == (@lead.size != @bits.size)
+  claim result == (@lead.size != @bits().size)
 
   @stretches.all.count() > 0
 }
 
 pub fn Parts.ones(self) -> Size {
-  claim result == total_of(@bits, true)
+  claim result == total_of(@bits(), true)
 
   if @has_table() { @stretches.ones } else { @lead.ones }
 }
@@ -83,8 +88,8 @@ pub fn Parts.free_spare_words(edit self) { @crowded.free_spare_words() }
 pub type Location = crowded(start: Size) | listed(bit: Bool, span: Span)
 
 pub inline fn Parts.location_of(self, index: Size) -> Location {
-  proved require index < stretches_for(@bits.size)
-  spec own = stretch_of(@bits, index)
+  proved require index < stretches_for(@bits().size)
+  spec own = stretch_of(@bits(), index)
   claim match result {
     :crowded(start) =>
       is_kept_at(@crowded, start, own) and suits(:crowded, total_of(own, true), own.size)

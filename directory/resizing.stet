@@ -3,8 +3,8 @@ part of builder
 
 // Builds from the first `size` of the original's bits, and zeros if it has fewer.
 pub fn build_resized(original: Parts, original_size: Size, size: Size, room: Room) -> Parts {
-  proved require original_size == original.bits.size
-  spec bits = at_size(original.bits, size)
+  proved require original_size == original.bits().size
+  spec bits = at_size(original.bits(), size)
   claim result.are_finished(bits)
 
   var filler = Filler(size, proof_only(bits), room)
@@ -21,14 +21,15 @@ pub fn build_resized(original: Parts, original_size: Size, size: Size, room: Roo
 // Adds the next stretch, which has `old_size` bits in the original. A list is only turned into
 // words if its stretch is cut or extended, since that may change its layout.
 fn Filler.add_from(edit self, original: Parts, old_size: Size) {
-  proved require @builder.bits == at_size(original.bits, @builder.size)
-  proved require not @builder.is_done(), @builder.stretches.size < stretches_for(original.bits.size)
-  proved require old_size == stretch_of(original.bits, @builder.stretches.size).size
+  proved require @builder.bits == at_size(original.bits(), @builder.size)
+  proved require not @builder.is_done(),
+    @builder.stretches.size < stretches_for(original.bits().size)
+  proved require old_size == stretch_of(original.bits(), @builder.stretches.size).size
   claim @follows(old self)
 
   (index, size) = (@builder.stretches.size, @builder.next_size())
-  own: ProofOnly<List<Bool>> = proof_only(stretch_of(original.bits, index))
-  proof stretch_is_resized(original.bits, @builder.size, index)
+  own: ProofOnly<List<Bool>> = proof_only(stretch_of(original.bits(), index))
+  proof stretch_is_resized(original.bits(), @builder.size, index)
   match original.location_of(index) {
     :crowded(start) => copy_words(original.crowded, start, edit @word_buffer, own)
     :listed(bit, span) if size != old_size =>
