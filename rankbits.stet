@@ -204,7 +204,7 @@ fn BitVector.room_at(self, size: Size) -> Room {
 }
 
 // Counts the ones among the `size` bits from `base` on.
-fn BitVector.ones_in(self, base: Size, size: Size) -> Size {
+inline fn BitVector.ones_in(self, base: Size, size: Size) -> Size {
   claim result == ones_to(@bits, base + size) - ones_to(@bits, base) and result <= size
 
   proof {
