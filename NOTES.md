@@ -20,5 +20,3 @@ These hold for every vector, whether it was built, loaded or resized.
 
 ## Other rules
 - Past `copy_limit`, the peak of memory matters more than what's held afterward, but less than the limits on space.
-- The space report counts a crowded stretch as sampled for both ones and zeros. A listed one counts only for the kind that it lists, and an empty one lists its ones. Words that are left over from listed stretches count as padding.
-- Saving, loading and resizing never need the memory of a sparse vector's full words.
