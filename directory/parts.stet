@@ -1,6 +1,4 @@
 // What a vector stores. Every way of building gives these parts, and a BitVector keeps them.
-part proofs/parts
-
 import ./crowded { Crowded }
 import ./lists { Lists, Span }
 import ./model { is_listing, ones_to, start_alike, stretch_of, stretches_for, total_of }
@@ -96,10 +94,7 @@ pub inline fn Parts.location_of(self, index: Size) -> Location {
     :listed(bit, span) => is_listed_at(@stretches.lists, span, bit, own)
   }
 
-  if not @has_table() {
-    proof all_are_kept(self, index)
-    return :crowded(index * stretch_bits)
-  }
+  if not @has_table() { return :crowded(index * stretch_bits) }
 
   proof entry_at(@stretches, index)
   stretch = @stretches.all.at(index)
